@@ -1,0 +1,57 @@
+const results_header = "participant,zone,side,volume\n"
+const limits_header = "from,to,limit\n"
+
+fn refusal(results: Str, limits: Str = "") -> Text {
+  _ = parse(results_header + results, limits_header + limits) catch e {
+    return "{e.source}: {e.message}"
+  }
+
+  "accepted"
+}
+
+test "a spreadsheet's files are read, and put in order of name" {
+  results = "\u{feff}Volume, Side ,Participant,Zone,Note\r\n"
+    + "2.5,Sold,\"Wu, Li\",Upper,x\r\n,,,,\r\n2.50,buy, Ann ,lower,\r\n"
+  limits = "from,to,limit\nUPPER,Gorge,1\ngorge,Lower,Unlimited\n"
+  expect parse(results, limits) == Round {
+    zones: ["gorge", "lower", "Upper"],
+    participants: [
+      Participant { name: "Ann", zone: 1, side: :buyer, volume: 2_500_000 },
+      Participant { name: "Wu, Li", zone: 2, side: :seller, volume: 2_500_000 },
+    ],
+    links: [Link { from: 0, to: 1, limit: none }, Link { from: 2, to: 0, limit: 1_000_000 }],
+  }
+}
+
+test "an empty round and a result of nothing are fine" {
+  expect refusal(each("", "Ann,A,sold,0")) == "accepted"
+}
+
+test "mistakes in the results are refused" {
+  expect refusal("Ann,A,sold,1\nANN,B,bought,1")
+    == "results: line 3: ANN already has a result, on line 2"
+  expect refusal(",A,sold,1") == "results: line 2: the participant is blank"
+  expect refusal("Ann, ,sold,1") == "results: line 2: the zone is blank"
+  expect refusal("\"A\nn\",A,sold,1")
+    == "results: line 2: the participant has a control character in it"
+  expect refusal("Ann,A,lent,1") == "results: line 2: the side must be sold or bought"
+  expect refusal("Ann,A,sold,{each("", "-1", "0.0000001")}")
+    == "results: line 2: the volume must be {volume_form}"
+  expect refusal("Ann,A,sold,3\nBo,A,bought,2.9")
+    == "results: the pool doesn't balance: 3 was sold and 2.9 was bought"
+  expect refusal("Ann,A,sold,5e12\nBo,A,bought,5e12")
+    == "results: the volumes add up to more than about 9 trillion"
+  expect refusal("\"Ann,A,sold,1") == "results: line 2: a quote isn't closed"
+}
+
+test "mistakes in the limits are refused" {
+  expect refusal("", "A,a,1") == "limits: line 2: a link must join two different zones"
+  expect refusal("", "A,B,1\nB,A,1\na,b,2")
+    == "limits: line 4: a > b already has a limit, on line 2"
+  expect refusal("", "A,B,{each("", "-1", "none")}")
+    == "limits: line 2: the limit must be unlimited, or {volume_form}"
+  expect parse(results_header, each("", "A,B,1\n")) fails Invalid {
+    source: :limits,
+    message: "there's no from column (the header needs from,to,limit)",
+  }
+}

@@ -1,0 +1,20 @@
+// One round of the exchange: its pooled results, and the river that has to deliver them. Zones,
+// participants and links are referred to by their positions in the Round's lists.
+import ./volume { Volume }
+
+pub table Side | verb: Str {
+  seller       | "sold"
+  buyer        | "bought"
+}
+
+pub data Participant { name: Text, zone: Size, side: Side, volume: Volume }
+
+// Water may move one way along a link. A limit of none means that any volume may.
+pub data Link { from: Size, to: Size, limit: Volume? }
+
+pub data Round { zones: List<Text>, participants: List<Participant>, links: List<Link> }
+
+// What all the participants on one side sold or bought.
+pub fn Round.total(self, side: Side) -> Int {
+  @participants.sum(one => if one.side == side { one.volume } else { 0 })
+}

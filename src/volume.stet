@@ -1,0 +1,21 @@
+// Volumes of water, which are exact. The unit is whatever the input files use.
+
+// A count of millionths of the unit, so a round in megalitres is exact to the litre.
+pub type Volume = Int where it >= 0
+
+type Written = Decimal(6)
+
+// Returns none for a negative number, and for one that would have to be rounded.
+pub fn parse(text: Str) -> Volume? {
+  written = try Written.read(text)
+  Volume.of(written.units)
+}
+
+pub fn show(volume: Int) -> Text { Written.units(volume).text().without_trailing_zeros() }
+
+expect parse("12.5") == 12_500_000
+expect parse("0.000001") == 1
+expect parse(each("", "-1", "0.0000001", "1,000", "ten", "9223372036855")) is none
+expect show(12_500_000) == "12.5" and show(100_000_000) == "100" and show(0) == "0"
+
+test "a volume reads back exactly" (volume: Volume) { expect parse(show(volume)) == volume }
