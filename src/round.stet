@@ -18,3 +18,13 @@ pub data Round { zones: List<Text>, participants: List<Participant>, links: List
 pub fn Round.total(self, side: Side) -> Int {
   @participants.sum(one => if one.side == side { one.volume } else { 0 })
 }
+
+// The same, for each zone.
+pub fn Round.zone_totals(self, side: Side) -> List<Int> {
+  var totals = List.filled(@zones.size, 0)
+  for one in @participants {
+    if one.side == side { totals[one.zone] += one.volume }
+  }
+
+  totals
+}

@@ -1,0 +1,103 @@
+// Rounds for the other tests to use.
+import ./input
+import ./round { Link, Participant, Round }
+import ./trade { Trade }
+import ./volume
+
+// The rows of the two files, without their headers, and with spaces between them.
+pub fn round_of(results: Str, limits: Str = "") -> Round {
+  input.parse(
+    "participant,zone,side,volume\n{results.replace(" ", "\n")}",
+    "from,to,limit\n{limits.replace(" ", "\n")}",
+  ) catch e {
+    panic("{e.message}")
+  }
+}
+
+// Describes trades, as in "Ann>Bo:5 Ann>Cy:2".
+pub fn describe(round: Round, trades: [Trade]) -> Text {
+  trades
+    .map(trade => {
+      (seller, buyer) = (round.participants[trade.seller], round.participants[trade.buyer])
+      "{seller.name}>{buyer.name}:{volume.show(trade.volume)}"
+    })
+    .join(" ")
+}
+
+// There are few zones and volumes, so that ties and full links are common.
+const zone_count = 5
+pub type Zone = Int where 0 <= it < zone_count
+pub type Small = Int where 0 <= it <= 12
+
+pub data Sketch {
+  sellers: List<(Zone, Small)>,
+  buyers: List<(Zone, Small)>,
+  links: List<(Zone, Zone, Small?)>,
+}
+
+// Returns a round that the program would accept. One more participant balances the pool.
+pub fn Sketch.round(self) -> Round {
+  var results = @sellers.map(((zone, volume)) => Participant {
+    name: "",
+    zone,
+    side: :seller,
+    volume,
+  }) + @buyers.map(((zone, volume)) => Participant { name: "", zone, side: :buyer, volume })
+
+  excess = @sellers.sum(one => one.1) - @buyers.sum(one => one.1)
+  results.push(Participant {
+    name: "",
+    zone: 0,
+    side: if excess > 0 { :buyer } else { :seller },
+    volume: excess.abs(),
+  })
+
+  for index, edit one in results { one.name = "P{index}" }
+
+  var links = List<Link>()
+  for (from, to, limit) in @links {
+    if from != to and not links.any(link => link.from == from and link.to == to) {
+      links.push(Link { from, to, limit: limit.map(small => small) })
+    }
+  }
+
+  Round { zones: List.filled_by(zone_count, zone => "Z{zone}"), participants: results, links }
+}
+
+// A slow model of the most that can be delivered. It moves one unit at a time between participants,
+// by a depth-first search of a matrix of spare capacities.
+pub fn most_deliverable(round: Round) -> Int {
+  first_zone = 2 + round.participants.size
+  size = first_zone + round.zones.size
+  var spare = List.filled(size, List.filled(size, 0))
+  for index, one in round.participants {
+    (own, zone) = (2 + index, first_zone + one.zone)
+    steps = if one.side == :seller { [(0, own), (own, zone)] } else { [(zone, own), (own, 1)] }
+    for (from, to) in steps { spare[from][to] = one.volume }
+  }
+
+  for link in round.links {
+    spare[first_zone + link.from][first_zone + link.to] = link.limit else 1_000_000
+  }
+
+  var total = 0
+  loop {
+    var seen = List.filled(size, false)
+    if not move_one(edit spare, edit seen, 0) { return total }
+    total += 1
+  }
+}
+
+fn move_one(edit spare: List<List<Int>>, edit seen: List<Bool>, from: Int) -> Bool {
+  if from == 1 { return true }
+  seen[from] = true
+  for to in 0..seen.size {
+    if not seen[to] and spare[from][to] > 0 and move_one(edit spare, edit seen, to) {
+      spare[from][to] -= 1
+      spare[to][from] += 1
+      return true
+    }
+  }
+
+  false
+}
