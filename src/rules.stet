@@ -1,0 +1,54 @@
+// The rules in NOTES.md, in the terms that claims use. None of this runs.
+import ./round { Link, Round }
+import ./trade { Leg, Trade }
+
+// The volume of a participant's trades.
+pub spec fn paired(trades: [Trade], who: Int) -> Int {
+  trades.sum(trade => if trade.seller == who or trade.buyer == who { trade.volume } else { 0 })
+}
+
+// The volume that crosses a link.
+pub spec fn load(trades: [Trade], link: Int) -> Int {
+  trades.sum(trade => legs_load(trade.legs, link))
+}
+
+pub spec fn legs_load(legs: [Leg], link: Int) -> Int {
+  legs.sum(leg => route_load(leg.route, leg.volume, link))
+}
+
+pub spec fn route_load(route: [Size], volume: Int, link: Int) -> Int {
+  route.sum(crossed => if crossed == link { volume } else { 0 })
+}
+
+// Whether a route leads from one zone to another, and takes each link in its own direction.
+pub spec fn is_route(links: [Link], route: [Size], from: Int, to: Int) -> Bool {
+  last = route.last() else return from == to
+  last < links.size
+    and links[last].to == to
+    and is_route(links, route[..route.size - 1], from, links[last].from)
+}
+
+// Whether a trade is a positive volume from a seller to a buyer, all of which has a way to get
+// there.
+pub spec fn is_allowed(round: Round, trade: Trade) -> Bool {
+  if trade.seller >= round.participants.size or trade.buyer >= round.participants.size {
+    return false
+  }
+
+  seller = round.participants[trade.seller]
+  buyer = round.participants[trade.buyer]
+  seller.side == :seller
+    and buyer.side == :buyer
+    and trade.volume > 0
+    and trade.volume == trade.legs.sum(leg => leg.volume)
+    and every leg in trade.legs { is_route(round.links, leg.route, seller.zone, buyer.zone) }
+}
+
+// Whether the register could accept all of these trades together.
+pub spec fn is_workable(round: Round, trades: [Trade]) -> Bool {
+  (every trade in trades { is_allowed(round, trade) })
+    and (every who, one in round.participants { paired(trades, who) <= one.volume })
+    and (every index, link in round.links {
+      if link.limit is some(limit) { load(trades, index) <= limit }
+    })
+}
