@@ -28,3 +28,8 @@ pub fn Round.zone_totals(self, side: Side) -> List<Int> {
 
   totals
 }
+
+// The end of a link that's nearer to one side of a trade, and then the other end.
+pub fn Link.ends(self, side: Side) -> (Size, Size) {
+  if side == :seller { (@from, @to) } else { (@to, @from) }
+}

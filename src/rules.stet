@@ -52,3 +52,5 @@ pub spec fn is_workable(round: Round, trades: [Trade]) -> Bool {
       if link.limit is some(limit) { load(trades, index) <= limit }
     })
 }
+
+pub spec fn delivered(trades: [Trade]) -> Int { trades.sum(trade => trade.volume) }

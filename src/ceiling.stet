@@ -1,0 +1,44 @@
+// A bound on what any pairing could deliver. Draw a line around any set of zones. All the water
+// that's delivered is sold outside the line, is bought inside it, or crosses it on the way out. So
+// a pairing that delivers the sum of those three can't be bettered.
+part proofs/ceiling
+
+import ./round { Link, Participant, Round }
+import ./rules { delivered, is_allowed, is_route, is_workable, legs_load, load, paired, route_load }
+import ./trade { Leg, Trade }
+
+// `inside` has a flag for each zone. Returns none if a link with no limit crosses the line.
+pub fn ceiling(round: Round, inside: [Bool]) -> Int? {
+  claim if result is some(most) {
+    every rival: List<Trade> {
+      if is_workable(round, rival) { delivered(rival) <= most }
+    }
+  }
+
+  if round.links.any(link => leaves(inside, link) and link.limit is none) { return none }
+  uncrossed = round.participants.sum(one => if needs_no_exit(inside, one) { one.volume } else { 0 })
+  crossing = round.links.sum(link => if leaves(inside, link) and link.limit is some(limit) {
+    limit
+  } else {
+    0
+  })
+
+  prove every rival: List<Trade> {
+    if is_workable(round, rival) { delivered(rival) <= uncrossed + crossing }
+  } by {
+    nothing_beats_the_line(round, inside, rival)
+  }
+
+  uncrossed + crossing
+}
+
+fn is_inside(inside: [Bool], zone: Size) -> Bool { zone < inside.size and inside[zone] }
+
+fn leaves(inside: [Bool], link: Link) -> Bool {
+  is_inside(inside, link.from) and not is_inside(inside, link.to)
+}
+
+// Whether this is a seller outside the line, or a buyer inside it.
+fn needs_no_exit(inside: [Bool], one: Participant) -> Bool {
+  is_inside(inside, one.zone) == (one.side == :buyer)
+}

@@ -1,0 +1,37 @@
+// Pairs a round. The search isn't trusted: its trades only leave here once they've been checked.
+import ./audit { Tally }
+import ./ceiling
+import ./pairing
+import ./round { Round }
+import ./rules { delivered, is_workable, paired }
+import ./stranding
+import ./trade { Trade }
+
+pub data Settlement { trades: List<Trade>, tally: Tally }
+
+pub fn settle(round: Round) -> Settlement {
+  // No trade uses a forbidden direction, and combined trades never exceed a link's limit.
+  claim is_workable(round, result.trades)
+
+  // Each participant's paired and stranded volumes add up exactly to their pooled result.
+  claim result.tally.stranded.size == round.participants.size
+    and every who, one in round.participants {
+      result.tally.stranded[who] >= 0
+        and paired(result.trades, who) + result.tally.stranded[who] == one.volume
+    }
+
+  // No rearrangement of pairs could deliver more.
+  claim every rival: List<Trade> {
+    if is_workable(round, rival) { delivered(rival) <= delivered(result.trades) }
+  }
+
+  trades = pairing.first_pairing(round)
+  tally = audit.tally(round, trades) catch breach { panic("the trades break a rule: {breach}") }
+  if not is_most_possible(round, trades, tally) { panic("the trades strand more than they must") }
+  Settlement { trades, tally }
+}
+
+fn is_most_possible(round: Round, trades: [Trade], tally: Tally) -> Bool {
+  inside = stranding.cut_off_zones(round, tally, :seller)
+  ceiling.ceiling(round, inside) is some(most) and most == trades.sum(trade => trade.volume)
+}

@@ -1,0 +1,22 @@
+import ./samples { Sketch, most_deliverable, round_of }
+import ./trade { Leg }
+
+test "a pairing that blocks a seller isn't the most possible" {
+  round = round_of("Ann,A,sold,5 Bo,B,sold,5 Cy,C,bought,5 Di,D,bought,5", "A,C,5 A,D,5 B,C,5")
+  blocking = [Trade(0, 2, [Leg { volume: 5_000_000, route: [0] }])]
+  expect not is_most_possible(round, blocking, audit.tally(round, blocking))
+}
+
+test "every round is settled, and delivers as much as the model" (sketch: Sketch) {
+  round = sketch.round()
+  expect settle(round).trades.sum(trade => trade.volume) == most_deliverable(round)
+}
+
+test "without any one of its trades, a settlement isn't the most possible" (sketch: Sketch) {
+  round = sketch.round()
+  trades = settle(round).trades
+  for index in 0..trades.size {
+    fewer = trades[..index] + trades[index + 1..]
+    expect not is_most_possible(round, fewer, audit.tally(round, fewer))
+  }
+}
