@@ -1,5 +1,8 @@
 // These tests run the real main on a simulated machine.
-import server/scenarios { CommandResult, run_command }
+import server/scenarios { CommandResult, check_all_or_nothing, read_file, run_command, write_file }
+
+const command = "results limits --out trades"
+const header = "seller,seller_zone,buyer,buyer_zone,volume,route\n"
 
 // Runs a test's commands on a machine whose files `results` and `limits` have these rows.
 fn with_round(results: Str, limits: Str, scene: fn()) {
@@ -9,20 +12,96 @@ fn with_round(results: Str, limits: Str, scene: fn()) {
   scenarios.run(main, autostart: false, files: files, scene)
 }
 
-test "a round is read" with scenarios {
-  with_round("Ann,A,sold,5\nBo,B,bought,5", "A,B,9", () => {
-    expect run_command("results limits") == CommandResult { stdout: "Pooled: 5\n" }
+test "the trades are saved, and everyone is accounted for" with scenarios {
+  results = "\"Wu, Li\",A,sold,6.5\nBo,B,bought,5\nCy,A,bought,1.5\nDi,B,sold,0"
+  with_round(results, "A,B,3\nA,C,unlimited\nC,B,2", () => {
+    stdout = """
+      Pooled 6.5, paired 6.5, stranded 0.
+      2 trades to file.
+
+      Link       Limit  Used
+      A > B          3     3
+      A > C  unlimited     2
+      C > B          2     2
+
+      Participant  Zone  Side    Pooled  Paired  Stranded
+      Bo           B     bought       5       5         0
+      Cy           A     bought     1.5     1.5         0
+      Di           B     sold         0       0         0
+      Wu, Li       A     sold       6.5     6.5         0
+
+      """
+    expect run_command(command) == CommandResult { stdout }
+    expect read_file("trades") == header + """
+      "Wu, Li",A,Bo,B,5,A > B (3); A > C > B (2)
+      "Wu, Li",A,Cy,A,1.5,A
+
+      """
   })
 }
 
-test "bad input exits with 2, and names the file" with scenarios {
+test "stranded volume exits with 1, and the rest is still filed" with scenarios {
+  with_round("Ann,A,sold,5\nBo,B,bought,5", "A,B,3", () => {
+    stdout = """
+      Pooled 5, paired 3, stranded 2.
+      1 trade to file.
+
+      Link   Limit  Used
+      A > B      3     3
+
+      Participant  Zone  Side    Pooled  Paired  Stranded
+      Ann          A     sold         5       3         2
+      Bo           B     bought       5       3         2
+
+      """
+    expect run_command(command) == CommandResult { exit_code: 1, stdout }
+    expect read_file("trades") == "{header}Ann,A,Bo,B,3,A > B\n"
+  })
+}
+
+test "an empty round has no trades" with scenarios {
+  with_round("", "", () => {
+    expect run_command(command)
+      == CommandResult { stdout: "Pooled 0, paired 0, stranded 0.\n0 trades to file.\n" }
+    expect read_file("trades") == header
+  })
+}
+
+test "bad input exits with 2, names the file and saves nothing" with scenarios {
   with_round("", "A,A,9", () => {
-    expect run_command("results limits") == CommandResult {
+    expect run_command(command) == CommandResult {
       exit_code: 2,
       stderr: "pairs: limits: line 2: a link must join two different zones\n",
     }
 
-    expect run_command("x limits")
+    expect run_command("x limits --out trades")
       == CommandResult { exit_code: 2, stderr: "pairs: x: no such file or folder\n" }
+    expect read_file("trades") is none
+  })
+}
+
+test "an input is never overwritten" with scenarios {
+  name = each("results", "limits")
+  with_round("", "", () => {
+    before = read_file(name)
+    expect run_command("results limits --out ./{name}")
+      == CommandResult { exit_code: 2, stderr: "pairs: --out would overwrite {name}\n" }
+    expect read_file(name) == before
+  })
+}
+
+test "trades that can't be saved exit with 3, and print no report" with scenarios {
+  with_round("", "", () => {
+    expect run_command("results limits --out missing/trades") == CommandResult {
+      exit_code: 3,
+      stderr: "pairs: couldn't save the trades: missing/trades: no such file or folder\n",
+    }
+  })
+}
+
+test "whatever fails, the trades file is the old one or the whole new one" with scenarios {
+  with_round("Ann,A,sold,5\nBo,B,bought,5", "A,B,9", () => {
+    write_file("trades", "the last round's trades")
+    check_all_or_nothing(command)
   })
 }

@@ -33,3 +33,5 @@ pub fn Round.zone_totals(self, side: Side) -> List<Int> {
 pub fn Link.ends(self, side: Side) -> (Size, Size) {
   if side == :seller { (@from, @to) } else { (@to, @from) }
 }
+
+pub fn Round.link_name(self, link: Link) -> Text { "{@zones[link.from]} > {@zones[link.to]}" }

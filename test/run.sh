@@ -20,10 +20,11 @@ expect_text() {
 
 printf 'participant,zone,side,volume\nAnn,A,sold,5\nBo,B,bought,5\n' > results.csv
 printf 'from,to,limit\nA,B,9\n' > limits.csv
-expect_exit 0 "$PROGRAM" results.csv limits.csv
-expect_text out 'Pooled: 5'
+expect_exit 0 "$PROGRAM" results.csv limits.csv --out trades.csv
+expect_text out 'Pooled 5, paired 5, stranded 0.'
+expect_text trades.csv 'Ann,A,Bo,B,5,A > B'
 
-expect_exit 2 "$PROGRAM" missing limits.csv
+expect_exit 2 "$PROGRAM" missing limits.csv --out trades.csv
 expect_text err 'no such file or folder'
 
 expect_exit 0 "$PROGRAM" --help
