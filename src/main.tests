@@ -46,6 +46,16 @@ test "stranded volume exits with 1, and the rest is still filed" with scenarios 
       Pooled 5, paired 3, stranded 2.
       1 trade to file.
 
+      Stranded sales in A: 2
+        5 was sold there and 0 was bought, and only 3 can leave.
+        A > B is full at 3. Raising its limit would deliver more.
+        Ann: 2 of 5 is stranded.
+
+      Stranded purchases in B: 2
+        0 was sold there and 5 was bought, and only 3 can arrive.
+        A > B is full at 3. Raising its limit would deliver more.
+        Bo: 2 of 5 is stranded.
+
       Link   Limit  Used
       A > B      3     3
 

@@ -1,11 +1,19 @@
 // The report for the person who runs the round.
 import unicode
-import ./round { Round }
+import ./audit { Tally }
+import ./round { Round, Side }
 import ./settlement { Settlement }
+import ./stranding { Bottleneck, FullLink }
 import ./volume { show }
 
 pub fn report(round: Round, settled: Settlement) -> Text {
   var sections: List<Text> = [summary(round, settled)]
+  for side in Side.all {
+    for bottleneck in stranding.bottlenecks(round, settled.tally, side) {
+      sections.push(explain(round, settled.tally, bottleneck))
+    }
+  }
+
   if not round.links.is_empty() { sections.push(link_table(round, settled.tally.loads)) }
   if not round.participants.is_empty() {
     sections.push(participant_table(round, settled.tally.stranded))
@@ -19,6 +27,46 @@ fn summary(round: Round, settled: Settlement) -> Text {
   paired = settled.trades.sum(trade => trade.volume)
   "Pooled {show(pooled)}, paired {show(paired)}, stranded {show(pooled - paired)}.\n"
     + "{settled.trades.size.with_noun("trade", "trades")} to file.\n"
+}
+
+data Wording { results: Str, move: Str, direction: Str }
+
+table wording(side: Side) -> Wording {
+  :seller => Wording { results: "sales", move: "leave", direction: "out" }
+  :buyer  => Wording { results: "purchases", move: "arrive", direction: "in" }
+}
+
+fn explain(round: Round, tally: Tally, bottleneck: Bottleneck) -> Text {
+  words = wording(bottleneck.side)
+  zones = bottleneck.zones.map(zone => round.zones[zone]).join(", ")
+  stranded = bottleneck.stranded.sum(who => tally.stranded[who])
+  passing = bottleneck.full_links.sum(full => tally.loads[full.link])
+  allowance = if passing == 0 { "nothing" } else { "only {show(passing)}" }
+  var lines: List<Text> = [
+    "Stranded {words.results} in {zones}: {show(stranded)}",
+    "{show(bottleneck.sold)} was sold there and {show(bottleneck.bought)} was bought, and {allowance} can {words.move}.",
+  ]
+  for full in bottleneck.full_links { lines.push(explain_link(round, tally, full)) }
+  if bottleneck.full_links.is_empty() {
+    lines.push("No link leads {words.direction}.")
+    for index in bottleneck.opposing_links {
+      lines.push("{round.link_name(round.links[index])} only runs the other way.")
+    }
+  }
+
+  for who in bottleneck.stranded {
+    one = round.participants[who]
+    lines.push("{one.name}: {show(tally.stranded[who])} of {show(one.volume)} is stranded.")
+  }
+
+  lines.join("\n  ") + "\n"
+}
+
+fn explain_link(round: Round, tally: Tally, full: FullLink) -> Text {
+  load = tally.loads[full.link]
+  state = if load == 0 { "is closed" } else { "is full at {show(load)}" }
+  advice = if full.is_decisive { "would deliver more" } else { "alone wouldn't help" }
+  "{round.link_name(round.links[full.link])} {state}. Raising its limit {advice}."
 }
 
 fn link_table(round: Round, loads: [Int]) -> Text {

@@ -7,6 +7,10 @@ pub table Side | verb: Str {
   buyer        | "bought"
 }
 
+pub fn Side.opposite(self) -> Side {
+  if self == :seller { :buyer } else { :seller }
+}
+
 pub data Participant { name: Text, zone: Size, side: Side, volume: Volume }
 
 // Water may move one way along a link. A limit of none means that any volume may.
