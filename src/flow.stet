@@ -3,7 +3,8 @@
 pub const source = 0
 pub const sink = 1
 
-pub data Edge { from: Size, to: Size, capacity: Int, flow: Int = 0 }
+// `reserved` is the part of the flow that mustn't be undone. It's 0 except during `steer`.
+pub data Edge { from: Size, to: Size, capacity: Int, flow: Int = 0, reserved: Int = 0 }
 
 // One step of a search. It goes along an edge, or back up it to undo some of its flow.
 data Step { edge: Size, is_forward: Bool }
@@ -46,7 +47,7 @@ fn Network.push(edit self, from: Size, to: Size, wanted: Int) -> Int {
 
 fn Network.room(self, step: Step) -> Int {
   edge = @edges[step.edge]
-  if step.is_forward { edge.capacity - edge.flow } else { edge.flow }
+  if step.is_forward { edge.capacity - edge.flow } else { edge.flow - edge.reserved }
 }
 
 // Returns the edges of a shortest path that only takes the edges whose numbers pass `may_use`.
@@ -86,6 +87,26 @@ fn Network.ends(self, step: Step) -> (Size, Size) {
   if step.is_forward { (edge.from, edge.to) } else { (edge.to, edge.from) }
 }
 
+// Moves flow onto a path until each of its edges carries `wanted`. Flow only moves around cycles,
+// so the total stays the same. If that can't be done, this returns the edge that fell furthest
+// short, and the path still carries as much as it did, up to `wanted`.
+pub fn Network.steer(edit self, path: [Size], wanted: Int) -> Size? {
+  for index in path { @edges[index].reserved = min(@edges[index].flow, wanted) }
+
+  var amount = wanted, tightest: Size? = none
+  for index in path {
+    Edge { from, to, capacity, flow, .. } = @edges[index]
+    @edges[index].reserved = flow
+    moved = @push(to, from, min(amount, capacity) - flow)
+    @edges[index].flow += moved
+    if flow + moved < amount { (amount, tightest) = (flow + moved, index) }
+    @edges[index].reserved = amount
+  }
+
+  for index in path { @edges[index].reserved = 0 }
+  tightest
+}
+
 // The most that can be withdrawn from a path, up to `wanted`.
 pub fn Network.carried(self, path: [Size], wanted: Int) -> Int {
   var amount = wanted
@@ -101,5 +122,13 @@ pub fn Network.withdraw(edit self, path: [Size], amount: Int) {
   for index in path {
     @edges[index].capacity -= amount
     @edges[index].flow -= amount
+  }
+}
+
+// Undoes a withdrawal.
+pub fn Network.restore(edit self, path: [Size], amount: Int) {
+  for index in path {
+    @edges[index].capacity += amount
+    @edges[index].flow += amount
   }
 }

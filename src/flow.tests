@@ -21,3 +21,9 @@ test "a withdrawal takes capacity with it" {
 }
 
 test "a path only goes forward" { expect crossing().path(4, 2, _ => true) is none }
+
+test "a path that would block another can't be steered onto" {
+  var network = crossing()
+  expect network.steer([0, 2, 5], 1) == 2
+  expect network.edges == crossing().edges
+}

@@ -60,3 +60,42 @@ pub fn River.book(edit self, course: Course, wanted: Int) -> Leg? {
   @network.withdraw(path, volume)
   Leg { volume, route: course.route }
 }
+
+// A trade is spread over at most this many routes before it's given up on.
+const max_routes = 4
+
+// Books exactly `volume` between two zones, moving other water aside to make room. Returns none,
+// and books nothing, if it finds no way that leaves all the rest deliverable.
+pub fn River.book_exactly(edit self, from: Size, to: Size, volume: Int) -> List<Leg>? {
+  var legs = List<Leg>(), left = volume, avoided = List<Size>()
+  for _ in 0..max_routes {
+    route = @route(from, to, left, avoided) else @route(from, to, 1, avoided) else break
+    course = Course { from, to, route }
+    tightest = @network.steer(@path(course), left)
+    if @book(course, left) is some(leg) {
+      left -= leg.volume
+      legs.push(leg)
+    }
+
+    edge = tightest else return legs
+    if edge >= @link_count { break }  // A zone's total is what's short, so no route will do.
+    avoided.push(edge)
+  }
+
+  @cancel(from, to, legs)
+  none
+}
+
+// A shortest route whose links each have `room` left under their limits.
+fn River.route(self, from: Size, to: Size, room: Int, avoided: [Size]) -> List<Size>? {
+  @network.path(node(from), node(to), index => {
+    index < @link_count and @network.edges[index].capacity >= room and not avoided.has(index)
+  })
+}
+
+// Undoes a booking.
+pub fn River.cancel(edit self, from: Size, to: Size, legs: [Leg]) {
+  for leg in legs {
+    @network.restore(@path(Course { from, to, route: leg.route }), leg.volume)
+  }
+}
