@@ -132,3 +132,10 @@ pub fn Network.restore(edit self, path: [Size], amount: Int) {
     @edges[index].flow += amount
   }
 }
+
+// Takes away some of the capacity that an edge isn't using.
+pub fn Network.narrow(edit self, index: Size, amount: Int) {
+  require @edges[index].flow + amount <= @edges[index].capacity
+
+  @edges[index].capacity -= amount
+}

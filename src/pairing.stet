@@ -8,7 +8,7 @@ pub fn first_pairing(round: Round) -> List<Trade> {
   var sellers = queues(round, :seller), buyers = queues(round, :buyer), trades = List<Trade>()
   for zone in 0..round.zones.size {
     // Each pass uses up a seller, a buyer or the flow on an edge.
-    while river.course_from(zone) is some(course) {
+    while river.course(:seller, zone) is some(course) {
       seller = sellers[course.from].last() else panic("a zone only sends what it sold")
       buyer = buyers[course.to].last() else panic("a zone only receives what it bought")
       leg = river.book(course, min(left[seller], left[buyer])) else panic("the course has water")

@@ -42,14 +42,31 @@ fn River.path(self, course: Course) -> List<Size> {
   [@gate(:seller, course.from)] + course.route + [@gate(:buyer, course.to)]
 }
 
-// Returns a course that water now takes from a zone's sellers, or none if they can deliver no more.
-pub fn River.course_from(self, zone: Size) -> Course? {
+// Returns a course that water now takes from a zone's sellers, or to its buyers.
+pub fn River.course(self, side: Side, zone: Size) -> Course? {
   edges = @network.edges
-  if edges[@gate(:seller, zone)].flow == 0 { return none }
-  var route = @network.path(node(zone), flow.sink, index => edges[index].flow > 0)
-    else panic("water that enters a zone reaches a buyer")
-  gate = route.pop() else panic("a zone isn't the sink")
-  Course { from: zone, to: gate - @gate(:buyer, 0), route }
+  if edges[@gate(side, zone)].flow == 0 { return none }
+  (start, end) = if side == :seller { (node(zone), flow.sink) } else { (flow.source, node(zone)) }
+  path = @network.path(start, end, index => edges[index].flow > 0)
+    else panic("all water goes from a seller to a buyer")
+  match side {
+    :seller => Course {
+      from: zone,
+      to: path[path.size - 1] - @gate(:buyer, 0),
+      route: path[..path.size - 1],
+    }
+    :buyer => Course { from: path[0] - @gate(:seller, 0), to: zone, route: path[1..] }
+  }
+}
+
+// Strands some volume on one side of a zone, which must have no course.
+pub fn River.strand(edit self, side: Side, zone: Size, volume: Int) {
+  @network.narrow(@gate(side, zone), volume)
+}
+
+// Moves as much water as it can onto a course, up to `wanted`.
+pub fn River.steer(edit self, course: Course, wanted: Int) {
+  _ = @network.steer(@path(course), wanted)
 }
 
 // Books up to `wanted` of the water that now takes a course, which may be nothing.
