@@ -1,6 +1,6 @@
 // A pairing that's being built a trade at a time. Whichever trades are added, it can still be
 // finished so that it delivers as much as possible.
-import ./river { River }
+import ./river { Course, River }
 import ./round { Round, Side }
 import ./trade { Leg, Trade }
 import ./waiting { Offer, Waiting }
@@ -81,11 +81,21 @@ pub fn Draft.follow_river(edit self, who: Int) {
     return
   }
 
-  partner = @partners(who).largest_in(if side == :seller { course.to } else { course.from })
-    else panic("water only flows between those who are waiting")
+  partner = @partner_on(course, who)
   wanted = min(offer.volume, partner.volume)
   @river.steer(course, wanted)
   leg = @river.book(course, wanted) else panic("the course has water")
   (seller, buyer) = @seller_first(who, partner.who)
   @record(seller, buyer, [leg])
+}
+
+// The most that `follow_river` could trade, going by the limits alone.
+pub fn Draft.room_on_course(self, who: Int) -> Int {
+  course = @river.course(@sides[who], @offers[who].zone) else return 0
+  min(@river.room(course), @partner_on(course, who).volume)
+}
+
+fn Draft.partner_on(self, course: Course, who: Int) -> Offer {
+  @partners(who).largest_in(if @sides[who] == :seller { course.to } else { course.from })
+    else panic("water only flows between those who are waiting")
 }

@@ -115,3 +115,11 @@ test "whatever fails, the trades file is the old one or the whole new one" with 
     check_all_or_nothing(command)
   })
 }
+
+test "the report says how many filings were saved" with scenarios {
+  with_round("Ann,A,sold,10\nBo,A,sold,7\nCy,A,bought,7\nDi,A,bought,10", "", () => {
+    expect run_command(command).stdout.lines()[1]
+      == "2 trades to file, down from 3 in the first workable pairing."
+    expect read_file("trades") == "{header}Ann,A,Di,A,10,A\nBo,A,Cy,A,7,A\n"
+  })
+}

@@ -25,8 +25,14 @@ pub fn report(round: Round, settled: Settlement) -> Text {
 fn summary(round: Round, settled: Settlement) -> Text {
   pooled = round.total(:seller)
   paired = settled.trades.sum(trade => trade.volume)
+  saving = if settled.trades.size < settled.first_count {
+    ", down from {settled.first_count.with_commas()} in the first workable pairing"
+  } else {
+    ""
+  }
+
   "Pooled {show(pooled)}, paired {show(paired)}, stranded {show(pooled - paired)}.\n"
-    + "{settled.trades.size.with_noun("trade", "trades")} to file.\n"
+    + "{settled.trades.size.with_noun("trade", "trades")} to file{saving}.\n"
 }
 
 data Wording { results: Str, move: Str, direction: Str }

@@ -59,6 +59,11 @@ pub fn River.course(self, side: Side, zone: Size) -> Course? {
   }
 }
 
+// What's left under the tightest limit on a course.
+pub fn River.room(self, course: Course) -> Int {
+  course.route.map(link => @network.edges[link].capacity).min() else Int.max_value()
+}
+
 // Strands some volume on one side of a zone, which must have no course.
 pub fn River.strand(edit self, side: Side, zone: Size, volume: Int) {
   @network.narrow(@gate(side, zone), volume)

@@ -1,13 +1,15 @@
 // Pairs a round. The search isn't trusted: its trades only leave here once they've been checked.
 import ./audit { Tally }
 import ./ceiling
+import ./filings
 import ./pairing
 import ./round { Round }
 import ./rules { delivered, is_workable, paired }
 import ./stranding
 import ./trade { Trade }
 
-pub data Settlement { trades: List<Trade>, tally: Tally }
+// `first_count` is how many trades the first workable pairing had.
+pub data Settlement { trades: List<Trade>, tally: Tally, first_count: Size }
 
 pub fn settle(round: Round) -> Settlement {
   // No trade uses a forbidden direction, and combined trades never exceed a link's limit.
@@ -25,10 +27,14 @@ pub fn settle(round: Round) -> Settlement {
     if is_workable(round, rival) { delivered(rival) <= delivered(result.trades) }
   }
 
-  trades = pairing.first_pairing(round)
+  // Reducing the filings never adds one.
+  claim result.trades.size <= result.first_count
+
+  first = pairing.first_pairing(round)
+  trades = filings.reduce(round, first)
   tally = audit.tally(round, trades) catch breach { panic("the trades break a rule: {breach}") }
   if not is_most_possible(round, trades, tally) { panic("the trades strand more than they must") }
-  Settlement { trades, tally }
+  Settlement { trades, tally, first_count: first.size }
 }
 
 fn is_most_possible(round: Round, trades: [Trade], tally: Tally) -> Bool {

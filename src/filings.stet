@@ -1,0 +1,84 @@
+// Reduces the number of filings. A trade usually finishes one participant, so the savings come from
+// trades that finish two at once. Finding the very fewest is as hard as subset sum, so this looks
+// for the likeliest savings with a bounded effort.
+import ./draft { Draft }
+import ./round { Round }
+import ./trade { Trade }
+import ./waiting { Offer }
+
+// How many partners a participant tries in one search, and how many volumes it looks through for
+// two that add up to its own. These only bound the time. No volume depends on them.
+const max_partners = 16
+const max_volumes = 200
+
+// Returns trades that deliver as much as `first`, which has to be the most possible, and that are
+// no more in number.
+pub fn reduce(round: Round, first: [Trade]) -> List<Trade> {
+  claim result.size <= first.size
+
+  if pair_largest_first(round, first.size) is some(trades) and trades.size < first.size {
+    trades
+  } else {
+    first
+  }
+}
+
+// Gives up if it's clearly going to need more than `to_beat` trades.
+fn pair_largest_first(round: Round, to_beat: Size) -> List<Trade>? {
+  var draft = Draft(round)
+  order = List.filled_by(round.participants.size, who => draft.offer(who)).sorted().reversed()
+  for offer in order { _ = finish_in_one(edit draft, offer.who) }
+  while draft.largest() is some(offer) {
+    if draft.trades.size > 2 * to_beat { return none }
+    if finish_in_one(edit draft, offer.who) or finish_in_two(edit draft, offer.who) { continue }
+    if not absorb_another(edit draft, offer) { draft.follow_river(offer.who) }
+  }
+
+  trade.combine(draft.trades)
+}
+
+// Pairs a participant with someone who has exactly the same volume left.
+fn finish_in_one(edit draft: Draft, who: Int) -> Bool {
+  offer = draft.offer(who)
+  for partner in draft.partners(who).exactly(offer.volume, offer.zone, max_partners) {
+    if draft.pair(who, partner.who) { return true }
+  }
+
+  false
+}
+
+// Pairs a participant with two others whose volumes add up to exactly what it has left.
+fn finish_in_two(edit draft: Draft, who: Int) -> Bool {
+  offer = draft.offer(who)
+  var larger = offer.volume, tries = 0
+  for _ in 0..max_volumes {
+    larger = draft.partners(who).volume_below(larger) else break
+    smaller = offer.volume - larger
+    if larger < smaller or tries == max_partners { break }
+    if draft.partners(who).exactly(smaller, offer.zone, 1).is_empty() { continue }
+    for partner in draft.partners(who).exactly(larger, offer.zone, max_partners - tries) {
+      tries += 1
+      if not draft.pair(who, partner.who) { continue }
+      if finish_in_one(edit draft, who) { return true }
+      draft.undo()
+    }
+  }
+
+  false
+}
+
+// Finishes someone on the other side. The offer's own zone comes first, since it uses no link.
+fn absorb_another(edit draft: Draft, offer: Offer) -> Bool {
+  if draft.partners(offer.who).largest_in(offer.zone) is some(neighbor) {
+    if draft.pair(offer.who, neighbor.who) { return true }
+  }
+
+  // Filling a scarce link with one large trade beats filling it with several small ones.
+  least = draft.room_on_course(offer.who)
+  for partner in draft.partners(offer.who).largest(max_partners) {
+    if partner.volume < least { break }
+    if draft.pair(offer.who, partner.who) { return true }
+  }
+
+  false
+}
