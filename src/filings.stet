@@ -1,6 +1,7 @@
 // Reduces the number of filings. A trade usually finishes one participant, so the savings come from
 // trades that finish two at once. Finding the very fewest is as hard as subset sum, so this looks
 // for the likeliest savings with a bounded effort.
+import random
 import ./draft { Draft }
 import ./round { Round }
 import ./trade { Trade }
@@ -11,21 +12,55 @@ import ./waiting { Offer }
 const max_partners = 16
 const max_volumes = 200
 
+// The search is repeated from different openings. The seed is fixed, so that a round always gets
+// the same trades.
+const seed = 1
+const max_attempts = 300
+const max_opening_trades = 4
+const work_budget = 2_000_000
+
 // Returns trades that deliver as much as `first`, which has to be the most possible, and that are
 // no more in number.
 pub fn reduce(round: Round, first: [Trade]) -> List<Trade> {
   claim result.size <= first.size
 
-  if pair_largest_first(round, first.size) is some(trades) and trades.size < first.size {
-    trades
-  } else {
-    first
+  var best = copy first, rng = random.new(seed)
+  start = Draft(round)
+  for attempt in 0..attempt_count(round) {
+    invariant best.size <= first.size
+
+    var draft = copy start
+    if attempt > 0 { open_at_random(edit draft, round, edit rng) }
+    if pair_largest_first(draft, round, best.size) is some(trades) and trades.size < best.size {
+      best = trades
+    }
+  }
+
+  best
+}
+
+// A small round gets many attempts, and a large one gets one. Each participant makes a few searches
+// of the river in an attempt.
+fn attempt_count(round: Round) -> Int {
+  work = (round.participants.size + 1) * (round.zones.size + round.links.size + 20)
+  (work_budget / work).clamp(1, max_attempts)
+}
+
+// Makes a few trades that the usual order might never try.
+fn open_at_random(edit draft: Draft, round: Round, edit rng: random.Rng) {
+  everyone = List.filled_by(round.participants.size, who => who)
+  for _ in 0..=rng.below(max_opening_trades) {
+    waiting = everyone.filter(who => draft.offer(who).volume > 0)
+    who = rng.choice(waiting) else return
+    partners =
+      waiting.filter(other => round.participants[other].side != round.participants[who].side)
+    partner = rng.choice(partners) else return
+    if not draft.pair(who, partner) { draft.follow_river(who) }
   }
 }
 
-// Gives up if it's clearly going to need more than `to_beat` trades.
-fn pair_largest_first(round: Round, to_beat: Size) -> List<Trade>? {
-  var draft = Draft(round)
+// Finishes a draft. It gives up if it's clearly going to need more than `to_beat` trades.
+fn pair_largest_first(take draft: Draft, round: Round, to_beat: Size) -> List<Trade>? {
   order = List.filled_by(round.participants.size, who => draft.offer(who)).sorted().reversed()
   for offer in order { _ = finish_in_one(edit draft, offer.who) }
   while draft.largest() is some(offer) {

@@ -41,3 +41,44 @@ test "each pair is filed once, and the volume is kept" (sketch: Sketch) {
   expect Set.of(trades.map(trade => (trade.seller, trade.buyer))).size == trades.size
   expect trades.sum(trade => trade.volume) == first.sum(trade => trade.volume)
 }
+
+test "a saving that needs three volumes to add up is found" {
+  results = "Ann,A,sold,23 Bo,A,sold,25 Cy,A,bought,1 Di,A,bought,16 Ed,A,bought,12 Fay,A,bought,6"
+  expect reduced("{results} Gus,A,bought,3 Hal,A,bought,10").1.count(">") == 6
+}
+
+test "a small exact match is passed over if it would waste a scarce link" {
+  results = "Ann,A,sold,2 Bo,A,sold,11 Cy,B,bought,2 Di,B,bought,11"
+  expect reduced(results, "A,B,8") == (2, "Bo>Di:8")
+}
+
+// With no limits, a group whose sales equal its purchases needs one trade fewer than it has
+// members. So the fewest trades come from the most groups, and this tries every way to make them.
+fn most_groups(signed_volumes: [Int]) -> Int {
+  var most = List.filled(1 << signed_volumes.size, 0)
+  for subset in 1..most.size {
+    var sum = 0
+    for at, volume in signed_volumes {
+      if ((subset >> at) & 1) == 0 { continue }
+      sum += volume
+      most[subset] = max(most[subset], most[subset ^ (1 << at)])
+    }
+
+    if sum == 0 { most[subset] += 1 }
+  }
+
+  most[most.size - 1]
+}
+
+test "small rounds in one zone get the fewest trades possible" {
+  var rng = random.new(7)
+  for _ in 0..200 {
+    var volumes = List.filled_by(7, at => (1 + rng.below(20)) * if at < 4 { 1 } else { -1 })
+    if volumes.sum() != 0 { volumes.push(-volumes.sum()) }
+    rows = List.filled_by(volumes.size, at => {
+      "P{at},A,{if volumes[at] > 0 { "sold" } else { "bought" }},{volumes[at].abs()}"
+    })
+
+    expect reduced(rows.join(" ")).1.count(">") == volumes.size - most_groups(volumes)
+  }
+}
