@@ -1,0 +1,113 @@
+#!/usr/bin/env python3
+"""Runs $PROGRAM on generated rounds, and checks the rules from its input and output alone."""
+import csv
+import os
+import random
+import subprocess
+from collections import Counter, defaultdict
+from decimal import Decimal
+
+UNLIMITED = Decimal("Infinity")
+
+
+def generate(rng, count, zone_count, largest, step):
+    """Returns balanced results, and a branching river with some extra channels."""
+    sales = [rng.randint(1, largest) for _ in range(count // 2)]
+    total = sum(sales)
+    cuts = [0] + sorted(rng.sample(range(1, total), len(sales) - 1)) + [total]
+    purchases = [end - start for start, end in zip(cuts, cuts[1:])]
+    results = {}
+    for side, volumes in [("sold", sales), ("bought", purchases)]:
+        for volume in volumes:
+            spread = rng.random() ** 2 if side == "sold" else rng.random()
+            results[f"P{len(results)}"] = (f"Z{int(spread * zone_count)}", side, volume * step)
+
+    links = [(rng.randrange(zone), zone) for zone in range(1, zone_count)]
+    links += [(lower, upper) for upper, lower in links if rng.random() < 0.6]
+    links += [rng.sample(range(zone_count), 2) for _ in range(zone_count // 2)]
+    limits = {}
+    for start, end in links:
+        limit = rng.randint(0, total // zone_count // 2) * step
+        limits[f"Z{start}", f"Z{end}"] = UNLIMITED if rng.random() < 0.2 else limit
+    return results, limits
+
+
+def run(results, limits):
+    with open("results.csv", "w") as file:
+        print("participant,zone,side,volume", file=file)
+        for name, (zone, side, volume) in results.items():
+            print(name, zone, side, volume, sep=",", file=file)
+    with open("limits.csv", "w") as file:
+        print("from,to,limit", file=file)
+        for (start, end), limit in limits.items():
+            print(start, end, "unlimited" if limit == UNLIMITED else limit, sep=",", file=file)
+
+    command = [os.environ["PROGRAM"], "results.csv", "limits.csv", "--out", "trades.csv"]
+    done = subprocess.run(command, capture_output=True, text=True)
+    assert done.stderr == "", done.stderr
+    with open("trades.csv") as file:
+        return done.returncode, done.stdout, list(csv.DictReader(file))
+
+
+def add_up(results, trades):
+    """Returns what each participant traded, and what crosses each link."""
+    paired, loads = Counter(), Counter()
+    assert len({(trade["seller"], trade["buyer"]) for trade in trades}) == len(trades)
+    for trade in trades:
+        volume, routed = Decimal(trade["volume"]), 0
+        assert volume > 0
+        assert results[trade["seller"]][:2] == (trade["seller_zone"], "sold")
+        assert results[trade["buyer"]][:2] == (trade["buyer_zone"], "bought")
+        paired.update({trade["seller"]: volume, trade["buyer"]: volume})
+        for leg in trade["route"].split("; "):
+            route, _, share = leg.rstrip(")").partition(" (")
+            zones, share = route.split(" > "), Decimal(share or volume)
+            assert (zones[0], zones[-1]) == (trade["seller_zone"], trade["buyer_zone"])
+            routed += share
+            for link in zip(zones, zones[1:]):
+                loads[link] += share
+        assert routed == volume
+    return paired, loads
+
+
+def check(results, limits, exit_code, report, trades):
+    paired, loads = add_up(results, trades)
+    assert all(load <= limits[link] for link, load in loads.items())
+
+    rows = [line.split() for line in report.split("\n\n")[-1].splitlines()[1:]]
+    assert sorted(row[0] for row in rows) == sorted(results)
+    stranded = defaultdict(set)
+    for name, zone, side, *volumes in rows:
+        pooled, traded, left = map(Decimal, volumes)
+        assert (zone, side, pooled) == results[name]
+        assert traded == paired[name] and left >= 0 and traded + left == pooled
+        if left > 0:
+            stranded[side].add(zone)
+    assert exit_code == (1 if stranded else 0)
+
+    # No stranded seller can reach a stranded buyer, even by undoing other trades.
+    moves = [link for link, limit in limits.items() if loads[link] < limit]
+    moves += [(end, start) for start, end in loads]
+    reached = stranded["sold"]
+    while more := {end for start, end in moves if start in reached} - reached:
+        reached |= more
+    assert not reached & stranded["bought"]
+
+
+def shuffled(rng, rows):
+    return dict(rng.sample(list(rows.items()), len(rows)))
+
+
+def main():
+    rng = random.Random(1)
+    whole, finest = Decimal(1), Decimal("0.000001")
+    shapes = [(40, zones, 30, whole) for zones in range(1, 13)]
+    shapes += [(2_000, 100, 500, whole), (20, 6, 4 * 10**17, finest), (100_000, 30, 10**8, finest)]
+    for shape in shapes:
+        results, limits = generate(rng, *shape)
+        outcome = run(results, limits)
+        check(results, limits, *outcome)
+        assert run(shuffled(rng, results), shuffled(rng, limits)) == outcome
+
+
+main()
