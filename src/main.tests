@@ -1,5 +1,7 @@
 // These tests run the real main on a simulated machine.
-import server/scenarios { CommandResult, check_all_or_nothing, read_file, run_command, write_file }
+import server/scenarios {
+  CommandResult, check_all_or_nothing, check_concurrent, read_file, run_command, write_file,
+}
 
 const command = "results limits --out trades"
 const header = "seller,seller_zone,buyer,buyer_zone,volume,route\n"
@@ -121,5 +123,12 @@ test "the report says how many filings were saved" with scenarios {
     expect run_command(command).stdout.lines()[1]
       == "2 trades to file, down from 3 in the first workable pairing."
     expect read_file("trades") == "{header}Ann,A,Di,A,10,A\nBo,A,Cy,A,7,A\n"
+  })
+}
+
+test "two runs that save to one file act as if one ran after the other" with scenarios {
+  with_round("Ann,A,sold,5\nBo,B,bought,5", "A,B,9", () => {
+    write_file("tighter", "from,to,limit\nA,B,3")
+    check_concurrent(command, "results tighter --out trades")
   })
 }

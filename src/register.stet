@@ -1,10 +1,13 @@
 // Writes the trades as a CSV file for the register, with a row for each filing.
 import csv
 import ./round { Round }
+import ./rules { is_workable }
 import ./trade { Leg, Trade }
 import ./volume
 
 pub fn to_csv(round: Round, trades: [Trade]) -> Text {
+  proved require is_workable(round, trades)
+
   // Names have to reach the register exactly as they were given.
   var writer = csv.Writer.for_programs(',', line_ending: :lf)
   writer.write_row(["seller", "seller_zone", "buyer", "buyer_zone", "volume", "route"])
