@@ -1,0 +1,4 @@
+from,to,limit
+Upper,Junction,100
+Tributary,Junction,unlimited
+Junction,Lower,150
