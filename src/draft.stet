@@ -86,10 +86,13 @@ pub fn Draft.follow_river(edit self, who: Int) {
   @river.steer(course, wanted)
   leg = @river.book(course, wanted) else panic("the course has water")
   (seller, buyer) = @seller_first(who, partner.who)
-  @record(seller, buyer, [leg])
+
+  // The pair is being filed anyway, so whatever can take another route goes for free.
+  more = @river.book_up_to(course.from, course.to, wanted - leg.volume)
+  @record(seller, buyer, [leg] + more)
 }
 
-// The most that `follow_river` could trade, going by the limits alone.
+// The most that `follow_river` could trade along its first course, going by the limits alone.
 pub fn Draft.room_on_course(self, who: Int) -> Int {
   course = @river.course(@sides[who], @offers[who].zone) else return 0
   min(@river.room(course), @partner_on(course, who).volume)

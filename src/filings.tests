@@ -82,3 +82,9 @@ test "small rounds in one zone get the fewest trades possible" {
     expect reduced(rows.join(" ")).1.count(">") == volumes.size - most_groups(volumes)
   }
 }
+
+test "one pair fills all of a braided river's channels" {
+  channels = List.filled_by(8, at => "A,C{at},1 C{at},B,1").join(" ")
+  results = "Ann,A,sold,9 Bo,A,sold,10 Cy,A,sold,9 Di,B,bought,14 Ed,B,bought,14"
+  expect reduced(results, channels).1.count(">") == 1
+}

@@ -83,14 +83,32 @@ pub fn River.book(edit self, course: Course, wanted: Int) -> Leg? {
   Leg { volume, route: course.route }
 }
 
-// A trade is spread over at most this many routes before it's given up on.
+// Most exact bookings are only tries, so they give up after this many routes.
 const max_routes = 4
 
 // Books exactly `volume` between two zones, moving other water aside to make room. Returns none,
 // and books nothing, if it finds no way that leaves all the rest deliverable.
 pub fn River.book_exactly(edit self, from: Size, to: Size, volume: Int) -> List<Leg>? {
+  legs = @book_over_routes(from, to, volume, max_routes)
+  if legs.sum(leg => leg.volume) == volume { return legs }
+  @cancel(from, to, legs)
+  none
+}
+
+// Books as much of `volume` as it finds a way for, over any number of routes.
+pub fn River.book_up_to(edit self, from: Size, to: Size, volume: Int) -> List<Leg> {
+  @book_over_routes(from, to, volume, @link_count + 1)
+}
+
+fn River.book_over_routes(
+  edit self,
+  from: Size,
+  to: Size,
+  volume: Int,
+  route_count: Int,
+) -> List<Leg> {
   var legs = List<Leg>(), left = volume, avoided = List<Size>()
-  for _ in 0..max_routes {
+  for _ in 0..route_count {
     route = @route(from, to, left, avoided) else @route(from, to, 1, avoided) else break
     course = Course { from, to, route }
     tightest = @network.steer(@path(course), left)
@@ -99,13 +117,12 @@ pub fn River.book_exactly(edit self, from: Size, to: Size, volume: Int) -> List<
       legs.push(leg)
     }
 
-    edge = tightest else return legs
+    edge = tightest else break
     if edge >= @link_count { break }  // A zone's total is what's short, so no route will do.
     avoided.push(edge)
   }
 
-  @cancel(from, to, legs)
-  none
+  legs
 }
 
 // A shortest route whose links each have `room` left under their limits.
