@@ -26,7 +26,6 @@ pub fn tally(round: Round, trades: [Trade]) -> Tally {
   var stranded = round.participants.map(one => Int(one.volume))
   var loads = List.filled(round.links.size, 0)
   for at, trade in trades {
-    invariant stranded.size == round.participants.size and loads.size == round.links.size
     invariant every done in trades[..at] { is_allowed(round, done) }
     invariant every who, left in stranded {
       paired(trades[..at], who) + left == round.participants[who].volume
@@ -64,9 +63,7 @@ fn leads(links: [Link], route: [Size], from: Size, to: Size) -> Bool {
   claim result == is_route(links, route, from, to)
 
   var zone = to
-  for at, index in reverse route {
-    invariant is_route(links, route, from, to) == is_route(links, route[..at], from, zone)
-
+  for index in reverse route {
     link = links.get(index) else return false
     if link.to != zone { return false }
     zone = link.from
@@ -78,13 +75,7 @@ fn leads(links: [Link], route: [Size], from: Size, to: Size) -> Bool {
 fn add_loads(edit loads: [Int], legs: [Leg]) {
   claim every link, volume in loads { volume == (old loads)[link] + legs_load(legs, link) }
 
-  for at, leg in legs {
-    invariant every link, volume in loads {
-      volume == (old loads)[link] + legs_load(legs[..at], link)
-    }
-
-    add_load(edit loads, leg)
-  }
+  for leg in legs { add_load(edit loads, leg) }
 }
 
 fn add_load(edit loads: [Int], leg: Leg) {
@@ -92,11 +83,5 @@ fn add_load(edit loads: [Int], leg: Leg) {
     volume == (old loads)[link] + route_load(leg.route, leg.volume, link)
   }
 
-  for at, crossed in leg.route {
-    invariant every link, volume in loads {
-      volume == (old loads)[link] + route_load(leg.route[..at], leg.volume, link)
-    }
-
-    loads[crossed] += leg.volume
-  }
+  for crossed in leg.route { loads[crossed] += leg.volume }
 }

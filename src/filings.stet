@@ -27,8 +27,6 @@ pub fn reduce(round: Round, first: [Trade]) -> List<Trade> {
   var best = copy first, rng = random.new(seed)
   start = Draft(round)
   for attempt in 0..attempt_count(round) {
-    invariant best.size <= first.size
-
     var draft = copy start
     if attempt > 0 { open_at_random(edit draft, round, edit rng) }
     if pair_largest_first(draft, round, best.size) is some(trades) and trades.size < best.size {

@@ -50,9 +50,6 @@ proof fn legs_cross(links: [Link], inside: [Bool], legs: [Leg], from: Size, to: 
     earlier = legs[..legs.size - 1]
     legs_cross(links, inside, earlier, from, to)
     route_crosses(links, inside, last.route, last.volume, from, to)
-    prove over_exits(links, inside, link => legs_load(legs, link))
-      == over_exits(links, inside, link => legs_load(earlier, link))
-        + over_exits(links, inside, link => route_load(last.route, last.volume, link))
   }
 }
 
@@ -117,12 +114,4 @@ proof fn nothing_beats_the_line(round: Round, inside: [Bool], trades: [Trade]) {
       })
 
   trades_are_counted(round, inside, trades)
-  prove paired_without_exit(round.participants, inside, trades)
-    <= round.participants.sum(one => if needs_no_exit(inside, one) { one.volume } else { 0 })
-  prove over_exits(round.links, inside, link => load(trades, link))
-    <= round.links.sum(link => if leaves(inside, link) and link.limit is some(limit) {
-      limit
-    } else {
-      0
-    })
 }
