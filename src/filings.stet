@@ -4,6 +4,7 @@
 import random
 import ./draft { Draft }
 import ./round { Round }
+import ./rules { is_filed_once }
 import ./trade { Trade }
 import ./waiting { Offer }
 
@@ -23,6 +24,7 @@ const work_budget = 2_000_000
 // no more in number.
 pub fn reduce(round: Round, first: [Trade]) -> List<Trade> {
   claim result.size <= first.size
+  claim if is_filed_once(first) { is_filed_once(result) }
 
   var best = copy first, rng = random.new(seed)
   start = Draft(round)
@@ -59,6 +61,8 @@ fn open_at_random(edit draft: Draft, round: Round, edit rng: random.Rng) {
 
 // Finishes a draft. It gives up if it's clearly going to need more than `to_beat` trades.
 fn pair_largest_first(take draft: Draft, round: Round, to_beat: Size) -> List<Trade>? {
+  claim if result is some(trades) { is_filed_once(trades) }
+
   order = List.filled_by(round.participants.size, who => draft.offer(who)).sorted().reversed()
   for offer in order { _ = finish_in_one(edit draft, offer.who) }
   while draft.largest() is some(offer) {

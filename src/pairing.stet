@@ -1,9 +1,12 @@
 // Finds a workable pairing that delivers as much as possible, with no regard for its filings.
 import ./river { River }
 import ./round { Round, Side }
+import ./rules { is_filed_once }
 import ./trade { Trade }
 
 pub fn first_pairing(round: Round) -> List<Trade> {
+  claim is_filed_once(result)
+
   var river = River(round), left = round.participants.map(one => Int(one.volume))
   var sellers = queues(round, :seller), buyers = queues(round, :buyer), trades = List<Trade>()
   for zone in 0..round.zones.size {

@@ -44,9 +44,13 @@ pub spec fn is_allowed(round: Round, trade: Trade) -> Bool {
     and every leg in trade.legs { is_route(round.links, leg.route, seller.zone, buyer.zone) }
 }
 
+pub spec fn all_allowed(round: Round, trades: [Trade]) -> Bool {
+  every trade in trades { is_allowed(round, trade) }
+}
+
 // Whether the register could accept all of these trades together.
 pub spec fn is_workable(round: Round, trades: [Trade]) -> Bool {
-  (every trade in trades { is_allowed(round, trade) })
+  all_allowed(round, trades)
     and (every who, one in round.participants { paired(trades, who) <= one.volume })
     and (every index, link in round.links {
       if link.limit is some(limit) { load(trades, index) <= limit }
@@ -54,3 +58,12 @@ pub spec fn is_workable(round: Round, trades: [Trade]) -> Bool {
 }
 
 pub spec fn delivered(trades: [Trade]) -> Int { trades.sum(trade => trade.volume) }
+
+// Whether no two trades have both the same seller and the same buyer.
+pub spec fn is_filed_once(trades: [Trade]) -> Bool {
+  every j in 0..trades.size {
+    every i in 0..j {
+      trades[i].seller != trades[j].seller or trades[i].buyer != trades[j].buyer
+    }
+  }
+}

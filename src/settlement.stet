@@ -4,7 +4,7 @@ import ./ceiling
 import ./filings
 import ./pairing
 import ./round { Round }
-import ./rules { delivered, is_workable, paired }
+import ./rules { delivered, is_filed_once, is_workable, paired }
 import ./stranding
 import ./trade { Trade }
 
@@ -27,7 +27,11 @@ pub fn settle(round: Round) -> Settlement {
     if is_workable(round, rival) { delivered(rival) <= delivered(result.trades) }
   }
 
+  // A seller and a buyer are filed only once.
+  claim is_filed_once(result.trades)
+
   // Reducing the filings never adds one.
+  claim result.first_count == pairing.first_pairing(round).size
   claim result.trades.size <= result.first_count
 
   first = pairing.first_pairing(round)

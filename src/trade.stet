@@ -1,4 +1,8 @@
 // What's filed with the register.
+import ./round { Round }
+import ./rules {
+  all_allowed, delivered, is_allowed, is_filed_once, legs_load, load, paired, route_load,
+}
 import ./volume { Volume }
 
 // Part of a trade's volume, and the links that it crosses in order. Within a zone there are none.
@@ -13,19 +17,90 @@ pub fn Trade.new(seller: Size, buyer: Size, take legs: List<Leg>) -> Trade {
 
 // Returns one trade for each pair and one leg for each route, in order of seller and then buyer.
 pub fn combine(trades: [Trade]) -> List<Trade> {
+  claim is_filed_once(result)
+
+  // Nobody's volume changes, and nor does any link's.
+  claim delivered(result) == delivered(trades)
+  claim every who: Int { paired(result, who) == paired(trades, who) }
+  claim every link: Int { load(result, link) == load(trades, link) }
+  claim every round: Round {
+    if all_allowed(round, trades) { all_allowed(round, result) }
+  }
+
   in_order = trades.sorted_by(trade => (trade.seller, trade.buyer))
   var combined = List<Trade>()
-  for same_pair in in_order.chunks_by(trade => (trade.seller, trade.buyer)) {
-    var by_route = Map<List<Size>, Int>()
-    for trade in same_pair {
-      for leg in trade.legs { by_route.get_or_insert(leg.route, 0) += leg.volume }
+  for at, trade in in_order {
+    invariant every j in 0..combined.size {
+      every i in 0..j { is_before(combined[i], combined[j]) }
     }
 
-    legs = by_route.map((route, volume) => Leg { volume, route })
-    combined.push(Trade(same_pair[0].seller, same_pair[0].buyer, legs))
+    invariant combined.size <= at
+    invariant at == 0
+      or (combined.size > 0 and is_same_pair(combined[combined.size - 1], in_order[at - 1]))
+    invariant delivered(combined) == delivered(in_order[..at])
+    invariant every who: Int { paired(combined, who) == paired(in_order[..at], who) }
+    invariant every link: Int { load(combined, link) == load(in_order[..at], link) }
+    invariant every round: Round {
+      if all_allowed(round, trades) { all_allowed(round, combined) }
+    }
+
+    if combined.is_empty() or not is_same_pair(combined[combined.size - 1], trade) {
+      combined.push(Trade(trade.seller, trade.buyer, []))
+    }
+
+    combined[combined.size - 1].absorb(trade)
   }
 
   combined
+}
+
+fn is_same_pair(one: Trade, other: Trade) -> Bool {
+  one.seller == other.seller and one.buyer == other.buyer
+}
+
+spec fn is_before(one: Trade, other: Trade) -> Bool {
+  one.seller < other.seller or (one.seller == other.seller and one.buyer < other.buyer)
+}
+
+fn Trade.absorb(edit self, other: Trade) {
+  proved require is_same_pair(self, other)
+  claim is_same_pair(self, other) and @volume == old @volume + other.volume
+  claim every link: Int {
+    legs_load(@legs, link) == legs_load(old @legs, link) + legs_load(other.legs, link)
+  }
+
+  claim every round: Round {
+    if is_allowed(round, other)
+        and (is_allowed(round, old self) or (old @volume == 0 and (old @legs).is_empty())) {
+      is_allowed(round, self)
+    }
+  }
+
+  @volume += other.volume
+  for at, leg in other.legs {
+    invariant @legs.sum(one => one.volume)
+      == (old @legs).sum(one => one.volume) + other.legs[..at].sum(one => one.volume)
+    invariant every link: Int {
+      legs_load(@legs, link) == legs_load(old @legs, link) + legs_load(other.legs[..at], link)
+    }
+
+    invariant every one in @legs {
+      (any was in old @legs { was.route == one.route })
+        or (any was in other.legs { was.route == one.route })
+    }
+
+    if @legs.find_where(one => one.route == leg.route) is some(same) {
+      prove every link: Int {
+        route_load(leg.route, @legs[same].volume + leg.volume, link)
+          == route_load(leg.route, @legs[same].volume, link)
+            + route_load(leg.route, leg.volume, link)
+      }
+
+      @legs[same].volume += leg.volume
+    } else {
+      @legs.push(leg)
+    }
+  }
 }
 
 test "a pair's trades become one" {
