@@ -1,7 +1,10 @@
 // Reads the results file and the limits file, and refuses anything that would take a guess.
+part proofs/input
+
 import csv
 import unicode
 import ./round { Link, Participant, Round, Side }
+import ./rules { is_sound }
 import ./volume { Volume }
 
 pub type Source = results | limits
@@ -12,27 +15,49 @@ pub data Invalid { source: Source, message: Text }
 data Mistake { message: Text }
 
 // `key` is the same for two spellings that differ only in case or in the spaces around them.
-data Name { key: Text, text: Text }
+type Name { key: Text, text: Text }
+  claim key_of(@text) == @key
+
 data ResultRow { participant: Name, zone: Name, side: Side, volume: Volume }
 data LimitRow { from: Name, to: Name, limit: Volume? }
 
 // One row's cells, in the order that their columns were asked for.
 data Row { line: Int, cells: List<Text> }
 
+const result_columns: [Str] = ["participant", "zone", "side", "volume"]
+const limit_columns: [Str] = ["from", "to", "limit"]
+
 // The round has everything in order of its name, so the order of the rows changes nothing.
 pub fn parse(results_text: Str, limits_text: Str) -> Round {
-  results = parse_results(results_text) catch e {
+  claim if succeeds { is_sound(result) }
+
+  // The round has just what the rows say. Splitting a file into rows is only tested.
+  claim if succeeds { has_results(result, read_rows(results_text, result_columns)) }
+  claim if succeeds { has_limits(result, read_rows(limits_text, limit_columns)) }
+
+  // No participant, zone or link is there twice, however it was spelled.
+  claim if succeeds { has_no_repeats(result) }
+
+  results = parse_results(read_rows(results_text, result_columns)) catch e {
     fail Invalid { source: :results, message: e.message }
   }
 
-  limits = parse_limits(limits_text) catch e {
+  limits = parse_limits(read_rows(limits_text, limit_columns)) catch e {
     fail Invalid { source: :limits, message: e.message }
   }
 
-  var zones = results.map(row => row.zone) + limits.flat_map(row => [row.from, row.to])
-  zones.sort_by(zone => zone.key[..])
-  zones.dedup_by(zone => zone.key[..])
+  round = assemble(results, limits)
+  proof results_carry_over(round, results, read_rows(results_text, result_columns))
+  proof limits_carry_over(round, limits, read_rows(limits_text, limit_columns))
+  round
+}
 
+fn assemble(results: [ResultRow], limits: [LimitRow]) -> Round {
+  claim if is_balanced(results) { is_sound(result) }
+  claim keeps_results(result, results) and keeps_limits(result, limits)
+  claim if has_distinct_names(results) and has_distinct_ends(limits) { has_no_repeats(result) }
+
+  zones = zone_names(results, limits)
   participants = results.map(row => Participant {
     name: row.participant.text,
     zone: position(zones, row.zone),
@@ -46,16 +71,128 @@ pub fn parse(results_text: Str, limits_text: Str) -> Round {
     limit: row.limit,
   })
 
-  Round { zones: zones.map(zone => zone.text), participants, links }
+  round = Round { zones: zones.map(zone => zone.text), participants, links }
+  prove every i, row in results { is_zone(round, round.participants[i].zone, row.zone.text) }
+  prove every i, row in limits {
+    is_zone(round, round.links[i].from, row.from.text)
+      and is_zone(round, round.links[i].to, row.to.text)
+  }
+
+  prove every i, row in limits {
+    zones[round.links[i].from].key == row.from.key and zones[round.links[i].to].key == row.to.key
+  }
+
+  prove every i, row in results { key_of(round.participants[i].name) == row.participant.key }
+  round
+}
+
+// Whether there's a participant for each row, and a row for each participant.
+spec fn has_results(round: Round, rows: [Row]) -> Bool {
+  round.participants.size == rows.size
+    and (every row in rows {
+      any one in round.participants { is_participant(round, one, row.cells) }
+    })
+    and (every one in round.participants {
+      any row in rows { is_participant(round, one, row.cells) }
+    })
+}
+
+spec fn is_participant(round: Round, one: Participant, cells: [Text]) -> Bool {
+  cells.size == 4
+    and one.name == cells[0]
+    and is_zone(round, one.zone, cells[1])
+    and is_side(one.side, cells[2])
+    and volume.parse(cells[3]) == one.volume
+}
+
+spec fn is_side(side: Side, cell: Str) -> Bool {
+  word = cell.lower_ascii()
+  if side == :seller { word == "sold" or word == "sell" } else { word == "bought" or word == "buy" }
+}
+
+// Whether there's a link for each row, and a row for each link.
+spec fn has_limits(round: Round, rows: [Row]) -> Bool {
+  round.links.size == rows.size
+    and (every row in rows {
+      any link in round.links { is_link(round, link, row.cells) }
+    })
+    and (every link in round.links {
+      any row in rows { is_link(round, link, row.cells) }
+    })
+}
+
+spec fn is_link(round: Round, link: Link, cells: [Text]) -> Bool {
+  cells.size == 3
+    and is_zone(round, link.from, cells[0])
+    and is_zone(round, link.to, cells[1])
+    and is_limit(link.limit, cells[2])
+}
+
+spec fn is_limit(limit: Volume?, cell: Str) -> Bool {
+  if limit is none { cell.equals_no_case_ascii("unlimited") } else { volume.parse(cell) == limit }
+}
+
+spec fn is_zone(round: Round, zone: Size, cell: Str) -> Bool {
+  zone < round.zones.size and is_same_name(round.zones[zone], cell)
+}
+
+spec fn is_same_name(one: Str, other: Str) -> Bool {
+  key_of(one) is not none and key_of(one) == key_of(other)
+}
+
+// To a proof, this is none if the call runs out of memory.
+fn key_of(name: Str) -> Text? { unicode.name_key(name) }
+
+spec fn has_no_repeats(round: Round) -> Bool {
+  Round { zones, participants, links } = round
+  (every j in 0..zones.size {
+    every i in 0..j { not is_same_name(zones[i], zones[j]) }
+  })
+    and (every j in 0..participants.size {
+      every i in 0..j { not is_same_name(participants[i].name, participants[j].name) }
+    })
+    and (every j in 0..links.size {
+      every i in 0..j { links[i].from != links[j].from or links[i].to != links[j].to }
+    })
+}
+
+// Each zone that either file names, once and in order.
+fn zone_names(results: [ResultRow], limits: [LimitRow]) -> List<Name> {
+  claim is_in_order(result)
+  claim every row in results { has_name(result, row.zone) }
+  claim every row in limits { has_name(result, row.from) and has_name(result, row.to) }
+
+  var zones = results.map(row => row.zone) + limits.flat_map(row => [row.from, row.to])
+  prove every row in results { zones.has(row.zone) }
+  prove every row in limits { zones.has(row.from) and zones.has(row.to) }
+  spec named = zones
+  zones.sort_by(zone => zone.key[..])
+  spec sorted = zones
+  prove every name in named { sorted.has(name) }
+  zones.dedup_by(zone => zone.key[..])
+  prove every name in sorted { has_name(zones, name) }
+  zones
 }
 
 fn position(sorted_names: [Name], name: Name) -> Size {
+  claim if is_in_order(sorted_names) and has_name(sorted_names, name) {
+    result < sorted_names.size and sorted_names[result].key == name.key
+  }
+
   sorted_names.partition_point(other => other.key < name.key)
 }
 
-fn parse_results(text: Str) -> List<ResultRow> {
+fn parse_results(rows: [Row]) -> List<ResultRow> {
+  proved require every row in rows { row.cells.size == 4 }
+  claim if succeeds { are_result_rows(result, rows) }
+  claim if succeeds { has_distinct_names(result) and is_balanced(result) }
+
   var results = List<ResultRow>(), lines = Map<Text, Int>()
-  for row in read_rows(text, ["participant", "zone", "side", "volume"]) {
+  for at, row in rows {
+    invariant results.size == at and every i in 0..at { is_result_row(results[i], rows[i].cells) }
+    invariant every one in results { lines.has(one.participant.key) }
+    invariant has_distinct_names(results)
+
     participant = row.name(0, "participant")
     if lines.get(participant.key) is some(earlier) {
       fail row.mistake("{participant.text} already has a result, on line {earlier}")
@@ -85,8 +222,13 @@ fn parse_side(text: Str) -> Side? {
 
 // Once the whole round's volumes add up without overflow, so does any part of them.
 fn check_balance(results: [ResultRow]) {
+  claim succeeds == is_balanced(results)
+
   var total = 0, sold = 0
-  for result in results {
+  for at, result in results {
+    invariant sold == side_total(results[..at], :seller)
+    invariant total == sold + side_total(results[..at], :buyer)
+
     total = total.checked_add(result.volume)
       else fail Mistake { message: "the volumes add up to more than about 9 trillion" }
     if result.side == :seller { sold += result.volume }
@@ -99,9 +241,16 @@ fn check_balance(results: [ResultRow]) {
   }
 }
 
-fn parse_limits(text: Str) -> List<LimitRow> {
+fn parse_limits(rows: [Row]) -> List<LimitRow> {
+  proved require every row in rows { row.cells.size == 3 }
+  claim if succeeds { are_limit_rows(result, rows) and has_distinct_ends(result) }
+
   var limits = List<LimitRow>(), lines = Map<(Text, Text), Int>()
-  for row in read_rows(text, ["from", "to", "limit"]) {
+  for at, row in rows {
+    invariant limits.size == at and every i in 0..at { is_limit_row(limits[i], rows[i].cells) }
+    invariant every one in limits { lines.has((one.from.key, one.to.key)) }
+    invariant has_distinct_ends(limits)
+
     from = row.name(0, "from zone")
     to = row.name(1, "to zone")
     if from.key == to.key { fail row.mistake("a link must join two different zones") }
@@ -119,6 +268,10 @@ fn parse_limits(text: Str) -> List<LimitRow> {
 
 // Skips the rows that are blank in all of these columns, as a spreadsheet's often are.
 fn read_rows(text: Str, columns: [Str]) -> List<Row> {
+  claim if succeeds {
+    every row in result { row.cells.size == columns.size }
+  }
+
   var rows = List<Row>()
   {
     var reader = csv.named_reader(text, ',')

@@ -1,3 +1,6 @@
+import random
+import ./samples { Sketch }
+
 const results_header = "participant,zone,side,volume\n"
 const limits_header = "from,to,limit\n"
 
@@ -54,4 +57,45 @@ test "mistakes in the limits are refused" {
     source: :limits,
     message: "there's no from column (the header needs from,to,limit)",
   }
+}
+
+test "a round may add up to as much as an Int holds, and no more" {
+  most = "4611686018427.387903"
+  expect refusal("Ann,A,sold,{most}\nBo,A,bought,{most}") == "accepted"
+  expect refusal("Ann,A,sold,4611686018427.387904\nBo,A,bought,4611686018427.387904")
+    == "results: the volumes add up to more than about 9 trillion"
+}
+
+// Writes a table with its rows and columns in any order, among blank rows and an extra column.
+fn untidy_file(header: List<Text>, rows: List<List<Text>>, edit rng: random.Rng) -> Text {
+  var lines = rows.map(row => row + ["x"]) + List.filled(2, List.filled(header.size + 1, ""))
+  var order = List.filled_by(header.size + 1, at => at)
+  rng.shuffle(edit lines)
+  rng.shuffle(edit order)
+  lines.insert(0, header + ["note"])
+  lines.map(line => order.map(at => "\" {line[at]} \"").join(",") + "\r\n").join("")
+}
+
+// A round's rows, as tidy files would have them.
+fn rows_of(round: Round) -> (List<List<Text>>, List<List<Text>>) {
+  results = round.participants.map(one => {
+    cells: List<Text> = [one.name, round.zones[one.zone], one.side.verb, volume.show(one.volume)]
+    cells
+  })
+
+  limits = round.links.map(link => {
+    limit = link.limit.map(most => volume.show(most)) else "unlimited"
+    cells: List<Text> = [round.zones[link.from], round.zones[link.to], limit]
+    cells
+  })
+
+  (results.sorted(), limits.sorted())
+}
+
+test "every row of an untidy file is read" (sketch: Sketch, seed: Int) {
+  var rng = random.new(seed)
+  (results, limits) = rows_of(sketch.round())
+  results_text = untidy_file(["Participant", "ZONE", "side", "volume"], results, edit rng)
+  limits_text = untidy_file(["from", "To", "limit"], limits, edit rng)
+  expect rows_of(parse(results_text, limits_text)) == (results, limits)
 }

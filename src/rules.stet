@@ -1,6 +1,19 @@
 // The rules in NOTES.md, in the terms that claims use. None of this runs.
-import ./round { Link, Round }
+import ./round { Link, Round, Side }
 import ./trade { Leg, Trade }
+
+// Whether every zone that a round refers to exists, and its pool balances and fits in an Int.
+pub spec fn is_sound(round: Round) -> Bool {
+  (every one in round.participants { one.zone < round.zones.size })
+    and (every link in round.links { link.from < round.zones.size and link.to < round.zones.size })
+    and pooled(round, :seller) == pooled(round, :buyer)
+    and pooled(round, :seller) + pooled(round, :buyer) <= Int.max_value()
+}
+
+// What all the participants on one side sold or bought.
+pub spec fn pooled(round: Round, side: Side) -> Int {
+  round.participants.sum(one => if one.side == side { one.volume } else { 0 })
+}
 
 // The volume of a participant's trades.
 pub spec fn paired(trades: [Trade], who: Int) -> Int {
