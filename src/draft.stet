@@ -2,6 +2,7 @@
 // finished so that it delivers as much as possible.
 import ./river { Course, River }
 import ./round { Round, Side }
+import ./rules { is_sound }
 import ./trade { Leg, Trade }
 import ./waiting { Offer, Waiting }
 
@@ -14,6 +15,8 @@ pub type Draft {
 }
 
 pub fn Draft.new(round: Round) -> Draft {
+  proved require is_sound(round)
+
   var draft = Draft { river: River(round), offers: [], sides: [], waiting: [Waiting(), Waiting()] }
   for who, one in round.participants {
     draft.offers.push(Offer { volume: 0, zone: one.zone, who })

@@ -4,7 +4,7 @@
 import random
 import ./draft { Draft }
 import ./round { Round }
-import ./rules { is_filed_once }
+import ./rules { is_filed_once, is_sound }
 import ./trade { Trade }
 import ./waiting { Offer }
 
@@ -23,6 +23,7 @@ const work_budget = 2_000_000
 // Returns trades that deliver as much as `first`, which has to be the most possible, and that are
 // no more in number.
 pub fn reduce(round: Round, first: [Trade]) -> List<Trade> {
+  proved require is_sound(round)
   claim result.size <= first.size
   claim if is_filed_once(first) { is_filed_once(result) }
 

@@ -1,4 +1,5 @@
 // A flow from a source to a sink, along one-way edges that each have a capacity.
+part proofs/flow
 
 pub const source = 0
 pub const sink = 1
@@ -13,36 +14,111 @@ pub type Network {
   pub readonly edges: List<Edge>,
   steps_from: List<List<Step>>,  // by node
 }
+  claim is_wired(@edges, @steps_from)
 
 // Returns a network that carries as much as it can.
 pub fn Network.new(node_count: Size, take edges: List<Edge>) -> Network {
+  proved require node_count > sink and every edge in edges { is_unused(edge, node_count) }
+  claim result.node_count() == node_count and has_same_capacities(result.edges, old edges)
+  claim is_flow(result.edges)
+
+  // Some line between the source and the sink has no room for more.
+  claim total(result.edges) == Int.max_value() or any inside: List<Bool> {
+    separates(inside, source, sink) and exit_capacity(old edges, inside) == total(result.edges)
+  }
+
+  claim never panics
+  claim terminates
+
   var steps_from = List.filled(node_count, List<Step>())
   for index, edge in edges {
+    invariant steps_from.size == node_count and is_wired(edges[..index], steps_from)
+
     steps_from[edge.from].push(Step { edge: index, is_forward: true })
     steps_from[edge.to].push(Step { edge: index, is_forward: false })
   }
 
   var network = Network { edges, steps_from }
-  _ = network.push(source, sink, Int.max_value())
+  prove every inside: List<Bool> { outflow(network.edges, inside) == 0 }
+  sent = network.push(source, sink, Int.max_value())
+  prove total(network.edges) == sent
+  prove every inside: List<Bool> {
+    if is_full(network.edges, inside) {
+      exit_capacity(old edges, inside) == outflow(network.edges, inside)
+    }
+  } by {
+    full_line_is_tight(network.edges, old edges, inside)
+  }
+
   network
 }
 
 // Sends up to `wanted` more between two nodes, and returns how much it sent. Where earlier flow is
 // in the way, a backward step undoes it and the rest of the path finds it another outlet.
 fn Network.push(edit self, from: Size, to: Size, wanted: Int) -> Int {
+  claim @node_count() == (old self).node_count() and has_same_capacities(@edges, old @edges)
+  claim 0 <= result <= max(wanted, 0)
+  claim if is_within_capacity(old @edges) { is_within_capacity(@edges) }
+  claim every inside: List<Bool> {
+    outflow(@edges, inside) == outflow(old @edges, inside) + crossing(inside, from, to, result)
+  }
+
+  claim if is_within_capacity(old @edges) and result < wanted {
+    any inside: List<Bool> { separates(inside, from, to) and is_full(@edges, inside) }
+  }
+
   var sent = 0
   while sent < wanted {
+    invariant @node_count() == (old self).node_count() and has_same_capacities(@edges, old @edges)
+    invariant 0 <= sent <= max(wanted, 0)
+    invariant if is_within_capacity(old @edges) { is_within_capacity(@edges) }
+    invariant every inside: List<Bool> {
+      outflow(@edges, inside) == outflow(old @edges, inside) + crossing(inside, from, to, sent)
+    }
+
+    decreases wanted - sent
+
     steps = @search(from, to, step => @room(step) > 0) else break
     var amount = wanted - sent
     for step in steps { amount = min(amount, @room(step)) }
-    for step in steps {
-      @edges[step.edge].flow += if step.is_forward { amount } else { -amount }
+    prove 0 < amount <= wanted - sent and every step in steps { amount <= @room(step) }
+    prove every inside: List<Bool> {
+      moved(@edges, steps, inside, amount) == crossing(inside, from, to, amount)
+    } by {
+      walk_crosses(@edges, steps, from, to, inside, amount)
     }
 
+    @advance(steps, amount)
     sent += amount
   }
 
   sent
+}
+
+// Sends `amount` along each step.
+fn Network.advance(edit self, steps: [Step], amount: Int) {
+  proved require amount >= 0 and has_room(@edges, steps, amount)
+  claim @node_count() == (old self).node_count() and has_same_capacities(@edges, old @edges)
+  claim if is_within_capacity(old @edges) { is_within_capacity(@edges) }
+  claim every inside: List<Bool> {
+    outflow(@edges, inside)
+      == outflow(old @edges, inside) + moved(old @edges, steps, inside, amount)
+  }
+
+  for at, step in steps {
+    invariant @steps_from == old @steps_from and has_same_capacities(@edges, old @edges)
+    invariant every later in at..steps.size {
+      @edges[steps[later].edge] == (old @edges)[steps[later].edge]
+    }
+
+    invariant if is_within_capacity(old @edges) { is_within_capacity(@edges) }
+    invariant every inside: List<Bool> {
+      outflow(@edges, inside)
+        == outflow(old @edges, inside) + moved(old @edges, steps[..at], inside, amount)
+    }
+
+    @edges[step.edge].flow += if step.is_forward { amount } else { -amount }
+  }
 }
 
 fn Network.room(self, step: Step) -> Int {
@@ -52,18 +128,68 @@ fn Network.room(self, step: Step) -> Int {
 
 // Returns the edges of a shortest path that only takes the edges whose numbers pass `may_use`.
 pub fn Network.path(self, from: Size, to: Size, may_use: fn(Size) -> Bool) -> List<Size>? {
+  claim if result is some(path) {
+    is_path(@edges, path, from, to) and every index in path { may_use(index) }
+  }
+
+  claim if result is none {
+    any inside: List<Bool> {
+      separates(inside, from, to) and every index, edge in @edges {
+        if separates(inside, edge.from, edge.to) { not may_use(index) }
+      }
+    }
+  }
+
   steps = try @search(from, to, step => step.is_forward and may_use(step.edge))
   steps.map(step => step.edge)
 }
 
 // A breadth-first search.
 fn Network.search(self, from: Size, to: Size, may_take: fn(Step) -> Bool) -> List<Step>? {
+  require from < @steps_from.size and to < @steps_from.size
+  claim if result is some(steps) {
+    is_walk(@edges, steps, from, to)
+      and takes_no_edge_twice(steps)
+      and every step in steps { may_take(step) }
+  }
+
+  // If there's no way, then some line between the two nodes has no step out.
+  claim if result is none {
+    any inside: List<Bool> {
+      separates(inside, from, to) and is_closed(@edges, inside, may_take)
+    }
+  }
+
   if from == to { return [] }
   var arrivals = List<Step?>.filled(@steps_from.size, none), queue: List<Size> = [from], next = 0
+  spec var places = arrivals.map(_ => 0)
   while next < queue.size and arrivals[to] is none {
-    for step in @steps_from[queue[next]] {
+    invariant 0 <= next <= queue.size and arrivals.size == @steps_from.size
+    invariant is_queued(arrivals, from, queue, places)
+    invariant is_tree(@edges, arrivals, from, places, may_take)
+    invariant every done in 0..next {
+      is_explored(@edges, @steps_from[queue[done]], arrivals, from, may_take)
+    }
+
+    invariant queue.size + arrivals.count(step => step is none) == arrivals.size + 1
+    decreases arrivals.size + 1 - next
+
+    current = queue[next]
+    for at, step in @steps_from[current] {
+      invariant next < queue.size and arrivals.size == @steps_from.size
+      invariant is_queued(arrivals, from, queue, places)
+      invariant is_tree(@edges, arrivals, from, places, may_take)
+      invariant every done in 0..next {
+        is_explored(@edges, @steps_from[queue[done]], arrivals, from, may_take)
+      }
+
+      invariant queue[next] == current
+        and is_explored(@edges, @steps_from[current][..at], arrivals, from, may_take)
+      invariant queue.size + arrivals.count(step => step is none) == arrivals.size + 1
+
       (_, node) = @ends(step)
       if node != from and arrivals[node] is none and may_take(step) {
+        spec places = places.with_item_at(node, queue.size)
         arrivals[node] = step
         queue.push(node)
       }
@@ -72,8 +198,31 @@ fn Network.search(self, from: Size, to: Size, may_take: fn(Step) -> Bool) -> Lis
     next += 1
   }
 
+  if arrivals[to] is none {
+    spec inside = range_list(0, arrivals.size).map(node => is_seen(arrivals, from, node))
+    prove every node in 0..arrivals.size {
+      if is_seen(arrivals, from, node) {
+        is_explored(@edges, @steps_from[node], arrivals, from, may_take)
+      }
+    }
+
+    prove separates(inside, from, to) and is_closed(@edges, inside, may_take)
+    return none
+  }
+
   var steps = List<Step>(), node = to
   while node != from {
+    invariant node < arrivals.size and is_seen(arrivals, from, node)
+    invariant is_walk(@edges, steps.reversed(), node, to) and takes_no_edge_twice(steps)
+    invariant every step in steps {
+      step.edge < @edges.size
+        and may_take(step)
+        and places[@edges[step.edge].from] >= places[node]
+        and places[@edges[step.edge].to] >= places[node]
+    }
+
+    decreases places[node]
+
     step = try arrivals[node]
     steps.push(step)
     node = @ends(step).0

@@ -1,10 +1,11 @@
 // Finds a workable pairing that delivers as much as possible, with no regard for its filings.
 import ./river { River }
 import ./round { Round, Side }
-import ./rules { is_filed_once }
+import ./rules { is_filed_once, is_sound }
 import ./trade { Trade }
 
 pub fn first_pairing(round: Round) -> List<Trade> {
+  proved require is_sound(round)
   claim is_filed_once(result)
 
   var river = River(round), left = round.participants.map(one => Int(one.volume))

@@ -3,6 +3,7 @@
 // delivered, so trades that are booked out of it can't strand anything needlessly.
 import ./flow { Edge, Network }
 import ./round { Round, Side }
+import ./rules { is_sound }
 import ./trade { Leg }
 
 // The network's edges are the round's links, then an edge from the source to each zone for what it
@@ -15,6 +16,8 @@ pub data Course { from: Size, to: Size, route: List<Size> }
 fn node(zone: Size) -> Size { zone + 2 }
 
 pub fn River.new(round: Round) -> River {
+  proved require is_sound(round)
+
   var edges = round.links.map(link => Edge {
     from: node(link.from),
     to: node(link.to),

@@ -25,6 +25,14 @@ pub fn Round.total(self, side: Side) -> Int {
 
 // The same, for each zone.
 pub fn Round.zone_totals(self, side: Side) -> List<Int> {
+  claim result.size == @zones.size and every zone, total in result {
+    total == @participants.sum(one => if one.side == side and one.zone == zone {
+      one.volume
+    } else {
+      0
+    })
+  }
+
   var totals = List.filled(@zones.size, 0)
   for one in @participants {
     if one.side == side { totals[one.zone] += one.volume }

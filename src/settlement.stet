@@ -4,7 +4,7 @@ import ./ceiling
 import ./filings
 import ./pairing
 import ./round { Round }
-import ./rules { delivered, is_filed_once, is_workable, paired }
+import ./rules { delivered, is_filed_once, is_sound, is_workable, paired }
 import ./stranding
 import ./trade { Trade }
 
@@ -12,6 +12,8 @@ import ./trade { Trade }
 pub data Settlement { trades: List<Trade>, tally: Tally, first_count: Size }
 
 pub fn settle(round: Round) -> Settlement {
+  proved require is_sound(round)
+
   // No trade uses a forbidden direction, and combined trades never exceed a link's limit.
   claim is_workable(round, result.trades)
 

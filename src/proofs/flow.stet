@@ -1,0 +1,208 @@
+// The terms of flow's claims. Most are about a line that's drawn around some of the nodes, which
+// `inside` flags. What goes from one node to another crosses each line between them once, in net.
+part of flow
+
+pub spec fn Network.node_count(self) -> Int { @steps_from.size }
+
+pub spec fn is_inside(inside: [Bool], node: Int) -> Bool {
+  0 <= node < inside.size and inside[node]
+}
+
+pub spec fn separates(inside: [Bool], from: Int, to: Int) -> Bool {
+  is_inside(inside, from) and not is_inside(inside, to)
+}
+
+// What leaves the line when `amount` goes from one node to another. It's negative if it enters.
+pub spec fn crossing(inside: [Bool], from: Int, to: Int, amount: Int) -> Int {
+  (if is_inside(inside, from) { amount } else { 0 })
+    - (if is_inside(inside, to) { amount } else { 0 })
+}
+
+pub spec fn outflow(edges: [Edge], inside: [Bool]) -> Int {
+  edges.sum(edge => crossing(inside, edge.from, edge.to, edge.flow))
+}
+
+// What leaves the source.
+pub spec fn total(edges: [Edge]) -> Int { outflow(edges, [true]) }
+
+pub spec fn is_within_capacity(edges: [Edge]) -> Bool {
+  every edge in edges { 0 <= edge.flow <= edge.capacity and edge.reserved == 0 }
+}
+
+// Whether all that leaves the source reaches the sink, and no edge is overfull.
+pub spec fn is_flow(edges: [Edge]) -> Bool {
+  is_within_capacity(edges) and every inside: List<Bool> {
+    outflow(edges, inside) == crossing(inside, source, sink, total(edges))
+  }
+}
+
+pub spec fn exit_capacity(edges: [Edge], inside: [Bool]) -> Int {
+  edges.sum(edge => if separates(inside, edge.from, edge.to) { edge.capacity } else { 0 })
+}
+
+// Whether every edge out is full, and every edge in is empty.
+spec fn is_full(edges: [Edge], inside: [Bool]) -> Bool {
+  every edge in edges {
+    (not separates(inside, edge.from, edge.to) or edge.flow == edge.capacity)
+      and (not separates(inside, edge.to, edge.from) or edge.flow == 0)
+  }
+}
+
+pub spec fn is_unused(edge: Edge, node_count: Int) -> Bool {
+  edge.from < node_count
+    and edge.to < node_count
+    and edge.capacity >= 0
+    and edge.flow == 0
+    and edge.reserved == 0
+}
+
+pub spec fn has_same_ends(edges: [Edge], others: [Edge]) -> Bool {
+  edges.size == others.size and every index, edge in edges {
+    edge.from == others[index].from and edge.to == others[index].to
+  }
+}
+
+pub spec fn has_same_capacities(edges: [Edge], others: [Edge]) -> Bool {
+  has_same_ends(edges, others)
+    and every index, edge in edges { edge.capacity == others[index].capacity }
+}
+
+proof fn full_line_is_tight(edges: [Edge], others: [Edge], inside: [Bool]) {
+  require has_same_capacities(edges, others), is_full(edges, inside)
+  claim exit_capacity(others, inside) == outflow(edges, inside)
+}
+
+// Whether these edges lead from one node to another, with none of them taken twice.
+pub spec fn is_path(edges: [Edge], path: [Size], from: Int, to: Int) -> Bool {
+  (every index in path { index < edges.size })
+    and (if path.is_empty() {
+      from == to
+    } else {
+      edges[path[0]].from == from and edges[path[path.size - 1]].to == to
+    })
+    and (every at in 1..path.size { edges[path[at - 1]].to == edges[path[at]].from })
+    and (every j in 0..path.size {
+      every i in 0..j { path[i] != path[j] }
+    })
+}
+
+spec fn start(edges: [Edge], step: Step) -> Int {
+  edge = edges.get(step.edge) else return -1
+  if step.is_forward { edge.from } else { edge.to }
+}
+
+spec fn end(edges: [Edge], step: Step) -> Int {
+  edge = edges.get(step.edge) else return -1
+  if step.is_forward { edge.to } else { edge.from }
+}
+
+// Whether each node lists all the steps that start there, and no others.
+spec fn is_wired(edges: [Edge], steps_from: [List<Step>]) -> Bool {
+  (every node, steps in steps_from {
+    every step in steps { start(edges, step) == node }
+  })
+    and every index, edge in edges {
+      edge.from < steps_from.size
+        and edge.to < steps_from.size
+        and (any step in steps_from[edge.from] { step.edge == index and step.is_forward })
+        and (any step in steps_from[edge.to] { step.edge == index and not step.is_forward })
+    }
+}
+
+spec fn is_walk(edges: [Edge], steps: [Step], from: Int, to: Int) -> Bool {
+  (every step in steps { step.edge < edges.size })
+    and (if steps.is_empty() {
+      from == to
+    } else {
+      start(edges, steps[0]) == from and end(edges, steps[steps.size - 1]) == to
+    })
+    and (every at in 1..steps.size { end(edges, steps[at - 1]) == start(edges, steps[at]) })
+}
+
+spec fn takes_no_edge_twice(steps: [Step]) -> Bool {
+  every j in 0..steps.size {
+    every i in 0..j { steps[i].edge != steps[j].edge }
+  }
+}
+
+spec fn has_room(edges: [Edge], steps: [Step], amount: Int) -> Bool {
+  takes_no_edge_twice(steps) and every step in steps {
+    edges.get(step.edge) is some(edge)
+      and amount
+        <= if step.is_forward { edge.capacity - edge.flow } else { edge.flow - edge.reserved }
+  }
+}
+
+// What leaves the line when `amount` goes along each step.
+spec fn moved(edges: [Edge], steps: [Step], inside: [Bool], amount: Int) -> Int {
+  steps.sum(step => crossing(inside, start(edges, step), end(edges, step), amount))
+}
+
+proof fn walk_crosses(
+  edges: [Edge],
+  steps: [Step],
+  from: Int,
+  to: Int,
+  inside: [Bool],
+  amount: Int,
+) {
+  require is_walk(edges, steps, from, to)
+  claim moved(edges, steps, inside, amount) == crossing(inside, from, to, amount)
+
+  if steps.last() is some(last) {
+    walk_crosses(edges, steps[..steps.size - 1], from, start(edges, last), inside, amount)
+  }
+}
+
+// Whether no step that may be taken leaves the line.
+spec fn is_closed(edges: [Edge], inside: [Bool], may_take: fn(Step) -> Bool) -> Bool {
+  every index, edge in edges {
+    (not separates(inside, edge.from, edge.to)
+        or not may_take(Step { edge: index, is_forward: true }))
+      and (not separates(inside, edge.to, edge.from)
+        or not may_take(Step { edge: index, is_forward: false }))
+  }
+}
+
+spec fn is_seen(arrivals: [Step?], from: Int, node: Int) -> Bool {
+  0 <= node < arrivals.size and (node == from or arrivals[node] is not none)
+}
+
+// Whether the queue has just the nodes that have been seen. `places` says where each one is.
+spec fn is_queued(arrivals: [Step?], from: Int, queue: [Size], places: [Int]) -> Bool {
+  places.size == arrivals.size
+    and (every at, node in queue { is_seen(arrivals, from, node) and places[node] == at })
+    and (every node, place in places {
+      if is_seen(arrivals, from, node) { 0 <= place < queue.size and queue[place] == node }
+    })
+}
+
+// Whether each node was reached by a step from one that was queued earlier.
+spec fn is_tree(
+  edges: [Edge],
+  arrivals: [Step?],
+  from: Int,
+  places: [Int],
+  may_take: fn(Step) -> Bool,
+) -> Bool {
+  places.size == arrivals.size and every node, arrival in arrivals {
+    if arrival is some(step) {
+      end(edges, step) == node
+        and may_take(step)
+        and is_seen(arrivals, from, start(edges, step))
+        and places[start(edges, step)] < places[node]
+    }
+  }
+}
+
+spec fn is_explored(
+  edges: [Edge],
+  steps: [Step],
+  arrivals: [Step?],
+  from: Int,
+  may_take: fn(Step) -> Bool,
+) -> Bool {
+  every step in steps {
+    if may_take(step) { is_seen(arrivals, from, end(edges, step)) }
+  }
+}
