@@ -32,13 +32,13 @@ pub fn ceiling(round: Round, inside: [Bool]) -> Int? {
   uncrossed + crossing
 }
 
-fn is_inside(inside: [Bool], zone: Size) -> Bool { zone < inside.size and inside[zone] }
+pub fn is_inside(inside: [Bool], zone: Size) -> Bool { zone < inside.size and inside[zone] }
 
-fn leaves(inside: [Bool], link: Link) -> Bool {
+pub fn leaves(inside: [Bool], link: Link) -> Bool {
   is_inside(inside, link.from) and not is_inside(inside, link.to)
 }
 
 // Whether this is a seller outside the line, or a buyer inside it.
-fn needs_no_exit(inside: [Bool], one: Participant) -> Bool {
+pub fn needs_no_exit(inside: [Bool], one: Participant) -> Bool {
   is_inside(inside, one.zone) == (one.side == :buyer)
 }

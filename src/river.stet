@@ -1,10 +1,13 @@
 // The volume that's still to be paired, as a flow between zones. Participants in one zone have the
 // same links, so the flow only needs each zone's totals. It's always the most that can be
 // delivered, so trades that are booked out of it can't strand anything needlessly.
+part proofs/river
+
+import ./ceiling
 import ./flow { Edge, Network }
-import ./round { Round, Side }
-import ./rules { is_sound }
-import ./trade { Leg }
+import ./round { Link, Participant, Round, Side }
+import ./rules { delivered, is_route, is_sound, is_workable, pooled, route_load, zone_total }
+import ./trade { Leg, Trade }
 
 // The network's edges are the round's links, then an edge from the source to each zone for what it
 // sold, and then an edge from each zone to the sink for what it bought.
@@ -17,6 +20,24 @@ fn node(zone: Size) -> Size { zone + 2 }
 
 pub fn River.new(round: Round) -> River {
   proved require is_sound(round)
+  claim result.is_of(round) and 0 <= result.total() <= pooled(round, :seller)
+  claim every index, link in round.links {
+    result.spare(index) == (link.limit else Int.max_value())
+  }
+
+  claim every side: Side {
+    every zone in 0..round.zones.size {
+      result.unbooked(side, zone) == zone_total(round, side, zone)
+    }
+  }
+
+  // No pairing could deliver more than it carries.
+  claim every rival: List<Trade> {
+    if is_workable(round, rival) { delivered(rival) <= result.total() }
+  }
+
+  claim never panics
+  claim terminates
 
   var edges = round.links.map(link => Edge {
     from: node(link.from),
@@ -25,15 +46,33 @@ pub fn River.new(round: Round) -> River {
   })
 
   for zone, sold in round.zone_totals(:seller) {
+    invariant edges.size == round.links.size + zone and is_new(round, edges)
+
     edges.push(Edge { from: flow.source, to: node(zone), capacity: sold })
   }
 
   for zone, bought in round.zone_totals(:buyer) {
+    invariant edges.size == round.links.size + round.zones.size + zone and is_new(round, edges)
+
     edges.push(Edge { from: node(zone), to: flow.sink, capacity: bought })
   }
 
   zone_count = round.zones.size
-  River { network: Network(node(zone_count), edges), link_count: round.links.size, zone_count }
+  spec unused = edges
+  network = Network(node(zone_count), edges)
+  proof total_is_sold(round, unused, network.edges)
+  prove every inside: List<Bool> {
+    if flow.separates(inside, flow.source, flow.sink)
+        and flow.exit_capacity(unused, inside) < Int.max_value() {
+      every rival: List<Trade> {
+        if is_workable(round, rival) { delivered(rival) <= flow.exit_capacity(unused, inside) }
+      }
+    }
+  } by {
+    nothing_beats_the_cut(round, unused, inside)
+  }
+
+  River { network, link_count: round.links.size, zone_count }
 }
 
 // The edge that holds the total for one side of a zone.

@@ -1,5 +1,6 @@
 // One round of the exchange: its pooled results, and the river that has to deliver them. Zones,
 // participants and links are referred to by their positions in the Round's lists.
+import ./rules { pooled, zone_total }
 import ./volume { Volume }
 
 pub table Side | verb: Str {
@@ -25,16 +26,23 @@ pub fn Round.total(self, side: Side) -> Int {
 
 // The same, for each zone.
 pub fn Round.zone_totals(self, side: Side) -> List<Int> {
-  claim result.size == @zones.size and every zone, total in result {
-    total == @participants.sum(one => if one.side == side and one.zone == zone {
-      one.volume
-    } else {
-      0
-    })
-  }
+  claim result.size == @zones.size
+  claim every zone, total in result { total == zone_total(self, side, zone) }
 
   var totals = List.filled(@zones.size, 0)
-  for one in @participants {
+  for at, one in @participants {
+    invariant every zone, total in totals {
+      total == @participants[..at].sum(done => if done.side == side and done.zone == zone {
+        done.volume
+      } else {
+        0
+      })
+    }
+
+    prove if one.side == side and one.zone < totals.size {
+      totals[one.zone] + one.volume <= pooled(self, side)
+    }
+
     if one.side == side { totals[one.zone] += one.volume }
   }
 

@@ -15,6 +15,11 @@ pub spec fn pooled(round: Round, side: Side) -> Int {
   round.participants.sum(one => if one.side == side { one.volume } else { 0 })
 }
 
+// The same, in one zone.
+pub spec fn zone_total(round: Round, side: Side, zone: Int) -> Int {
+  round.participants.sum(one => if one.side == side and one.zone == zone { one.volume } else { 0 })
+}
+
 // The volume of a participant's trades.
 pub spec fn paired(trades: [Trade], who: Int) -> Int {
   trades.sum(trade => if trade.seller == who or trade.buyer == who { trade.volume } else { 0 })

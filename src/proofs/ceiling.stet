@@ -102,7 +102,7 @@ proof fn trades_are_counted(round: Round, inside: [Bool], trades: [Trade]) {
   }
 }
 
-proof fn nothing_beats_the_line(round: Round, inside: [Bool], trades: [Trade]) {
+pub proof fn nothing_beats_the_line(round: Round, inside: [Bool], trades: [Trade]) {
   require is_workable(round, trades)
   require not round.links.any(link => leaves(inside, link) and link.limit is none)
   claim delivered(trades)
