@@ -1,6 +1,8 @@
 // A flow from a source to a sink, along one-way edges that each have a capacity.
 part proofs/flow
 
+import ./rules { route_load }
+
 pub const source = 0
 pub const sink = 1
 
@@ -258,6 +260,9 @@ pub fn Network.steer(edit self, path: [Size], wanted: Int) -> Size? {
 
 // The most that can be withdrawn from a path, up to `wanted`.
 pub fn Network.carried(self, path: [Size], wanted: Int) -> Int {
+  claim result <= wanted and every index in path { result <= @edges[index].flow }
+  claim result == wanted or any index in path { result == @edges[index].flow }
+
   var amount = wanted
   for index in path { amount = min(amount, @edges[index].flow) }
   amount
@@ -267,8 +272,28 @@ pub fn Network.carried(self, path: [Size], wanted: Int) -> Int {
 // flow that's left is still the most that the network can carry.
 pub fn Network.withdraw(edit self, path: [Size], amount: Int) {
   require @carried(path, amount) == amount
+  claim @node_count() == (old self).node_count() and is_withdrawn(@edges, old @edges, path, amount)
+  claim if amount >= 0 and is_flow(old @edges) and is_path(old @edges, path, source, sink) {
+    is_flow(@edges) and total(@edges) == total(old @edges) - amount
+  }
 
-  for index in path {
+  for at, index in path {
+    invariant @steps_from == old @steps_from
+      and is_withdrawn(@edges, old @edges, path[..at], amount)
+    invariant if amount >= 0 and is_flow(old @edges) and is_path(old @edges, path, source, sink) {
+      is_within_capacity(@edges)
+        and (every later in at..path.size { @edges[path[later]] == (old @edges)[path[later]] })
+        and every inside: List<Bool> {
+          outflow(@edges, inside)
+            == outflow(old @edges, inside) - crossing(
+              inside,
+              source,
+              if at == 0 { source } else { @edges[path[at - 1]].to },
+              amount,
+            )
+        }
+    }
+
     @edges[index].capacity -= amount
     @edges[index].flow -= amount
   }

@@ -11,7 +11,12 @@ import ./trade { Leg, Trade }
 
 // The network's edges are the round's links, then an edge from the source to each zone for what it
 // sold, and then an edge from each zone to the sink for what it bought.
-pub type River { network: Network, link_count: Size, zone_count: Size }
+pub type River {
+  network: Network,
+  link_count: Size,
+  zone_count: Size,
+  pub readonly round: ProofOnly<Round>,
+}
 
 // A way for water to go from one zone's sellers to another's buyers.
 pub data Course { from: Size, to: Size, route: List<Size> }
@@ -20,7 +25,9 @@ fn node(zone: Size) -> Size { zone + 2 }
 
 pub fn River.new(round: Round) -> River {
   proved require is_sound(round)
-  claim result.is_of(round) and 0 <= result.total() <= pooled(round, :seller)
+  claim result.round == round
+    and result.is_sound()
+    and 0 <= result.total() <= pooled(round, :seller)
   claim every index, link in round.links {
     result.spare(index) == (link.limit else Int.max_value())
   }
@@ -72,7 +79,7 @@ pub fn River.new(round: Round) -> River {
     nothing_beats_the_cut(round, unused, inside)
   }
 
-  River { network, link_count: round.links.size, zone_count }
+  River { network, link_count: round.links.size, zone_count, round: proof_only(round) }
 }
 
 // The edge that holds the total for one side of a zone.
@@ -86,11 +93,31 @@ fn River.path(self, course: Course) -> List<Size> {
 
 // Returns a course that water now takes from a zone's sellers, or to its buyers.
 pub fn River.course(self, side: Side, zone: Size) -> Course? {
+  claim (result is none) == (@flowing(side, zone) == 0)
+  claim if side == :seller and zone < @zone_count and @is_sound() and result is some(course) {
+    course.from == zone and @is_taking(course)
+  }
+
   edges = @network.edges
   if edges[@gate(side, zone)].flow == 0 { return none }
+  prove every inside: List<Bool> {
+    if side == :seller
+        and zone < @zone_count
+        and @is_sound()
+        and flow.separates(inside, zone + 2, flow.sink) {
+      any edge in edges { flow.separates(inside, edge.from, edge.to) and edge.flow > 0 }
+    }
+  } by {
+    water_goes_on(self, zone, inside)
+  }
+
   (start, end) = if side == :seller { (node(zone), flow.sink) } else { (flow.source, node(zone)) }
   path = @network.path(start, end, index => edges[index].flow > 0)
     else panic("all water goes from a seller to a buyer")
+  proof if side == :seller and zone < @zone_count and @is_sound() {
+    path_is_course(self, zone, path)
+  }
+
   match side {
     :seller => Course {
       from: zone,
@@ -118,10 +145,23 @@ pub fn River.steer(edit self, course: Course, wanted: Int) {
 
 // Books up to `wanted` of the water that now takes a course, which may be nothing.
 pub fn River.book(edit self, course: Course, wanted: Int) -> Leg? {
+  claim if (old self).is_sound() and (old self).is_taking(course) and wanted > 0 {
+    result is some(leg)
+      and 0 < leg.volume <= wanted
+      and leg.route == course.route
+      and @is_sound()
+      and @has_booked(old self, course, leg.volume)
+  }
+
   path = @path(course)
   volume = @network.carried(path, wanted)
   if volume == 0 { return none }
+  spec before = self
   @network.withdraw(path, volume)
+  proof if before.is_sound() and before.is_taking(course) and wanted > 0 {
+    withdrawal_books(self, before, course, volume)
+  }
+
   Leg { volume, route: course.route }
 }
 

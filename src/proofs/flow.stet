@@ -86,6 +86,15 @@ pub spec fn is_path(edges: [Edge], path: [Size], from: Int, to: Int) -> Bool {
     })
 }
 
+// Whether each edge has lost `amount` of its flow and capacity for each time that the path takes
+// it.
+pub spec fn is_withdrawn(edges: [Edge], before: [Edge], path: [Size], amount: Int) -> Bool {
+  has_same_ends(edges, before) and every index, edge in edges {
+    edge.flow == before[index].flow - route_load(path, amount, index)
+      and edge.capacity == before[index].capacity - route_load(path, amount, index)
+  }
+}
+
 spec fn start(edges: [Edge], step: Step) -> Int {
   edge = edges.get(step.edge) else return -1
   if step.is_forward { edge.from } else { edge.to }

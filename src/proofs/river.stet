@@ -14,14 +14,143 @@ spec fn River.gate_at(self, side: Side, zone: Int) -> Int {
 // What one side of a zone sold or bought, less what's been booked.
 pub spec fn River.unbooked(self, side: Side, zone: Int) -> Int { @spare(@gate_at(side, zone)) }
 
+// The part of that which can be delivered.
+pub spec fn River.flowing(self, side: Side, zone: Int) -> Int {
+  @network.edges.get(@gate_at(side, zone))?.flow else 0
+}
+
 // Whether this is a flow along the round's links, from its sellers to its buyers.
-pub spec fn River.is_of(self, round: Round) -> Bool {
-  @link_count == round.links.size
-    and @zone_count == round.zones.size
+pub spec fn River.is_sound(self) -> Bool {
+  is_sound(@round)
+    and @link_count == @round.links.size
+    and @zone_count == @round.zones.size
     and @network.node_count() == @zone_count + 2
     and @network.edges.size == @link_count + 2 * @zone_count
-    and has_ends(round, @network.edges)
+    and has_ends(@round, @network.edges)
     and flow.is_flow(@network.edges)
+}
+
+spec fn River.edges_of(self, course: Course) -> [Size] {
+  require course.from < @zone_count,
+    course.to < @zone_count,
+    @link_count + 2 * @zone_count <= @network.edges.size <= Size.max_items()
+
+  [Size(@gate_at(:seller, course.from))] + course.route + [Size(@gate_at(:buyer, course.to))]
+}
+
+// Whether some water takes the whole of a course, which follows the round's links.
+pub spec fn River.is_taking(self, course: Course) -> Bool {
+  course.from < @zone_count
+    and course.to < @zone_count
+    and @link_count + 2 * @zone_count <= @network.edges.size <= Size.max_items()
+    and is_route(@round.links, course.route, course.from, course.to)
+    and (every link in course.route { link < @link_count })
+    and flow.is_path(@network.edges, @edges_of(course), flow.source, flow.sink)
+    and every index in @edges_of(course) { @network.edges[index].flow > 0 }
+}
+
+// Whether this is `before`, less a volume that's been booked along a course.
+pub spec fn River.has_booked(self, before: River, course: Course, volume: Int) -> Bool {
+  @round == before.round
+    and @total() == before.total() - volume
+    and (every link in 0..@round.links.size {
+      @spare(link) == before.spare(link) - route_load(course.route, volume, link)
+    })
+    and every zone in 0..@round.zones.size {
+      sent = if zone == course.from { volume } else { 0 }
+      received = if zone == course.to { volume } else { 0 }
+      @flowing(:seller, zone) == before.flowing(:seller, zone) - sent
+        and @unbooked(:seller, zone) == before.unbooked(:seller, zone) - sent
+        and @unbooked(:buyer, zone) == before.unbooked(:buyer, zone) - received
+    }
+}
+
+// Water that's sold in a zone has to leave any line between that zone and the sink.
+proof fn water_goes_on(river: River, zone: Int, inside: [Bool]) {
+  require river.is_sound(), 0 <= zone < river.zone_count, river.flowing(:seller, zone) != 0
+  require flow.separates(inside, zone + 2, flow.sink), inside.size <= Size.max_items()
+  claim any edge in river.network.edges {
+    flow.separates(inside, edge.from, edge.to) and edge.flow > 0
+  }
+
+  edges = river.network.edges
+  gate = river.gate_at(:seller, zone)
+  prove every edge in edges { flow.crossing([true], edge.from, edge.to, edge.flow) >= 0 }
+  prove river.total() >= edges[gate].flow > 0
+  prove flow.outflow(edges, inside) == flow.crossing(inside, flow.source, flow.sink, river.total())
+  if every edge in edges { flow.crossing(inside, edge.from, edge.to, edge.flow) <= 0 } {
+    prove flow.outflow(edges, inside)
+      <= flow.crossing(inside, edges[gate].from, edges[gate].to, edges[gate].flow)
+  }
+}
+
+proof fn links_make_route(links: [Link], route: [Size], from: Int, to: Int) {
+  require every link in route { link < links.size }
+  require if route.is_empty() {
+    from == to
+  } else {
+    links[route[0]].from == from and links[route[route.size - 1]].to == to
+  }
+
+  require every at in 1..route.size { links[route[at - 1]].to == links[route[at]].from }
+  claim is_route(links, route, from, to)
+
+  if route.last() is some(last) {
+    links_make_route(links, route[..route.size - 1], from, links[last].from)
+  }
+}
+
+// A path from a zone to the sink takes some links, and then the edge of a zone's buyers.
+proof fn path_is_course(river: River, zone: Size, path: [Size]) {
+  require river.is_sound(), zone < river.zone_count, river.flowing(:seller, zone) != 0
+  require river.network.edges.size <= Size.max_items(), path.size <= Size.max_items()
+  require flow.is_path(river.network.edges, path, zone + 2, flow.sink)
+  require every index in path { river.network.edges[index].flow > 0 }
+  claim path.size > 0
+    and path[path.size - 1] >= river.gate_at(:buyer, 0)
+    and river.is_taking(Course {
+      from: zone,
+      to: Size(path[path.size - 1] - river.gate_at(:buyer, 0)),
+      route: path[..path.size - 1],
+    })
+
+  edges = river.network.edges
+  prove every index in path { edges[index].from != flow.source }
+  prove every at in 0..path.size - 1 {
+    edges[path[at]].to != flow.sink and path[at] < river.link_count
+  }
+
+  to = path[path.size - 1] - river.gate_at(:buyer, 0)
+  prove 0 <= to < river.zone_count
+  links_make_route(river.round.links, path[..path.size - 1], zone, to)
+  course = Course { from: zone, to: Size(to), route: path[..path.size - 1] }
+  prove river.edges_of(course) == [Size(river.gate_at(:seller, zone))] + path
+}
+
+proof fn withdrawal_books(river: River, before: River, course: Course, volume: Int) {
+  require before.is_sound(), before.is_taking(course)
+  require river.round == before.round,
+    river.link_count == before.link_count,
+    river.zone_count == before.zone_count
+  require flow.is_withdrawn(
+    river.network.edges,
+    before.network.edges,
+    before.edges_of(course),
+    volume,
+  )
+  require river.total() == before.total() - volume
+  claim river.has_booked(before, course, volume)
+
+  prove every index in 0..before.network.edges.size {
+    route_load(before.edges_of(course), volume, index)
+      == route_load(course.route, volume, index)
+        + (if index == before.gate_at(:seller, course.from) { volume } else { 0 })
+        + (if index == before.gate_at(:buyer, course.to) { volume } else { 0 })
+  }
+
+  prove every index in before.link_count..before.network.edges.size {
+    route_load(course.route, volume, index) == 0
+  }
 }
 
 spec fn has_ends(round: Round, edges: [Edge]) -> Bool {
