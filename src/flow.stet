@@ -260,6 +260,8 @@ pub fn Network.steer(edit self, path: [Size], wanted: Int) -> Size? {
 
 // The most that can be withdrawn from a path, up to `wanted`.
 pub fn Network.carried(self, path: [Size], wanted: Int) -> Int {
+  require path.all(index => index < @edges.size)
+  claim never panics
   claim result <= wanted and every index in path { result <= @edges[index].flow }
   claim result == wanted or any index in path { result == @edges[index].flow }
 
@@ -271,6 +273,7 @@ pub fn Network.carried(self, path: [Size], wanted: Int) -> Int {
 // Takes some flow off a path from the source to the sink, along with the capacity that it used. The
 // flow that's left is still the most that the network can carry.
 pub fn Network.withdraw(edit self, path: [Size], amount: Int) {
+  require path.all(index => index < @edges.size)
   require @carried(path, amount) == amount
   claim @node_count() == (old self).node_count() and is_withdrawn(@edges, old @edges, path, amount)
   claim if amount >= 0 and is_flow(old @edges) and is_path(old @edges, path, source, sink) {

@@ -1,38 +1,182 @@
 // Finds a workable pairing that delivers as much as possible, with no regard for its filings.
-import ./river { River }
+part proofs/pairing
+
+import ./river { Course, River }
 import ./round { Round, Side }
-import ./rules { is_filed_once, is_sound }
-import ./trade { Trade }
+import ./rules {
+  all_allowed, delivered, is_allowed, is_filed_once, is_sound, is_workable, load, paired, pooled,
+  route_load, zone_total,
+}
+import ./trade { Leg, Trade }
+
+// A participant in a queue, and the volume that it has left.
+data Turn { who: Size, left: Int }
 
 pub fn first_pairing(round: Round) -> List<Trade> {
   proved require is_sound(round)
-  claim is_filed_once(result)
 
-  var river = River(round), left = round.participants.map(one => Int(one.volume))
-  var sellers = queues(round, :seller), buyers = queues(round, :buyer), trades = List<Trade>()
-  for zone in 0..round.zones.size {
-    // Each pass uses up a seller, a buyer or the flow on an edge.
-    while river.course(:seller, zone) is some(course) {
-      seller = sellers[course.from].last() else panic("a zone only sends what it sold")
-      buyer = buyers[course.to].last() else panic("a zone only receives what it bought")
-      leg = river.book(course, min(left[seller], left[buyer])) else panic("the course has water")
-      left[seller] -= leg.volume
-      left[buyer] -= leg.volume
-      if left[seller] == 0 { _ = sellers[course.from].pop() }
-      if left[buyer] == 0 { _ = buyers[course.to].pop() }
-      trades.push(Trade(seller, buyer, [leg]))
-    }
+  claim is_workable(round, result) and is_filed_once(result)
+  claim every rival: List<Trade> {
+    if is_workable(round, rival) { delivered(rival) <= delivered(result) }
   }
+
+  // Its totals fit in an Int, even on a link with no limit.
+  claim delivered(result) <= pooled(round, :seller)
+  claim every link in 0..round.links.size { load(result, link) <= Int.max_value() }
+
+  // Every round gets a pairing.
+  claim never panics
+  claim terminates
+
+  combine(round, book_all(round))
+}
+
+fn combine(round: Round, trades: [Trade]) -> List<Trade> {
+  proved require is_workable(round, trades) and delivered(trades) <= Int.max_value()
+  claim is_workable(round, result)
+    and is_filed_once(result)
+    and delivered(result) == delivered(trades)
+  claim every link: Int { load(result, link) == load(trades, link) }
+  claim never panics
 
   trade.combine(trades)
 }
 
+fn book_all(round: Round) -> List<Trade> {
+  proved require is_sound(round)
+  claim is_workable(round, result) and delivered(result) <= pooled(round, :seller)
+  claim every rival: List<Trade> {
+    if is_workable(round, rival) { delivered(rival) <= delivered(result) }
+  }
+
+  claim every link in 0..round.links.size { load(result, link) <= Int.max_value() }
+  claim never panics
+  claim terminates
+
+  var river = River(round), trades = List<Trade>()
+  var sellers = queues(round, :seller), buyers = queues(round, :buyer)
+  spec most = river.total()
+  for zone in 0..round.zones.size {
+    invariant is_booked(round, river, trades, most) and is_dry_below(river, zone)
+    invariant are_queued(round, :seller, sellers, trades) and can_serve(river, :seller, sellers)
+    invariant are_queued(round, :buyer, buyers, trades) and can_serve(river, :buyer, buyers)
+
+    // Each pass uses up a seller, a buyer or the flow on an edge.
+    while course_from(river, zone) is some(course) {
+      invariant is_booked(round, river, trades, most) and is_dry_below(river, zone)
+      invariant are_queued(round, :seller, sellers, trades) and can_serve(river, :seller, sellers)
+      invariant are_queued(round, :buyer, buyers, trades) and can_serve(river, :buyer, buyers)
+      decreases river.flowing(:seller, zone)
+
+      spec (river_before, sellers_before, buyers_before) = (river, sellers, buyers)
+      sale = book_next(edit river, edit sellers, edit buyers, course)
+      proof {
+        river_before.course_has_water(course)
+        sale_is_booked(round, river, river_before, course, trades, sale, most)
+        sale_is_served(round, :seller, sellers, sellers_before, course.from, trades, sale)
+        sale_is_served(round, :buyer, buyers, buyers_before, course.to, trades, sale)
+      }
+
+      trades.push(sale)
+    }
+  }
+
+  proof all_is_booked(round, river, trades, most, sellers, buyers)
+  trades
+}
+
+// Unlike a draft's, this river is proved to be sound, so its search can't panic.
+fn course_from(river: River, zone: Size) -> Course? {
+  proved require river.is_sound() and zone < river.round.zones.size
+  claim (result is none) == (river.flowing(:seller, zone) == 0)
+  claim if result is some(course) { course.from == zone and river.is_taking(course) }
+  claim never panics
+  claim terminates
+
+  river.course(:seller, zone)
+}
+
+// Trades as much as it can between whoever is next at each end of a course.
+fn book_next(
+  edit river: River,
+  edit sellers: List<List<Turn>>,
+  edit buyers: List<List<Turn>>,
+  course: Course,
+) -> Trade {
+  proved require river.is_sound() and river.is_taking(course)
+  proved require can_serve(river, :seller, sellers) and can_serve(river, :buyer, buyers)
+  claim is_allowed(river.round, result)
+    and result.legs.size == 1
+    and result.legs[0].route == course.route
+  claim river.is_sound() and river.has_booked(old river, course, result.volume)
+  claim is_served(sellers, old sellers, course.from, result.seller, result.volume)
+  claim is_served(buyers, old buyers, course.to, result.buyer, result.volume)
+  claim never panics
+  claim terminates
+
+  proof river.course_has_water(course)
+  prove course.from < sellers.size and waiting(sellers[course.from]) > 0
+  prove course.to < buyers.size and waiting(buyers[course.to]) > 0
+  seller = sellers[course.from].last() else panic("a zone only sends what it sold")
+  buyer = buyers[course.to].last() else panic("a zone only receives what it bought")
+  leg = book(edit river, course, min(seller.left, buyer.left))
+  serve(edit sellers, course.from, leg.volume)
+  serve(edit buyers, course.to, leg.volume)
+  Trade { seller: seller.who, buyer: buyer.who, volume: leg.volume, legs: [leg] }
+}
+
+fn book(edit river: River, course: Course, wanted: Int) -> Leg {
+  proved require river.is_sound() and river.is_taking(course) and wanted > 0
+  claim 0 < result.volume <= wanted and result.route == course.route
+  claim river.is_sound() and river.has_booked(old river, course, result.volume)
+  claim never panics
+  claim terminates
+
+  river.book(course, wanted) else panic("the course has water")
+}
+
 // Each zone's participants on one side, with the first to be served at the end.
-fn queues(round: Round, side: Side) -> List<List<Size>> {
-  var by_zone = List.filled(round.zones.size, List<Size>())
-  for index, one in reverse round.participants {
-    if one.side == side and one.volume > 0 { by_zone[one.zone].push(index) }
+fn queues(round: Round, side: Side) -> List<List<Turn>> {
+  proved require is_sound(round)
+  claim are_queued(round, side, result, [])
+  claim every zone, queue in result { waiting(queue) == zone_total(round, side, zone) }
+
+  var by_zone = List.filled(round.zones.size, List<Turn>())
+  for who, one in reverse round.participants {
+    invariant by_zone.size == round.zones.size and are_in_place(round, side, by_zone)
+    invariant every other, each in round.participants {
+      if each.side == side {
+        owed(by_zone[each.zone], other) == if other >= who { each.volume } else { 0 }
+      }
+    }
+
+    invariant every zone, queue in by_zone {
+      waiting(queue)
+        == round.participants[who..].sum(each => if each.side == side and each.zone == zone {
+          each.volume
+        } else {
+          0
+        })
+    }
+
+    if one.side == side and one.volume > 0 {
+      by_zone[one.zone].push(Turn { who, left: one.volume })
+    }
   }
 
   by_zone
+}
+
+// Takes a volume from whoever is next in a zone, who leaves the queue once nothing is left.
+fn serve(edit by_zone: List<List<Turn>>, zone: Size, volume: Int) {
+  proved require zone < by_zone.size
+    and by_zone[zone].last() is some(turn)
+    and 0 < volume <= turn.left
+  claim (old by_zone)[zone].last() is some(turn)
+    and is_served(by_zone, old by_zone, zone, turn.who, volume)
+  claim never panics
+
+  edit queue = by_zone[zone]
+  queue[queue.size - 1].left -= volume
+  if queue[queue.size - 1].left == 0 { _ = queue.pop() }
 }

@@ -154,8 +154,10 @@ pub fn River.book(edit self, course: Course, wanted: Int) -> Leg? {
   }
 
   path = @path(course)
+  prove if @is_sound() and @is_taking(course) { path == @edges_of(course) }
   volume = @network.carried(path, wanted)
   if volume == 0 { return none }
+  prove @network.carried(path, volume) == volume
   spec before = self
   @network.withdraw(path, volume)
   proof if before.is_sound() and before.is_taking(course) and wanted > 0 {

@@ -48,6 +48,11 @@ pub fn combine(trades: [Trade]) -> List<Trade> {
       combined.push(Trade(trade.seller, trade.buyer, []))
     }
 
+    prove combined[combined.size - 1].volume + trade.volume <= delivered(trades)
+    prove every round: Round {
+      if all_allowed(round, trades) { adds_up(trade) and adds_up(combined[combined.size - 1]) }
+    }
+
     combined[combined.size - 1].absorb(trade)
   }
 
@@ -57,6 +62,8 @@ pub fn combine(trades: [Trade]) -> List<Trade> {
 fn is_same_pair(one: Trade, other: Trade) -> Bool {
   one.seller == other.seller and one.buyer == other.buyer
 }
+
+spec fn adds_up(trade: Trade) -> Bool { trade.volume == trade.legs.sum(leg => leg.volume) }
 
 spec fn is_before(one: Trade, other: Trade) -> Bool {
   one.seller < other.seller or (one.seller == other.seller and one.buyer < other.buyer)
@@ -96,6 +103,8 @@ fn Trade.absorb(edit self, other: Trade) {
             + route_load(leg.route, leg.volume, link)
       }
 
+      prove @legs[same].volume + leg.volume
+        <= (old @legs).sum(one => one.volume) + other.legs.sum(one => one.volume)
       @legs[same].volume += leg.volume
     } else {
       @legs.push(leg)

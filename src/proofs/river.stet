@@ -65,6 +65,27 @@ pub spec fn River.has_booked(self, before: River, course: Course, volume: Int) -
     }
 }
 
+pub proof fn River.course_has_water(self, course: Course) {
+  require @is_sound(), @is_taking(course)
+  claim @unbooked(:seller, course.from) >= @flowing(:seller, course.from) > 0
+  claim @unbooked(:buyer, course.to) > 0
+
+  path = @edges_of(course)
+  prove path[0] == @gate_at(:seller, course.from)
+    and path[path.size - 1] == @gate_at(:buyer, course.to)
+}
+
+pub proof fn River.is_empty_once_dry(self) {
+  require @is_sound(), every zone in 0..@round.zones.size { @flowing(:seller, zone) == 0 }
+  claim @total() == 0
+
+  prove every index, edge in @network.edges {
+    if edge.from == flow.source { edge.flow == @flowing(:seller, index - @link_count) }
+  }
+
+  prove every edge in @network.edges { flow.crossing([true], edge.from, edge.to, edge.flow) == 0 }
+}
+
 // Water that's sold in a zone has to leave any line between that zone and the sink.
 proof fn water_goes_on(river: River, zone: Int, inside: [Bool]) {
   require river.is_sound(), 0 <= zone < river.zone_count, river.flowing(:seller, zone) != 0
