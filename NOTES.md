@@ -15,6 +15,8 @@
 5. Volume is stranded only when no rearrangement of pairs could deliver more.
 6. Reducing the filings never costs any volume, and never adds a filing.
 7. A run that fails leaves no partial trades file, and no run overwrites its inputs.
+8. A seller and a buyer have at most one trade.
+9. Every round that's accepted gets its trades.
 
 ## Other rules
 - Participants, zones and column headings are matched without regard to case or surrounding spaces. Other columns are ignored, and so are blank rows.
@@ -23,7 +25,8 @@
 - A volume is never rounded. One with more than six decimal places is refused, and so is a round whose sales and purchases together exceed about 9 trillion.
 - A blank limit, a repeated link, a link from a zone to itself, and a name that's blank or has a control character are refused.
 - A zone may appear in only one of the files. With no links it can only trade within itself, and with no participants it's a junction.
-- A seller and a buyer have at most one trade. If its water takes several routes, the route column gives each one's share, as in `A > B (3); A > C > B (2)`.
+- If a trade's water takes several routes, the route column gives each one's share, as in `A > B (3); A > C > B (2)`.
+- If a bug spoils the search for fewer filings, the first pairing is saved, and the report says so. The exit code is still 0 or 1.
 - Fewer filings come before shorter routes, so a trade may cross zones although its seller had a local buyer.
 - The same rows give the same trades, in whatever order they come. Trades are listed by seller and then by buyer.
 - Names are written as they were given, with no marks to stop a spreadsheet from reading one as a formula.

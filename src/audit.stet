@@ -1,6 +1,8 @@
 // Checks a set of trades against the round. It shares no logic with the code that finds them.
 import ./round { Link, Round }
-import ./rules { is_allowed, is_route, is_workable, legs_load, load, paired, route_load }
+import ./rules {
+  is_allowed, is_filed_once, is_route, is_workable, legs_load, load, paired, route_load,
+}
 import ./trade { Leg, Trade }
 
 pub data Tally {
@@ -36,6 +38,12 @@ pub fn tally(round: Round, trades: [Trade]) -> Tally {
     if not allows(round, trade) { fail Breach.forbidden_trade }
     stranded[trade.seller] -= trade.volume
     stranded[trade.buyer] -= trade.volume
+    prove every leg in trade.legs {
+      every link in leg.route { link < loads.size }
+    }
+
+    proof loads_are_parts(trades, at)
+    prove every link, volume in loads { volume + legs_load(trade.legs, link) <= load(trades, link) }
     add_loads(edit loads, trade.legs)
   }
 
@@ -45,6 +53,15 @@ pub fn tally(round: Round, trades: [Trade]) -> Tally {
   }
 
   Tally { stranded, loads }
+}
+
+// Whether the trades are listed by seller and then by buyer, with no pair twice.
+pub fn is_in_order(trades: [Trade]) -> Bool {
+  claim if result { is_filed_once(trades) }
+
+  every at in 1..trades.size {
+    (trades[at - 1].seller, trades[at - 1].buyer) < (trades[at].seller, trades[at].buyer)
+  }
 }
 
 fn allows(round: Round, trade: Trade) -> Bool {
@@ -73,15 +90,45 @@ fn leads(links: [Link], route: [Size], from: Size, to: Size) -> Bool {
 }
 
 fn add_loads(edit loads: [Int], legs: [Leg]) {
+  proved require every leg in legs {
+    every link in leg.route { link < loads.size }
+  }
+
   claim every link, volume in loads { volume == (old loads)[link] + legs_load(legs, link) }
 
-  for leg in legs { add_load(edit loads, leg) }
+  for at, leg in legs {
+    invariant every link, volume in loads {
+      volume == (old loads)[link] + legs_load(legs[..at], link)
+    }
+
+    prove every link, volume in loads {
+      volume + route_load(leg.route, leg.volume, link) <= (old loads)[link] + legs_load(legs, link)
+    }
+
+    add_load(edit loads, leg)
+  }
 }
 
 fn add_load(edit loads: [Int], leg: Leg) {
+  proved require every link in leg.route { link < loads.size }
   claim every link, volume in loads {
     volume == (old loads)[link] + route_load(leg.route, leg.volume, link)
   }
 
-  for crossed in leg.route { loads[crossed] += leg.volume }
+  for at, crossed in leg.route {
+    invariant every link, volume in loads {
+      volume == (old loads)[link] + route_load(leg.route[..at], leg.volume, link)
+    }
+
+    prove loads[crossed] + leg.volume
+      <= (old loads)[crossed] + route_load(leg.route, leg.volume, crossed)
+    loads[crossed] += leg.volume
+  }
+}
+
+proof fn loads_are_parts(trades: [Trade], at: Int) {
+  require 0 <= at < trades.size
+  claim every link: Int {
+    load(trades[..at], link) + legs_load(trades[at].legs, link) <= load(trades, link)
+  }
 }

@@ -6,8 +6,13 @@ import ./settlement { Settlement }
 import ./stranding { Bottleneck, FullLink }
 import ./volume { show }
 
+const unreduced_warning =
+  "The search for fewer filings failed, which is a fault in this program. These trades keep\n"
+    + "every rule and deliver the most possible, but there may be more of them than are needed.\n"
+
 pub fn report(round: Round, settled: Settlement) -> Text {
   var sections: List<Text> = [summary(round, settled)]
+  if not settled.is_reduced { sections.push(unreduced_warning) }
   for side in Side.all {
     for bottleneck in stranding.bottlenecks(round, settled.tally, side) {
       sections.push(explain(round, settled.tally, bottleneck))

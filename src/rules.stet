@@ -40,6 +40,10 @@ pub spec fn route_load(route: [Size], volume: Int, link: Int) -> Int {
 
 // Whether a route leads from one zone to another, and takes each link in its own direction.
 pub spec fn is_route(links: [Link], route: [Size], from: Int, to: Int) -> Bool {
+  claim if result {
+    every link in route { link < links.size }
+  }
+
   last = route.last() else return from == to
   last < links.size
     and links[last].to == to
