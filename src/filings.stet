@@ -93,7 +93,7 @@ fn finish_in_two(edit draft: Draft, who: Int) -> Bool {
     larger = draft.partners(who).volume_below(larger) else break
     smaller = offer.volume - larger
     if larger < smaller or tries == max_partners { break }
-    if draft.partners(who).exactly(smaller, offer.zone, 1).is_empty() { continue }
+    if not draft.partners(who).has_volume(smaller) { continue }
     for partner in draft.partners(who).exactly(larger, offer.zone, max_partners - tries) {
       tries += 1
       if not draft.pair(who, partner.who) { continue }

@@ -48,6 +48,8 @@ pub fn Waiting.volume_below(self, volume: Int) -> Int? {
   below.next()?.volume
 }
 
+pub fn Waiting.has_volume(self, volume: Int) -> Bool { @first_from(volume, 0) is not none }
+
 // An offer of exactly this volume from each of up to `count` zones, starting at `home`.
 pub fn Waiting.exactly(self, volume: Int, home: Int, count: Size) -> List<Offer> {
   var offers = List<Offer>(), zone = home
@@ -77,6 +79,7 @@ test "offers are found by volume and by zone" {
 
   expect waiting.exactly(5, 2, 9).map(offer => offer.who) == [1, 3, 0]
   expect waiting.exactly(6, 2, 9).is_empty()
+  expect waiting.has_volume(3) and waiting.has_volume(7) and not waiting.has_volume(each(6, 9))
   expect waiting.largest(2).map(offer => offer.volume) == [7, 5]
   expect waiting.largest_in(0)?.who == 0 and waiting.largest_in(1) is none
   expect waiting.volume_below(5) == 3 and waiting.volume_below(3) is none
