@@ -1,40 +1,110 @@
 // Writes the trades as a CSV file for the register, with a row for each filing.
 import csv
+import system
 import ./round { Round }
-import ./rules { is_workable }
+import ./rules { is_allowed, is_sound, is_workable }
 import ./trade { Leg, Trade }
 import ./volume
 
+const header: List<Text> = ["seller", "seller_zone", "buyer", "buyer_zone", "volume", "route"]
+
 pub fn to_csv(round: Round, trades: [Trade]) -> Text {
-  proved require is_workable(round, trades)
+  proved require is_sound(round) and is_workable(round, trades)
+  claim is_register(result, round, trades)
+  claim never panics
+  claim terminates
 
   // Names have to reach the register exactly as they were given.
   var writer = csv.Writer.for_programs(',', line_ending: :lf)
-  writer.write_row(["seller", "seller_zone", "buyer", "buyer_zone", "volume", "route"])
-  for trade in trades {
-    seller = round.participants[trade.seller]
-    buyer = round.participants[trade.buyer]
-    writer.write_row([
-      seller.name,
-      round.zones[seller.zone],
-      buyer.name,
-      round.zones[buyer.zone],
-      volume.show(trade.volume),
-      routes(round, seller.zone, trade.legs),
-    ])
+  spec var written: List<List<Text>> = [header]
+  spec empty = writer.pending_text()
+  writer.write_row(header)
+  proof csv.written_table_grows(writer.pending_text(), empty, written, 0, writer)
+  for at, trade in trades {
+    invariant not writer.escapes_formulas() and writer.separator_byte() == ','
+    invariant written.size == at + 1 and written[0] == header
+    invariant every i in 0..at { is_filing(written[i + 1], round, trades[i]) }
+    invariant csv.is_written_table(writer.pending_text(), written, ',', false)
+
+    cells = filing(round, trade)
+    spec before = writer.pending_text()
+    writer.write_row(cells)
+    spec written = written + [cells]
+    proof csv.written_table_grows(writer.pending_text(), before, written, at + 1, writer)
   }
 
-  writer.take_text()
+  text = writer.take_text()
+  proof reads_back(text, written, round, trades)
+  text
 }
 
-// Gives "A > B" for one leg, or "A > B (3); A > C > B (2)" for several.
-fn routes(round: Round, from: Size, legs: [Leg]) -> Text {
-  legs
-    .map(leg => {
-      var text = round.zones[from]
-      for link in leg.route { text.add(" > {round.zones[round.links[link].to]}") }
-      if legs.size > 1 { text.add(" ({volume.show(leg.volume)})") }
-      text
-    })
-    .join("; ")
+// Whether a CSV reader finds the header in this text, then a row for each trade, and nothing else.
+pub spec fn is_register(text: Str, round: Round, trades: [Trade]) -> Bool {
+  rows = csv.table_of(text, ',')
+  csv.is_table(text, ',', system.no_limit)
+    and rows.size == trades.size + 1
+    and rows[0] == header
+    and every at, trade in trades { is_filing(rows[at + 1], round, trade) }
+}
+
+spec fn is_filing(cells: [List<u8>], round: Round, trade: Trade) -> Bool {
+  seller = round.participants.get(trade.seller) else return false
+  buyer = round.participants.get(trade.buyer) else return false
+  cells.size == 6
+    and cells[0] == seller.name
+    and cells[1] == zone_name(round, seller.zone)
+    and cells[2] == buyer.name
+    and cells[3] == zone_name(round, buyer.zone)
+    and cells[4] == volume.show(trade.volume)
+    and cells[5]
+      == trade.legs.map(leg => leg_text(round, seller.zone, leg, trade.legs.size > 1)).join("; ")
+}
+
+spec fn leg_text(round: Round, from: Size, leg: Leg, has_share: Bool) -> [u8] {
+  zone_name(round, from)
+    + leg.route.flat_map(link => " > " + zone_name(round, round.links.get(link)?.to else 0))
+    + if has_share { " (" + volume.show(leg.volume) + ")" } else { "" }
+}
+
+spec fn zone_name(round: Round, zone: Size) -> [u8] { round.zones.get(zone) else "" }
+
+proof fn reads_back(text: Str, written: [List<Text>], round: Round, trades: [Trade]) {
+  require csv.is_written_table(text, written, ',', false),
+    written.size == trades.size + 1,
+    written[0] == header
+  require every at, trade in trades { is_filing(written[at + 1], round, trade) }
+  claim is_register(text, round, trades)
+
+  csv.written_table_reads_back(text, written, ',', false)
+}
+
+fn filing(round: Round, trade: Trade) -> List<Text> {
+  proved require is_sound(round) and is_allowed(round, trade)
+  claim is_filing(result, round, trade)
+  claim never panics
+
+  seller = round.participants[trade.seller]
+  buyer = round.participants[trade.buyer]
+  [
+    seller.name,
+    round.zones[seller.zone],
+    buyer.name,
+    round.zones[buyer.zone],
+    volume.show(trade.volume),
+    trade.legs.map(leg => route(round, seller.zone, leg, trade.legs.size > 1)).join("; "),
+  ]
+}
+
+// Gives "A > B", or "A > B (3)" for one of several legs.
+fn route(round: Round, from: Size, leg: Leg, has_share: Bool) -> Text {
+  proved require is_sound(round)
+    and from < round.zones.size
+    and every link in leg.route { link < round.links.size }
+  claim result == leg_text(round, from, leg, has_share)
+  claim never panics
+
+  var text = round.zones[from]
+  for link in leg.route { text.add(" > {round.zones[round.links[link].to]}") }
+  if has_share { text.add(" ({volume.show(leg.volume)})") }
+  text
 }

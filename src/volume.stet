@@ -11,7 +11,16 @@ pub fn parse(text: Str) -> Volume? {
   Volume.of(written.units)
 }
 
-pub fn show(volume: Int) -> Text { Written.units(volume).text().without_trailing_zeros() }
+pub fn show(volume: Int) -> Text {
+  claim if volume >= 0 { parse(result) == volume }
+  claim never panics
+  claim terminates
+
+  // Only the full form is known to a proof, so the short one is read back.
+  full = Written.units(volume).text()
+  short = full.without_trailing_zeros()
+  if Written.read(short)?.units == volume { short } else { full }
+}
 
 expect parse("12.5") == 12_500_000
 expect parse("0.000001") == 1
