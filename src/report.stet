@@ -1,9 +1,13 @@
 // The report for the person who runs the round.
+part proofs/report
+
 import unicode
 import ./audit { Tally }
-import ./round { Round, Side }
-import ./settlement { Settlement }
+import ./round { Link, Participant, Round, Side }
+import ./rules { all_allowed, delivered, is_allowed, is_sound, load, paired, pooled }
+import ./settlement { Settlement, is_settled }
 import ./stranding { Bottleneck, FullLink }
+import ./trade { Trade }
 import ./volume { show }
 
 const unreduced_warning =
@@ -11,33 +15,67 @@ const unreduced_warning =
     + "every rule and deliver the most possible, but there may be more of them than are needed.\n"
 
 pub fn report(round: Round, settled: Settlement) -> Text {
-  var sections: List<Text> = [summary(round, settled)]
-  if not settled.is_reduced { sections.push(unreduced_warning) }
+  proved require is_sound(round) and is_settled(round, settled)
+  claim result.starts_with(summary(round, settled))
+  claim result.ends_with(
+    table_text(link_rows(round, settled), 1) + table_text(participant_rows(round, settled), 3)
+  )
+
+  var text = summary(round, settled)
+  if not settled.is_reduced { text.add("\n{unreduced_warning}") }
   for side in Side.all {
     for bottleneck in stranding.bottlenecks(round, settled.tally, side) {
-      sections.push(explain(round, settled.tally, bottleneck))
+      text.add("\n{explain(round, settled.tally, bottleneck)}")
     }
   }
 
-  if not round.links.is_empty() { sections.push(link_table(round, settled.tally.loads)) }
-  if not round.participants.is_empty() {
-    sections.push(participant_table(round, settled.tally.stranded))
-  }
-
-  sections.join("\n")
+  text + table_text(link_rows(round, settled), 1) + table_text(participant_rows(round, settled), 3)
 }
 
 fn summary(round: Round, settled: Settlement) -> Text {
-  pooled = round.total(:seller)
-  paired = settled.trades.sum(trade => trade.volume)
+  proved require is_sound(round) and is_settled(round, settled)
+  spec figures = totals(round, settled)
+  claim result.starts_with(
+    "Pooled {show(figures.pooled)}, paired {show(figures.paired)}, stranded {show(figures.stranded)}.\n"
+      + settled.trades.size.with_noun("trade", "trades")
+      + " to file"
+  )
+
+  all = totals(round, settled)
   saving = if settled.trades.size < settled.first_count {
     ", down from {settled.first_count.with_commas()} in the first workable pairing"
   } else {
     ""
   }
 
-  "Pooled {show(pooled)}, paired {show(paired)}, stranded {show(pooled - paired)}.\n"
+  "Pooled {show(all.pooled)}, paired {show(all.paired)}, stranded {show(all.stranded)}.\n"
     + "{settled.trades.size.with_noun("trade", "trades")} to file{saving}.\n"
+}
+
+data Totals { pooled: Int, paired: Int, stranded: Int }
+
+fn totals(round: Round, settled: Settlement) -> Totals {
+  proved require is_sound(round) and is_settled(round, settled)
+  claim result.paired == delivered(settled.trades)
+
+  // The totals are what the sellers' rows add up to, and also the buyers'.
+  claim every side: Side {
+    result.pooled == pooled(round, side)
+      and result.paired == over_side(round, side, who => paired(settled.trades, who))
+      and result.stranded == over_side(round, side, who => settled.tally.stranded.get(who) else 0)
+  }
+
+  proof sides_add_up(round, settled, :seller)
+  proof sides_add_up(round, settled, :buyer)
+  sold = round.total(:seller)
+  traded = settled.trades.sum(trade => trade.volume)
+  Totals { pooled: sold, paired: traded, stranded: sold - traded }
+}
+
+// The sum of `amount` over the participants on one side.
+spec fn over_side(round: Round, side: Side, amount: fn(Int) -> Int) -> Int {
+  range_list(0, round.participants.size)
+    .sum(who => if round.participants[who].side == side { amount(who) } else { 0 })
 }
 
 data Wording { results: Str, move: Str, direction: Str }
@@ -80,22 +118,77 @@ fn explain_link(round: Round, tally: Tally, full: FullLink) -> Text {
   "{round.link_name(round.links[full.link])} {state}. Raising its limit {advice}."
 }
 
-fn link_table(round: Round, loads: [Int]) -> Text {
+// The columns after the first `word_columns` have numbers. A table with only a header is left out.
+fn table_text(rows: [List<Text>], word_columns: Size) -> Text {
+  if rows.size == 1 { return "" }
+  alignments = List.filled_by(rows[0].size, column => if column < word_columns {
+    unicode.Align.left
+  } else {
+    :right
+  })
+
+  "\n{unicode.format_table(rows, alignments)}"
+}
+
+fn link_rows(round: Round, settled: Settlement) -> List<List<Text>> {
+  proved require is_sound(round) and is_settled(round, settled)
+
+  // Each link has a row, with its limit and what the trades send across it.
+  claim result.size == round.links.size + 1 and result[0] == ["Link", "Limit", "Used"]
+  claim every index, link in round.links {
+    is_link_row(result[index + 1], round, link, load(settled.trades, index))
+  }
+
   var rows: List<List<Text>> = [["Link", "Limit", "Used"]]
   for index, link in round.links {
     limit = if link.limit is some(most) { show(most) } else { "unlimited" }
-    rows.push([round.link_name(link), limit, show(loads[index])])
+    rows.push([round.link_name(link), limit, show(settled.tally.loads[index])])
   }
 
-  unicode.format_table(rows, [:left, :right, :right])
+  rows
 }
 
-fn participant_table(round: Round, stranded: [Int]) -> Text {
+spec fn is_link_row(cells: [Text], round: Round, link: Link, used: Int) -> Bool {
+  [name, limit, used_cell] = cells else return false
+  from = round.zones.get(link.from) else return false
+  to = round.zones.get(link.to) else return false
+  name == from + " > " + to
+    and (if link.limit is some(most) { reads_as(limit, most) } else { limit == "unlimited" })
+    and reads_as(used_cell, used)
+}
+
+fn participant_rows(round: Round, settled: Settlement) -> List<List<Text>> {
+  proved require is_sound(round) and is_settled(round, settled)
+
+  // Each participant has a row. What it calls paired is the volume of their trades, and with what
+  // it calls stranded, that adds up exactly to their pooled result.
+  claim result.size == round.participants.size + 1
+    and result[0] == ["Participant", "Zone", "Side", "Pooled", "Paired", "Stranded"]
+  claim every who, one in round.participants {
+    is_participant_row(result[who + 1], round, one, paired(settled.trades, who))
+  }
+
   var rows: List<List<Text>> = [["Participant", "Zone", "Side", "Pooled", "Paired", "Stranded"]]
   for who, one in round.participants {
-    volumes = [one.volume, one.volume - stranded[who], stranded[who]].map(volume => show(volume))
+    stranded = settled.tally.stranded[who]
+    volumes: List<Text> = [show(one.volume), show(one.volume - stranded), show(stranded)]
     rows.push([one.name, round.zones[one.zone], Text(one.side.verb)] + volumes)
   }
 
-  unicode.format_table(rows, [:left, :left, :left, :right, :right, :right])
+  rows
+}
+
+spec fn is_participant_row(cells: [Text], round: Round, one: Participant, traded: Int) -> Bool {
+  [name, zone, side, pooled_cell, paired_cell, stranded_cell] = cells else return false
+  name == one.name
+    and round.zones.get(one.zone) == zone
+    and side == (if one.side == :seller { "sold" } else { "bought" })
+    and reads_as(pooled_cell, one.volume)
+    and reads_as(paired_cell, traded)
+    and reads_as(stranded_cell, one.volume - traded)
+}
+
+// Whether a cell is this exact volume, which is never negative.
+spec fn reads_as(cell: Str, amount: Int) -> Bool {
+  volume.parse(cell) is some(read) and read == amount
 }
