@@ -9,7 +9,8 @@ import ./input
 import ./register
 import ./report
 import ./round { Round }
-import ./settlement
+import ./rules { delivered, is_sound, pooled }
+import ./settlement { is_settled }
 
 // Turns a water exchange's pooled results into trades between one seller and one buyer.
 data Options {
@@ -24,11 +25,57 @@ Options is cli.Cli {
 
 type Failure = bad_input(Text) | write_failed(Text)
 
+// The only thing that's ever saved is a settlement of the round that was read, and it's saved once.
+claim never uses files except [files.read, save_trades]
+
+claim before save_trades(_, text) {
+  not save_trades called
+    and last read_round returned round
+    and last settlement.settle returned settled
+    and is_settled(round, settled)
+    and register.is_register(text, round, settled.trades)
+}
+
+// It goes where --out says, and only once that's been found to be neither of the inputs.
+claim before save_trades(out, _) {
+  any cli.read<Options>(_, _, _, _, _) returned options {
+    out == options.out.path()
+      and read_round(options) returned _
+      and is_same_file(options.out, options.results) returned false
+      and is_same_file(options.out, options.limits) returned false
+  }
+}
+
+// The report is about the trades that were saved.
+claim before print_report(text) {
+  save_trades returned _
+    and settlement.settle.calls.size == 1
+    and read_round.calls.size == 1
+    and last read_round returned round
+    and last settlement.settle returned settled
+    and is_sound(round)
+    and is_settled(round, settled)
+    and text == report.report(round, settled)
+}
+
 fn read_text(file: cli.File) -> Text {
+  claim if succeeds {
+    any io.read_text(path, _) returned text { path == file.path() and text == result }
+  }
+
   io.read_text(file.path()) catch e { fail Failure.bad_input(e.unquoted()) }
 }
 
 fn read_round(options: Options) -> Round {
+  claim if succeeds { is_sound(result) }
+  claim if succeeds {
+    any input.parse(results, limits) returned round {
+      round == result
+        and read_text(options.results) returned (results)
+        and read_text(options.limits) returned (limits)
+    }
+  }
+
   results = read_text(options.results)
   limits = read_text(options.limits)
   input.parse(results, limits) catch e {
@@ -41,31 +88,55 @@ fn read_round(options: Options) -> Round {
   }
 }
 
-fn check_output(options: Options) {
-  for file in [options.results, options.limits] {
-    is_input = io.is_same_file(options.out.path(), file.path()) catch e {
-      fail Failure.write_failed(e.unquoted())
+fn is_same_file(out: cli.File, file: cli.File) -> Bool {
+  claim if succeeds {
+    any io.is_same_file(one, other) returned answer {
+      one == out.path() and other == file.path() and answer == result
     }
+  }
 
-    if is_input {
-      fail Failure.bad_input("--out would overwrite {file.path()}")
-    }
+  io.is_same_file(out.path(), file.path()) catch e { fail Failure.write_failed(e.unquoted()) }
+}
+
+fn check_output(out: cli.File, file: cli.File) {
+  if is_same_file(out, file) {
+    fail Failure.bad_input("--out would overwrite {file.path()}")
+  }
+}
+
+fn save_trades(out: Path, text: Str) {
+  io.save_or_print(out, add => add(text)) catch e {
+    fail Failure.write_failed("couldn't save the trades: {e.unquoted()}")
+  }
+}
+
+fn print_report(text: Str) {
+  claim if succeeds { io.printed() == text }
+
+  io.with_stdout(add => add(text)) catch e {
+    fail Failure.write_failed("the trades are saved, but the report is incomplete: {e.unquoted()}")
   }
 }
 
 fn run(options: Options) -> u8 {
+  // A round that's accepted is always offered to the disk.
+  claim read_round failed _ or check_output failed _ or save_trades called
+
+  // It only succeeds once the trades and the report are out, and 0 means that nothing is stranded.
+  claim if succeeds { save_trades returned _ and print_report returned _ }
+  claim if succeeds {
+    last read_round returned round
+      and last settlement.settle returned settled
+      and result == if delivered(settled.trades) == pooled(round, :seller) { 0 } else { 1 }
+  }
+
   round = read_round(options)
-  check_output(options)
+  check_output(options.out, options.results)
+  check_output(options.out, options.limits)
   settled = settlement.settle(round)
-  io.save_or_print(options.out.path(), add => add(register.to_csv(round, settled.trades))) catch e {
-    fail Failure.write_failed("couldn't save the trades: {e.unquoted()}")
-  }
-
-  io.with_stdout(add => add(report.report(round, settled))) catch e {
-    fail Failure.write_failed("the trades are saved, but the report is incomplete: {e.unquoted()}")
-  }
-
-  if settled.tally.stranded.any(left => left > 0) { 1 } else { 0 }
+  save_trades(options.out.path(), register.to_csv(round, settled.trades))
+  print_report(report.report(round, settled))
+  if report.totals(round, settled).stranded > 0 { 1 } else { 0 }
 }
 
 fn report_error(exit_code: u8, message: Str) -> u8 {

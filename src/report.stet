@@ -52,11 +52,12 @@ fn summary(round: Round, settled: Settlement) -> Text {
     + "{settled.trades.size.with_noun("trade", "trades")} to file{saving}.\n"
 }
 
-data Totals { pooled: Int, paired: Int, stranded: Int }
+pub data Totals { pooled: Int, paired: Int, stranded: Int }
 
-fn totals(round: Round, settled: Settlement) -> Totals {
+pub fn totals(round: Round, settled: Settlement) -> Totals {
   proved require is_sound(round) and is_settled(round, settled)
   claim result.paired == delivered(settled.trades)
+  claim result.stranded == result.pooled - result.paired >= 0
 
   // The totals are what the sellers' rows add up to, and also the buyers'.
   claim every side: Side {
