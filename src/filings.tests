@@ -1,5 +1,6 @@
+import ./fewest { fewest_trades }
 import ./pairing
-import ./samples { Sketch, describe, round_of }
+import ./samples { Sketch, Small, Zone, describe, round_of }
 
 // The number of trades in the first pairing, and then the trades that it's reduced to.
 fn reduced(results: Str, limits: Str = "") -> (Size, Text) {
@@ -87,4 +88,59 @@ test "one pair fills all of a braided river's channels" {
   channels = List.filled_by(8, at => "A,C{at},1 C{at},B,1").join(" ")
   results = "Ann,A,sold,9 Bo,A,sold,10 Cy,A,sold,9 Di,B,bought,14 Ed,B,bought,14"
   expect reduced(results, channels).1.count(">") == 1
+}
+
+// The model counts in whole units, and a sketch's are millionths.
+fn fewest(
+  sellers: List<(Zone, Small)>,
+  buyers: List<(Zone, Small)>,
+  links: List<(Zone, Zone, Small?)>,
+) -> Int {
+  fewest_trades(Sketch { sellers, buyers, links }.round())
+}
+
+test "the model of the fewest trades heeds limits, directions and detours" {
+  sellers: List<(Zone, Small)> = [(0, 10), (1, 7)]
+  buyers: List<(Zone, Small)> = [(0, 7), (1, 10)]
+  expect fewest(sellers, buyers, [(0, 1, 10), (1, 0, 7)]) == 2
+  expect fewest(sellers, buyers, [(0, 1, 9), (1, 0, 7)]) == 3
+  expect fewest(sellers, buyers, [(0, 1, 10)]) == 3
+  expect fewest(sellers, buyers, [(0, 1, 9), (1, 0, 7), (0, 2, 1), (2, 1, none)]) == 2
+  expect fewest(sellers, buyers, []) == 2
+  expect fewest([(0, 5)], [(1, 5)], []) == 0
+}
+
+// Up to seven participants in two to four zones, whose limits are mostly tight.
+fn small_river(edit rng: random.Rng) -> Round {
+  zone_count = 2 + rng.below(3)
+  var sketch = Sketch { sellers: [], buyers: [], links: [] }
+  for _ in 0..3 {
+    sketch.sellers.push((rng.below(zone_count), 1 + rng.below(8)))
+    sketch.buyers.push((rng.below(zone_count), 1 + rng.below(8)))
+  }
+
+  for from in 0..zone_count {
+    for to in 0..zone_count {
+      match rng.below(8) {
+        0 => sketch.links.push((from, to, none))
+        1..=5 => sketch.links.push((from, to, Small(rng.below(7))))
+        else => {}
+      }
+    }
+  }
+
+  sketch.round()
+}
+
+test "small rounds across zones nearly always get the fewest trades possible" {
+  set_time_limit(120s)
+  var rng = random.new(11), misses = List<(Int, Int)>()
+  for index in 0..1000 {
+    round = small_river(edit rng)
+    extra = reduce(round, pairing.first_pairing(round)).size - fewest_trades(round)
+    if extra != 0 { misses.push((index, extra)) }
+  }
+
+  // The search's effort is bounded, and in one round it files four trades where three would do.
+  expect misses == [(772, 1)]
 }

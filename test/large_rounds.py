@@ -102,11 +102,18 @@ def shuffled(rng, rows):
 def main():
     rng = random.Random(1)
     whole, finest = Decimal(1), Decimal("0.000001")
-    shapes = [(40, zones, 30, whole) for zones in range(1, 13)]
-    shapes += [(2_000, 100, 500, whole), (20, 6, 4 * 10**17, finest), (100_000, 30, 10**8, finest)]
-    for shape in shapes:
+    # With each shape is the number of filings that it gets today. A change mustn't raise any.
+    filings = [26, 15, 26, 20, 15, 21, 18, 15, 25, 24, 22, 17]
+    shapes = [((40, zones, 30, whole), count) for zones, count in enumerate(filings, 1)]
+    shapes += [
+        ((2_000, 100, 500, whole), 1_085),
+        ((20, 6, 4 * 10**17, finest), 6),
+        ((100_000, 30, 10**8, finest), 49_690),
+    ]
+    for shape, most_filings in shapes:
         results, limits = generate(rng, *shape)
         outcome = run(results, limits)
+        assert len(outcome[2]) <= most_filings, (shape, len(outcome[2]))
         check(results, limits, *outcome)
         assert run(shuffled(rng, results), shuffled(rng, limits)) == outcome
 
