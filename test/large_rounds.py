@@ -3,6 +3,7 @@
 import csv
 import os
 import random
+import re
 import subprocess
 from collections import Counter, defaultdict
 from decimal import Decimal
@@ -70,6 +71,35 @@ def add_up(results, trades):
     return paired, loads
 
 
+def check_explanation(results, limits, paired, section):
+    """Checks one group of zones' explanation, and returns the participants that it names."""
+    title, sums, *lines = section.split("\n  ")
+    kind, zones, amount = re.fullmatch(r"Stranded (\w+) in (.+): (\S+)", title).groups()
+    zones = set(zones.split(", "))
+    side, other, near = ("sold", "bought", 0) if kind == "sales" else ("bought", "sold", 1)
+    totals = Counter()
+    for zone, own_side, volume in results.values():
+        totals[own_side] += volume if zone in zones else 0
+    crossing = {link for link in limits if link[near] in zones and link[1 - near] not in zones}
+    allowed = sum(limits[link] for link in crossing)
+
+    form = r"(\S+) was sold there and (\S+) was bought, and (?:nothing|only (\S+)) can \w+\."
+    stated = [Decimal(figure) for figure in re.fullmatch(form, sums).groups("0")]
+    assert stated == [totals["sold"], totals["bought"], allowed]
+    assert Decimal(amount) == totals[side] - totals[other] - allowed
+
+    full = re.findall(r"(\w+) > (\w+) is (?:closed|full at (\S+))\. ", section)
+    assert {(start, end): Decimal(load or 0) for start, end, load in full} == {
+        link: limits[link] for link in crossing
+    }
+    named = re.findall(r"(\w+): (\S+) of (\S+) is stranded", "\n".join(lines))
+    for name, left, pooled in named:
+        assert results[name][0] in zones and results[name][1:] == (side, Decimal(pooled))
+        assert Decimal(left) == Decimal(pooled) - paired[name]
+    assert sum(Decimal(left) for _, left, _ in named) == Decimal(amount)
+    return [name for name, _, _ in named]
+
+
 def check(results, limits, exit_code, report, trades):
     assert "The search for fewer filings failed" not in report
     paired, loads = add_up(results, trades)
@@ -85,6 +115,10 @@ def check(results, limits, exit_code, report, trades):
         if left > 0:
             stranded[side].add(zone)
     assert exit_code == (1 if stranded else 0)
+
+    sections = [section for section in report.split("\n\n") if section.startswith("Stranded")]
+    named = [name for one in sections for name in check_explanation(results, limits, paired, one)]
+    assert sorted(named) == sorted(name for name in results if paired[name] < results[name][2])
 
     # No stranded seller can reach a stranded buyer, even by undoing other trades.
     moves = [link for link, limit in limits.items() if loads[link] < limit]
