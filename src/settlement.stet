@@ -1,6 +1,5 @@
 // Pairs a round. The first pairing is proved right. The search for fewer filings isn't trusted, so
 // its trades are only used once they've been checked.
-import tasks
 import ./audit { Tally }
 import ./ceiling
 import ./filings
@@ -24,7 +23,7 @@ pub fn settle(round: Round) -> Settlement {
   claim delivered(result.trades) == delivered(first)
 
   start = pairing.first_pairing(round)
-  reduced(round, start, () => filings.reduce(round, start)) else unreduced(round, start)
+  checked(round, filings.reduce(round, start), start.size) else unreduced(round, start)
 }
 
 pub spec fn is_settled(round: Round, settled: Settlement) -> Bool {
@@ -47,15 +46,7 @@ pub spec fn is_settled(round: Round, settled: Settlement) -> Bool {
     }
 }
 
-// Returns none if the search panics, or if its trades fail the check.
-fn reduced(round: Round, first: [Trade], search: concurrent fn() -> List<Trade>) -> Settlement? {
-  claim if result is some(settled) {
-    is_settled(round, settled) and settled.trades.size <= settled.first_count == first.size
-  }
-
-  tasks.isolated(() => checked(round, search(), first.size)) catch tasks.StopReport(_) { none }
-}
-
+// Returns none if the trades fail the check.
 fn checked(round: Round, take trades: List<Trade>, first_count: Size) -> Settlement? {
   claim if result is some(settled) {
     is_settled(round, settled) and settled.trades.size <= settled.first_count == first_count

@@ -1,4 +1,3 @@
-import sim
 import ./samples { Sketch, most_deliverable, round_of }
 import ./trade { Leg }
 
@@ -37,7 +36,7 @@ test "a search's trades are used only if they keep every rule" {
   round = choked()
   first = pairing.first_pairing(round)
   good: List<Trade> = [sale(0, 3, 3, [0]), sale(1, 2, 6, [0])]
-  expect reduced(round, first, () => good)?.trades == good
+  expect checked(round, good, first.size)?.trades == good
 
   bad = each<List<Trade>>(
     [sale(0, 3, 3, []), sale(1, 2, 6, [0])],                       // with no route
@@ -47,13 +46,7 @@ test "a search's trades are used only if they keep every rule" {
     [sale(1, 2, 1, [0]), sale(0, 3, 3, [0]), sale(1, 2, 5, [0])],
     [sale(0, 2, 2, [0]), sale(0, 3, 2, [0]), sale(1, 2, 3, [0]), sale(1, 3, 2, [0])],  // one more
   )
-  expect reduced(round, first, () => bad) is none
-}
-
-test "a search that panics doesn't end the run" {
-  sim.allow_panics(1)
-  round = choked()
-  expect reduced(round, pairing.first_pairing(round), () => panic("a bug")) is none
+  expect checked(round, bad, first.size) is none
 }
 
 test "the first pairing passes the check, and can stand in for the search's" (sketch: Sketch) {
