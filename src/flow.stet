@@ -21,7 +21,7 @@ pub type Network {
 // Returns a network that carries as much as it can.
 pub fn Network.new(node_count: Size, take edges: List<Edge>) -> Network {
   proved require node_count > sink and every edge in edges { is_unused(edge, node_count) }
-  claim result.node_count() == node_count and has_same_capacities(result.edges, old edges)
+  claim result.node_count() == node_count and has_same_bounds(result.edges, old edges)
   claim is_flow(result.edges)
 
   // Some line between the source and the sink has no room for more.
@@ -58,22 +58,28 @@ pub fn Network.new(node_count: Size, take edges: List<Edge>) -> Network {
 // Sends up to `wanted` more between two nodes, and returns how much it sent. Where earlier flow is
 // in the way, a backward step undoes it and the rest of the path finds it another outlet.
 fn Network.push(edit self, from: Size, to: Size, wanted: Int) -> Int {
-  claim @node_count() == (old self).node_count() and has_same_capacities(@edges, old @edges)
+  proved require from < @node_count() and to < @node_count() and is_within_bounds(@edges)
+  claim @node_count() == (old self).node_count() and has_same_bounds(@edges, old @edges)
   claim 0 <= result <= max(wanted, 0)
-  claim if is_within_capacity(old @edges) { is_within_capacity(@edges) }
+  claim every index, edge in @edges { edge.from != to or edge.flow <= (old @edges)[index].flow }
+  claim is_within_bounds(@edges)
   claim every inside: List<Bool> {
     outflow(@edges, inside) == outflow(old @edges, inside) + crossing(inside, from, to, result)
   }
 
-  claim if is_within_capacity(old @edges) and result < wanted {
+  claim if result < wanted {
     any inside: List<Bool> { separates(inside, from, to) and is_full(@edges, inside) }
   }
 
   var sent = 0
   while sent < wanted {
-    invariant @node_count() == (old self).node_count() and has_same_capacities(@edges, old @edges)
+    invariant @node_count() == (old self).node_count() and has_same_bounds(@edges, old @edges)
     invariant 0 <= sent <= max(wanted, 0)
-    invariant if is_within_capacity(old @edges) { is_within_capacity(@edges) }
+    invariant every index, edge in @edges {
+      edge.from != to or edge.flow <= (old @edges)[index].flow
+    }
+
+    invariant is_within_bounds(@edges)
     invariant every inside: List<Bool> {
       outflow(@edges, inside) == outflow(old @edges, inside) + crossing(inside, from, to, sent)
     }
@@ -99,21 +105,31 @@ fn Network.push(edit self, from: Size, to: Size, wanted: Int) -> Int {
 
 // Sends `amount` along each step.
 fn Network.advance(edit self, steps: [Step], amount: Int) {
-  proved require amount >= 0 and has_room(@edges, steps, amount)
-  claim @node_count() == (old self).node_count() and has_same_capacities(@edges, old @edges)
-  claim if is_within_capacity(old @edges) { is_within_capacity(@edges) }
+  proved require amount >= 0 and has_room(@edges, steps, amount) and is_within_bounds(@edges)
+  claim @node_count() == (old self).node_count() and has_same_bounds(@edges, old @edges)
+  claim is_within_bounds(@edges)
   claim every inside: List<Bool> {
     outflow(@edges, inside)
       == outflow(old @edges, inside) + moved(old @edges, steps, inside, amount)
   }
 
+  claim every index, edge in @edges {
+    edge.flow <= (old @edges)[index].flow
+      or any step in steps { step.edge == index and step.is_forward }
+  }
+
   for at, step in steps {
-    invariant @steps_from == old @steps_from and has_same_capacities(@edges, old @edges)
+    invariant @steps_from == old @steps_from and has_same_bounds(@edges, old @edges)
+    invariant every index, edge in @edges {
+      edge.flow <= (old @edges)[index].flow
+        or any one in steps { one.edge == index and one.is_forward }
+    }
+
     invariant every later in at..steps.size {
       @edges[steps[later].edge] == (old @edges)[steps[later].edge]
     }
 
-    invariant if is_within_capacity(old @edges) { is_within_capacity(@edges) }
+    invariant is_within_bounds(@edges)
     invariant every inside: List<Bool> {
       outflow(@edges, inside)
         == outflow(old @edges, inside) + moved(old @edges, steps[..at], inside, amount)
@@ -130,6 +146,7 @@ fn Network.room(self, step: Step) -> Int {
 
 // Returns the edges of a shortest path that only takes the edges whose numbers pass `may_use`.
 pub fn Network.path(self, from: Size, to: Size, may_use: fn(Size) -> Bool) -> List<Size>? {
+  proved require from < @node_count() and to < @node_count()
   claim if result is some(path) {
     is_path(@edges, path, from, to) and every index in path { may_use(index) }
   }
@@ -148,11 +165,11 @@ pub fn Network.path(self, from: Size, to: Size, may_use: fn(Size) -> Bool) -> Li
 
 // A breadth-first search.
 fn Network.search(self, from: Size, to: Size, may_take: fn(Step) -> Bool) -> List<Step>? {
-  require from < @steps_from.size and to < @steps_from.size
+  proved require from < @node_count() and to < @node_count()
   claim if result is some(steps) {
     is_walk(@edges, steps, from, to)
       and takes_no_edge_twice(steps)
-      and every step in steps { may_take(step) }
+      and every step in steps { may_take(step) and start(@edges, step) != to }
   }
 
   // If there's no way, then some line between the two nodes has no step out.
@@ -221,7 +238,10 @@ fn Network.search(self, from: Size, to: Size, may_take: fn(Step) -> Bool) -> Lis
         and may_take(step)
         and places[@edges[step.edge].from] >= places[node]
         and places[@edges[step.edge].to] >= places[node]
+        and places[start(@edges, step)] < places[to]
     }
+
+    invariant places[node] <= places[to]
 
     decreases places[node]
 
@@ -242,28 +262,55 @@ fn Network.ends(self, step: Step) -> (Size, Size) {
 // so the total stays the same. If that can't be done, this returns the edge that fell furthest
 // short, and the path still carries as much as it did, up to `wanted`.
 pub fn Network.steer(edit self, path: [Size], wanted: Int) -> Size? {
-  for index in path { @edges[index].reserved = min(@edges[index].flow, wanted) }
+  proved require is_flow(@edges) and wanted >= 0 and every index in path { index < @edges.size }
+  claim @node_count() == (old self).node_count() and has_same_capacities(@edges, old @edges)
+  claim is_flow(@edges) and total(@edges) == total(old @edges)
+  claim if wanted > 0 and has_water(old @edges, path) { has_water(@edges, path) }
+  claim never panics
+  claim terminates
+
+  spec had_water = wanted > 0 and has_water(@edges, path)
+  for at, index in path {
+    invariant @steps_from == old @steps_from and is_rerouted(@edges, old @edges, path)
+    invariant every other, edge in @edges { edge.flow == (old @edges)[other].flow }
+    invariant if had_water { keeps_water(@edges, path[..at]) }
+
+    @edges[index].reserved = min(@edges[index].flow, wanted)
+  }
 
   var amount = wanted, tightest: Size? = none
   for index in path {
+    invariant @node_count() == (old self).node_count() and is_rerouted(@edges, old @edges, path)
+    invariant amount >= 0 and if had_water { amount > 0 and keeps_water(@edges, path) }
+
     Edge { from, to, capacity, flow, .. } = @edges[index]
     @edges[index].reserved = flow
+    prove is_rerouted(@edges, old @edges, path)
     moved = @push(to, from, min(amount, capacity) - flow)
+    prove @edges[index].flow == flow
     @edges[index].flow += moved
     if flow + moved < amount { (amount, tightest) = (flow + moved, index) }
     @edges[index].reserved = amount
   }
 
-  for index in path { @edges[index].reserved = 0 }
+  spec steered = @edges
+  for at, index in path {
+    invariant @node_count() == (old self).node_count() and is_rerouted(@edges, old @edges, path)
+    invariant every other, edge in @edges { edge.flow == steered[other].flow }
+    invariant every done in path[..at] { @edges[done].reserved == 0 }
+
+    @edges[index].reserved = 0
+  }
+
   tightest
 }
 
 // The most that can be withdrawn from a path, up to `wanted`.
 pub fn Network.carried(self, path: [Size], wanted: Int) -> Int {
-  require path.all(index => index < @edges.size)
-  claim never panics
+  proved require every index in path { index < @edges.size }
   claim result <= wanted and every index in path { result <= @edges[index].flow }
   claim result == wanted or any index in path { result == @edges[index].flow }
+  claim never panics
 
   var amount = wanted
   for index in path { amount = min(amount, @edges[index].flow) }
@@ -273,28 +320,19 @@ pub fn Network.carried(self, path: [Size], wanted: Int) -> Int {
 // Takes some flow off a path from the source to the sink, along with the capacity that it used. The
 // flow that's left is still the most that the network can carry.
 pub fn Network.withdraw(edit self, path: [Size], amount: Int) {
-  require path.all(index => index < @edges.size)
-  require @carried(path, amount) == amount
+  proved require is_flow(@edges) and is_path(@edges, path, source, sink)
+  proved require every index in path { 0 <= amount <= @edges[index].flow }
   claim @node_count() == (old self).node_count() and is_withdrawn(@edges, old @edges, path, amount)
-  claim if amount >= 0 and is_flow(old @edges) and is_path(old @edges, path, source, sink) {
-    is_flow(@edges) and total(@edges) == total(old @edges) - amount
-  }
+  claim is_flow(@edges) and total(@edges) == total(old @edges) - amount
+  claim never panics
 
   for at, index in path {
-    invariant @steps_from == old @steps_from
-      and is_withdrawn(@edges, old @edges, path[..at], amount)
-    invariant if amount >= 0 and is_flow(old @edges) and is_path(old @edges, path, source, sink) {
-      is_within_capacity(@edges)
-        and (every later in at..path.size { @edges[path[later]] == (old @edges)[path[later]] })
-        and every inside: List<Bool> {
-          outflow(@edges, inside)
-            == outflow(old @edges, inside) - crossing(
-              inside,
-              source,
-              if at == 0 { source } else { @edges[path[at - 1]].to },
-              amount,
-            )
-        }
+    invariant @steps_from == old @steps_from and is_within_bounds(@edges)
+    invariant is_withdrawn(@edges, old @edges, path[..at], amount)
+    invariant every later in at..path.size { @edges[path[later]] == (old @edges)[path[later]] }
+    invariant every inside: List<Bool> {
+      outflow(@edges, inside)
+        == outflow(old @edges, inside) - moved_along(old @edges, path, at, inside, amount)
     }
 
     @edges[index].capacity -= amount
@@ -304,7 +342,24 @@ pub fn Network.withdraw(edit self, path: [Size], amount: Int) {
 
 // Undoes a withdrawal.
 pub fn Network.restore(edit self, path: [Size], amount: Int) {
-  for index in path {
+  proved require is_flow(@edges) and is_chain(@edges, path, source, sink) and amount >= 0
+  proved require every index, edge in @edges {
+    edge.capacity + route_load(path, amount, index) <= Int.max_value()
+  }
+
+  claim @node_count() == (old self).node_count() and is_withdrawn(old @edges, @edges, path, amount)
+  claim is_flow(@edges) and total(@edges) == total(old @edges) + amount
+  claim never panics
+
+  for at, index in path {
+    invariant @steps_from == old @steps_from and is_within_bounds(@edges)
+    invariant is_withdrawn(old @edges, @edges, path[..at], amount)
+    invariant every inside: List<Bool> {
+      outflow(@edges, inside)
+        == outflow(old @edges, inside) + moved_along(old @edges, path, at, inside, amount)
+    }
+
+    prove route_load(path[..at], amount, index) + amount <= route_load(path, amount, index)
     @edges[index].capacity += amount
     @edges[index].flow += amount
   }
@@ -312,7 +367,10 @@ pub fn Network.restore(edit self, path: [Size], amount: Int) {
 
 // Takes away some of the capacity that an edge isn't using.
 pub fn Network.narrow(edit self, index: Size, amount: Int) {
-  require @edges[index].flow + amount <= @edges[index].capacity
+  proved require is_flow(@edges) and index < @edges.size
+  proved require 0 <= amount <= @edges[index].capacity - @edges[index].flow
+  claim is_flow(@edges) and total(@edges) == total(old @edges)
+  claim never panics
 
   @edges[index].capacity -= amount
 }

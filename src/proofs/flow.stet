@@ -25,26 +25,28 @@ pub spec fn outflow(edges: [Edge], inside: [Bool]) -> Int {
 // What leaves the source.
 pub spec fn total(edges: [Edge]) -> Int { outflow(edges, [true]) }
 
-pub spec fn is_within_capacity(edges: [Edge]) -> Bool {
-  every edge in edges { 0 <= edge.flow <= edge.capacity and edge.reserved == 0 }
+pub spec fn is_within_bounds(edges: [Edge]) -> Bool {
+  every edge in edges { 0 <= edge.reserved <= edge.flow <= edge.capacity }
 }
 
 // Whether all that leaves the source reaches the sink, and no edge is overfull.
 pub spec fn is_flow(edges: [Edge]) -> Bool {
-  is_within_capacity(edges) and every inside: List<Bool> {
-    outflow(edges, inside) == crossing(inside, source, sink, total(edges))
-  }
+  is_within_bounds(edges)
+    and (every edge in edges { edge.reserved == 0 })
+    and every inside: List<Bool> {
+      outflow(edges, inside) == crossing(inside, source, sink, total(edges))
+    }
 }
 
 pub spec fn exit_capacity(edges: [Edge], inside: [Bool]) -> Int {
   edges.sum(edge => if separates(inside, edge.from, edge.to) { edge.capacity } else { 0 })
 }
 
-// Whether every edge out is full, and every edge in is empty.
+// Whether every edge out is full, and no edge in has flow that could be undone.
 spec fn is_full(edges: [Edge], inside: [Bool]) -> Bool {
   every edge in edges {
     (not separates(inside, edge.from, edge.to) or edge.flow == edge.capacity)
-      and (not separates(inside, edge.to, edge.from) or edge.flow == 0)
+      and (not separates(inside, edge.to, edge.from) or edge.flow == edge.reserved)
   }
 }
 
@@ -67,13 +69,20 @@ pub spec fn has_same_capacities(edges: [Edge], others: [Edge]) -> Bool {
     and every index, edge in edges { edge.capacity == others[index].capacity }
 }
 
+pub spec fn has_same_bounds(edges: [Edge], others: [Edge]) -> Bool {
+  has_same_capacities(edges, others)
+    and every index, edge in edges { edge.reserved == others[index].reserved }
+}
+
 proof fn full_line_is_tight(edges: [Edge], others: [Edge], inside: [Bool]) {
-  require has_same_capacities(edges, others), is_full(edges, inside)
+  require has_same_bounds(edges, others),
+    is_full(edges, inside),
+    every edge in others { edge.reserved == 0 }
   claim exit_capacity(others, inside) == outflow(edges, inside)
 }
 
-// Whether these edges lead from one node to another, with none of them taken twice.
-pub spec fn is_path(edges: [Edge], path: [Size], from: Int, to: Int) -> Bool {
+// Whether these edges lead from one node to another.
+pub spec fn is_chain(edges: [Edge], path: [Size], from: Int, to: Int) -> Bool {
   (every index in path { index < edges.size })
     and (if path.is_empty() {
       from == to
@@ -81,18 +90,50 @@ pub spec fn is_path(edges: [Edge], path: [Size], from: Int, to: Int) -> Bool {
       edges[path[0]].from == from and edges[path[path.size - 1]].to == to
     })
     and (every at in 1..path.size { edges[path[at - 1]].to == edges[path[at]].from })
-    and (every j in 0..path.size {
-      every i in 0..j { path[i] != path[j] }
-    })
+}
+
+pub spec fn has_no_repeat(path: [Size]) -> Bool {
+  every j in 0..path.size {
+    every i in 0..j { path[i] != path[j] }
+  }
+}
+
+pub spec fn is_path(edges: [Edge], path: [Size], from: Int, to: Int) -> Bool {
+  is_chain(edges, path, from, to) and has_no_repeat(path)
+}
+
+// What leaves the line when `amount` goes from the source along the first `count` edges of a path.
+spec fn moved_along(edges: [Edge], path: [Size], count: Int, inside: [Bool], amount: Int) -> Int {
+  index = path.get(count - 1) else return 0
+  crossing(inside, source, edges.get(index)?.to else source, amount)
+}
+
+pub spec fn has_water(edges: [Edge], path: [Size]) -> Bool {
+  every index in path { index < edges.size and edges[index].flow > 0 }
 }
 
 // Whether each edge has lost `amount` of its flow and capacity for each time that the path takes
 // it.
 pub spec fn is_withdrawn(edges: [Edge], before: [Edge], path: [Size], amount: Int) -> Bool {
   has_same_ends(edges, before) and every index, edge in edges {
-    edge.flow == before[index].flow - route_load(path, amount, index)
+    edge.reserved == before[index].reserved
+      and edge.flow == before[index].flow - route_load(path, amount, index)
       and edge.capacity == before[index].capacity - route_load(path, amount, index)
   }
+}
+
+// Whether flow has only been moved around cycles, and is only reserved on the path.
+spec fn is_rerouted(edges: [Edge], before: [Edge], path: [Size]) -> Bool {
+  has_same_capacities(edges, before)
+    and is_within_bounds(edges)
+    and (every index, edge in edges {
+      edge.reserved == 0 or any one in path { one == index }
+    })
+    and every inside: List<Bool> { outflow(edges, inside) == outflow(before, inside) }
+}
+
+spec fn keeps_water(edges: [Edge], path: [Size]) -> Bool {
+  every index in path { index < edges.size and edges[index].reserved > 0 }
 }
 
 spec fn start(edges: [Edge], step: Step) -> Int {

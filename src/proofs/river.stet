@@ -262,7 +262,7 @@ proof fn cut_adds_up(round: Round, edges: [Edge], inside: [Bool]) {
 
 proof fn total_is_sold(round: Round, unused: [Edge], edges: [Edge]) {
   require is_new(round, unused), unused.size == round.links.size + 2 * round.zones.size
-  require flow.has_same_capacities(edges, unused), flow.is_within_capacity(edges)
+  require flow.has_same_bounds(edges, unused), flow.is_within_bounds(edges)
   claim 0 <= flow.total(edges) <= pooled(round, :seller)
 
   cut_adds_up(round, unused, [true])
