@@ -62,7 +62,7 @@ fn book_all(round: Round) -> List<Trade> {
     invariant are_queued(round, :buyer, buyers, trades) and can_serve(river, :buyer, buyers)
 
     // Each pass uses up a seller, a buyer or the flow on an edge.
-    while course_from(river, zone) is some(course) {
+    while river.course(:seller, zone) is some(course) {
       invariant is_booked(round, river, trades, most) and is_dry_below(river, zone)
       invariant are_queued(round, :seller, sellers, trades) and can_serve(river, :seller, sellers)
       invariant are_queued(round, :buyer, buyers, trades) and can_serve(river, :buyer, buyers)
@@ -71,7 +71,6 @@ fn book_all(round: Round) -> List<Trade> {
       spec (river_before, sellers_before, buyers_before) = (river, sellers, buyers)
       sale = book_next(edit river, edit sellers, edit buyers, course)
       proof {
-        river_before.course_has_water(course)
         sale_is_booked(round, river, river_before, course, trades, sale, most)
         sale_is_served(round, :seller, sellers, sellers_before, course.from, trades, sale)
         sale_is_served(round, :buyer, buyers, buyers_before, course.to, trades, sale)
@@ -85,17 +84,6 @@ fn book_all(round: Round) -> List<Trade> {
   trades
 }
 
-// Unlike a draft's, this river is proved to be sound, so its search can't panic.
-fn course_from(river: River, zone: Size) -> Course? {
-  proved require river.is_sound() and zone < river.round.zones.size
-  claim (result is none) == (river.flowing(:seller, zone) == 0)
-  claim if result is some(course) { course.from == zone and river.is_taking(course) }
-  claim never panics
-  claim terminates
-
-  river.course(:seller, zone)
-}
-
 // Trades as much as it can between whoever is next at each end of a course.
 fn book_next(
   edit river: River,
@@ -103,36 +91,30 @@ fn book_next(
   edit buyers: List<List<Turn>>,
   course: Course,
 ) -> Trade {
-  proved require river.is_sound() and river.is_taking(course)
+  proved require river.is_taking(course)
   proved require can_serve(river, :seller, sellers) and can_serve(river, :buyer, buyers)
   claim is_allowed(river.round, result)
     and result.legs.size == 1
     and result.legs[0].route == course.route
-  claim river.is_sound() and river.has_booked(old river, course, result.volume)
+  claim river.has_booked(old river, course.from, course.to, result.legs)
+  claim every zone in 0..river.round.zones.size {
+    river.flowing(:seller, zone)
+      == (old river).flowing(:seller, zone) - if zone == course.from { result.volume } else { 0 }
+  }
+
   claim is_served(sellers, old sellers, course.from, result.seller, result.volume)
   claim is_served(buyers, old buyers, course.to, result.buyer, result.volume)
   claim never panics
   claim terminates
 
-  proof river.course_has_water(course)
   prove course.from < sellers.size and waiting(sellers[course.from]) > 0
   prove course.to < buyers.size and waiting(buyers[course.to]) > 0
   seller = sellers[course.from].last() else panic("a zone only sends what it sold")
   buyer = buyers[course.to].last() else panic("a zone only receives what it bought")
-  leg = book(edit river, course, min(seller.left, buyer.left))
+  leg = river.book(course, min(seller.left, buyer.left)) else panic("the course has water")
   serve(edit sellers, course.from, leg.volume)
   serve(edit buyers, course.to, leg.volume)
   Trade { seller: seller.who, buyer: buyer.who, volume: leg.volume, legs: [leg] }
-}
-
-fn book(edit river: River, course: Course, wanted: Int) -> Leg {
-  proved require river.is_sound() and river.is_taking(course) and wanted > 0
-  claim 0 < result.volume <= wanted and result.route == course.route
-  claim river.is_sound() and river.has_booked(old river, course, result.volume)
-  claim never panics
-  claim terminates
-
-  river.book(course, wanted) else panic("the course has water")
 }
 
 // Each zone's participants on one side, with the first to be served at the end.

@@ -6,7 +6,9 @@ part proofs/river
 import ./ceiling
 import ./flow { Edge, Network }
 import ./round { Link, Participant, Round, Side }
-import ./rules { delivered, is_route, is_sound, is_workable, pooled, route_load, zone_total }
+import ./rules {
+  delivered, is_route, is_sound, is_workable, legs_load, pooled, route_load, zone_total,
+}
 import ./trade { Leg, Trade }
 
 // The network's edges are the round's links, then an edge from the source to each zone for what it
@@ -17,6 +19,11 @@ pub type River {
   zone_count: Size,
   pub readonly round: ProofOnly<Round>,
 }
+  // It's always a flow along the round's links, from its sellers to its buyers.
+  claim is_sound(@round) and @link_count == @round.links.size and @zone_count == @round.zones.size
+  claim @network.node_count() == @zone_count + 2
+    and @network.edges.size == @link_count + 2 * @zone_count
+  claim has_ends(@round, @network.edges) and flow.is_flow(@network.edges)
 
 // A way for water to go from one zone's sellers to another's buyers.
 pub data Course { from: Size, to: Size, route: List<Size> }
@@ -25,9 +32,7 @@ fn node(zone: Size) -> Size { zone + 2 }
 
 pub fn River.new(round: Round) -> River {
   proved require is_sound(round)
-  claim result.round == round
-    and result.is_sound()
-    and 0 <= result.total() <= pooled(round, :seller)
+  claim result.round == round and 0 <= result.total() <= pooled(round, :seller)
   claim every index, link in round.links {
     result.spare(index) == (link.limit else Int.max_value())
   }
@@ -88,34 +93,41 @@ fn River.gate(self, side: Side, zone: Size) -> Size {
 }
 
 fn River.path(self, course: Course) -> List<Size> {
+  proved require @leads(course.route, course.from, course.to)
+  claim result == @edges_of(course)
+  claim never panics
+
   [@gate(:seller, course.from)] + course.route + [@gate(:buyer, course.to)]
 }
 
 // Returns a course that water now takes from a zone's sellers, or to its buyers.
 pub fn River.course(self, side: Side, zone: Size) -> Course? {
+  proved require zone < @round.zones.size
   claim (result is none) == (@flowing(side, zone) == 0)
-  claim if side == :seller and zone < @zone_count and @is_sound() and result is some(course) {
-    course.from == zone and @is_taking(course)
+  claim if result is some(course) {
+    @is_taking(course) and zone == if side == :seller { course.from } else { course.to }
   }
+
+  claim never panics
+  claim terminates
 
   edges = @network.edges
   if edges[@gate(side, zone)].flow == 0 { return none }
+  (start, end) = if side == :seller { (node(zone), flow.sink) } else { (flow.source, node(zone)) }
   prove every inside: List<Bool> {
-    if side == :seller
-        and zone < @zone_count
-        and @is_sound()
-        and flow.separates(inside, zone + 2, flow.sink) {
+    if flow.separates(inside, start, end) {
       any edge in edges { flow.separates(inside, edge.from, edge.to) and edge.flow > 0 }
     }
   } by {
-    water_goes_on(self, zone, inside)
+    water_goes_on(self, side, zone, inside)
   }
 
-  (start, end) = if side == :seller { (node(zone), flow.sink) } else { (flow.source, node(zone)) }
   path = @network.path(start, end, index => edges[index].flow > 0)
     else panic("all water goes from a seller to a buyer")
-  proof if side == :seller and zone < @zone_count and @is_sound() {
-    path_is_course(self, zone, path)
+  proof if side == :seller {
+    path_from_is_course(self, zone, path)
+  } else {
+    path_to_is_course(self, zone, path)
   }
 
   match side {
@@ -130,41 +142,73 @@ pub fn River.course(self, side: Side, zone: Size) -> Course? {
 
 // What's left under the tightest limit on a course.
 pub fn River.room(self, course: Course) -> Int {
+  proved require @is_course(course)
+  claim never panics
+
   course.route.map(link => @network.edges[link].capacity).min() else Int.max_value()
 }
 
 // Strands some volume on one side of a zone, which must have no course.
 pub fn River.strand(edit self, side: Side, zone: Size, volume: Int) {
+  proved require zone < @round.zones.size and @flowing(side, zone) == 0
+  proved require 0 <= volume <= @unbooked(side, zone)
+  claim @has_stranded(old self, side, zone, volume)
+  claim never panics
+
   @network.narrow(@gate(side, zone), volume)
 }
 
-// Moves as much water as it can onto a course, up to `wanted`.
+// Moves as much water as it can onto a course, up to `wanted`. Returns the edge that fell furthest
+// short, if any did.
+fn River.steer_onto(edit self, course: Course, wanted: Int) -> Size? {
+  proved require @is_course(course) and wanted >= 0
+  claim @has_booked(old self, course.from, course.to, []) and @is_course(course)
+  claim if wanted > 0 and (old self).is_taking(course) { @is_taking(course) }
+  claim never panics
+  claim terminates
+
+  proof course_is_path(self, course)
+  tightest = @network.steer(@path(course), wanted)
+  proof course_is_path(self, course)
+  tightest
+}
+
 pub fn River.steer(edit self, course: Course, wanted: Int) {
-  _ = @network.steer(@path(course), wanted)
+  proved require @is_taking(course) and wanted > 0
+  claim @has_booked(old self, course.from, course.to, []) and @is_taking(course)
+  claim never panics
+  claim terminates
+
+  _ = @steer_onto(course, wanted)
 }
 
 // Books up to `wanted` of the water that now takes a course, which may be nothing.
 pub fn River.book(edit self, course: Course, wanted: Int) -> Leg? {
-  claim if (old self).is_sound() and (old self).is_taking(course) and wanted > 0 {
-    result is some(leg)
-      and 0 < leg.volume <= wanted
+  proved require @is_course(course) and wanted >= 0
+  claim if result is some(leg) {
+    0 < leg.volume <= wanted
       and leg.route == course.route
-      and @is_sound()
-      and @has_booked(old self, course, leg.volume)
+      and @has_booked(old self, course.from, course.to, [leg])
+      and every zone in 0..@round.zones.size {
+        @flowing(:seller, zone)
+          == (old self).flowing(:seller, zone) - if zone == course.from { leg.volume } else { 0 }
+      }
+  } else {
+    identical(self, old self) and (wanted == 0 or not @is_taking(course))
   }
 
+  claim never panics
+  claim terminates
+
+  proof course_is_path(self, course)
   path = @path(course)
-  prove if @is_sound() and @is_taking(course) { path == @edges_of(course) }
   volume = @network.carried(path, wanted)
   if volume == 0 { return none }
-  prove @network.carried(path, volume) == volume
   spec before = self
   @network.withdraw(path, volume)
-  proof if before.is_sound() and before.is_taking(course) and wanted > 0 {
-    withdrawal_books(self, before, course, volume)
-  }
-
-  Leg { volume, route: course.route }
+  leg = Leg { volume, route: course.route }
+  proof withdrawal_books(self, before, course, leg)
+  leg
 }
 
 // Most exact bookings are only tries, so they give up after this many routes.
@@ -173,6 +217,18 @@ const max_routes = 4
 // Books exactly `volume` between two zones, moving other water aside to make room. Returns none,
 // and books nothing, if it finds no way that leaves all the rest deliverable.
 pub fn River.book_exactly(edit self, from: Size, to: Size, volume: Int) -> List<Leg>? {
+  proved require from < @round.zones.size and to < @round.zones.size and volume >= 0
+  claim if result is some(legs) {
+    @has_booked(old self, from, to, legs)
+      and @can_take(legs, from, to)
+      and volume_of(legs) == volume
+  } else {
+    @has_booked(old self, from, to, [])
+  }
+
+  claim never panics
+  claim terminates
+
   legs = @book_over_routes(from, to, volume, max_routes)
   if legs.sum(leg => leg.volume) == volume { return legs }
   @cancel(from, to, legs)
@@ -181,6 +237,13 @@ pub fn River.book_exactly(edit self, from: Size, to: Size, volume: Int) -> List<
 
 // Books as much of `volume` as it finds a way for, over any number of routes.
 pub fn River.book_up_to(edit self, from: Size, to: Size, volume: Int) -> List<Leg> {
+  proved require from < @round.zones.size and to < @round.zones.size and volume >= 0
+  claim @has_booked(old self, from, to, result)
+    and @can_take(result, from, to)
+    and volume_of(result) <= volume
+  claim never panics
+  claim terminates
+
   @book_over_routes(from, to, volume, @link_count + 1)
 }
 
@@ -191,11 +254,22 @@ fn River.book_over_routes(
   volume: Int,
   route_count: Int,
 ) -> List<Leg> {
+  proved require from < @round.zones.size and to < @round.zones.size and volume >= 0
+  claim @has_booked(old self, from, to, result)
+    and @can_take(result, from, to)
+    and volume_of(result) <= volume
+  claim never panics
+  claim terminates
+
   var legs = List<Leg>(), left = volume, avoided = List<Size>()
   for _ in 0..route_count {
+    invariant @has_booked(old self, from, to, legs) and @can_take(legs, from, to)
+    invariant left >= 0 and volume_of(legs) + left == volume
+
     route = @route(from, to, left, avoided) else @route(from, to, 1, avoided) else break
     course = Course { from, to, route }
-    tightest = @network.steer(@path(course), left)
+    tightest = @steer_onto(course, left)
+    prove @has_booked(old self, from, to, legs)
     if @book(course, left) is some(leg) {
       left -= leg.volume
       legs.push(leg)
@@ -211,14 +285,43 @@ fn River.book_over_routes(
 
 // A shortest route whose links each have `room` left under their limits.
 fn River.route(self, from: Size, to: Size, room: Int, avoided: [Size]) -> List<Size>? {
-  @network.path(node(from), node(to), index => {
+  proved require from < @round.zones.size and to < @round.zones.size
+  claim if result is some(route) { @leads(route, from, to) and flow.has_no_repeat(route) }
+  claim never panics
+  claim terminates
+
+  route = try @network.path(node(from), node(to), index => {
     index < @link_count and @network.edges[index].capacity >= room and not avoided.has(index)
   })
+
+  proof links_make_route(@round.links, route, from, to)
+  route
 }
 
 // Undoes a booking.
 pub fn River.cancel(edit self, from: Size, to: Size, legs: [Leg]) {
-  for leg in legs {
-    @network.restore(@path(Course { from, to, route: leg.route }), leg.volume)
+  proved require @can_take(legs, from, to) and @could_have_booked(from, to, legs)
+  claim (old self).has_booked(self, from, to, legs)
+  claim never panics
+  claim terminates
+
+  for at, leg in legs {
+    invariant (old self).has_booked(self, from, to, legs[..at])
+
+    proof legs_are_parts(legs, at)
+    @restore(Course { from, to, route: leg.route }, leg)
   }
+}
+
+fn River.restore(edit self, course: Course, leg: Leg) {
+  proved require @leads(leg.route, course.from, course.to) and course.route == leg.route
+  proved require @could_have_booked(course.from, course.to, [leg])
+  claim (old self).has_booked(self, course.from, course.to, [leg])
+  claim never panics
+
+  spec before = self
+  proof route_is_chain(self, course)
+  proof loads_of_path(self, course, leg.volume)
+  @network.restore(@path(course), leg.volume)
+  proof withdrawal_books(before, self, course, leg)
 }

@@ -5,7 +5,6 @@ part of pairing
 // Whether the trades and what's left in the river add up to `most`, and to each link's limit.
 spec fn is_booked(round: Round, river: River, trades: [Trade], most: Int) -> Bool {
   river.round == round
-    and river.is_sound()
     and all_allowed(round, trades)
     and delivered(trades) + river.total() == most
     and every index, link in round.links {
@@ -83,8 +82,7 @@ proof fn sale_is_booked(
   most: Int,
 ) {
   require is_booked(round, before, trades, most),
-    river.is_sound(),
-    river.has_booked(before, course, sale.volume)
+    river.has_booked(before, course.from, course.to, sale.legs)
   require is_allowed(round, sale), sale.legs.size == 1, sale.legs[0].route == course.route
   claim is_booked(round, river, trades + [sale], most)
 }

@@ -19,64 +19,71 @@ pub spec fn River.flowing(self, side: Side, zone: Int) -> Int {
   @network.edges.get(@gate_at(side, zone))?.flow else 0
 }
 
-// Whether this is a flow along the round's links, from its sellers to its buyers.
-pub spec fn River.is_sound(self) -> Bool {
-  is_sound(@round)
-    and @link_count == @round.links.size
-    and @zone_count == @round.zones.size
-    and @network.node_count() == @zone_count + 2
-    and @network.edges.size == @link_count + 2 * @zone_count
-    and has_ends(@round, @network.edges)
-    and flow.is_flow(@network.edges)
+// Whether a route follows the round's links from one of its zones to another.
+pub spec fn River.leads(self, route: [Size], from: Int, to: Int) -> Bool {
+  0 <= from < @round.zones.size
+    and 0 <= to < @round.zones.size
+    and is_route(@round.links, route, from, to)
 }
 
-spec fn River.edges_of(self, course: Course) -> [Size] {
-  require course.from < @zone_count,
-    course.to < @zone_count,
-    @link_count + 2 * @zone_count <= @network.edges.size <= Size.max_items()
-
-  [Size(@gate_at(:seller, course.from))] + course.route + [Size(@gate_at(:buyer, course.to))]
+pub spec fn River.can_take(self, legs: [Leg], from: Int, to: Int) -> Bool {
+  0 <= from < @round.zones.size
+    and 0 <= to < @round.zones.size
+    and every leg in legs { is_route(@round.links, leg.route, from, to) }
 }
 
-// Whether some water takes the whole of a course, which follows the round's links.
+pub spec fn River.is_course(self, course: Course) -> Bool {
+  @leads(course.route, course.from, course.to) and flow.has_no_repeat(course.route)
+}
+
+// Whether some water takes the whole of a course.
 pub spec fn River.is_taking(self, course: Course) -> Bool {
-  course.from < @zone_count
-    and course.to < @zone_count
-    and @link_count + 2 * @zone_count <= @network.edges.size <= Size.max_items()
-    and is_route(@round.links, course.route, course.from, course.to)
-    and (every link in course.route { link < @link_count })
-    and flow.is_path(@network.edges, @edges_of(course), flow.source, flow.sink)
-    and every index in @edges_of(course) { @network.edges[index].flow > 0 }
+  @is_course(course)
+    and @flowing(:seller, course.from) > 0
+    and @flowing(:buyer, course.to) > 0
+    and flow.has_water(@network.edges, course.route)
 }
 
-// Whether this is `before`, less a volume that's been booked along a course.
-pub spec fn River.has_booked(self, before: River, course: Course, volume: Int) -> Bool {
+pub spec fn volume_of(legs: [Leg]) -> Int { legs.sum(leg => leg.volume) }
+
+// Whether this is `before`, less some legs that have been booked between two zones.
+pub spec fn River.has_booked(self, before: River, from: Int, to: Int, legs: [Leg]) -> Bool {
   @round == before.round
-    and @total() == before.total() - volume
+    and @total() == before.total() - volume_of(legs)
     and (every link in 0..@round.links.size {
-      @spare(link) == before.spare(link) - route_load(course.route, volume, link)
+      @spare(link) == before.spare(link) - legs_load(legs, link)
     })
     and every zone in 0..@round.zones.size {
-      sent = if zone == course.from { volume } else { 0 }
-      received = if zone == course.to { volume } else { 0 }
-      @flowing(:seller, zone) == before.flowing(:seller, zone) - sent
-        and @unbooked(:seller, zone) == before.unbooked(:seller, zone) - sent
+      sent = if zone == from { volume_of(legs) } else { 0 }
+      received = if zone == to { volume_of(legs) } else { 0 }
+      @unbooked(:seller, zone) == before.unbooked(:seller, zone) - sent
         and @unbooked(:buyer, zone) == before.unbooked(:buyer, zone) - received
     }
 }
 
-pub proof fn River.course_has_water(self, course: Course) {
-  require @is_sound(), @is_taking(course)
-  claim @unbooked(:seller, course.from) >= @flowing(:seller, course.from) > 0
-  claim @unbooked(:buyer, course.to) > 0
+// Whether the capacities would fit in an Int with these legs put back.
+pub spec fn River.could_have_booked(self, from: Int, to: Int, legs: [Leg]) -> Bool {
+  @unbooked(:seller, from) + volume_of(legs) <= Int.max_value()
+    and @unbooked(:buyer, to) + volume_of(legs) <= Int.max_value()
+    and every link in 0..@round.links.size {
+      @spare(link) + legs_load(legs, link) <= Int.max_value()
+    }
+}
 
-  path = @edges_of(course)
-  prove path[0] == @gate_at(:seller, course.from)
-    and path[path.size - 1] == @gate_at(:buyer, course.to)
+// Whether this is `before`, less a volume that one side of a zone has given up.
+pub spec fn River.has_stranded(self, before: River, side: Side, zone: Int, volume: Int) -> Bool {
+  @round == before.round
+    and @total() == before.total()
+    and (every link in 0..@round.links.size { @spare(link) == before.spare(link) })
+    and every other in 0..@round.zones.size {
+      @unbooked(side, other)
+          == before.unbooked(side, other) - (if other == zone { volume } else { 0 })
+        and @unbooked(side.opposite(), other) == before.unbooked(side.opposite(), other)
+    }
 }
 
 pub proof fn River.is_empty_once_dry(self) {
-  require @is_sound(), every zone in 0..@round.zones.size { @flowing(:seller, zone) == 0 }
+  require every zone in 0..@round.zones.size { @flowing(:seller, zone) == 0 }
   claim @total() == 0
 
   prove every index, edge in @network.edges {
@@ -86,22 +93,58 @@ pub proof fn River.is_empty_once_dry(self) {
   prove every edge in @network.edges { flow.crossing([true], edge.from, edge.to, edge.flow) == 0 }
 }
 
-// Water that's sold in a zone has to leave any line between that zone and the sink.
-proof fn water_goes_on(river: River, zone: Int, inside: [Bool]) {
-  require river.is_sound(), 0 <= zone < river.zone_count, river.flowing(:seller, zone) != 0
-  require flow.separates(inside, zone + 2, flow.sink), inside.size <= Size.max_items()
+spec fn River.edges_of(self, course: Course) -> [Size] {
+  require course.from < @zone_count, course.to < @zone_count
+
+  [Size(@gate_at(:seller, course.from))] + course.route + [Size(@gate_at(:buyer, course.to))]
+}
+
+spec fn has_ends(round: Round, edges: [Edge]) -> Bool {
+  (links, zones) = (round.links.size, round.zones.size)
+  every index, edge in edges {
+    if index < links {
+      edge.from == round.links[index].from + 2 and edge.to == round.links[index].to + 2
+    } else if index < links + zones {
+      edge.from == flow.source and edge.to == index - links + 2
+    } else {
+      edge.from == index - links - zones + 2 and edge.to == flow.sink
+    }
+  }
+}
+
+// Water that's sold in a zone has to cross any line between there and the sink. Water that's bought
+// there has to cross any line between the source and there.
+proof fn water_goes_on(river: River, side: Side, zone: Int, inside: [Bool]) {
+  require 0 <= zone < river.zone_count,
+    river.flowing(side, zone) != 0,
+    inside.size <= Size.max_items()
+  require if side == :seller {
+    flow.separates(inside, zone + 2, flow.sink)
+  } else {
+    flow.separates(inside, flow.source, zone + 2)
+  }
+
   claim any edge in river.network.edges {
     flow.separates(inside, edge.from, edge.to) and edge.flow > 0
   }
 
   edges = river.network.edges
-  gate = river.gate_at(:seller, zone)
-  prove every edge in edges { flow.crossing([true], edge.from, edge.to, edge.flow) >= 0 }
-  prove river.total() >= edges[gate].flow > 0
+  gate = edges[river.gate_at(side, zone)]
+  if side == :seller {
+    prove every edge in edges { flow.crossing([true], edge.from, edge.to, edge.flow) >= 0 }
+    prove river.total() >= gate.flow > 0
+  } else {
+    prove every edge in edges {
+      flow.crossing([false, true], edge.from, edge.to, edge.flow) <= 0
+    }
+
+    prove flow.outflow(edges, [false, true]) <= -gate.flow
+    prove river.total() >= gate.flow > 0
+  }
+
   prove flow.outflow(edges, inside) == flow.crossing(inside, flow.source, flow.sink, river.total())
   if every edge in edges { flow.crossing(inside, edge.from, edge.to, edge.flow) <= 0 } {
-    prove flow.outflow(edges, inside)
-      <= flow.crossing(inside, edges[gate].from, edges[gate].to, edges[gate].flow)
+    prove flow.outflow(edges, inside) <= flow.crossing(inside, gate.from, gate.to, gate.flow)
   }
 }
 
@@ -121,12 +164,46 @@ proof fn links_make_route(links: [Link], route: [Size], from: Int, to: Int) {
   }
 }
 
+proof fn route_makes_links(links: [Link], route: [Size], from: Int, to: Int) {
+  require is_route(links, route, from, to)
+  claim every link in route { link < links.size }
+  claim if route.is_empty() {
+    from == to
+  } else {
+    links[route[0]].from == from and links[route[route.size - 1]].to == to
+  }
+
+  claim every at in 1..route.size { links[route[at - 1]].to == links[route[at]].from }
+
+  if route.last() is some(last) {
+    route_makes_links(links, route[..route.size - 1], from, links[last].from)
+  }
+}
+
+proof fn route_is_chain(river: River, course: Course) {
+  require river.leads(course.route, course.from, course.to)
+  claim flow.is_chain(river.network.edges, river.edges_of(course), flow.source, flow.sink)
+
+  route_makes_links(river.round.links, course.route, course.from, course.to)
+}
+
+proof fn course_is_path(river: River, course: Course) {
+  require river.is_course(course)
+  claim flow.is_path(river.network.edges, river.edges_of(course), flow.source, flow.sink)
+  claim river.is_taking(course) == flow.has_water(river.network.edges, river.edges_of(course))
+
+  route_is_chain(river, course)
+  path = river.edges_of(course)
+  prove path[0] == river.gate_at(:seller, course.from)
+    and path[path.size - 1] == river.gate_at(:buyer, course.to)
+  prove every at, link in course.route { path[at + 1] == link and link < river.link_count }
+}
+
 // A path from a zone to the sink takes some links, and then the edge of a zone's buyers.
-proof fn path_is_course(river: River, zone: Size, path: [Size]) {
-  require river.is_sound(), zone < river.zone_count, river.flowing(:seller, zone) != 0
-  require river.network.edges.size <= Size.max_items(), path.size <= Size.max_items()
-  require flow.is_path(river.network.edges, path, zone + 2, flow.sink)
-  require every index in path { river.network.edges[index].flow > 0 }
+proof fn path_from_is_course(river: River, zone: Size, path: [Size]) {
+  require zone < river.zone_count, river.flowing(:seller, zone) != 0, path.size <= Size.max_items()
+  require flow.is_path(river.network.edges, path, zone + 2, flow.sink),
+    flow.has_water(river.network.edges, path)
   claim path.size > 0
     and path[path.size - 1] >= river.gate_at(:buyer, 0)
     and river.is_taking(Course {
@@ -144,46 +221,75 @@ proof fn path_is_course(river: River, zone: Size, path: [Size]) {
   to = path[path.size - 1] - river.gate_at(:buyer, 0)
   prove 0 <= to < river.zone_count
   links_make_route(river.round.links, path[..path.size - 1], zone, to)
-  course = Course { from: zone, to: Size(to), route: path[..path.size - 1] }
-  prove river.edges_of(course) == [Size(river.gate_at(:seller, zone))] + path
 }
 
-proof fn withdrawal_books(river: River, before: River, course: Course, volume: Int) {
-  require before.is_sound(), before.is_taking(course)
-  require river.round == before.round,
-    river.link_count == before.link_count,
-    river.zone_count == before.zone_count
-  require flow.is_withdrawn(
-    river.network.edges,
-    before.network.edges,
-    before.edges_of(course),
-    volume,
-  )
-  require river.total() == before.total() - volume
-  claim river.has_booked(before, course, volume)
+// A path from the source to a zone takes the edge of a zone's sellers, and then some links.
+proof fn path_to_is_course(river: River, zone: Size, path: [Size]) {
+  require zone < river.zone_count, river.flowing(:buyer, zone) != 0, path.size <= Size.max_items()
+  require flow.is_path(river.network.edges, path, flow.source, zone + 2),
+    flow.has_water(river.network.edges, path)
+  claim path.size > 0 and path[0] >= river.gate_at(:seller, 0) and river.is_taking(Course {
+    from: Size(path[0] - river.gate_at(:seller, 0)),
+    to: zone,
+    route: path[1..],
+  })
 
-  prove every index in 0..before.network.edges.size {
-    route_load(before.edges_of(course), volume, index)
-      == route_load(course.route, volume, index)
-        + (if index == before.gate_at(:seller, course.from) { volume } else { 0 })
-        + (if index == before.gate_at(:buyer, course.to) { volume } else { 0 })
+  edges = river.network.edges
+  prove every at in 0..path.size - 1 { edges[path[at]].to == edges[path[at + 1]].from }
+  prove every index in path { edges[index].to != flow.sink }
+  prove every at in 1..path.size {
+    edges[path[at]].from != flow.source and path[at] < river.link_count
   }
 
-  prove every index in before.link_count..before.network.edges.size {
+  from = path[0] - river.gate_at(:seller, 0)
+  prove 0 <= from < river.zone_count
+  links_make_route(river.round.links, path[1..], from, zone)
+}
+
+proof fn loads_of_path(river: River, course: Course, volume: Int) {
+  require river.leads(course.route, course.from, course.to)
+  claim every index in 0..river.network.edges.size {
+    route_load(river.edges_of(course), volume, index)
+      == if index < river.link_count {
+        route_load(course.route, volume, index)
+      } else if index == river.gate_at(:seller, course.from)
+          or index == river.gate_at(:buyer, course.to) {
+            volume
+          } else {
+            0
+          }
+  }
+
+  prove every index in river.link_count..river.network.edges.size {
     route_load(course.route, volume, index) == 0
   }
 }
 
-spec fn has_ends(round: Round, edges: [Edge]) -> Bool {
-  (links, zones) = (round.links.size, round.zones.size)
-  every index, edge in edges {
-    if index < links {
-      edge.from == round.links[index].from + 2 and edge.to == round.links[index].to + 2
-    } else if index < links + zones {
-      edge.from == flow.source and edge.to == index - links + 2
-    } else {
-      edge.from == index - links - zones + 2 and edge.to == flow.sink
-    }
+proof fn withdrawal_books(river: River, before: River, course: Course, leg: Leg) {
+  require river.round == before.round,
+    before.leads(course.route, course.from, course.to),
+    leg.route == course.route
+  require flow.is_withdrawn(
+    river.network.edges,
+    before.network.edges,
+    before.edges_of(course),
+    leg.volume,
+  )
+  require river.total() == before.total() - leg.volume
+  claim river.has_booked(before, course.from, course.to, [leg])
+  claim every zone in 0..river.zone_count {
+    river.flowing(:seller, zone)
+      == before.flowing(:seller, zone) - if zone == course.from { leg.volume } else { 0 }
+  }
+
+  loads_of_path(before, course, leg.volume)
+}
+
+proof fn legs_are_parts(legs: [Leg], at: Int) {
+  require 0 <= at < legs.size
+  claim volume_of(legs[..at]) + legs[at].volume <= volume_of(legs)
+  claim every link: Int {
+    legs_load(legs[..at], link) + legs_load([legs[at]], link) <= legs_load(legs, link)
   }
 }
 
