@@ -14,7 +14,7 @@ test "after any moves, a draft can be finished with nothing lost" (
     match move {
       :pair(a, b) | :pair_and_undo(a, b) => {
         (one, other) = (a % count, b % count)
-        if draft.sides[one] == draft.sides[other] { continue }
+        if draft.side(one) == draft.side(other) { continue }
         if draft.offer(one).volume == 0 or draft.offer(other).volume == 0 { continue }
         if draft.pair(one, other) and move is :pair_and_undo(_, _) { draft.undo() }
       }
@@ -22,7 +22,7 @@ test "after any moves, a draft can be finished with nothing lost" (
     }
   }
 
-  while draft.largest() is some(offer) { draft.follow_river(offer.who) }
+  while draft.offers.largest() is some(offer) { draft.follow_river(offer.who) }
   _ = audit.tally(round, draft.trades)
   expect draft.trades.sum(trade => trade.volume) == most_deliverable(round)
 }

@@ -2,9 +2,10 @@
 // trades that finish two at once. Finding the very fewest is as hard as subset sum, so this looks
 // for the likeliest savings with a bounded effort.
 import random
+import sorted
 import ./draft { Draft }
 import ./round { Round }
-import ./rules { is_filed_once, is_sound }
+import ./rules { is_best, is_sound }
 import ./trade { Trade }
 import ./waiting { Offer }
 
@@ -23,15 +24,18 @@ const work_budget = 2_000_000
 // Returns trades that deliver as much as `first`, which has to be the most possible, and that are
 // no more in number.
 pub fn reduce(round: Round, first: [Trade]) -> List<Trade> {
-  proved require is_sound(round)
-  claim result.size <= first.size
-  claim if is_filed_once(first) { is_filed_once(result) }
+  proved require is_sound(round) and is_best(round, first)
+  claim is_best(round, result) and result.size <= first.size
+  claim never panics except [sorted.SortedMap.count_one_more]
+  claim terminates
 
   var best = copy first, rng = random.new(seed)
   start = Draft(round)
   for attempt in 0..attempt_count(round) {
+    invariant is_best(round, best) and best.size <= first.size
+
     var draft = copy start
-    if attempt > 0 { open_at_random(edit draft, round, edit rng) }
+    if attempt > 0 { open_at_random(edit draft, edit rng) }
     if pair_largest_first(draft, round, best.size) is some(trades) and trades.size < best.size {
       best = trades
     }
@@ -43,42 +47,73 @@ pub fn reduce(round: Round, first: [Trade]) -> List<Trade> {
 // A small round gets many attempts, and a large one gets one. Each participant makes a few searches
 // of the river in an attempt.
 fn attempt_count(round: Round) -> Int {
-  work = (round.participants.size + 1) * (round.zones.size + round.links.size + 20)
-  (work_budget / work).clamp(1, max_attempts)
+  search_work = round.zones.size + round.links.size + 20
+  (work_budget / search_work / (round.participants.size + 1)).clamp(1, max_attempts)
 }
 
 // Makes a few trades that the usual order might never try.
-fn open_at_random(edit draft: Draft, round: Round, edit rng: random.Rng) {
-  everyone = List.filled_by(round.participants.size, who => who)
+fn open_at_random(edit draft: Draft, edit rng: random.Rng) {
+  claim draft.round == (old draft).round
+  claim never panics except [sorted.SortedMap.count_one_more]
+  claim terminates
+
   for _ in 0..=rng.below(max_opening_trades) {
-    waiting = everyone.filter(who => draft.offer(who).volume > 0)
-    who = rng.choice(waiting) else return
-    partners =
-      waiting.filter(other => round.participants[other].side != round.participants[who].side)
-    partner = rng.choice(partners) else return
-    if not draft.pair(who, partner) { draft.follow_river(who) }
+    invariant draft.round == (old draft).round
+
+    waiting = draft.offers.standings.filter(one => one.offer.volume > 0)
+    one = rng.choice(waiting) else return
+    partner = rng.choice(waiting.filter(other => other.side != one.side)) else return
+    if not draft.pair(one.offer.who, partner.offer.who) { draft.follow_river(one.offer.who) }
   }
 }
 
 // Finishes a draft. It gives up if it's clearly going to need more than `to_beat` trades.
 fn pair_largest_first(take draft: Draft, round: Round, to_beat: Size) -> List<Trade>? {
-  claim if result is some(trades) { is_filed_once(trades) }
+  proved require draft.round == round
+  claim if result is some(trades) { is_best(round, trades) }
+  claim never panics except [sorted.SortedMap.count_one_more]
+  claim terminates
 
   order = List.filled_by(round.participants.size, who => draft.offer(who)).sorted().reversed()
-  for offer in order { _ = finish_in_one(edit draft, offer.who) }
-  while draft.largest() is some(offer) {
+  prove every offer in order { 0 <= offer.who < round.participants.size }
+  for offer in order {
+    invariant draft.round == round
+
+    _ = finish_in_one(edit draft, offer.who)
+  }
+
+  while draft.offers.largest() is some(offer) {
+    invariant draft.round == round
+    decreases draft.left()
+
     if draft.trades.size > 2 * to_beat { return none }
     if finish_in_one(edit draft, offer.who) or finish_in_two(edit draft, offer.who) { continue }
     if not absorb_another(edit draft, offer) { draft.follow_river(offer.who) }
   }
 
-  trade.combine(draft.trades)
+  draft.finish()
+}
+
+// Whether a try has either left less to pair, or else changed nothing that matters.
+spec fn has_tried(draft: Draft, before: Draft, has_worked: Bool) -> Bool {
+  if has_worked {
+    draft.round == before.round and draft.left() < before.left()
+  } else {
+    draft.is_like(before)
+  }
 }
 
 // Pairs a participant with someone who has exactly the same volume left.
 fn finish_in_one(edit draft: Draft, who: Int) -> Bool {
+  proved require draft.has(who)
+  claim has_tried(draft, old draft, result)
+  claim never panics except [sorted.SortedMap.count_one_more]
+  claim terminates
+
   offer = draft.offer(who)
   for partner in draft.partners(who).exactly(offer.volume, offer.zone, max_partners) {
+    invariant draft.is_like(old draft)
+
     if draft.pair(who, partner.who) { return true }
   }
 
@@ -87,14 +122,24 @@ fn finish_in_one(edit draft: Draft, who: Int) -> Bool {
 
 // Pairs a participant with two others whose volumes add up to exactly what it has left.
 fn finish_in_two(edit draft: Draft, who: Int) -> Bool {
+  proved require draft.has(who) and draft.offer(who).volume > 0
+  claim has_tried(draft, old draft, result)
+  claim never panics except [sorted.SortedMap.count_one_more]
+  claim terminates
+
   offer = draft.offer(who)
   var larger = offer.volume, tries = 0
   for _ in 0..max_volumes {
+    invariant draft.is_like(old draft) and 0 <= tries <= max_partners
+
     larger = draft.partners(who).volume_below(larger) else break
     smaller = offer.volume - larger
     if larger < smaller or tries == max_partners { break }
     if not draft.partners(who).has_volume(smaller) { continue }
-    for partner in draft.partners(who).exactly(larger, offer.zone, max_partners - tries) {
+    spec earlier_tries = tries
+    for at, partner in draft.partners(who).exactly(larger, offer.zone, max_partners - tries) {
+      invariant draft.is_like(old draft) and tries == earlier_tries + at
+
       tries += 1
       if not draft.pair(who, partner.who) { continue }
       if finish_in_one(edit draft, who) { return true }
@@ -107,6 +152,11 @@ fn finish_in_two(edit draft: Draft, who: Int) -> Bool {
 
 // Finishes someone on the other side. The offer's own zone comes first, since it uses no link.
 fn absorb_another(edit draft: Draft, offer: Offer) -> Bool {
+  proved require draft.has(offer.who) and draft.offer(offer.who) == offer and offer.volume > 0
+  claim has_tried(draft, old draft, result)
+  claim never panics except [sorted.SortedMap.count_one_more]
+  claim terminates
+
   if draft.partners(offer.who).largest_in(offer.zone) is some(neighbor) {
     if draft.pair(offer.who, neighbor.who) { return true }
   }
@@ -114,6 +164,8 @@ fn absorb_another(edit draft: Draft, offer: Offer) -> Bool {
   // Filling a scarce link with one large trade beats filling it with several small ones.
   least = draft.room_on_course(offer.who)
   for partner in draft.partners(offer.who).largest(max_partners) {
+    invariant draft.is_like(old draft)
+
     if partner.volume < least { break }
     if draft.pair(offer.who, partner.who) { return true }
   }

@@ -4,7 +4,7 @@ part proofs/pairing
 import ./river { Course, River }
 import ./round { Round, Side }
 import ./rules {
-  all_allowed, delivered, is_allowed, is_filed_once, is_sound, is_workable, load, paired, pooled,
+  all_allowed, delivered, is_allowed, is_best, is_sound, is_workable, load, paired, pooled,
   route_load, zone_total,
 }
 import ./trade { Leg, Trade }
@@ -14,32 +14,11 @@ data Turn { who: Size, left: Int }
 
 pub fn first_pairing(round: Round) -> List<Trade> {
   proved require is_sound(round)
-
-  claim is_workable(round, result) and is_filed_once(result)
-  claim every rival: List<Trade> {
-    if is_workable(round, rival) { delivered(rival) <= delivered(result) }
-  }
-
-  // Its totals fit in an Int, even on a link with no limit.
-  claim delivered(result) <= pooled(round, :seller)
-  claim every link in 0..round.links.size { load(result, link) <= Int.max_value() }
-
-  // Every round gets a pairing.
+  claim is_best(round, result)
   claim never panics
   claim terminates
 
-  combine(round, book_all(round))
-}
-
-fn combine(round: Round, trades: [Trade]) -> List<Trade> {
-  proved require is_workable(round, trades) and delivered(trades) <= Int.max_value()
-  claim is_workable(round, result)
-    and is_filed_once(result)
-    and delivered(result) == delivered(trades)
-  claim every link: Int { load(result, link) == load(trades, link) }
-  claim never panics
-
-  trade.combine(trades)
+  trade.combine(book_all(round))
 }
 
 fn book_all(round: Round) -> List<Trade> {

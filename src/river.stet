@@ -7,7 +7,8 @@ import ./ceiling
 import ./flow { Edge, Network }
 import ./round { Link, Participant, Round, Side }
 import ./rules {
-  delivered, is_route, is_sound, is_workable, legs_load, pooled, route_load, zone_total,
+  all_allowed, load, delivered, is_route, is_sound, is_workable, legs_load, pooled, route_load,
+  zone_total,
 }
 import ./trade { Leg, Trade }
 
@@ -160,7 +161,7 @@ pub fn River.strand(edit self, side: Side, zone: Size, volume: Int) {
 
 // Moves as much water as it can onto a course, up to `wanted`. Returns the edge that fell furthest
 // short, if any did.
-fn River.steer_onto(edit self, course: Course, wanted: Int) -> Size? {
+fn River.steer(edit self, course: Course, wanted: Int) -> Size? {
   proved require @is_course(course) and wanted >= 0
   claim @has_booked(old self, course.from, course.to, []) and @is_course(course)
   claim if wanted > 0 and (old self).is_taking(course) { @is_taking(course) }
@@ -171,15 +172,6 @@ fn River.steer_onto(edit self, course: Course, wanted: Int) -> Size? {
   tightest = @network.steer(@path(course), wanted)
   proof course_is_path(self, course)
   tightest
-}
-
-pub fn River.steer(edit self, course: Course, wanted: Int) {
-  proved require @is_taking(course) and wanted > 0
-  claim @has_booked(old self, course.from, course.to, []) and @is_taking(course)
-  claim never panics
-  claim terminates
-
-  _ = @steer_onto(course, wanted)
 }
 
 // Books up to `wanted` of the water that now takes a course, which may be nothing.
@@ -235,16 +227,21 @@ pub fn River.book_exactly(edit self, from: Size, to: Size, volume: Int) -> List<
   none
 }
 
-// Books as much of `volume` as it finds a way for, over any number of routes.
-pub fn River.book_up_to(edit self, from: Size, to: Size, volume: Int) -> List<Leg> {
-  proved require from < @round.zones.size and to < @round.zones.size and volume >= 0
-  claim @has_booked(old self, from, to, result)
-    and @can_take(result, from, to)
-    and volume_of(result) <= volume
+// Books as much of `wanted` as it finds a way for, starting on a course that has water.
+pub fn River.book_along(edit self, course: Course, wanted: Int) -> List<Leg> {
+  proved require @is_taking(course) and wanted > 0
+  claim @has_booked(old self, course.from, course.to, result)
+  claim @can_take(result, course.from, course.to) and 0 < volume_of(result) <= wanted
   claim never panics
   claim terminates
 
-  @book_over_routes(from, to, volume, @link_count + 1)
+  _ = @steer(course, wanted)
+  leg = @book(course, wanted) else panic("the course has water")
+  prove @has_booked(old self, course.from, course.to, [leg])
+
+  // The pair is being filed anyway, so whatever can take another route goes for free.
+  more = @book_over_routes(course.from, course.to, wanted - leg.volume, @link_count + 1)
+  [leg] + more
 }
 
 fn River.book_over_routes(
@@ -268,7 +265,7 @@ fn River.book_over_routes(
 
     route = @route(from, to, left, avoided) else @route(from, to, 1, avoided) else break
     course = Course { from, to, route }
-    tightest = @steer_onto(course, left)
+    tightest = @steer(course, left)
     prove @has_booked(old self, from, to, legs)
     if @book(course, left) is some(leg) {
       left -= leg.volume

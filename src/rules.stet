@@ -89,3 +89,15 @@ pub spec fn is_filed_once(trades: [Trade]) -> Bool {
     }
   }
 }
+
+// Whether these trades are workable, each pair is filed once, and no rearrangement of pairs could
+// deliver more. Their totals also fit in an Int, even on a link with no limit.
+pub spec fn is_best(round: Round, trades: [Trade]) -> Bool {
+  is_workable(round, trades)
+    and is_filed_once(trades)
+    and (every rival: List<Trade> {
+      if is_workable(round, rival) { delivered(rival) <= delivered(trades) }
+    })
+    and delivered(trades) <= pooled(round, :seller)
+    and every link in 0..round.links.size { load(trades, link) <= Int.max_value() }
+}

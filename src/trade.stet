@@ -17,6 +17,7 @@ pub fn Trade.new(seller: Size, buyer: Size, take legs: List<Leg>) -> Trade {
 
 // Returns one trade for each pair and one leg for each route, in order of seller and then buyer.
 pub fn combine(trades: [Trade]) -> List<Trade> {
+  proved require delivered(trades) <= Int.max_value() and every trade in trades { adds_up(trade) }
   claim is_filed_once(result)
 
   // Nobody's volume changes, and nor does any link's.
@@ -27,6 +28,9 @@ pub fn combine(trades: [Trade]) -> List<Trade> {
     if all_allowed(round, trades) { all_allowed(round, result) }
   }
 
+  claim never panics
+  claim terminates
+
   in_order = trades.sorted_by(trade => (trade.seller, trade.buyer))
   var combined = List<Trade>()
   for at, trade in in_order {
@@ -34,7 +38,7 @@ pub fn combine(trades: [Trade]) -> List<Trade> {
       every i in 0..j { is_before(combined[i], combined[j]) }
     }
 
-    invariant combined.size <= at
+    invariant combined.size <= at and every done in combined { adds_up(done) }
     invariant at == 0
       or (combined.size > 0 and is_same_pair(combined[combined.size - 1], in_order[at - 1]))
     invariant delivered(combined) == delivered(in_order[..at])
@@ -49,10 +53,6 @@ pub fn combine(trades: [Trade]) -> List<Trade> {
     }
 
     prove combined[combined.size - 1].volume + trade.volume <= delivered(trades)
-    prove every round: Round {
-      if all_allowed(round, trades) { adds_up(trade) and adds_up(combined[combined.size - 1]) }
-    }
-
     combined[combined.size - 1].absorb(trade)
   }
 
@@ -70,7 +70,10 @@ spec fn is_before(one: Trade, other: Trade) -> Bool {
 }
 
 fn Trade.absorb(edit self, other: Trade) {
-  proved require is_same_pair(self, other)
+  proved require is_same_pair(self, other) and adds_up(self) and adds_up(other)
+  proved require @volume + other.volume <= Int.max_value()
+  claim adds_up(self)
+  claim never panics
   claim is_same_pair(self, other) and @volume == old @volume + other.volume
   claim every link: Int {
     legs_load(@legs, link) == legs_load(old @legs, link) + legs_load(other.legs, link)

@@ -99,7 +99,7 @@ pub fn Waiting.has_volume(self, volume: Int) -> Bool { @first_from(volume, 0) is
 
 // An offer of exactly this volume from each of up to `count` zones, starting at `home`.
 pub fn Waiting.exactly(self, volume: Int, home: Int, count: Size) -> List<Offer> {
-  claim result.size <= count and every offer in result { @has(offer) }
+  claim result.size <= count and every offer in result { @has(offer) and offer.volume == volume }
   claim never panics
   claim terminates
 
@@ -115,7 +115,7 @@ pub fn Waiting.exactly(self, volume: Int, home: Int, count: Size) -> List<Offer>
 }
 
 fn Waiting.first_from(self, volume: Int, zone: Int) -> Offer? {
-  claim if result is some(offer) { @has(offer) and is_real(offer) }
+  claim if result is some(offer) { @has(offer) and is_real(offer) and offer.volume == volume }
   claim never panics
   claim terminates
 

@@ -2,14 +2,8 @@
 // account for the whole round between them.
 part of pairing
 
-// Whether the trades and what's left in the river add up to `most`, and to each link's limit.
 spec fn is_booked(round: Round, river: River, trades: [Trade], most: Int) -> Bool {
-  river.round == round
-    and all_allowed(round, trades)
-    and delivered(trades) + river.total() == most
-    and every index, link in round.links {
-      load(trades, index) + river.spare(index) == (link.limit else Int.max_value())
-    }
+  river.round == round and river.accounts_for(trades, most)
 }
 
 spec fn is_dry_below(river: River, count: Int) -> Bool {

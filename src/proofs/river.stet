@@ -61,6 +61,15 @@ pub spec fn River.has_booked(self, before: River, from: Int, to: Int, legs: [Leg
     }
 }
 
+// Whether some trades and what's left in the river add up to `most`, and to each link's limit.
+pub spec fn River.accounts_for(self, trades: [Trade], most: Int) -> Bool {
+  all_allowed(@round, trades)
+    and delivered(trades) + @total() == most
+    and every index, link in @round.links {
+      load(trades, index) + @spare(index) == (link.limit else Int.max_value())
+    }
+}
+
 // Whether the capacities would fit in an Int with these legs put back.
 pub spec fn River.could_have_booked(self, from: Int, to: Int, legs: [Leg]) -> Bool {
   @unbooked(:seller, from) + volume_of(legs) <= Int.max_value()
