@@ -26,7 +26,6 @@
 - A blank limit, a repeated link, a link from a zone to itself, and a name that's blank or has a control character are refused.
 - A zone may appear in only one of the files. With no links it can only trade within itself, and with no participants it's a junction.
 - If a trade's water takes several routes, the route column gives each one's share, as in `A > B (3); A > C > B (2)`.
-- If a bug spoils the search for fewer filings, the first pairing is saved, and the report says so. The exit code is still 0 or 1.
 - Fewer filings come before shorter routes, so a trade may cross zones although its seller had a local buyer.
 - The same rows give the same trades, in whatever order they come. Trades are listed by seller and then by buyer.
 - Names are written as they were given, with no marks to stop a spreadsheet from reading one as a formula.

@@ -1,8 +1,6 @@
 // Checks a set of trades against the round. It shares no logic with the code that finds them.
 import ./round { Link, Round }
-import ./rules {
-  is_allowed, is_filed_once, is_route, is_workable, legs_load, load, paired, route_load,
-}
+import ./rules { is_allowed, is_route, is_workable, legs_load, load, paired, route_load }
 import ./trade { Leg, Trade }
 
 pub data Tally {
@@ -53,15 +51,6 @@ pub fn tally(round: Round, trades: [Trade]) -> Tally {
   }
 
   Tally { stranded, loads }
-}
-
-// Whether the trades are listed by seller and then by buyer, with no pair twice.
-pub fn is_in_order(trades: [Trade]) -> Bool {
-  claim if result { is_filed_once(trades) }
-
-  every at in 1..trades.size {
-    (trades[at - 1].seller, trades[at - 1].buyer) < (trades[at].seller, trades[at].buyer)
-  }
 }
 
 fn allows(round: Round, trade: Trade) -> Bool {

@@ -92,6 +92,18 @@ test "bad input exits with 2, names the file and saves nothing" with scenarios {
   })
 }
 
+test "a mistake in the results names that file, and leaves the old trades" with scenarios {
+  with_round("Ann,A,sold,1", "", () => {
+    write_file("trades", "the last round's trades")
+    expect run_command(command) == CommandResult {
+      exit_code: 2,
+      stderr: "pairs: results: the pool doesn't balance: 1 was sold and 0 was bought\n",
+    }
+
+    expect read_file("trades") == "the last round's trades"
+  })
+}
+
 test "an input is never overwritten" with scenarios {
   name = each("results", "limits")
   with_round("", "", () => {

@@ -10,10 +10,6 @@ import ./stranding { Bottleneck, FullLink }
 import ./trade { Trade }
 import ./volume { show }
 
-const unreduced_warning =
-  "The search for fewer filings failed, which is a fault in this program. These trades keep\n"
-    + "every rule and deliver the most possible, but there may be more of them than are needed.\n"
-
 pub fn report(round: Round, settled: Settlement) -> Text {
   proved require is_sound(round) and is_settled(round, settled)
   claim result.starts_with(summary(round, settled))
@@ -21,8 +17,12 @@ pub fn report(round: Round, settled: Settlement) -> Text {
     table_text(link_rows(round, settled), 1) + table_text(participant_rows(round, settled), 3)
   )
 
+  // The explanations aren't proved, so check that the zones which they blame are really the cause.
+  if not settlement.is_most_possible(round, settled.trades, settled.tally) {
+    panic("the full links don't explain what's stranded")
+  }
+
   var text = summary(round, settled)
-  if not settled.is_reduced { text.add("\n{unreduced_warning}") }
   for side in Side.all {
     for bottleneck in stranding.bottlenecks(round, settled.tally, side) {
       text.add("\n{explain(round, settled.tally, bottleneck)}")

@@ -40,12 +40,3 @@ test "separate places are explained separately, with the limits that hold them" 
       Cy: 7 of 11 is stranded.
     """
 }
-
-test "a failed search for fewer filings is reported" {
-  round = round_of("Ann,A,sold,5 Bo,A,bought,5")
-  settled = settlement.settle(round)
-  expect not report(round, settled).contains("failed")
-  expect report(round, Settlement { ..settled, is_reduced: false })
-    .lines()[3]
-    .starts_with("The search for fewer filings failed")
-}

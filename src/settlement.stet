@@ -1,29 +1,33 @@
-// Pairs a round. The first pairing is proved right. The search for fewer filings isn't trusted, so
-// its trades are only used once they've been checked.
+// Pairs a round, and adds up its trades.
+import sorted
 import ./audit { Tally }
 import ./ceiling
 import ./filings
 import ./pairing
 import ./round { Round }
-import ./rules { delivered, is_filed_once, is_sound, is_workable, load, paired }
+import ./rules { delivered, is_best, is_filed_once, is_sound, is_workable, load, paired }
 import ./stranding
 import ./trade { Trade }
 
-// `first_count` is how many trades the first workable pairing had. `is_reduced` is false only if a
-// bug spoiled the search for fewer filings, and the trades are then that first pairing.
-pub data Settlement { trades: List<Trade>, tally: Tally, first_count: Size, is_reduced: Bool }
+// `first_count` is how many trades the first workable pairing had.
+pub data Settlement { trades: List<Trade>, tally: Tally, first_count: Size }
 
 pub fn settle(round: Round) -> Settlement {
   proved require is_sound(round)
   claim is_settled(round, result)
 
   // Reducing the filings never adds one, and never costs any volume.
-  spec first = pairing.first_pairing(round)
-  claim result.first_count == first.size and result.trades.size <= first.size
-  claim delivered(result.trades) == delivered(first)
+  spec first_trades = pairing.first_pairing(round)
+  claim result.first_count == first_trades.size and result.trades.size <= first_trades.size
+  claim delivered(result.trades) == delivered(first_trades)
 
-  start = pairing.first_pairing(round)
-  checked(round, filings.reduce(round, start), start.size) else unreduced(round, start)
+  // Every round is settled, short of having 2^48 participants.
+  claim never panics except [sorted.SortedMap.count_one_more]
+  claim terminates
+
+  first = pairing.first_pairing(round)
+  trades = filings.reduce(round, first)
+  Settlement { tally: audited(round, trades), trades, first_count: first.size }
 }
 
 pub spec fn is_settled(round: Round, settled: Settlement) -> Bool {
@@ -46,34 +50,17 @@ pub spec fn is_settled(round: Round, settled: Settlement) -> Bool {
     }
 }
 
-// Returns none if the trades fail the check.
-fn checked(round: Round, take trades: List<Trade>, first_count: Size) -> Settlement? {
-  claim if result is some(settled) {
-    is_settled(round, settled) and settled.trades.size <= settled.first_count == first_count
-  }
-
-  if trades.size > first_count or not audit.is_in_order(trades) { return none }
-  tally = audit.tally(round, trades) catch _ { return none }
-  if not is_most_possible(round, trades, tally) { return none }
-  Settlement { trades, tally, first_count, is_reduced: true }
-}
-
-fn unreduced(round: Round, take first: List<Trade>) -> Settlement {
-  proved require is_sound(round) and is_workable(round, first)
-  proved require every link in 0..round.links.size { load(first, link) <= Int.max_value() }
-  claim result.trades == old first and result.first_count == result.trades.size
-  claim result.tally == audit.tally(round, old first)
+fn audited(round: Round, trades: [Trade]) -> Tally {
+  proved require is_best(round, trades)
+  claim result == audit.tally(round, trades)
   claim never panics
   claim terminates
 
-  tally = audit.tally(round, first) catch breach {
-    panic("the first pairing breaks a rule: {breach}")
-  }
-
-  Settlement { first_count: first.size, trades: first, tally, is_reduced: false }
+  audit.tally(round, trades) catch breach { panic("the trades break a rule: {breach}") }
 }
 
-fn is_most_possible(round: Round, trades: [Trade], tally: Tally) -> Bool {
+// Whether the zones where sales are stranded can let out no more than these trades deliver.
+pub fn is_most_possible(round: Round, trades: [Trade], tally: Tally) -> Bool {
   inside = stranding.cut_off_zones(round, tally, :seller)
   ceiling.ceiling(round, inside) is some(most) and most == trades.sum(trade => trade.volume)
 }

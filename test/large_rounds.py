@@ -101,7 +101,6 @@ def check_explanation(results, limits, paired, section):
 
 
 def check(results, limits, exit_code, report, trades):
-    assert "The search for fewer filings failed" not in report
     paired, loads = add_up(results, trades)
     assert all(load <= limits[link] for link, load in loads.items())
 
