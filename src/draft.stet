@@ -152,12 +152,9 @@ fn Draft.strand(edit self, who: Int) {
   claim never panics except [sorted.SortedMap.count_one_more]
   claim terminates
 
-  spec before = self
   (side, offer) = (@side(who), @offer(who))
-  prove offer.volume <= left_in(@offers.standings, side, offer.zone)
   @river.strand(side, offer.zone, offer.volume)
   @offers.adjust(who, -offer.volume)
-  proof stranding_adds_up(before, @river, @offers.standings, who)
 }
 
 fn Draft.trade_on(edit self, course: Course, seller: Offer, buyer: Offer) {

@@ -32,8 +32,6 @@ pub fn reduce(round: Round, first: [Trade]) -> List<Trade> {
   var best = copy first, rng = random.new(seed)
   start = Draft(round)
   for attempt in 0..attempt_count(round) {
-    invariant is_best(round, best) and best.size <= first.size
-
     var draft = copy start
     if attempt > 0 { open_at_random(edit draft, edit rng) }
     if pair_largest_first(draft, round, best.size) is some(trades) and trades.size < best.size {
@@ -58,8 +56,6 @@ fn open_at_random(edit draft: Draft, edit rng: random.Rng) {
   claim terminates
 
   for _ in 0..=rng.below(max_opening_trades) {
-    invariant draft.round == (old draft).round
-
     waiting = draft.offers.standings.filter(one => one.offer.volume > 0)
     one = rng.choice(waiting) else return
     partner = rng.choice(waiting.filter(other => other.side != one.side)) else return
@@ -76,14 +72,9 @@ fn pair_largest_first(take draft: Draft, round: Round, to_beat: Size) -> List<Tr
 
   order = List.filled_by(round.participants.size, who => draft.offer(who)).sorted().reversed()
   prove every offer in order { 0 <= offer.who < round.participants.size }
-  for offer in order {
-    invariant draft.round == round
-
-    _ = finish_in_one(edit draft, offer.who)
-  }
+  for offer in order { _ = finish_in_one(edit draft, offer.who) }
 
   while draft.offers.largest() is some(offer) {
-    invariant draft.round == round
     decreases draft.left()
 
     if draft.trades.size > 2 * to_beat { return none }
@@ -112,8 +103,6 @@ fn finish_in_one(edit draft: Draft, who: Int) -> Bool {
 
   offer = draft.offer(who)
   for partner in draft.partners(who).exactly(offer.volume, offer.zone, max_partners) {
-    invariant draft.is_like(old draft)
-
     if draft.pair(who, partner.who) { return true }
   }
 

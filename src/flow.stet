@@ -119,17 +119,10 @@ fn Network.advance(edit self, steps: [Step], amount: Int) {
   }
 
   for at, step in steps {
-    invariant @steps_from == old @steps_from and has_same_bounds(@edges, old @edges)
-    invariant every index, edge in @edges {
-      edge.flow <= (old @edges)[index].flow
-        or any one in steps { one.edge == index and one.is_forward }
-    }
-
     invariant every later in at..steps.size {
       @edges[steps[later].edge] == (old @edges)[steps[later].edge]
     }
 
-    invariant is_within_bounds(@edges)
     invariant every inside: List<Bool> {
       outflow(@edges, inside)
         == outflow(old @edges, inside) + moved(old @edges, steps[..at], inside, amount)

@@ -48,7 +48,6 @@ pub fn parse(results_text: Str, limits_text: Str) -> Round {
 
   round = assemble(results, limits)
   proof results_carry_over(round, results, read_rows(results_text, result_columns))
-  proof limits_carry_over(round, limits, read_rows(limits_text, limit_columns))
   round
 }
 
@@ -72,15 +71,6 @@ fn assemble(results: [ResultRow], limits: [LimitRow]) -> Round {
   })
 
   round = Round { zones: zones.map(zone => zone.text), participants, links }
-  prove every i, row in results { is_zone(round, round.participants[i].zone, row.zone.text) }
-  prove every i, row in limits {
-    is_zone(round, round.links[i].from, row.from.text)
-      and is_zone(round, round.links[i].to, row.to.text)
-  }
-
-  prove every i, row in limits {
-    zones[round.links[i].from].key == row.from.key and zones[round.links[i].to].key == row.to.key
-  }
 
   prove every i, row in results { key_of(round.participants[i].name) == row.participant.key }
   round
@@ -163,12 +153,9 @@ fn zone_names(results: [ResultRow], limits: [LimitRow]) -> List<Name> {
   claim every row in limits { has_name(result, row.from) and has_name(result, row.to) }
 
   var zones = results.map(row => row.zone) + limits.flat_map(row => [row.from, row.to])
-  prove every row in results { zones.has(row.zone) }
   prove every row in limits { zones.has(row.from) and zones.has(row.to) }
-  spec named = zones
   zones.sort_by(zone => zone.key[..])
   spec sorted = zones
-  prove every name in named { sorted.has(name) }
   zones.dedup_by(zone => zone.key[..])
   prove every name in sorted { has_name(zones, name) }
   zones

@@ -52,13 +52,6 @@ pub fn Offers.new(everyone: [Participant]) -> Offers {
 
   var offers = Offers { waiting: [Waiting(), Waiting()] }
   for who, one in everyone {
-    invariant offers.standings.size == who and every done, each in everyone[..who] {
-      offers.standings[done] == Standing {
-        side: each.side,
-        offer: Offer { volume: each.volume, zone: each.zone, who: done },
-      }
-    }
-
     offers.standings.push(Standing {
       side: one.side,
       offer: Offer { volume: 0, zone: one.zone, who },

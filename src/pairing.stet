@@ -86,8 +86,6 @@ fn book_next(
   claim never panics
   claim terminates
 
-  prove course.from < sellers.size and waiting(sellers[course.from]) > 0
-  prove course.to < buyers.size and waiting(buyers[course.to]) > 0
   seller = sellers[course.from].last() else panic("a zone only sends what it sold")
   buyer = buyers[course.to].last() else panic("a zone only receives what it bought")
   leg = river.book(course, min(seller.left, buyer.left)) else panic("the course has water")

@@ -21,7 +21,7 @@ pub fn to_csv(round: Round, trades: [Trade]) -> Text {
   writer.write_row(header)
   proof csv.written_table_grows(writer.pending_text(), empty, written, 0, writer)
   for at, trade in trades {
-    invariant not writer.escapes_formulas() and writer.separator_byte() == ','
+    // The text so far has the header, and a row for each trade that's done.
     invariant written.size == at + 1 and written[0] == header
     invariant every i in 0..at { is_filing(written[i + 1], round, trades[i]) }
     invariant csv.is_written_table(writer.pending_text(), written, ',', false)

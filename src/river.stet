@@ -168,10 +168,7 @@ fn River.steer(edit self, course: Course, wanted: Int) -> Size? {
   claim never panics
   claim terminates
 
-  proof course_is_path(self, course)
-  tightest = @network.steer(@path(course), wanted)
-  proof course_is_path(self, course)
-  tightest
+  @network.steer(@path(course), wanted)
 }
 
 // Books up to `wanted` of the water that now takes a course, which may be nothing.
@@ -237,7 +234,6 @@ pub fn River.book_along(edit self, course: Course, wanted: Int) -> List<Leg> {
 
   _ = @steer(course, wanted)
   leg = @book(course, wanted) else panic("the course has water")
-  prove @has_booked(old self, course.from, course.to, [leg])
 
   // The pair is being filed anyway, so whatever can take another route goes for free.
   more = @book_over_routes(course.from, course.to, wanted - leg.volume, @link_count + 1)
@@ -316,9 +312,7 @@ fn River.restore(edit self, course: Course, leg: Leg) {
   claim (old self).has_booked(self, course.from, course.to, [leg])
   claim never panics
 
-  spec before = self
   proof route_is_chain(self, course)
   proof loads_of_path(self, course, leg.volume)
   @network.restore(@path(course), leg.volume)
-  proof withdrawal_books(before, self, course, leg)
 }

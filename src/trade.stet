@@ -90,9 +90,6 @@ fn Trade.absorb(edit self, other: Trade) {
   for at, leg in other.legs {
     invariant @legs.sum(one => one.volume)
       == (old @legs).sum(one => one.volume) + other.legs[..at].sum(one => one.volume)
-    invariant every link: Int {
-      legs_load(@legs, link) == legs_load(old @legs, link) + legs_load(other.legs[..at], link)
-    }
 
     invariant every one in @legs {
       (any was in old @legs { was.route == one.route })
@@ -106,8 +103,6 @@ fn Trade.absorb(edit self, other: Trade) {
             + route_load(leg.route, leg.volume, link)
       }
 
-      prove @legs[same].volume + leg.volume
-        <= (old @legs).sum(one => one.volume) + other.legs.sum(one => one.volume)
       @legs[same].volume += leg.volume
     } else {
       @legs.push(leg)

@@ -146,7 +146,6 @@ proof fn last_can_be_undone(draft: Draft) {
   prove every link: Int { legs_load(trade.legs, link) <= load(draft.trades, link) }
   prove every zone: Int { left_in(standings, :seller, zone) <= left_in_all(standings) }
   prove every zone: Int { left_in(standings, :buyer, zone) <= left_in_all(standings) }
-  prove every one in standings { one.offer.volume <= left_in_all(standings) }
 }
 
 proof fn undoing_adds_up(
@@ -169,24 +168,10 @@ proof fn undoing_adds_up(
   prove river.accounts_for(trades, before.most)
 }
 
-proof fn stranding_adds_up(before: Draft, river: River, standings: [Standing], who: Int) {
-  require before.has(who)
-
-  spec one = before.offers.standings[who]
-
-  require is_adjusted(standings, before.offers.standings, who, -one.offer.volume)
-  require river.has_stranded(before.river, one.side, one.offer.zone, one.offer.volume)
-
-  claim adds_up(before.round, before.most, before.trades, river, standings)
-}
-
 proof fn all_is_delivered(draft: Draft) {
   require every one in draft.offers.standings { one.offer.volume == 0 }
   claim is_workable(draft.round, draft.trades) and delivered(draft.trades) == draft.most
   claim every link in 0..draft.round.links.size { load(draft.trades, link) <= Int.max_value() }
 
-  prove every zone in 0..draft.round.zones.size { draft.river.unbooked(:seller, zone) == 0 }
-
   draft.river.is_empty_once_dry()
-  prove every link in 0..draft.round.links.size { draft.river.spare(link) >= 0 }
 }

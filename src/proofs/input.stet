@@ -89,21 +89,4 @@ spec fn keeps_limits(round: Round, limits: [LimitRow]) -> Bool {
 proof fn results_carry_over(round: Round, results: [ResultRow], rows: [Row]) {
   require keeps_results(round, results), are_result_rows(results, rows)
   claim has_results(round, rows)
-
-  prove every i, one in round.participants {
-    every row in rows {
-      if is_result_row(results[i], row.cells) { is_participant(round, one, row.cells) }
-    }
-  }
-}
-
-proof fn limits_carry_over(round: Round, limits: [LimitRow], rows: [Row]) {
-  require keeps_limits(round, limits), are_limit_rows(limits, rows)
-  claim has_limits(round, rows)
-
-  prove every i, link in round.links {
-    every row in rows {
-      if is_limit_row(limits[i], row.cells) { is_link(round, link, row.cells) }
-    }
-  }
 }

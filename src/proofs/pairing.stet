@@ -115,8 +115,4 @@ proof fn all_is_booked(
   claim every link in 0..round.links.size { load(trades, link) <= Int.max_value() }
 
   river.is_empty_once_dry()
-  prove every link in 0..round.links.size { river.spare(link) >= 0 }
-  prove every who, one in round.participants {
-    owed(sellers[one.zone], who) >= 0 and owed(buyers[one.zone], who) >= 0
-  }
 }

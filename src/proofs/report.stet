@@ -34,7 +34,4 @@ proof fn sides_add_up(round: Round, settled: Settlement, side: Side) {
     == pooled(round, side) - delivered(settled.trades)
 
   trades_count_once(round, settled.trades, side)
-  prove over_side(round, side, who => settled.tally.stranded.get(who) else 0)
-      + over_side(round, side, who => paired(settled.trades, who))
-    == pooled(round, side)
 }

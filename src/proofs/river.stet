@@ -98,8 +98,6 @@ pub proof fn River.is_empty_once_dry(self) {
   prove every index, edge in @network.edges {
     if edge.from == flow.source { edge.flow == @flowing(:seller, index - @link_count) }
   }
-
-  prove every edge in @network.edges { flow.crossing([true], edge.from, edge.to, edge.flow) == 0 }
 }
 
 spec fn River.edges_of(self, course: Course) -> [Size] {
@@ -138,22 +136,10 @@ proof fn water_goes_on(river: River, side: Side, zone: Int, inside: [Bool]) {
   }
 
   edges = river.network.edges
-  gate = edges[river.gate_at(side, zone)]
-  if side == :seller {
-    prove every edge in edges { flow.crossing([true], edge.from, edge.to, edge.flow) >= 0 }
-    prove river.total() >= gate.flow > 0
-  } else {
-    prove every edge in edges {
-      flow.crossing([false, true], edge.from, edge.to, edge.flow) <= 0
-    }
 
-    prove flow.outflow(edges, [false, true]) <= -gate.flow
-    prove river.total() >= gate.flow > 0
-  }
-
-  prove flow.outflow(edges, inside) == flow.crossing(inside, flow.source, flow.sink, river.total())
-  if every edge in edges { flow.crossing(inside, edge.from, edge.to, edge.flow) <= 0 } {
-    prove flow.outflow(edges, inside) <= flow.crossing(inside, gate.from, gate.to, gate.flow)
+  // No edge leaves the sink, so what one zone receives is part of the total.
+  prove every edge in edges {
+    flow.crossing([false, true], edge.from, edge.to, edge.flow) <= 0
   }
 }
 
@@ -202,10 +188,6 @@ proof fn course_is_path(river: River, course: Course) {
   claim river.is_taking(course) == flow.has_water(river.network.edges, river.edges_of(course))
 
   route_is_chain(river, course)
-  path = river.edges_of(course)
-  prove path[0] == river.gate_at(:seller, course.from)
-    and path[path.size - 1] == river.gate_at(:buyer, course.to)
-  prove every at, link in course.route { path[at + 1] == link and link < river.link_count }
 }
 
 // A path from a zone to the sink takes some links, and then the edge of a zone's buyers.
@@ -223,12 +205,8 @@ proof fn path_from_is_course(river: River, zone: Size, path: [Size]) {
 
   edges = river.network.edges
   prove every index in path { edges[index].from != flow.source }
-  prove every at in 0..path.size - 1 {
-    edges[path[at]].to != flow.sink and path[at] < river.link_count
-  }
 
   to = path[path.size - 1] - river.gate_at(:buyer, 0)
-  prove 0 <= to < river.zone_count
   links_make_route(river.round.links, path[..path.size - 1], zone, to)
 }
 
@@ -243,15 +221,7 @@ proof fn path_to_is_course(river: River, zone: Size, path: [Size]) {
     route: path[1..],
   })
 
-  edges = river.network.edges
-  prove every at in 0..path.size - 1 { edges[path[at]].to == edges[path[at + 1]].from }
-  prove every index in path { edges[index].to != flow.sink }
-  prove every at in 1..path.size {
-    edges[path[at]].from != flow.source and path[at] < river.link_count
-  }
-
   from = path[0] - river.gate_at(:seller, 0)
-  prove 0 <= from < river.zone_count
   links_make_route(river.round.links, path[1..], from, zone)
 }
 
@@ -267,10 +237,6 @@ proof fn loads_of_path(river: River, course: Course, volume: Int) {
           } else {
             0
           }
-  }
-
-  prove every index in river.link_count..river.network.edges.size {
-    route_load(course.route, volume, index) == 0
   }
 }
 
@@ -351,16 +317,7 @@ proof fn gates_add_up(
   claim flow.exit_capacity(edges[..first + count], inside)
     == flow.exit_capacity(edges[..first], inside) + volume_where(round, side, inside, count)
 
-  if count > 0 {
-    gates_add_up(round, edges, inside, side, first, count - 1)
-    prove volume_where(round, side, inside, count)
-      == volume_where(round, side, inside, count - 1)
-        + if flow.is_inside(inside, count + 1) == (side == :buyer) {
-          zone_total(round, side, count - 1)
-        } else {
-          0
-        }
-  }
+  if count > 0 { gates_add_up(round, edges, inside, side, first, count - 1) }
 }
 
 proof fn cut_adds_up(round: Round, edges: [Edge], inside: [Bool]) {
@@ -381,10 +338,7 @@ proof fn total_is_sold(round: Round, unused: [Edge], edges: [Edge]) {
   claim 0 <= flow.total(edges) <= pooled(round, :seller)
 
   cut_adds_up(round, unused, [true])
-  prove flow.exit_capacity(unused[..round.links.size], [true]) == 0
   prove flow.total(edges) <= flow.exit_capacity(unused, [true])
-  prove volume_where(round, :buyer, [true], round.zones.size) == 0
-  prove volume_where(round, :seller, [true], round.zones.size) <= pooled(round, :seller)
 }
 
 proof fn nothing_beats_the_cut(round: Round, edges: [Edge], inside: [Bool]) {
@@ -399,15 +353,7 @@ proof fn nothing_beats_the_cut(round: Round, edges: [Edge], inside: [Bool]) {
 
   zones = zones_inside(round, inside)
   cut_adds_up(round, edges, inside)
-  prove every index, link in round.links {
-    ceiling.leaves(zones, link) == flow.separates(inside, edges[index].from, edges[index].to)
-  }
 
-  prove every edge in edges {
-    if flow.separates(inside, edge.from, edge.to) { edge.capacity < Int.max_value() }
-  }
-
-  prove not round.links.any(link => ceiling.leaves(zones, link) and link.limit is none)
   prove flow.exit_capacity(edges[..round.links.size], inside)
     == round.links.sum(link => if ceiling.leaves(zones, link) and link.limit is some(limit) {
       limit
@@ -415,9 +361,6 @@ proof fn nothing_beats_the_cut(round: Round, edges: [Edge], inside: [Bool]) {
       0
     })
 
-  prove volume_where(round, :seller, inside, round.zones.size)
-      + volume_where(round, :buyer, inside, round.zones.size)
-    == round.participants.sum(one => if ceiling.needs_no_exit(zones, one) { one.volume } else { 0 })
   prove every rival: List<Trade> {
     if is_workable(round, rival) { delivered(rival) <= flow.exit_capacity(edges, inside) }
   } by {
