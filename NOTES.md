@@ -6,6 +6,7 @@
 - **Do trades in opposite directions offset each other?** We say no. The register may approve them in any order, so each direction has its own limit.
 - **What if the pool's sales and purchases differ?** We refuse the round. A cleared pool balances, so a row is probably missing or mistyped, and the difference isn't a limit's doing.
 - **Can someone have two results in a round?** No. A repeated name is refused, so someone with accounts in two zones needs a name for each.
+- **May a zone's name contain ` > ` or `; `?** We accept it. The route column uses both as separators, so a route through such a zone can be read in more than one way. If the register parses routes, those names should be refused.
 
 ## Rules that must always hold
 1. My paired and stranded volumes add up exactly to my pooled result, and neither is negative.

@@ -33,18 +33,30 @@ Both files are CSV with a header row. Volumes are in any one unit, with up to si
 - **Limits** have the columns `from,to,limit`, and a row for each one-way link. The limit is a volume, `0` if the link is closed, or `unlimited`. Water only moves between zones along these links. A trade may cross several, and counts against each. Trade within a zone has no limit.
 
 ## How sure you can be
-The search for trades isn't proved. Its answer is **checked on every run**, and if the check failed the program would stop without saving anything. It's **proved** that trades which pass the check keep these rules:
+It's **proved**, for every round that's accepted, that the search ends without crashing and that its trades keep these rules:
 
 - Each participant's paired and stranded volumes add up exactly to their pooled result, and neither is negative.
 - Each trade is a positive volume from a seller to a buyer, along links in their permitted directions.
 - Combined trades don't exceed any link's limit.
 - No other set of trades that keeps those rules delivers more.
+- A seller and a buyer have at most one trade, and there are no more trades than the first pairing had.
 
-It's also proved that reducing the filings never gives more trades than the first pairing had.
+That supposes that there's enough memory, and says nothing of how long it takes. The proofs go on in both directions:
 
-These are **only tested**: that the search always passes the check, reading the files, writing the trades and the report, the explanations, that a pair is filed only once, and that a failed save leaves the old trades file whole.
+| It's proved that | Where that stops, and what's only tested |
+|-|-|
+| The round has one participant or link for each row that was read, with that row's name, zones, side and volume or limit. No participant, zone or link is there twice, and the pool balances. | Splitting the files into rows, reading a number from its digits, which spellings count as one name, and that good input isn't refused. |
+| The only text that's saved is a CSV file that reads back as those trades, with each one's names, zones, exact volume and routes. It's saved to `--out`, after finding that this isn't an input. | The few lines that hand the text to the disk, and that a failed save leaves the old file whole. |
+| The report is about the trades that were saved. Its first line's totals, its count of trades, and the figures in its two tables are those trades' own. | Laying out the tables, printing the first pairing's count, and that making the report never crashes. |
+| A run that finishes has the code 0 if nothing is stranded, and otherwise 1. | The codes 2 and 3, and their messages. |
+
+The explanations of stranded volume aren't proved. It's **checked on every run** that the zones where sales are stranded can let out no more than the trades deliver. If that failed, the program would stop with the trades saved and no report. Each explanation's zones, figures and advice are **only tested**.
+
+How few the filings are is **only tested** too. They equal the true minimum on 200 small rounds in one zone, and on 999 of 1,000 small rounds across zones and limits, where the minimum is of trades in whole units. The other one has one trade more. On 15 larger rounds, the tests refuse any change that adds a filing.
 
 The filings are few, but not always the fewest possible, since finding those is as hard as subset sum. A round of 100,000 participants in 30 zones takes a few seconds. Time grows with the size of the river, and 10,000 participants in 1,000 zones take about half a minute.
 
 ## The code
-src/rules.stet states the rules, and src/settlement.stet applies them. `pairing` finds the first pairing from a maximum flow (`river`, `flow`), and `filings` reduces it (`draft`, `waiting`). `audit` and `ceiling` check the result, and `stranding` finds what to explain.
+src/rules.stet states the rules, and src/settlement.stet applies them. `input` reads the round. `pairing` finds the first pairing from a maximum flow (`river`, `flow`), and `filings` reduces it (`draft`, `offers`, `waiting`). `audit` adds up the result, `stranding` finds what to explain, and `register` and `report` write it out. `ceiling` has the bound that shows a pairing to be the best, and the longer proofs are in src/proofs/.
+
+A draft keeps the rules through any of its moves. So a new way to reduce the filings only has to prove that it picks waiting participants, and makes progress.

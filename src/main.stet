@@ -144,6 +144,8 @@ fn report_error(exit_code: u8, message: Str) -> u8 {
 }
 
 fn main() -> u8 {
+  claim every run(_) returned code { result == code }
+
   options = cli.read<Options>("pairs") catch e { return cli.report(e) }
   run(options) catch failure {
     match failure {
