@@ -53,6 +53,12 @@ test "a small exact match is passed over if it would waste a scarce link" {
   expect reduced(results, "A,B,8") == (2, "Bo>Di:8")
 }
 
+test "a crowd of small exact matches doesn't take a scarce link from one large pair" {
+  crowd = List.filled_by(100, at => "S{at},A,sold,1 B{at},B,bought,1").join(" ")
+  results = "{crowd} Xia,A,sold,101 Yan,A,sold,1 Zoe,B,bought,102"
+  expect reduced(results, "A,B,100") == (100, "Xia>Zoe:100")
+}
+
 // With no limits, a group whose sales equal its purchases needs one trade fewer than it has
 // members. So the fewest trades come from the most groups, and this tries every way to make them.
 fn most_groups(signed_volumes: [Int]) -> Int {
