@@ -1,5 +1,6 @@
 import ./fewest { fewest_trades }
 import ./pairing
+import ./round { Side }
 import ./samples { Sketch, Small, Zone, describe, round_of }
 
 // The number of trades in the first pairing, and then the trades that it's reduced to.
@@ -149,4 +150,54 @@ test "small rounds across zones nearly always get the fewest trades possible" {
 
   // The search's effort is bounded, and in one round it files four trades where three would do.
   expect misses == [(772, 1)]
+}
+
+// A round that's built around a known pairing, which has `trade_count` trades.
+type Planted {
+  results: List<Text> = [],
+  limits: List<Text> = [],
+  excess: Int = 0,
+  trade_count: Int = 0,
+}
+
+fn Planted.add(edit self, zone: Str, side: Side, volume: Int) {
+  @results.push("P{@results.size},{zone},{side.verb},{volume}")
+  @excess += if side == :seller { volume } else { -volume }
+}
+
+// The valley's limit is filled by a few large trades. A crowd of small lots is left stranded by
+// them, and some neighbors trade with each other.
+fn Planted.add_valley(edit self, valley: Int, edit rng: random.Rng) {
+  (upper, lower) = ("Upper{valley}", "Lower{valley}")
+  for _ in 0..=rng.below(200) {
+    @add(upper, :seller, 1 + rng.below(40))
+    @add(lower, :buyer, 1 + rng.below(40))
+  }
+
+  for _ in 0..rng.below(10) {
+    (zone, volume) = (if rng.below(2) == 0 { upper } else { lower }, 1 + rng.below(300))
+    for side in Side.all { @add(zone, side, volume) }
+    @trade_count += 1
+  }
+
+  var limit = 0
+  for _ in 0..=rng.below(8) {
+    volume = 50 + rng.below(250)
+    @add(upper, :seller, volume + rng.below(30))
+    @add(lower, :buyer, volume + rng.below(30))
+    limit += volume
+    @trade_count += 1
+  }
+
+  @limits.push("{upper},Gorge{valley},unlimited Gorge{valley},{lower},{limit}")
+}
+
+test "a crowded round with full links needs no more trades than a known pairing" {
+  set_time_limit(120s)
+  var rng = random.new(each(0..30)), planted = Planted {}
+  for valley in 0..=rng.below(4) { planted.add_valley(valley, edit rng) }
+  planted.add("Unlinked", if planted.excess > 0 { :buyer } else { :seller }, planted.excess.abs())
+
+  trade_count = reduced(planted.results.join(" "), planted.limits.join(" ")).1.count(">")
+  expect trade_count <= planted.trade_count
 }
