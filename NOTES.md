@@ -2,7 +2,7 @@
 
 ## Open questions about the spec
 - **May a trade pass through other zones?** We say yes. With links from A to B and from B to C, a seller in A can deliver to C, and the trade counts against both links. That's how a choke that several zones share works. To keep trades from passing through a zone, give its sellers and its buyers a zone each, with a link from the first to the second.
-- **Who bears stranded volume?** Whoever it takes to keep the filings few. It isn't shared pro rata, so one seller may be paired in full while a neighbor sells nothing. If the exchange's rules share it out, scale the results before the run.
+- **Who bears stranded volume?** Whoever it takes to keep the filings few, which at a full link tends to be the smallest sellers and buyers. It isn't shared pro rata, so one seller may be paired in full while a neighbor sells nothing. If the exchange's rules share it out, scale the results before the run.
 - **Do trades in opposite directions offset each other?** We say no. The register may approve them in any order, so each direction has its own limit.
 - **What if the pool's sales and purchases differ?** We refuse the round. A cleared pool balances, so a row is probably missing or mistyped, and the difference isn't a limit's doing.
 - **Can someone have two results in a round?** No. A repeated name is refused, so someone with accounts in two zones needs a name for each.

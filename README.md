@@ -52,7 +52,7 @@ That supposes that there's enough memory, and says nothing of how long it takes.
 
 The explanations of stranded volume aren't proved. It's **checked on every run** that the zones where sales are stranded can let out no more than the trades deliver. If that failed, the program would stop with the trades saved and no report. Each explanation's zones, figures and advice are **only tested**.
 
-How few the filings are is **only tested** too. They equal the true minimum on 200 small rounds in one zone, and on 999 of 1,000 small rounds across zones and limits, where the minimum is of trades in whole units. The other one has one trade more. On 15 larger rounds, the tests refuse any change that adds a filing.
+How few the filings are is **only tested** too. They equal the true minimum on 200 small rounds in one zone, and on 999 of 1,000 small rounds across zones and limits, where the minimum is of trades in whole units. The other one has one trade more. On 30 crowded rounds with full links, they're no more than in a pairing that the round was built around. On 15 larger rounds, the tests refuse any change that adds a filing.
 
 The filings are few, but not always the fewest possible, since finding those is as hard as subset sum. A round of 100,000 participants in 30 zones takes a few seconds. Time grows with the size of the river, and 10,000 participants in 1,000 zones take about half a minute.
 

@@ -57,6 +57,21 @@ pub fn Draft.partners(self, who: Int) -> read Waiting {
   @offers.on(@side(who).opposite())
 }
 
+// The participants who compete for full links, so that any of them might be left stranded.
+pub fn Draft.cut_off(self) -> Set<Int> {
+  claim never panics
+  claim terminates
+
+  (selling, buying) = (@river.cut_off_zones(:seller), @river.cut_off_zones(:buyer))
+  var found = Set<Int>()
+  for who, one in @offers.standings {
+    zones = if one.side == :seller { selling } else { buying }
+    if zones[one.offer.zone] { found.add(who) }
+  }
+
+  found
+}
+
 fn Draft.seller_first(self, one: Int, other: Int) -> (Offer, Offer) {
   proved require @has(one) and @has(other)
 

@@ -1,6 +1,7 @@
 // Reduces the number of filings. A trade usually finishes one participant, so the savings come from
-// trades that finish two at once. Finding the very fewest is as hard as subset sum, so this looks
-// for the likeliest savings with a bounded effort.
+// trades that finish two at once, and from filling a scarce link with a few large trades. Finding
+// the very fewest is as hard as subset sum, so this looks for the likeliest savings with a bounded
+// effort.
 import random
 import sorted
 import ./draft { Draft }
@@ -34,12 +35,26 @@ pub fn reduce(round: Round, first: [Trade]) -> List<Trade> {
   for attempt in 0..attempt_count(round) {
     var draft = copy start
     if attempt > 0 { open_at_random(edit draft, edit rng) }
-    if pair_largest_first(draft, round, best.size) is some(trades) and trades.size < best.size {
-      best = trades
-    }
+    improve(edit best, draft, round, Set())
   }
 
+  // Someone who can be left stranded needs no trade at all, so an exact match saves nothing for
+  // them, and may use up a link that a larger trade would have filled.
+  cut_off = start.cut_off()
+  if not cut_off.is_empty() { improve(edit best, start, round, cut_off) }
+
   best
+}
+
+// Finishes a draft, and keeps its trades if they're fewer than the best so far.
+fn improve(edit best: List<Trade>, take draft: Draft, round: Round, by_size: Set<Int>) {
+  proved require draft.round == round and is_best(round, best)
+  claim is_best(round, best) and best.size <= (old best).size
+  claim never panics except [sorted.SortedMap.count_one_more]
+  claim terminates
+
+  trades = pair_largest_first(draft, round, by_size, best.size) else return
+  if trades.size < best.size { best = trades }
 }
 
 // A small round gets many attempts, and a large one gets one. Each participant makes a few searches
@@ -63,8 +78,14 @@ fn open_at_random(edit draft: Draft, edit rng: random.Rng) {
   }
 }
 
-// Finishes a draft. It gives up if it's clearly going to need more than `to_beat` trades.
-fn pair_largest_first(take draft: Draft, round: Round, to_beat: Size) -> List<Trade>? {
+// Finishes a draft. It gives up if it's clearly going to need more than `to_beat` trades. The
+// participants in `by_size` look for the largest trade, and the rest look for an exact match first.
+fn pair_largest_first(
+  take draft: Draft,
+  round: Round,
+  by_size: Set<Int>,
+  to_beat: Size,
+) -> List<Trade>? {
   proved require draft.round == round
   claim if result is some(trades) { is_best(round, trades) }
   claim never panics except [sorted.SortedMap.count_one_more]
@@ -72,14 +93,24 @@ fn pair_largest_first(take draft: Draft, round: Round, to_beat: Size) -> List<Tr
 
   order = List.filled_by(round.participants.size, who => draft.offer(who)).sorted().reversed()
   prove every offer in order { 0 <= offer.who < round.participants.size }
-  for offer in order { _ = finish_in_one(edit draft, offer.who) }
+  for offer in order {
+    if not by_size.has(offer.who) { _ = finish_in_one(edit draft, offer.who) }
+  }
 
   while draft.offers.largest() is some(offer) {
     decreases draft.left()
 
     if draft.trades.size > 2 * to_beat { return none }
-    if finish_in_one(edit draft, offer.who) or finish_in_two(edit draft, offer.who) { continue }
-    if not absorb_another(edit draft, offer) { draft.follow_river(offer.who) }
+    has_traded = if by_size.has(offer.who) {
+      absorb_largest(edit draft, offer)
+    } else {
+      finish_in_one(edit draft, offer.who)
+        or finish_in_two(edit draft, offer.who)
+        or absorb_neighbor(edit draft, offer)
+        or absorb_largest(edit draft, offer)
+    }
+
+    if not has_traded { draft.follow_river(offer.who) }
   }
 
   draft.finish()
@@ -139,16 +170,23 @@ fn finish_in_two(edit draft: Draft, who: Int) -> Bool {
   false
 }
 
-// Finishes someone on the other side. The offer's own zone comes first, since it uses no link.
-fn absorb_another(edit draft: Draft, offer: Offer) -> Bool {
+// Finishes someone on the other side in the offer's own zone, which uses no link.
+fn absorb_neighbor(edit draft: Draft, offer: Offer) -> Bool {
   proved require draft.has(offer.who) and draft.offer(offer.who) == offer and offer.volume > 0
   claim has_tried(draft, old draft, result)
   claim never panics except [sorted.SortedMap.count_one_more]
   claim terminates
 
-  if draft.partners(offer.who).largest_in(offer.zone) is some(neighbor) {
-    if draft.pair(offer.who, neighbor.who) { return true }
-  }
+  neighbor = draft.partners(offer.who).largest_in(offer.zone) else return false
+  draft.pair(offer.who, neighbor.who)
+}
+
+// Finishes the largest on the other side that the river allows, in any zone.
+fn absorb_largest(edit draft: Draft, offer: Offer) -> Bool {
+  proved require draft.has(offer.who) and draft.offer(offer.who) == offer and offer.volume > 0
+  claim has_tried(draft, old draft, result)
+  claim never panics except [sorted.SortedMap.count_one_more]
+  claim terminates
 
   // Filling a scarce link with one large trade beats filling it with several small ones.
   least = draft.room_on_course(offer.who)

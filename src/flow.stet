@@ -156,6 +156,13 @@ pub fn Network.path(self, from: Size, to: Size, may_use: fn(Size) -> Bool) -> Li
   steps.map(step => step.edge)
 }
 
+// Whether more could be sent between two nodes, if need be by undoing some flow.
+pub fn Network.has_room(self, from: Size, to: Size) -> Bool {
+  proved require from < @node_count() and to < @node_count()
+
+  @search(from, to, step => @room(step) > 0) is not none
+}
+
 // A breadth-first search.
 fn Network.search(self, from: Size, to: Size, may_take: fn(Step) -> Bool) -> List<Step>? {
   proved require from < @node_count() and to < @node_count()

@@ -141,6 +141,18 @@ pub fn River.course(self, side: Side, zone: Size) -> Course? {
   }
 }
 
+// Flags the zones where some way of delivering the most would strand volume on this side.
+pub fn River.cut_off_zones(self, side: Side) -> List<Bool> {
+  claim result.size == @round.zones.size
+  claim never panics
+  claim terminates
+
+  List.filled_by(@zone_count, zone => match side {
+    :seller => @network.has_room(flow.source, node(zone))
+    :buyer => @network.has_room(node(zone), flow.sink)
+  })
+}
+
 // What's left under the tightest limit on a course.
 pub fn River.room(self, course: Course) -> Int {
   proved require @is_course(course)

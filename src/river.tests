@@ -38,3 +38,15 @@ test "no bookings cost any volume" (sketch: Sketch, requests: List<(Zone, Zone, 
     expect river.network.edges.all(edge => 0 <= edge.flow <= edge.capacity and edge.reserved == 0)
   }
 }
+
+test "a zone is cut off just when stranded volume could serve a newcomer there" (
+  sketch: Sketch,
+  side: Side,
+) {
+  round = sketch.round()
+  for zone, is_cut_off in River(round).cut_off_zones(side) {
+    var joined = copy round
+    joined.participants.push(Participant { name: "", zone, side: side.opposite(), volume: 1 })
+    expect is_cut_off == (most_deliverable(joined) > most_deliverable(round))
+  }
+}

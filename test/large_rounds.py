@@ -136,12 +136,12 @@ def main():
     rng = random.Random(1)
     whole, finest = Decimal(1), Decimal("0.000001")
     # With each shape is the number of filings that it gets today. A change mustn't raise any.
-    filings = [26, 15, 26, 20, 15, 21, 18, 15, 25, 24, 22, 17]
+    filings = [26, 15, 26, 19, 14, 21, 18, 15, 25, 24, 22, 17]
     shapes = [((40, zones, 30, whole), count) for zones, count in enumerate(filings, 1)]
     shapes += [
-        ((2_000, 100, 500, whole), 1_085),
+        ((2_000, 100, 500, whole), 1_052),
         ((20, 6, 4 * 10**17, finest), 6),
-        ((100_000, 30, 10**8, finest), 49_690),
+        ((100_000, 30, 10**8, finest), 46_828),
     ]
     for shape, most_filings in shapes:
         results, limits = generate(rng, *shape)
