@@ -26,6 +26,18 @@ test "a spreadsheet's files are read, and put in order of name" {
   }
 }
 
+test "a blank row is ignored, however it's written and wherever it is" {
+  blank = each(" ", "\t", ",", ",,,", ",,,,,,")
+  tidy = parse(results_header + "Ann,A,sold,0", limits_header)
+  expect parse("{results_header}Ann,A,sold,0\n{blank}\n", limits_header) == tidy
+  expect parse("{blank}\n{results_header}Ann,A,sold,0", limits_header) == tidy
+}
+
+test "other columns are ignored, even if they share a heading" {
+  limits = "from,{each("note", "Note")},to,note,limit\nA,x,B,y,9"
+  expect parse(results_header, limits) == parse(results_header, limits_header + "A,B,9")
+}
+
 test "an empty round and a result of nothing are fine" {
   expect refusal(each("", "Ann,A,sold,0")) == "accepted"
 }
