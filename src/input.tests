@@ -78,14 +78,25 @@ test "a round may add up to as much as an Int holds, and no more" {
     == "results: the volumes add up to more than about 9 trillion"
 }
 
-// Writes a table with its rows and columns in any order, among blank rows and an extra column.
+const other_headings: List<Text> = ["note", "Note", "price", "", " "]
+
+// Writes a table with its rows and columns in any order. It has other columns, whose headings may
+// repeat, and blank rows of any width, even above the header.
 fn untidy_file(header: List<Text>, rows: List<List<Text>>, edit rng: random.Rng) -> Text {
-  var lines = rows.map(row => row + ["x"]) + List.filled(2, List.filled(header.size + 1, ""))
-  var order = List.filled_by(header.size + 1, at => at)
-  rng.shuffle(edit lines)
+  others = List.filled_by(rng.below(5), _ => other_headings[rng.below(other_headings.size)])
+  var cells = rows.map(row => row + others.map(_ => Text("x")))
+  var order = List.filled_by(header.size + others.size, at => at)
+  rng.shuffle(edit cells)
   rng.shuffle(edit order)
-  lines.insert(0, header + ["note"])
-  lines.map(line => order.map(at => "\" {line[at]} \"").join(",") + "\r\n").join("")
+  cells.insert(0, header + others)
+
+  var lines = cells.map(line => order.map(at => "\" {line[at]} \"").join(","))
+  for _ in 0..rng.below(5) {
+    blank = List.filled_by(1 + rng.below(10), _ => " ".repeat(rng.below(3))).join(",")
+    lines.insert(rng.below(lines.size + 1), blank)
+  }
+
+  lines.map(line => line + "\r\n").join("")
 }
 
 // A round's rows, as tidy files would have them.
