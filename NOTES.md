@@ -20,7 +20,8 @@
 9. Every round that's accepted gets its trades.
 
 ## Other rules
-- Participants, zones and column headings are matched without regard to case or surrounding spaces. Other columns are ignored, and so are blank rows.
+- Participants, zones and column headings are matched without regard to case or surrounding spaces. Other columns are ignored, and so are blank rows, even above the header.
+- A file with two columns for one heading that's needed is refused. So is a row that isn't blank and has more or fewer cells than the header.
 - `sell` and `buy` are accepted for `sold` and `bought`.
 - A result of 0 is accepted, and gets no trade.
 - A volume is never rounded. One with more than six decimal places is refused, and so is a round whose sales and purchases together exceed about 9 trillion.

@@ -21,7 +21,7 @@ type Name { key: Text, text: Text }
 data ResultRow { participant: Name, zone: Name, side: Side, volume: Volume }
 data LimitRow { from: Name, to: Name, limit: Volume? }
 
-// One row's cells, in the order that their columns were asked for.
+// One row's cells, without the spaces around them.
 data Row { line: Int, cells: List<Text> }
 
 const result_columns: [Str] = ["participant", "zone", "side", "volume"]
@@ -253,31 +253,56 @@ fn parse_limits(rows: [Row]) -> List<LimitRow> {
   limits
 }
 
-// Skips the rows that are blank in all of these columns, as a spreadsheet's often are.
+// Returns each row's cells in these columns, in this order. It skips the rows that are blank in all
+// of them, as a spreadsheet's often are.
 fn read_rows(text: Str, columns: [Str]) -> List<Row> {
   claim if succeeds {
     every row in result { row.cells.size == columns.size }
   }
 
-  var rows = List<Row>()
-  {
-    var reader = csv.named_reader(text, ',')
-    reader.rename_columns(name => unicode.name_key(name))
-    positions = columns.map(column => {
-      reader.names.find_where(name => name == column) else fail Mistake {
-        message: "there's no {column} column (the header needs {columns.join(",")})",
-      }
-    })
+  var reader = csv.reader(text, ','), rows = List<Row>()
+  header = next_row(edit reader) else Row { line: 1, cells: [] }
+  positions = columns.map(column => header.find_column(column) else fail Mistake {
+    message: "there's no {column} column (the header needs {columns.join(",")})",
+  })
 
-    while reader.next() {
-      cells = positions.map(at => Text(unicode.trim(reader.row[at])))
-      if cells.any(cell => not cell.is_empty()) { rows.push(Row { line: reader.line, cells }) }
+  while next_row(edit reader) is some(row) {
+    // This may be the only sign of a comma in a name or a number.
+    if row.cells.size != header.cells.size {
+      fail row.mistake("a row has a different number of cells than the header")
     }
-  } catch csv.ParseError(e) {
-    fail Mistake { message: "line {e.line}: {e.kind.message()}" }
+
+    wanted = Row { line: row.line, cells: positions.map(at => row.cells[at]) }
+    if not wanted.is_blank() { rows.push(wanted) }
   }
 
   rows
+}
+
+// The next row that isn't blank, with all of its cells.
+fn next_row(edit reader: csv.Reader) -> Row? {
+  {
+    while reader.next() {
+      row = Row { line: reader.line, cells: reader.row.map(cell => Text(unicode.trim(cell))) }
+      if not row.is_blank() { return row }
+    }
+  } catch e {
+    fail Mistake { message: "line {e.line}: {e.kind.message()}" }
+  }
+
+  none
+}
+
+fn Row.is_blank(self) -> Bool { @cells.all(cell => cell.is_empty()) }
+
+// Only a column that's read has to have a heading of its own.
+fn Row.find_column(self, column: Str) -> Size? {
+  headings = @cells.map(cell => unicode.name_key(cell))
+  if headings.count(heading => heading == column) > 1 {
+    fail @mistake("there's more than one {column} column")
+  }
+
+  headings.find_where(heading => heading == column)
 }
 
 fn Row.mistake(self, message: Str) -> Mistake { Mistake { message: "line {@line}: {message}" } }

@@ -71,6 +71,15 @@ test "mistakes in the limits are refused" {
   }
 }
 
+test "a row or a header that could be read in two ways is refused" {
+  expect refusal("", each("A,B,1,000", "A,B"))
+    == "limits: line 2: a row has a different number of cells than the header"
+  expect parse(results_header, "\nfrom,to,limit,{each("limit", " LIMIT")}\nA,B,1,2") fails Invalid {
+    source: :limits,
+    message: "line 2: there's more than one limit column",
+  }
+}
+
 test "a round may add up to as much as an Int holds, and no more" {
   most = "4611686018427.387903"
   expect refusal("Ann,A,sold,{most}\nBo,A,bought,{most}") == "accepted"
