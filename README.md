@@ -24,7 +24,7 @@ It also prints a report, which begins like this and ends with each link's use an
       Upper > Junction is full at 100. Raising its limit would deliver more.
       Alder Farms: 20 of 120 is stranded.
 
-The exit code is 0 if everything was paired, 1 if some volume is stranded (the trades are still saved), 2 for bad input, and 3 if the trades or the report couldn't be written.
+The exit code is 0 if everything was paired, 1 if some volume is stranded (the trades are still saved), 2 for bad input, and 3 if the trades or the report couldn't be written. If the report's reader stops early, as `head` does, the code may be 141, and the trades are still saved.
 
 ## The input
 Both files are CSV with a header row. Volumes are in any one unit, with up to six decimal places.
@@ -45,8 +45,8 @@ That supposes that there's enough memory, and says nothing of how long it takes.
 
 | It's proved that | Where that stops, and what's only tested |
 |-|-|
-| The round has one participant or link for each row that was read, with that row's name, zones, side and volume or limit. No participant, zone or link is there twice, and the pool balances. | Splitting the files into rows, reading a number from its digits, which spellings count as one name, and that good input isn't refused. |
-| The only text that's saved is a CSV file that reads back as those trades, with each one's names, zones, exact volume and routes. It's saved to `--out`, after finding that this isn't an input. | The few lines that hand the text to the disk, and that a failed save leaves the old file whole. |
+| The round has one participant or link for each row that was read, with that row's name, zones, side and volume or limit. No participant, zone or link is there twice, and the pool balances. | Splitting the files into rows, finding each column by its heading, reading a number from its digits, which spellings count as one name, and that good input isn't refused. |
+| The only text that's saved is a CSV file that reads back as those trades, with each one's names, zones, exact volume and routes. It's saved to `--out`, after finding that this isn't an input. | The few lines that hand the text to the disk, and that a failed save leaves the old file whole. A route is only proved to be the right text, which can be misread if a zone's name has ` > ` or `; ` in it. |
 | The report is about the trades that were saved. Its first line's totals, its count of trades, and the figures in its two tables are those trades' own. | Laying out the tables, printing the first pairing's count, and that making the report never crashes. |
 | A run that finishes has the code 0 if nothing is stranded, and otherwise 1. | The codes 2 and 3, and their messages. |
 
