@@ -32,6 +32,8 @@ Both files are CSV with a header row. Volumes are in any one unit, with up to si
 - **Results** have the columns `participant,zone,side,volume`, and a row for each participant. The side is `sold` or `bought`, and the two sides' totals must be equal.
 - **Limits** have the columns `from,to,limit`, and a row for each one-way link. The limit is a volume, `0` if the link is closed, or `unlimited`. Water only moves between zones along these links. A trade may cross several, and counts against each. Trade within a zone has no limit.
 
+A zone that no row of the limits names is taken for a typo, and the round is refused, unless that zone's own sales and purchases are equal. So a zone that really is cut off needs a closed link, such as `Island,Lower,0`. A typo goes unnoticed if its zone balances, or if it's in the limits and leaves no zone unnamed.
+
 ## How sure you can be
 It's **proved**, for every round that's accepted, that the search ends without crashing and that its trades keep these rules:
 

@@ -196,7 +196,8 @@ test "a crowded round with full links needs no more trades than a known pairing"
   set_time_limit(120s)
   var rng = random.new(each(0..30)), planted = Planted {}
   for valley in 0..=rng.below(4) { planted.add_valley(valley, edit rng) }
-  planted.add("Unlinked", if planted.excess > 0 { :buyer } else { :seller }, planted.excess.abs())
+  planted.add("Walled", if planted.excess > 0 { :buyer } else { :seller }, planted.excess.abs())
+  planted.limits.push("Walled,Upper0,0")
 
   trade_count = reduced(planted.results.join(" "), planted.limits.join(" ")).1.count(">")
   expect trade_count <= planted.trade_count

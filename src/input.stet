@@ -18,7 +18,7 @@ data Mistake { message: Text }
 type Name { key: Text, text: Text }
   claim key_of(@text) == @key
 
-data ResultRow { participant: Name, zone: Name, side: Side, volume: Volume }
+data ResultRow { line: Int, participant: Name, zone: Name, side: Side, volume: Volume }
 data LimitRow { from: Name, to: Name, limit: Volume? }
 
 // One row's cells, without the spaces around them.
@@ -48,7 +48,36 @@ pub fn parse(results_text: Str, limits_text: Str) -> Round {
 
   round = assemble(results, limits)
   proof results_carry_over(round, results, read_rows(results_text, result_columns))
+  check_unlinked_zones(round, results)
   round
+}
+
+// A zone that no link names, and that doesn't balance by itself, is probably mistyped. `results`
+// has the row of each of the round's participants.
+fn check_unlinked_zones(round: Round, results: [ResultRow]) {
+  var is_linked = List.filled(round.zones.size, false)
+  for link in round.links {
+    is_linked[link.from] = true
+    is_linked[link.to] = true
+  }
+
+  (sold, bought) = (round.zone_totals(:seller), round.zone_totals(:buyer))
+  var suspects = List<Size>()
+  for who, one in round.participants {
+    if not is_linked[one.zone] and sold[one.zone] != bought[one.zone] { suspects.push(who) }
+  }
+
+  first = suspects.min_by(who => results[who].line) else return
+  (row, zone) = (results[first], round.participants[first].zone)
+  problem = "the limits never mention the zone \"{row.zone.text}\""
+  fail Invalid {
+    source: :results,
+    message: "line {row.line}: {problem}, where {describe_totals(sold[zone], bought[zone])}",
+  }
+}
+
+fn describe_totals(sold: Int, bought: Int) -> Text {
+  "{volume.show(sold)} was sold and {volume.show(bought)} was bought"
 }
 
 fn assemble(results: [ResultRow], limits: [LimitRow]) -> Round {
@@ -189,7 +218,7 @@ fn parse_results(rows: [Row]) -> List<ResultRow> {
     zone = row.name(1, "zone")
     side = parse_side(row.cells[2]) else fail row.mistake("the side must be sold or bought")
     amount = volume.parse(row.cells[3]) else fail row.mistake("the volume must be {volume_form}")
-    results.push(ResultRow { participant, zone, side, volume: amount })
+    results.push(ResultRow { line: row.line, participant, zone, side, volume: amount })
   }
 
   check_balance(results)
@@ -223,8 +252,7 @@ fn check_balance(results: [ResultRow]) {
 
   bought = total - sold
   if sold != bought {
-    totals = "{volume.show(sold)} was sold and {volume.show(bought)} was bought"
-    fail Mistake { message: "the pool doesn't balance: {totals}" }
+    fail Mistake { message: "the pool doesn't balance: {describe_totals(sold, bought)}" }
   }
 }
 

@@ -71,6 +71,42 @@ test "mistakes in the limits are refused" {
   }
 }
 
+fn never_mentioned(line: Int, zone: Str, sold: Str, bought: Str) -> Text {
+  "results: line {line}: the limits never mention the zone \"{zone}\", "
+    + "where {sold} was sold and {bought} was bought"
+}
+
+test "a zone that no link names is refused unless it balances" {
+  expect refusal("Ann,Upper,sold,5\nBo,Lower,bought,5") == never_mentioned(2, "Upper", "5", "0")
+  expect refusal("Ann,A,sold,1\nBo,C,bought,2.5\nCy,C,sold,1.5", "A,B,9")
+    == never_mentioned(3, "C", "1.5", "2.5")
+  expect refusal("Ann,A,sold,5\nBo,B\u{200b},bought,5", "A,B,9")
+    == never_mentioned(3, "B\u{200b}", "0", "5")
+  expect refusal("Cy,Bore,sold,3\nDi,BORE,bought,3\nEd,Idle,sold,0", each("", "A,B,9"))
+    == "accepted"
+}
+
+test "a link names the zones at both its ends, even if it's closed" {
+  expect refusal("Ann,A,sold,5\nBo,B,bought,5", each("A,B,0", " b , a ,0", "C,A,9\nB,D,9"))
+    == "accepted"
+}
+
+test "the zone that's refused is the first in the file, as its first row spells it" {
+  rows = ["Zed,west,sold,0", "Ann,East,bought,5", "Bo,WEST,sold,5"]
+  expect refusal(rows.join(each("\n", "\r\n"))) == never_mentioned(2, "west", "5", "0")
+  expect refusal("\n,,,\n{rows.join("\n")}", "West,Sea,0") == never_mentioned(5, "East", "0", "5")
+}
+
+test "any other mistake is reported ahead of a zone that no link names" {
+  expect refusal("Ann,Uper,sold,5\nBo,Lower,bought,6", "Upper,Lower,10")
+    == "results: the pool doesn't balance: 5 was sold and 6 was bought"
+  mistyped = "Ann,Uper,sold,5\nBo,Lower,bought,5"
+  expect refusal("{mistyped}\nCy,Lower,lent,0", "Upper,Lower,10")
+    == "results: line 4: the side must be sold or bought"
+  expect refusal(mistyped, "Upper,Lower,")
+    == "limits: line 2: the limit must be unlimited, or {volume_form}"
+}
+
 test "a row or a header that could be read in two ways is refused" {
   expect refusal("", each("A,B,1,000", "A,B"))
     == "limits: line 2: a row has a different number of cells than the header"
@@ -126,8 +162,37 @@ fn rows_of(round: Round) -> (List<List<Text>>, List<List<Text>>) {
 
 test "every row of an untidy file is read" (sketch: Sketch, seed: Int) {
   var rng = random.new(seed)
-  (results, limits) = rows_of(sketch.round())
+  (results, limits) = rows_of(sketch.accepted_round())
   results_text = untidy_file(["Participant", "ZONE", "side", "volume"], results, edit rng)
   limits_text = untidy_file(["from", "To", "limit"], limits, edit rng)
   expect rows_of(parse(results_text, limits_text)) == (results, limits)
+}
+
+// A slow model of the refusal of a zone that the limits never name.
+fn expected_refusal(results: [List<Text>], limits: [List<Text>]) -> Text {
+  for at, row in results {
+    zone = row[1]
+    if limits.any(link => link[0] == zone or link[1] == zone) { continue }
+    totals = ["sold", "bought"].map(
+      side => results
+        .filter(other => other[1] == zone and other[2] == side)
+        .sum(other => volume.parse(other[3]) else panic("a sketch's volumes are numbers"))
+    )
+    if totals[0] != totals[1] {
+      return never_mentioned(at + 2, zone, volume.show(totals[0]), volume.show(totals[1]))
+    }
+  }
+
+  "accepted"
+}
+
+test "zones are refused just as the model says" (sketch: Sketch, seed: Int) {
+  var rng = random.new(seed)
+  (sorted_results, limits) = rows_of(sketch.round())
+  var results = copy sorted_results
+  rng.shuffle(edit results)
+  expect refusal(
+    results.map(row => row.join(",")).join("\n"),
+    limits.map(row => row.join(",")).join("\n"),
+  ) == expected_refusal(results, limits)
 }

@@ -104,6 +104,72 @@ test "a mistake in the results names that file, and leaves the old trades" with 
   })
 }
 
+test "a mistyped zone exits with 2, and leaves the old trades" with scenarios {
+  results = "Ann,Upper Murray,sold,50\nBo,Upper  Murray,sold,30\nCy,Lower,bought,80"
+  with_round(results, "Upper Murray,Lower,100", () => {
+    write_file("trades", "the last round's trades")
+    expect run_command(command) == CommandResult {
+      exit_code: 2,
+      stderr: "pairs: results: line 3: the limits never mention the zone \"Upper  Murray\", "
+        + "where 30 was sold and 0 was bought\n",
+    }
+
+    expect read_file("trades") == "the last round's trades"
+  })
+}
+
+test "a zone that balances by itself needs no link" with scenarios {
+  results = "Ann,A,sold,5\nBo,B,bought,5\nCy,Bore,sold,3\nDi,Bore,bought,3\nEd,Idle,sold,0"
+  with_round(results, "A,B,10", () => {
+    stdout = """
+      Pooled 8, paired 8, stranded 0.
+      2 trades to file.
+
+      Link   Limit  Used
+      A > B     10     5
+
+      Participant  Zone  Side    Pooled  Paired  Stranded
+      Ann          A     sold         5       5         0
+      Bo           B     bought       5       5         0
+      Cy           Bore  sold         3       3         0
+      Di           Bore  bought       3       3         0
+      Ed           Idle  sold         0       0         0
+
+      """
+    expect run_command(command) == CommandResult { stdout }
+    expect read_file("trades") == "{header}Ann,A,Bo,B,5,A > B\nCy,Bore,Di,Bore,3,Bore\n"
+  })
+}
+
+test "a zone that's cut off by a closed link has its volume stranded" with scenarios {
+  with_round("Ann,A,sold,5\nBo,B,bought,5", "A,B,0", () => {
+    stdout = """
+      Pooled 5, paired 0, stranded 5.
+      0 trades to file.
+
+      Stranded sales in A: 5
+        5 was sold there and 0 was bought, and nothing can leave.
+        A > B is closed. Raising its limit would deliver more.
+        Ann: 5 of 5 is stranded.
+
+      Stranded purchases in B: 5
+        0 was sold there and 5 was bought, and nothing can arrive.
+        A > B is closed. Raising its limit would deliver more.
+        Bo: 5 of 5 is stranded.
+
+      Link   Limit  Used
+      A > B      0     0
+
+      Participant  Zone  Side    Pooled  Paired  Stranded
+      Ann          A     sold         5       0         5
+      Bo           B     bought       5       0         5
+
+      """
+    expect run_command(command) == CommandResult { exit_code: 1, stdout }
+    expect read_file("trades") == header
+  })
+}
+
 test "an input is never overwritten" with scenarios {
   name = each("results", "limits")
   with_round("", "", () => {

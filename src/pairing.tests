@@ -13,7 +13,8 @@ test "a zone's own buyer is given up to a seller who can reach nobody else" {
 }
 
 test "a link only goes one way" {
-  expect first_trades("Ann,A,sold,5 Bo,B,bought,5", each("B,A,unlimited", "A,B,0", "")) == ""
+  expect first_trades("Ann,A,sold,5 Bo,B,bought,5", each("B,A,unlimited", "A,B,0", "A,C,9 D,B,9"))
+    == ""
 }
 
 test "trades from different zones share a link's limit" {

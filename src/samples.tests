@@ -35,7 +35,7 @@ pub data Sketch {
   links: List<(Zone, Zone, Small?)>,
 }
 
-// Returns a round that the program would accept. One more participant balances the pool.
+// Returns a round that can be settled. One more participant balances the pool.
 pub fn Sketch.round(self) -> Round {
   var results = @sellers.map(((zone, volume)) => Participant {
     name: "",
@@ -62,6 +62,18 @@ pub fn Sketch.round(self) -> Round {
   }
 
   Round { zones: List.filled_by(zone_count, zone => "Z{zone}"), participants: results, links }
+}
+
+// The same, with a closed link for each zone that has no other, so that the program accepts it.
+pub fn Sketch.accepted_round(self) -> Round {
+  var round = @round()
+  for zone in 0..zone_count {
+    if not round.links.any(link => link.from == zone or link.to == zone) {
+      round.links.push(Link { from: zone, to: (zone + 1) % zone_count, limit: 0 })
+    }
+  }
+
+  round
 }
 
 // A slow model of the most that can be delivered. It moves one unit at a time between participants,
