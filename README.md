@@ -34,6 +34,15 @@ Both files are CSV with a header row. Volumes are in any one unit, with up to si
 
 A zone that no row of the limits names is taken for a typo, and the round is refused, unless that zone's own sales and purchases are equal. So a zone that really is cut off needs a closed link, such as `Island,Lower,0`. A typo goes unnoticed if its zone balances, or if it's in the limits and leaves no zone unnamed.
 
+A zone's name can't have `>` or `;` in it, though a participant's can.
+
+## Reading the trades
+A route lists the zones that the water passes through, with ` > ` for each link. It has shares only when it has a `;`, and then each part ends with its share, as in `A > Zone (7) (3); A > C > Zone (7) (2)`. With no `;`, the whole volume takes that one way, and any brackets are part of a zone's name, as in `A > Zone (7)`.
+
+Names are written exactly as they were given, since the register has to match them. **A spreadsheet may run a name such as `=1+1` as a formula,** so take care if you open the trades in one.
+
+Stranded volume isn't shared evenly. It tends to fall on the smallest participants.
+
 ## How sure you can be
 It's **proved**, for every round that's accepted, that the search ends without crashing and that its trades keep these rules:
 

@@ -215,7 +215,7 @@ fn parse_results(rows: [Row]) -> List<ResultRow> {
     }
 
     lines[participant.key] = row.line
-    zone = row.name(1, "zone")
+    zone = row.zone(1, "zone")
     side = parse_side(row.cells[2]) else fail row.mistake("the side must be sold or bought")
     amount = volume.parse(row.cells[3]) else fail row.mistake("the volume must be {volume_form}")
     results.push(ResultRow { line: row.line, participant, zone, side, volume: amount })
@@ -266,8 +266,8 @@ fn parse_limits(rows: [Row]) -> List<LimitRow> {
     invariant every one in limits { lines.has((one.from.key, one.to.key)) }
     invariant has_distinct_ends(limits)
 
-    from = row.name(0, "from zone")
-    to = row.name(1, "to zone")
+    from = row.zone(0, "from zone")
+    to = row.zone(1, "to zone")
     if from.key == to.key { fail row.mistake("a link must join two different zones") }
     if lines.get((from.key, to.key)) is some(earlier) {
       fail row.mistake("{from.text} > {to.text} already has a limit, on line {earlier}")
@@ -344,6 +344,17 @@ fn Row.name(self, at: Size, label: Str) -> Name {
 
   Name { key: unicode.name_key(text), text }
 }
+
+fn Row.zone(self, at: Size, label: Str) -> Name {
+  name = @name(at, label)
+  if name.text.has('>') or name.text.has(';') {
+    fail @mistake("the {label} \"{name.text}\" {separator_problem}")
+  }
+
+  name
+}
+
+const separator_problem = "can't have > or ; in it, since they separate the parts of a route"
 
 // A blank is refused, so that a forgotten limit can't open a link.
 fn Row.limit(self, at: Size) -> Volume? {

@@ -71,6 +71,20 @@ test "mistakes in the limits are refused" {
   }
 }
 
+test "a zone's name can't have a route's separators, in either file" {
+  zone = each("B > C", "East;West", ">", ";", ">B", "B;")
+  problem = "zone \"{zone}\" {separator_problem}"
+  expect refusal("Ann,A,sold,0\nBo,{zone},sold,0") == "results: line 3: the {problem}"
+  expect refusal("", "A,B,9\n{zone},A,0") == "limits: line 3: the from {problem}"
+  expect refusal("", "A,B,9\nA,{zone},0") == "limits: line 3: the to {problem}"
+}
+
+test "a zone's name is refused even if another spelling of it would be written" {
+  // The Greek question mark has the same key as a semicolon.
+  expect refusal("Ann,A\u{37e}B,sold,1\nBo,A;B,bought,1")
+    == "results: line 3: the zone \"A;B\" {separator_problem}"
+}
+
 fn never_mentioned(line: Int, zone: Str, sold: Str, bought: Str) -> Text {
   "results: line {line}: the limits never mention the zone \"{zone}\", "
     + "where {sold} was sold and {bought} was bought"
@@ -103,6 +117,8 @@ test "any other mistake is reported ahead of a zone that no link names" {
   mistyped = "Ann,Uper,sold,5\nBo,Lower,bought,5"
   expect refusal("{mistyped}\nCy,Lower,lent,0", "Upper,Lower,10")
     == "results: line 4: the side must be sold or bought"
+  expect refusal(mistyped, "Upper,Lower;,10")
+    == "limits: line 2: the to zone \"Lower;\" {separator_problem}"
   expect refusal(mistyped, "Upper,Lower,")
     == "limits: line 2: the limit must be unlimited, or {volume_form}"
 }

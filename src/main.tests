@@ -170,6 +170,59 @@ test "a zone that's cut off by a closed link has its volume stranded" with scena
   })
 }
 
+test "a zone that can't be read in a route exits with 2, and leaves the old trades" with scenarios {
+  (results, limits, place) = each(
+    (
+      "Ann,A,sold,5\nCy,D,bought,5",
+      "A,B > C,9\nB > C,D,9\nA,B,0\nB,C,0",
+      `limits: line 2: the to zone "B > C"`,
+    ),
+    (
+      "Ann,East;West,sold,5\nBo,East;West,bought,5",
+      "A,B,9",
+      `results: line 2: the zone "East;West"`,
+    ),
+  )
+  with_round(results, limits, () => {
+    write_file("trades", "the last round's trades")
+    expect run_command(command) == CommandResult {
+      exit_code: 2,
+      stderr: "pairs: {place} can't have > or ; in it, since they separate the parts of a route\n",
+    }
+
+    expect read_file("trades") == "the last round's trades"
+  })
+}
+
+test "a participant may have a route's separators, and a zone may have brackets" with scenarios {
+  results = "Ann; Al,A,sold,5\nBo > Co,Zone (7),bought,5"
+  with_round(results, "A,Zone (7),0\nA,C,5\nC,Zone (7),5", () => {
+    stdout = """
+      Pooled 5, paired 5, stranded 0.
+      1 trade to file.
+
+      Link          Limit  Used
+      A > C             5     5
+      A > Zone (7)      0     0
+      C > Zone (7)      5     5
+
+      Participant  Zone      Side    Pooled  Paired  Stranded
+      Ann; Al      A         sold         5       5         0
+      Bo > Co      Zone (7)  bought       5       5         0
+
+      """
+    expect run_command(command) == CommandResult { stdout }
+    expect read_file("trades") == "{header}Ann; Al,A,Bo > Co,Zone (7),5,A > C > Zone (7)\n"
+  })
+}
+
+test "a name that a spreadsheet would run is written as it was given" with scenarios {
+  with_round("=1+1,@A,sold,5\n-Bo,@A,bought,5", "", () => {
+    expect run_command(command).exit_code == 0
+    expect read_file("trades") == "{header}=1+1,@A,-Bo,@A,5,@A\n"
+  })
+}
+
 test "an input is never overwritten" with scenarios {
   name = each("results", "limits")
   with_round("", "", () => {
