@@ -50,13 +50,14 @@ It's **proved**, for every round that's accepted, that the search ends without c
 - Each trade is a positive volume from a seller to a buyer, along links in their permitted directions.
 - Combined trades don't exceed any link's limit.
 - No other set of trades that keeps those rules delivers more.
+- Nothing is stranded in a zone that the limits don't name.
 - A seller and a buyer have at most one trade, and there are no more trades than the first pairing had.
 
 That supposes that there's enough memory, and says nothing of how long it takes. The proofs go on in both directions:
 
 | It's proved that | Where that stops, and what's only tested |
 |-|-|
-| The round has one participant or link for each row that was read, with that row's name, zones, side and volume or limit. No participant, zone or link is there twice, and the pool balances. | Splitting the files into rows, finding each column by its heading, reading a number from its digits, which spellings count as one name, and that good input isn't refused. |
+| The round has one participant or link for each row that was read, with that row's name, zones, side and volume or limit. No participant, zone or link is there twice, and the pool balances, as does each zone that no link names. | Splitting the files into rows, finding each column by its heading, reading a number from its digits, which spellings count as one name, and that good input isn't refused. |
 | The only text that's saved is a CSV file that reads back as those trades, with each one's names, zones, exact volume and routes. It's saved to `--out`, after finding that this isn't an input. | The few lines that hand the text to the disk, and that a failed save leaves the old file whole. A route is only proved to be the right text, which can be misread if a zone's name has ` > ` or `; ` in it. |
 | The report is about the trades that were saved. Its first line's totals, its count of trades, and the figures in its two tables are those trades' own. | Laying out the tables, printing the first pairing's count, and that making the report never crashes. |
 | A run that finishes has the code 0 if nothing is stranded, and otherwise 1. | The codes 2 and 3, and their messages. |

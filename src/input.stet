@@ -4,7 +4,7 @@ part proofs/input
 import csv
 import unicode
 import ./round { Link, Participant, Round, Side }
-import ./rules { is_sound }
+import ./rules { is_sound, unlinked_zones_balance }
 import ./volume { Volume }
 
 pub type Source = results | limits
@@ -29,7 +29,7 @@ const limit_columns: [Str] = ["from", "to", "limit"]
 
 // The round has everything in order of its name, so the order of the rows changes nothing.
 pub fn parse(results_text: Str, limits_text: Str) -> Round {
-  claim if succeeds { is_sound(result) }
+  claim if succeeds { is_sound(result) and unlinked_zones_balance(result) }
 
   // The round has just what the rows say. Splitting a file into rows is only tested.
   claim if succeeds { has_results(result, read_rows(results_text, result_columns)) }
@@ -55,16 +55,14 @@ pub fn parse(results_text: Str, limits_text: Str) -> Round {
 // A zone that no link names, and that doesn't balance by itself, is probably mistyped. `results`
 // has the row of each of the round's participants.
 fn check_unlinked_zones(round: Round, results: [ResultRow]) {
-  var is_linked = List.filled(round.zones.size, false)
-  for link in round.links {
-    is_linked[link.from] = true
-    is_linked[link.to] = true
-  }
+  proved require is_sound(round) and results.size == round.participants.size
+  claim succeeds == unlinked_zones_balance(round)
 
+  linked = round.linked_zones()
   (sold, bought) = (round.zone_totals(:seller), round.zone_totals(:buyer))
   var suspects = List<Size>()
   for who, one in round.participants {
-    if not is_linked[one.zone] and sold[one.zone] != bought[one.zone] { suspects.push(who) }
+    if not linked[one.zone] and sold[one.zone] != bought[one.zone] { suspects.push(who) }
   }
 
   first = suspects.min_by(who => results[who].line) else return

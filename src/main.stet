@@ -9,7 +9,7 @@ import ./input
 import ./register
 import ./report
 import ./round { Round }
-import ./rules { delivered, is_sound, pooled }
+import ./rules { delivered, is_sound, pooled, strands_only_in_linked_zones, unlinked_zones_balance }
 import ./settlement { is_settled }
 
 // Turns a water exchange's pooled results into trades between one seller and one buyer.
@@ -33,6 +33,7 @@ claim before save_trades(_, text) {
     and last read_round returned round
     and last settlement.settle returned settled
     and is_settled(round, settled)
+    and strands_only_in_linked_zones(round, settled.trades)
     and register.is_register(text, round, settled.trades)
 }
 
@@ -67,7 +68,7 @@ fn read_text(file: cli.File) -> Text {
 }
 
 fn read_round(options: Options) -> Round {
-  claim if succeeds { is_sound(result) }
+  claim if succeeds { is_sound(result) and unlinked_zones_balance(result) }
   claim if succeeds {
     any input.parse(results, limits) returned round {
       round == result

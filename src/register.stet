@@ -11,6 +11,7 @@ const header: List<Text> = ["seller", "seller_zone", "buyer", "buyer_zone", "vol
 pub fn to_csv(round: Round, trades: [Trade]) -> Text {
   proved require is_sound(round) and is_workable(round, trades)
   claim is_register(result, round, trades)
+  claim trades.size < result.size
   claim never panics
   claim terminates
 

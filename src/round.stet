@@ -1,6 +1,6 @@
 // One round of the exchange: its pooled results, and the river that has to deliver them. Zones,
 // participants and links are referred to by their positions in the Round's lists.
-import ./rules { pooled, zone_total }
+import ./rules { is_linked, pooled, zone_total }
 import ./volume { Volume }
 
 pub table Side | verb: Str {
@@ -47,6 +47,20 @@ pub fn Round.zone_totals(self, side: Side) -> List<Int> {
   }
 
   totals
+}
+
+// Flags each zone that some link names.
+pub fn Round.linked_zones(self) -> List<Bool> {
+  claim result.size == @zones.size
+  claim every zone, flag in result { flag == is_linked(self, zone) }
+
+  var flags = List.filled(@zones.size, false)
+  for link in @links {
+    flags[link.from] = true
+    flags[link.to] = true
+  }
+
+  flags
 }
 
 // The end of a link that's nearer to one side of a trade, and then the other end.

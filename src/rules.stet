@@ -20,6 +20,18 @@ pub spec fn zone_total(round: Round, side: Side, zone: Int) -> Int {
   round.participants.sum(one => if one.side == side and one.zone == zone { one.volume } else { 0 })
 }
 
+// Whether some link names this zone, at either end and whatever its limit.
+pub spec fn is_linked(round: Round, zone: Int) -> Bool {
+  any link in round.links { link.from == zone or link.to == zone }
+}
+
+pub spec fn unlinked_zones_balance(round: Round) -> Bool {
+  every one in round.participants {
+    is_linked(round, one.zone)
+      or zone_total(round, :seller, one.zone) == zone_total(round, :buyer, one.zone)
+  }
+}
+
 // The volume of a participant's trades.
 pub spec fn paired(trades: [Trade], who: Int) -> Int {
   trades.sum(trade => if trade.seller == who or trade.buyer == who { trade.volume } else { 0 })
@@ -77,6 +89,13 @@ pub spec fn is_workable(round: Round, trades: [Trade]) -> Bool {
     and (every index, link in round.links {
       if link.limit is some(limit) { load(trades, index) <= limit }
     })
+}
+
+// Whether everyone in a zone that no link names is paired in full.
+pub spec fn strands_only_in_linked_zones(round: Round, trades: [Trade]) -> Bool {
+  every who, one in round.participants {
+    is_linked(round, one.zone) or paired(trades, who) == one.volume
+  }
 }
 
 pub spec fn delivered(trades: [Trade]) -> Int { trades.sum(trade => trade.volume) }

@@ -1,13 +1,18 @@
 // Pairs a round, and adds up its trades.
+part proofs/settlement
+
 import sorted
 import ./audit { Tally }
 import ./ceiling
 import ./filings
 import ./pairing
-import ./round { Round }
-import ./rules { delivered, is_best, is_filed_once, is_sound, is_workable, load, paired }
+import ./round { Round, Side }
+import ./rules {
+  all_allowed, delivered, is_allowed, is_best, is_filed_once, is_linked, is_route, is_sound,
+  is_workable, load, paired, strands_only_in_linked_zones, unlinked_zones_balance, zone_total,
+}
 import ./stranding
-import ./trade { Trade }
+import ./trade { Leg, Trade }
 
 // `first_count` is how many trades the first workable pairing had.
 pub data Settlement { trades: List<Trade>, tally: Tally, first_count: Size }
@@ -15,6 +20,11 @@ pub data Settlement { trades: List<Trade>, tally: Tally, first_count: Size }
 pub fn settle(round: Round) -> Settlement {
   proved require is_sound(round)
   claim is_settled(round, result)
+
+  // The proof adds a trade, so it needs a list that isn't full. The register's text shows that.
+  claim if unlinked_zones_balance(round) and result.trades.size < Size.max_items() {
+    strands_only_in_linked_zones(round, result.trades)
+  }
 
   // Reducing the filings never adds one, and never costs any volume.
   spec first_trades = pairing.first_pairing(round)
@@ -27,6 +37,12 @@ pub fn settle(round: Round) -> Settlement {
 
   first = pairing.first_pairing(round)
   trades = filings.reduce(round, first)
+  prove if unlinked_zones_balance(round) and trades.size < Size.max_items() {
+    strands_only_in_linked_zones(round, trades)
+  } by {
+    unlinked_zones_clear(round, trades)
+  }
+
   Settlement { tally: audited(round, trades), trades, first_count: first.size }
 }
 
