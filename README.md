@@ -58,7 +58,8 @@ That supposes that there's enough memory, and says nothing of how long it takes.
 | It's proved that | Where that stops, and what's only tested |
 |-|-|
 | The round has one participant or link for each row that was read, with that row's name, zones, side and volume or limit. No participant, zone or link is there twice, and the pool balances, as does each zone that no link names. | Splitting the files into rows, finding each column by its heading, reading a number from its digits, which spellings count as one name, and that good input isn't refused. |
-| The only text that's saved is a CSV file that reads back as those trades, with each one's names, zones, exact volume and routes. It's saved to `--out`, after finding that this isn't an input. | The few lines that hand the text to the disk, and that a failed save leaves the old file whole. A route is only proved to be the right text, which can be misread if a zone's name has ` > ` or `; ` in it. |
+| The only text that's saved is a CSV file that reads back as those trades, with each one's names, zones, exact volume and routes. It's saved to `--out`, after finding that this isn't an input. | The few lines that hand the text to the disk, and that a failed save leaves the old file whole. |
+| No zone's name has `>` or `;` in it. Each saved route, read as "Reading the trades" says, gives just the links that its trade is counted against, in order, and the volume on each. | That no part of a route has a share of 0. |
 | The report is about the trades that were saved. Its first line's totals, its count of trades, and the figures in its two tables are those trades' own. | Laying out the tables, printing the first pairing's count, and that making the report never crashes. |
 | A run that finishes has the code 0 if nothing is stranded, and otherwise 1. | The codes 2 and 3, and their messages. |
 

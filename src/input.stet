@@ -4,7 +4,7 @@ part proofs/input
 import csv
 import unicode
 import ./round { Link, Participant, Round, Side }
-import ./rules { is_sound, unlinked_zones_balance }
+import ./rules { has_plain_zones, is_plain, is_sound, unlinked_zones_balance }
 import ./volume { Volume }
 
 pub type Source = results | limits
@@ -29,7 +29,9 @@ const limit_columns: [Str] = ["from", "to", "limit"]
 
 // The round has everything in order of its name, so the order of the rows changes nothing.
 pub fn parse(results_text: Str, limits_text: Str) -> Round {
-  claim if succeeds { is_sound(result) and unlinked_zones_balance(result) }
+  claim if succeeds {
+    is_sound(result) and unlinked_zones_balance(result) and has_plain_zones(result)
+  }
 
   // The round has just what the rows say. Splitting a file into rows is only tested.
   claim if succeeds { has_results(result, read_rows(results_text, result_columns)) }
@@ -82,6 +84,7 @@ fn assemble(results: [ResultRow], limits: [LimitRow]) -> Round {
   claim if is_balanced(results) { is_sound(result) }
   claim keeps_results(result, results) and keeps_limits(result, limits)
   claim if has_distinct_names(results) and has_distinct_ends(limits) { has_no_repeats(result) }
+  claim if are_plain_results(results) and are_plain_limits(limits) { has_plain_zones(result) }
 
   zones = zone_names(results, limits)
   participants = results.map(row => Participant {
@@ -178,6 +181,9 @@ fn zone_names(results: [ResultRow], limits: [LimitRow]) -> List<Name> {
   claim is_in_order(result)
   claim every row in results { has_name(result, row.zone) }
   claim every row in limits { has_name(result, row.from) and has_name(result, row.to) }
+  claim if are_plain_results(results) and are_plain_limits(limits) {
+    every name in result { is_plain(name.text) }
+  }
 
   var zones = results.map(row => row.zone) + limits.flat_map(row => [row.from, row.to])
   prove every row in limits { zones.has(row.from) and zones.has(row.to) }
@@ -199,13 +205,15 @@ fn position(sorted_names: [Name], name: Name) -> Size {
 fn parse_results(rows: [Row]) -> List<ResultRow> {
   proved require every row in rows { row.cells.size == 4 }
   claim if succeeds { are_result_rows(result, rows) }
-  claim if succeeds { has_distinct_names(result) and is_balanced(result) }
+  claim if succeeds {
+    has_distinct_names(result) and is_balanced(result) and are_plain_results(result)
+  }
 
   var results = List<ResultRow>(), lines = Map<Text, Int>()
   for at, row in rows {
     invariant results.size == at and every i in 0..at { is_result_row(results[i], rows[i].cells) }
     invariant every one in results { lines.has(one.participant.key) }
-    invariant has_distinct_names(results)
+    invariant has_distinct_names(results) and are_plain_results(results)
 
     participant = row.name(0, "participant")
     if lines.get(participant.key) is some(earlier) {
@@ -256,13 +264,15 @@ fn check_balance(results: [ResultRow]) {
 
 fn parse_limits(rows: [Row]) -> List<LimitRow> {
   proved require every row in rows { row.cells.size == 3 }
-  claim if succeeds { are_limit_rows(result, rows) and has_distinct_ends(result) }
+  claim if succeeds {
+    are_limit_rows(result, rows) and has_distinct_ends(result) and are_plain_limits(result)
+  }
 
   var limits = List<LimitRow>(), lines = Map<(Text, Text), Int>()
   for at, row in rows {
     invariant limits.size == at and every i in 0..at { is_limit_row(limits[i], rows[i].cells) }
     invariant every one in limits { lines.has((one.from.key, one.to.key)) }
-    invariant has_distinct_ends(limits)
+    invariant has_distinct_ends(limits) and are_plain_limits(limits)
 
     from = row.zone(0, "from zone")
     to = row.zone(1, "to zone")

@@ -9,7 +9,10 @@ import ./input
 import ./register
 import ./report
 import ./round { Round }
-import ./rules { delivered, is_sound, pooled, strands_only_in_linked_zones, unlinked_zones_balance }
+import ./rules {
+  delivered, has_plain_zones, is_sound, pooled, strands_only_in_linked_zones,
+  unlinked_zones_balance,
+}
 import ./settlement { is_settled }
 
 // Turns a water exchange's pooled results into trades between one seller and one buyer.
@@ -35,6 +38,7 @@ claim before save_trades(_, text) {
     and is_settled(round, settled)
     and strands_only_in_linked_zones(round, settled.trades)
     and register.is_register(text, round, settled.trades)
+    and register.has_readable_routes(text, round, settled.trades)
 }
 
 // It goes where --out says, and only once that's been found to be neither of the inputs.
@@ -68,7 +72,10 @@ fn read_text(file: cli.File) -> Text {
 }
 
 fn read_round(options: Options) -> Round {
-  claim if succeeds { is_sound(result) and unlinked_zones_balance(result) }
+  claim if succeeds {
+    is_sound(result) and unlinked_zones_balance(result) and has_plain_zones(result)
+  }
+
   claim if succeeds {
     any input.parse(results, limits) returned round {
       round == result

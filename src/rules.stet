@@ -32,6 +32,13 @@ pub spec fn unlinked_zones_balance(round: Round) -> Bool {
   }
 }
 
+// Whether no zone's name has one of a route's separators in it.
+pub spec fn has_plain_zones(round: Round) -> Bool {
+  every zone in round.zones { is_plain(zone) }
+}
+
+pub spec fn is_plain(name: [u8]) -> Bool { not name.has('>') and not name.has(';') }
+
 // The volume of a participant's trades.
 pub spec fn paired(trades: [Trade], who: Int) -> Int {
   trades.sum(trade => if trade.seller == who or trade.buyer == who { trade.volume } else { 0 })

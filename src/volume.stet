@@ -13,6 +13,7 @@ pub fn parse(text: Str) -> Volume? {
 
 pub fn show(volume: Int) -> Text {
   claim if volume >= 0 { parse(result) == volume }
+  claim not result.has(';') and not result.has('(')  // so it can be a share in a route
   claim never panics
   claim terminates
 

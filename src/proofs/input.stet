@@ -59,6 +59,14 @@ spec fn has_distinct_ends(limits: [LimitRow]) -> Bool {
   }
 }
 
+spec fn are_plain_results(results: [ResultRow]) -> Bool {
+  every one in results { is_plain(one.zone.text) }
+}
+
+spec fn are_plain_limits(limits: [LimitRow]) -> Bool {
+  every one in limits { is_plain(one.from.text) and is_plain(one.to.text) }
+}
+
 spec fn is_in_order(names: [Name]) -> Bool {
   every j in 0..names.size {
     every i in 0..j { names[i].key < names[j].key }
