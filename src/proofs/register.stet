@@ -9,18 +9,13 @@ proof fn zones_read_back(round: Round, from: Size, to: Size, route: [Size]) {
   claim text.parts('>').last() == spaced(round, to)
   claim not zones_text(round, from, route).has(';')
 
-  prove is_plain(zone_name(round, to))
-  parts_one(spaced(round, to), '>')
   if route.last() is some(last) {
     earlier = route[..route.size - 1]
     zones_read_back(round, from, round.links[last].from, earlier)
     before = " " + zones_text(round, from, earlier) + " "
     prove zones_text(round, from, route)
       == zones_text(round, from, earlier) + " > " + zone_name(round, to)
-    prove text == before + ['>'] + spaced(round, to)
     parts_join(before, '>', spaced(round, to))
-  } else {
-    prove text == spaced(round, to)
   }
 }
 
@@ -35,16 +30,6 @@ proof fn share_reads_back(round: Round, from: Size, to: Size, leg: Leg) {
   zones = " " + zones_text(round, from, leg.route) + " "
   share = volume.show(leg.volume) + ")"
   prove part == zones + ['('] + share
-  last_is_found(zones, '(', share)
-  prove part[..zones.size] == zones
-  prove part[zones.size..] == "(" + volume.show(leg.volume) + ")"
-}
-
-proof fn last_is_found(before: [u8], mark: u8, after: [u8]) {
-  require not after.has(mark)
-  claim (before + [mark] + after).find_last(mark) == before.size
-
-  prove (before + [mark] + after)[before.size] == mark
 }
 
 proof fn shares_read_back(round: Round, from: Size, to: Size, legs: [Leg]) {
@@ -64,11 +49,8 @@ proof fn shares_read_back(round: Round, from: Size, to: Size, legs: [Leg]) {
   if earlier.size > 0 {
     shares_read_back(round, from, to, earlier)
     before = legs_text(round, from, earlier, true)
-    prove cell == before + "; " + leg_text(round, from, last, true)
     prove " " + cell == " " + before + [';'] + part
     parts_join(" " + before, ';', part)
-  } else {
-    prove " " + cell == part
   }
 }
 
@@ -80,10 +62,7 @@ proof fn route_reads_back(cells: [List<u8>], round: Round, trade: Trade) {
   if trade.legs.size > 1 {
     shares_read_back(round, from, to, trade.legs)
   } else {
-    prove trade.legs.size == 1
     zones_read_back(round, from, to, trade.legs[0].route)
-    prove cells[5] == zones_text(round, from, trade.legs[0].route)
-    parts_one(" " + cells[5], ';')
   }
 }
 

@@ -27,13 +27,6 @@ proof fn trade_counts_in_its_zone(round: Round, trade: Trade, side: Side, zone: 
   spec party = if side == :seller { trade.seller } else { trade.buyer }
   claim paired_in(round, [trade], side, zone)
     == if round.participants[party].zone == zone { trade.volume } else { 0 }
-
-  sum_differs_at(
-    range_list(0, round.participants.size),
-    party,
-    who => if is_in(round, who, side, zone) { paired([trade], who) } else { 0 },
-    _ => 0,
-  )
 }
 
 proof fn both_sides_trade_as_much(round: Round, trades: [Trade], zone: Int) {
@@ -78,6 +71,8 @@ proof fn neighbors_could_trade(round: Round, trades: [Trade], seller: Size, buye
 
   extra = Trade { seller, buyer, volume: 1, legs: [Leg { volume: 1, route: [] }] }
   prove delivered(trades + [extra]) > delivered(trades)
+
+  // If both had some left, one more trade between them would beat the best.
   prove if paired(trades, seller) < one.volume and paired(trades, buyer) < other.volume {
     is_workable(round, trades + [extra])
   }
