@@ -33,7 +33,7 @@ def generate(rng, count, zone_count, largest, step):
     return results, limits
 
 
-def run(results, limits):
+def execute(results, limits):
     with open("results.csv", "w") as file:
         print("participant,zone,side,volume", file=file)
         for name, (zone, side, volume) in results.items():
@@ -44,7 +44,11 @@ def run(results, limits):
             print(start, end, "unlimited" if limit == UNLIMITED else limit, sep=",", file=file)
 
     command = [os.environ["PROGRAM"], "results.csv", "limits.csv", "--out", "trades.csv"]
-    done = subprocess.run(command, capture_output=True, text=True)
+    return subprocess.run(command, capture_output=True, text=True)
+
+
+def run(results, limits):
+    done = execute(results, limits)
     assert done.stderr == "", done.stderr
     with open("trades.csv") as file:
         return done.returncode, done.stdout, list(csv.DictReader(file))
@@ -63,6 +67,7 @@ def add_up(results, trades):
         for leg in trade["route"].split("; "):
             route, _, share = leg.rstrip(")").partition(" (")
             zones, share = route.split(" > "), Decimal(share or volume)
+            assert share > 0
             assert (zones[0], zones[-1]) == (trade["seller_zone"], trade["buyer_zone"])
             routed += share
             for link in zip(zones, zones[1:]):
@@ -132,6 +137,18 @@ def shuffled(rng, rows):
     return dict(rng.sample(list(rows.items()), len(rows)))
 
 
+def check_late_typo():
+    """100,000 participants in 50,000 zones with no links, and a typo in the very last row."""
+    results = {f"P{at}": (f"Z{at // 2}", ("sold", "bought")[at % 2], 7) for at in range(100_000)}
+    results["P99999"] = ("Z 49999", "bought", 7)
+    done = execute(results, {("Z49999", "Sea"): 0})
+    assert (done.returncode, done.stdout) == (2, "")
+    assert done.stderr == (
+        'pairs: results.csv: line 100001: the limits never mention the zone "Z 49999", '
+        "where 0 was sold and 7 was bought\n"
+    ), done.stderr
+
+
 def main():
     rng = random.Random(1)
     whole, finest = Decimal(1), Decimal("0.000001")
@@ -149,6 +166,7 @@ def main():
         assert len(outcome[2]) <= most_filings, (shape, len(outcome[2]))
         check(results, limits, *outcome)
         assert run(shuffled(rng, results), shuffled(rng, limits)) == outcome
+    check_late_typo()
 
 
 main()
