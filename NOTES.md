@@ -30,7 +30,7 @@ None.
 - A number may have an exponent, as in `1.2E+3`, but no commas.
 - A volume is never rounded. One with more than six decimal places is refused, and so is a round whose sales and purchases together exceed about 9 trillion.
 - A blank limit, a repeated link, a link from a zone to itself, and a name that's blank or has a control character are refused.
-- A zone's name with `>` or `;` anywhere in it is refused, in either file. Brackets are allowed, and a participant's name may have any of these.
+- A zone's name with `>` or `;` anywhere in it is refused, in either file. Brackets are allowed, and so are other characters that only look like those two. A participant's name may have any of these.
 - A round is refused if it has a zone that no row of the limits names, and whose own sales and purchases differ, even if the limits have only a header. A link names the zones at both its ends, even if it's closed. Nothing guesses at what was meant.
 - That refusal gives the line and the spelling of the zone's first row, and of several such zones, the one that comes first in the file. Any other mistake in either file is reported ahead of it.
 - A zone that the limits never name is accepted if it balances by itself, even at 0, and only trades within itself. A zone with no participants is a junction.
