@@ -15,11 +15,19 @@ None.
 9. Every round that's accepted gets its trades.
 10. No volume is ever stranded in a zone that my limits don't name.
 11. A route in the trades file can be read in only one way, which gives the links that its water really crosses and the volume on each.
+12. Sharing never costs volume: as much is delivered with `--share` as without it.
+13. With `--share`, no step could be moved from one participant to another on the same side who has the better claim to it.
+14. With `--share`, every trade, and each part of its route, is a whole number of steps.
 
 ## Other rules
 - A trade may pass through other zones, and counts against each link that it crosses. A limit of 0 closes that link alone, and a way round it may be used. To keep trades from passing through a zone, give its sellers and its buyers a zone each, with a link from the first to the second.
 - Trades in opposite directions don't offset each other.
-- For now, stranded volume needn't be shared evenly. It falls on whoever it takes to keep the filings few.
+- Without `--share`, stranded volume falls on whoever it takes to keep the filings few.
+- With `--share STEP`, each participant is paired for what they'd get if their side's water were handed out a step at a time, with the other side at its full pooled results. Of those who could take a step, it goes to the earliest priority, then the smallest (handed so far + half a step) ÷ pooled result, then the larger pooled result, and then whoever is listed first in the report.
+- With `--share`, the first workable pairing that the report counts already gives everyone their share, and reducing the filings changes no share.
+- STEP is a volume above 0. A result or a limit that isn't a whole number of steps is refused, and a bad STEP is reported ahead of any mistake in the files.
+- A priority is a whole number from 1 to 1000000000, written like any other number, so `2.0` and `1E3` are accepted. A blank comes after every number. A bad one is refused even beside a result of 0.
+- `priority` is only read with `--share`. Then two such columns are refused, and so is a row that has a priority and nothing else.
 - A pool that doesn't balance is refused.
 - A repeated participant is refused, so someone with accounts in two zones needs a name for each.
 - Names are written exactly as given, even `=1+1`, since the register has to match them.
