@@ -3,9 +3,11 @@ part proofs/input
 
 import csv
 import unicode
-import ./round { Link, Participant, Round, Side }
-import ./rules { has_plain_zones, is_plain, is_sound, unlinked_zones_balance }
-import ./volume { Volume }
+import ./round { Link, Participant, Priority, Round, Side, last_priority }
+import ./rules {
+  has_plain_zones, has_whole_volumes, is_plain, is_sound, is_whole, unlinked_zones_balance,
+}
+import ./volume { Step, Volume }
 
 pub type Source = results | limits
 
@@ -18,7 +20,15 @@ data Mistake { message: Text }
 type Name { key: Text, text: Text }
   claim key_of(@text) == @key
 
-data ResultRow { line: Int, participant: Name, zone: Name, side: Side, volume: Volume }
+data ResultRow {
+  line: Int,
+  participant: Name,
+  zone: Name,
+  side: Side,
+  volume: Volume,
+  priority: Priority?,
+}
+
 data LimitRow { from: Name, to: Name, limit: Volume? }
 
 // One row's cells, without the spaces around them.
@@ -28,30 +38,41 @@ const result_columns: [Str] = ["participant", "zone", "side", "volume"]
 const limit_columns: [Str] = ["from", "to", "limit"]
 
 // The round has everything in order of its name, so the order of the rows changes nothing.
-pub fn parse(results_text: Str, limits_text: Str) -> Round {
+pub fn parse(results_text: Str, limits_text: Str, step: Step? = none) -> Round {
   claim if succeeds {
     is_sound(result) and unlinked_zones_balance(result) and has_plain_zones(result)
   }
 
+  claim if succeeds { result.step == step and has_whole_volumes(result) }
+
   // The round has just what the rows say. Splitting a file into rows is only tested.
-  claim if succeeds { has_results(result, read_rows(results_text, result_columns)) }
+  claim if succeeds { has_results(result, read_results(results_text, step)) }
   claim if succeeds { has_limits(result, read_rows(limits_text, limit_columns)) }
 
   // No participant, zone or link is there twice, however it was spelled.
   claim if succeeds { has_no_repeats(result) }
 
-  results = parse_results(read_rows(results_text, result_columns)) catch e {
+  results = parse_results(read_results(results_text, step), step) catch e {
     fail Invalid { source: :results, message: e.message }
   }
 
-  limits = parse_limits(read_rows(limits_text, limit_columns)) catch e {
+  limits = parse_limits(read_rows(limits_text, limit_columns), step) catch e {
     fail Invalid { source: :limits, message: e.message }
   }
 
-  round = assemble(results, limits)
-  proof results_carry_over(round, results, read_rows(results_text, result_columns))
+  round = assemble(results, limits, step)
+  proof results_carry_over(round, results, read_results(results_text, step))
   check_unlinked_zones(round, results)
   round
+}
+
+// Priorities are only read if they're going to be used.
+fn read_results(text: Str, step: Step?) -> List<Row> {
+  if step is none {
+    read_rows(text, result_columns)
+  } else {
+    read_rows(text, result_columns, ["priority"])
+  }
 }
 
 // A zone that no link names, and that doesn't balance by itself, is probably mistyped. `results`
@@ -80,9 +101,9 @@ fn describe_totals(sold: Int, bought: Int) -> Text {
   "{volume.show(sold)} was sold and {volume.show(bought)} was bought"
 }
 
-fn assemble(results: [ResultRow], limits: [LimitRow]) -> Round {
+fn assemble(results: [ResultRow], limits: [LimitRow], step: Step?) -> Round {
   claim if is_balanced(results) { is_sound(result) }
-  claim keeps_results(result, results) and keeps_limits(result, limits)
+  claim keeps_results(result, results) and keeps_limits(result, limits) and result.step == step
   claim if has_distinct_names(results) and has_distinct_ends(limits) { has_no_repeats(result) }
   claim if are_plain_results(results) and are_plain_limits(limits) { has_plain_zones(result) }
 
@@ -92,6 +113,7 @@ fn assemble(results: [ResultRow], limits: [LimitRow]) -> Round {
     zone: position(zones, row.zone),
     side: row.side,
     volume: row.volume,
+    priority: row.priority,
   })
 
   links = limits.map(row => Link {
@@ -100,7 +122,7 @@ fn assemble(results: [ResultRow], limits: [LimitRow]) -> Round {
     limit: row.limit,
   })
 
-  round = Round { zones: zones.map(zone => zone.text), participants, links }
+  round = Round { zones: zones.map(zone => zone.text), participants, links, step }
 
   prove every i, row in results { key_of(round.participants[i].name) == row.participant.key }
   round
@@ -118,11 +140,17 @@ spec fn has_results(round: Round, rows: [Row]) -> Bool {
 }
 
 spec fn is_participant(round: Round, one: Participant, cells: [Text]) -> Bool {
-  cells.size == 4
+  cells.size == (if round.step is none { 4 } else { 5 })
     and one.name == cells[0]
     and is_zone(round, one.zone, cells[1])
     and is_side(one.side, cells[2])
     and volume.parse(cells[3]) == one.volume
+    and is_priority(one.priority, cells.get(4) else "")
+}
+
+spec fn is_priority(priority: Priority?, cell: Str) -> Bool {
+  number = priority else return cell.is_empty()
+  volume.parse(cell) is some(read) and read == number * 1_000_000
 }
 
 spec fn is_side(side: Side, cell: Str) -> Bool {
@@ -164,7 +192,7 @@ spec fn is_same_name(one: Str, other: Str) -> Bool {
 fn key_of(name: Str) -> Text? { unicode.name_key(name) }
 
 spec fn has_no_repeats(round: Round) -> Bool {
-  Round { zones, participants, links } = round
+  Round { zones, participants, links, .. } = round
   (every j in 0..zones.size {
     every i in 0..j { not is_same_name(zones[i], zones[j]) }
   })
@@ -202,9 +230,13 @@ fn position(sorted_names: [Name], name: Name) -> Size {
   sorted_names.partition_point(other => other.key < name.key)
 }
 
-fn parse_results(rows: [Row]) -> List<ResultRow> {
-  proved require every row in rows { row.cells.size == 4 }
+fn parse_results(rows: [Row], step: Step?) -> List<ResultRow> {
+  proved require every row in rows { row.cells.size >= 4 }
   claim if succeeds { are_result_rows(result, rows) }
+  claim if succeeds {
+    every one in result { is_whole(one.volume, step) }
+  }
+
   claim if succeeds {
     has_distinct_names(result) and is_balanced(result) and are_plain_results(result)
   }
@@ -212,7 +244,10 @@ fn parse_results(rows: [Row]) -> List<ResultRow> {
   var results = List<ResultRow>(), lines = Map<Text, Int>()
   for at, row in rows {
     invariant results.size == at and every i in 0..at { is_result_row(results[i], rows[i].cells) }
-    invariant every one in results { lines.has(one.participant.key) }
+    invariant every one in results {
+      lines.has(one.participant.key) and is_whole(one.volume, step)
+    }
+
     invariant has_distinct_names(results) and are_plain_results(results)
 
     participant = row.name(0, "participant")
@@ -224,7 +259,15 @@ fn parse_results(rows: [Row]) -> List<ResultRow> {
     zone = row.zone(1, "zone")
     side = parse_side(row.cells[2]) else fail row.mistake("the side must be sold or bought")
     amount = volume.parse(row.cells[3]) else fail row.mistake("the volume must be {volume_form}")
-    results.push(ResultRow { line: row.line, participant, zone, side, volume: amount })
+    row.check_steps("volume", amount, step)
+    results.push(ResultRow {
+      line: row.line,
+      participant,
+      zone,
+      side,
+      volume: amount,
+      priority: row.priority(4),
+    })
   }
 
   check_balance(results)
@@ -262,16 +305,23 @@ fn check_balance(results: [ResultRow]) {
   }
 }
 
-fn parse_limits(rows: [Row]) -> List<LimitRow> {
+fn parse_limits(rows: [Row], step: Step?) -> List<LimitRow> {
   proved require every row in rows { row.cells.size == 3 }
   claim if succeeds {
     are_limit_rows(result, rows) and has_distinct_ends(result) and are_plain_limits(result)
   }
 
+  claim if succeeds {
+    every one in result { is_whole(one.limit else 0, step) }
+  }
+
   var limits = List<LimitRow>(), lines = Map<(Text, Text), Int>()
   for at, row in rows {
     invariant limits.size == at and every i in 0..at { is_limit_row(limits[i], rows[i].cells) }
-    invariant every one in limits { lines.has((one.from.key, one.to.key)) }
+    invariant every one in limits {
+      lines.has((one.from.key, one.to.key)) and is_whole(one.limit else 0, step)
+    }
+
     invariant has_distinct_ends(limits) and are_plain_limits(limits)
 
     from = row.zone(0, "from zone")
@@ -282,7 +332,9 @@ fn parse_limits(rows: [Row]) -> List<LimitRow> {
     }
 
     lines[(from.key, to.key)] = row.line
-    limits.push(LimitRow { from, to, limit: row.limit(2) })
+    limit = row.limit(2)
+    if limit is some(amount) { row.check_steps("limit", amount, step) }
+    limits.push(LimitRow { from, to, limit })
   }
 
   limits.sort_by(row => (row.from.key[..], row.to.key[..]))
@@ -290,10 +342,10 @@ fn parse_limits(rows: [Row]) -> List<LimitRow> {
 }
 
 // Returns each row's cells in these columns, in this order. It skips the rows that are blank in all
-// of them, as a spreadsheet's often are.
-fn read_rows(text: Str, columns: [Str]) -> List<Row> {
+// of them, as a spreadsheet's often are. The optional columns come last, and are blank if missing.
+fn read_rows(text: Str, columns: [Str], optional_columns: [Str] = []) -> List<Row> {
   claim if succeeds {
-    every row in result { row.cells.size == columns.size }
+    every row in result { row.cells.size == columns.size + optional_columns.size }
   }
 
   var reader = csv.reader(text, ','), rows = List<Row>()
@@ -302,13 +354,18 @@ fn read_rows(text: Str, columns: [Str]) -> List<Row> {
     message: "there's no {column} column (the header needs {columns.join(",")})",
   })
 
+  optional_positions = optional_columns.map(column => header.find_column(column))
   while next_row(edit reader) is some(row) {
     // This may be the only sign of a comma in a name or a number.
     if row.cells.size != header.cells.size {
       fail row.mistake("a row has a different number of cells than the header")
     }
 
-    wanted = Row { line: row.line, cells: positions.map(at => row.cells[at]) }
+    var wanted = Row { line: row.line, cells: positions.map(at => row.cells[at]) }
+    for found in optional_positions {
+      wanted.cells.push(if found is some(at) { row.cells[at] } else { "" })
+    }
+
     if not wanted.is_blank() { rows.push(wanted) }
   }
 
@@ -370,4 +427,27 @@ fn Row.limit(self, at: Size) -> Volume? {
   limit =
     volume.parse(@cells[at]) else fail @mistake("the limit must be unlimited, or {volume_form}")
   limit
+}
+
+fn Row.check_steps(self, label: Str, amount: Volume, step: Step?) {
+  size = step else return
+  if amount % size != 0 {
+    fail @mistake(
+      "the {label} {volume.show(amount)} isn't a whole number of steps of {volume.show(size)}"
+    )
+  }
+}
+
+fn Row.priority(self, at: Size) -> Priority? {
+  cell = @cells.get(at) else return none
+  if cell.is_empty() { return none }
+  priority = parse_priority(cell)
+    else fail @mistake("the priority must be blank, or a whole number from 1 to {last_priority}")
+  priority
+}
+
+// A priority may be written in any way that a volume may.
+fn parse_priority(text: Str) -> Priority? {
+  millionths = try volume.parse(text)
+  if millionths % volume.unit == 0 { Priority.of(millionths / volume.unit) } else { none }
 }

@@ -212,3 +212,51 @@ test "zones are refused just as the model says" (sketch: Sketch, seed: Int) {
     limits.map(row => row.join(",")).join("\n"),
   ) == expected_refusal(results, limits)
 }
+
+const priority_header = "participant,zone,side,volume,priority\n"
+const tenth = 100_000
+
+// The same as `refusal`, with priorities and a step of 0.1.
+fn shared_refusal(results: Str, limits: Str = "") -> Text {
+  _ = parse(priority_header + results, limits_header + limits, tenth) catch e {
+    return "{e.source}: {e.message}"
+  }
+
+  "accepted"
+}
+
+fn priorities(results: Str, step: Step?) -> List<Priority?> {
+  parse(results, limits_header, step).participants.map(one => one.priority)
+}
+
+test "a priority is written like any other number, and may be blank or shared" {
+  results = " Priority ,participant,zone,side,volume\n"
+    + "1000000000,Ed,A,sold,0\n 1 ,Ann,A,sold,0\n2.0,Bo,A,sold,0\n ,Cy,A,sold,0\n0.2E+1,Di,A,sold,0"
+  expect priorities(results, tenth) == [1, 2, none, 2, 1_000_000_000]
+  expect priorities(results_header + "Ann,A,sold,0", tenth) == [none]
+}
+
+test "any other priority is refused" {
+  priority = each("0", "-1", "1.5", "1.0000001", "1000000001", "1e30", "high", "-", "\"1,000\"")
+  expect shared_refusal("Ann,A,sold,0,1\nBo,A,sold,0,{priority}")
+    == "results: line 3: the priority must be blank, or a whole number from 1 to 1000000000"
+  expect shared_refusal(",,,,1") == "results: line 2: the participant is blank"
+}
+
+test "the priority column is only read with a step" {
+  results = "participant,zone,side,volume,priority,PRIORITY\nAnn,A,sold,0,high,1\n,,,,1,1"
+  expect priorities(results, none) == [none]
+  expect parse(results, limits_header, tenth) fails Invalid {
+    source: :results,
+    message: "line 1: there's more than one priority column",
+  }
+}
+
+test "each result and limit has to be a whole number of steps" {
+  expect shared_refusal("Ann,A,sold,0.3,\nBo,B,bought,0.30,", "A,B,2.5\nB,A,unlimited\nA,C,0")
+    == "accepted"
+  expect shared_refusal("Ann,A,sold,0.3,\nBo,A,bought,0.299999,\nCy,A,bought,0.000001,")
+    == "results: line 3: the volume 0.299999 isn't a whole number of steps of 0.1"
+  expect shared_refusal("Ann,Uper,sold,1,\nBo,B,bought,1,", "A,B,1\nB,A,2.55")
+    == "limits: line 3: the limit 2.55 isn't a whole number of steps of 0.1"
+}

@@ -1,7 +1,7 @@
 // One round of the exchange: its pooled results, and the river that has to deliver them. Zones,
 // participants and links are referred to by their positions in the Round's lists.
 import ./rules { is_linked, pooled, zone_total }
-import ./volume { Volume }
+import ./volume { Step, Volume }
 
 pub table Side | verb: Str {
   seller       | "sold"
@@ -12,12 +12,29 @@ pub fn Side.opposite(self) -> Side {
   if self == :seller { :buyer } else { :seller }
 }
 
-pub data Participant { name: Text, zone: Size, side: Side, volume: Volume }
+pub const last_priority = 1_000_000_000
+
+// The lowest number is served first.
+pub type Priority = Int where 1 <= it <= last_priority
+
+pub data Participant {
+  name: Text,
+  zone: Size,
+  side: Side,
+  volume: Volume,
+  priority: Priority? = none,
+}
 
 // Water may move one way along a link. A limit of none means that any volume may.
 pub data Link { from: Size, to: Size, limit: Volume? }
 
-pub data Round { zones: List<Text>, participants: List<Participant>, links: List<Link> }
+// A round has a step if its stranded volume is to be shared.
+pub data Round {
+  zones: List<Text>,
+  participants: List<Participant>,
+  links: List<Link>,
+  step: Step? = none,
+}
 
 // What all the participants on one side sold or bought.
 pub fn Round.total(self, side: Side) -> Int {

@@ -1,6 +1,7 @@
 // The rules in NOTES.md, in the terms that claims use. None of this runs.
 import ./round { Link, Round, Side }
 import ./trade { Leg, Trade }
+import ./volume { Step }
 
 // Whether every zone that a round refers to exists, and its pool balances and fits in an Int.
 pub spec fn is_sound(round: Round) -> Bool {
@@ -38,6 +39,16 @@ pub spec fn has_plain_zones(round: Round) -> Bool {
 }
 
 pub spec fn is_plain(name: [u8]) -> Bool { not name.has('>') and not name.has(';') }
+
+// Whether a volume is a whole number of steps. With no step, any volume is.
+pub spec fn is_whole(amount: Int, step: Step?) -> Bool {
+  if step is some(size) { amount % size == 0 } else { true }
+}
+
+pub spec fn has_whole_volumes(round: Round) -> Bool {
+  (every one in round.participants { is_whole(one.volume, round.step) })
+    and every link in round.links { is_whole(link.limit else 0, round.step) }
+}
 
 // The volume of a participant's trades.
 pub spec fn paired(trades: [Trade], who: Int) -> Int {

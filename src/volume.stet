@@ -3,6 +3,11 @@
 // A count of millionths of the unit, so a round in megalitres is exact to the litre.
 pub type Volume = Int where it >= 0
 
+pub const unit = 1_000_000
+
+// The smallest volume that the register accepts.
+pub type Step = Int where it > 0
+
 type Written = Decimal(6)
 
 // Returns none for a negative number, and for one that would have to be rounded.
