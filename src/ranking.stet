@@ -1,0 +1,72 @@
+// The order in which steps of water are handed out. There may be far too many to list, so a
+// participant's are counted by arithmetic.
+import random
+import ./round { Participant, last_priority }
+import ./volume { Volume }
+
+// What decides a participant's claim to a step. `pooled` is in steps.
+pub data Claimant { priority: Int, pooled: Volume, who: Size }
+
+pub fn Claimant.new(one: Participant, who: Size) -> Claimant {
+  Claimant { priority: one.priority else last_priority + 1, pooled: one.volume, who }
+}
+
+// Whether it comes first when two claimants' priorities and fractions are equal.
+fn Claimant.wins_tie(self, other: Claimant) -> Bool {
+  @pooled > other.pooled or (@pooled == other.pooled and @who < other.who)
+}
+
+// The place in the order of the step that a claimant gets after being handed some others.
+pub data Rank { claimant: Claimant, handed: Volume }
+
+// The place that's just after this one.
+fn Rank.next(self) -> Rank {
+  Rank { ..self, claimant: Claimant { ..@claimant, who: @claimant.who + 1 } }
+}
+
+// The steps that take one claimant's share from `low` up to `high`.
+pub data Run { claimant: Claimant, low: Volume, high: Volume }
+
+// The share once all of the run's steps that come before a rank are handed out.
+pub fn Run.share_at(self, rank: Rank) -> Volume {
+  (own, other) = (@claimant, rank.claimant)
+  if own.priority > other.priority or @low == @high { return @low }
+  if own.priority < other.priority { return @high }
+
+  // Step k comes first if (2k + 1) * other.pooled <= most.
+  most = (2 * i128(rank.handed) + 1) * own.pooled - if own.wins_tie(other) { 0 } else { 1 }
+  count = (most + other.pooled) / (2 * i128(other.pooled))
+  Int(count.clamp(@low, @high))
+}
+
+// The parts of these runs that come before a rank.
+fn before(runs: [Run], rank: Rank) -> List<Run> {
+  runs.map(run => Run { ..run, high: run.share_at(rank) }).filter(run => run.low < run.high)
+}
+
+// The parts that don't.
+fn from(runs: [Run], rank: Rank) -> List<Run> {
+  runs.map(run => Run { ..run, low: run.share_at(rank) }).filter(run => run.low < run.high)
+}
+
+fn step_count(runs: [Run]) -> Int { runs.sum(run => run.high - run.low) }
+
+// The first step that's refused, if just `count` of these runs' steps are handed out. It's a
+// quickselect, so its random choices change how long it takes, and never its answer.
+pub fn first_refused(runs: [Run], count: Int) -> Rank {
+  var undecided = runs.filter(run => run.low < run.high), left = count, rng = random.new(1)
+  loop {
+    run = undecided[rng.below(undecided.size)]
+    pivot = Rank { claimant: run.claimant, handed: run.low + (run.high - run.low) / 2 }
+    earlier = before(undecided, pivot)
+    if step_count(earlier) > left {
+      undecided = earlier
+      continue
+    }
+
+    later = from(undecided, pivot.next())
+    handed = step_count(undecided) - step_count(later)
+    if handed > left { return pivot }
+    (undecided, left) = (later, left - handed)
+  }
+}
