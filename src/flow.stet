@@ -163,6 +163,23 @@ pub fn Network.has_room(self, from: Size, to: Size) -> Bool {
   @search(from, to, step => @room(step) > 0) is not none
 }
 
+// Flags the nodes that more could be sent to from the source.
+pub fn Network.within_reach(self) -> List<Bool> {
+  var reached = List.filled_by(@steps_from.size, node => node == source)
+  var pending: List<Size> = [source]
+  while pending.pop() is some(current) {
+    for step in @steps_from[current] {
+      (_, node) = @ends(step)
+      if not reached[node] and @room(step) > 0 {
+        reached[node] = true
+        pending.push(node)
+      }
+    }
+  }
+
+  reached
+}
+
 // A breadth-first search.
 fn Network.search(self, from: Size, to: Size, may_take: fn(Step) -> Bool) -> List<Step>? {
   proved require from < @node_count() and to < @node_count()

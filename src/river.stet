@@ -3,7 +3,7 @@
 // delivered, so trades that are booked out of it can't strand anything needlessly.
 part proofs/river
 
-import ./ceiling
+import ./ceiling { Line }
 import ./flow { Edge, Network }
 import ./round { Link, Participant, Round, Side }
 import ./rules {
@@ -52,6 +52,26 @@ pub fn River.new(round: Round) -> River {
   claim never panics
   claim terminates
 
+  edges = new_edges(round)
+  zone_count = round.zones.size
+  spec unused = edges
+  network = Network(node(zone_count), edges)
+  proof total_is_sold(round, unused, network.edges)
+  prove every inside: List<Bool> {
+    if flow.separates(inside, flow.source, flow.sink)
+        and flow.exit_capacity(unused, inside) < Int.max_value() {
+      every rival: List<Trade> {
+        if is_workable(round, rival) { delivered(rival) <= flow.exit_capacity(unused, inside) }
+      }
+    }
+  } by {
+    nothing_beats_the_cut(round, unused, inside)
+  }
+
+  River { network, link_count: round.links.size, zone_count, round: proof_only(round) }
+}
+
+fn new_edges(round: Round) -> List<Edge> {
   var edges = round.links.map(link => Edge {
     from: node(link.from),
     to: node(link.to),
@@ -70,22 +90,17 @@ pub fn River.new(round: Round) -> River {
     edges.push(Edge { from: node(zone), to: flow.sink, capacity: bought })
   }
 
-  zone_count = round.zones.size
-  spec unused = edges
-  network = Network(node(zone_count), edges)
-  proof total_is_sold(round, unused, network.edges)
-  prove every inside: List<Bool> {
-    if flow.separates(inside, flow.source, flow.sink)
-        and flow.exit_capacity(unused, inside) < Int.max_value() {
-      every rival: List<Trade> {
-        if is_workable(round, rival) { delivered(rival) <= flow.exit_capacity(unused, inside) }
-      }
-    }
-  } by {
-    nothing_beats_the_cut(round, unused, inside)
-  }
+  edges
+}
 
-  River { network, link_count: round.links.size, zone_count, round: proof_only(round) }
+// The line with the lowest ceiling, which is the most that can be delivered. The round needn't
+// balance.
+pub fn tightest_line(round: Round) -> Line {
+  network = Network(node(round.zones.size), new_edges(round))
+  Line {
+    inside: network.within_reach()[node(0)..],
+    most: network.edges.sum(edge => if edge.from == flow.source { edge.flow } else { 0 }),
+  }
 }
 
 // The edge that holds the total for one side of a zone.

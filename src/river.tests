@@ -50,3 +50,11 @@ test "a zone is cut off just when stranded volume could serve a newcomer there" 
     expect is_cut_off == (most_deliverable(joined) > most_deliverable(round))
   }
 }
+
+test "the tightest line's ceiling is the most that can be delivered" (sketch: Sketch) {
+  var round = sketch.round()
+  _ = round.participants.pop()  // It no longer balances.
+  line = tightest_line(round)
+  expect line.most == most_deliverable(round)
+  expect ceiling.ceiling(round, line.inside) == line.most
+}
