@@ -49,7 +49,7 @@ fn from(runs: [Run], rank: Rank) -> List<Run> {
   runs.map(run => Run { ..run, low: run.share_at(rank) }).filter(run => run.low < run.high)
 }
 
-fn step_count(runs: [Run]) -> Int { runs.sum(run => run.high - run.low) }
+pub fn step_count(runs: [Run]) -> Int { runs.sum(run => run.high - run.low) }
 
 // The first step that's refused, if just `count` of these runs' steps are handed out. It's a
 // quickselect, so its random choices change how long it takes, and never its answer.

@@ -1,6 +1,6 @@
 // Rounds for the other tests to use.
 import ./input
-import ./round { Link, Participant, Round }
+import ./round { Link, Participant, Priority, Round, Side }
 import ./trade { Trade }
 import ./volume
 
@@ -74,6 +74,58 @@ pub fn Sketch.accepted_round(self) -> Round {
   }
 
   round
+}
+
+// There are few priorities, so that they're often shared.
+pub type Early = Int where 1 <= it <= 3
+
+// The same, with these priorities dealt out in turn.
+pub fn Sketch.ranked_round(self, priorities: [Early?]) -> Round {
+  var round = @round()
+  if priorities.is_empty() { return round }
+  for who, edit one in round.participants {
+    one.priority = priorities[who % priorities.size].map(early => Priority(early))
+  }
+
+  round
+}
+
+// A slow model of everyone's shares, in a round whose step is 1. It follows the published rule, a
+// step at a time.
+pub fn model_shares(round: Round) -> List<Int> {
+  var shares = List.filled(round.participants.size, 0)
+  for side in Side.all {
+    var handed = copy round
+    for edit one in handed.participants {
+      if one.side == side { one.volume = 0 }
+    }
+
+    while next_taker(round, side, handed) is some(who) {
+      handed.participants[who].volume += 1
+      shares[who] += 1
+    }
+  }
+
+  shares
+}
+
+fn next_taker(round: Round, side: Side, handed: Round) -> Int? {
+  var short = List<(Int, F64, Int, Int)>()
+  for who, one in round.participants {
+    so_far = handed.participants[who].volume
+    if one.side == side and so_far < one.volume {
+      fraction = (F64(so_far) + 0.5) / F64(one.volume)  // These are small enough to compare exactly.
+      short.push((one.priority else Int.max_value(), fraction, -one.volume, who))
+    }
+  }
+
+  for (_, _, _, who) in short.sorted_by(key => key) {
+    var more = copy handed
+    more.participants[who].volume += 1
+    if most_deliverable(more) == more.total(side) { return who }
+  }
+
+  none
 }
 
 // A slow model of the most that can be delivered. It moves one unit at a time between participants,
