@@ -114,7 +114,8 @@ fn next_taker(round: Round, side: Side, handed: Round) -> Int? {
   for who, one in round.participants {
     so_far = handed.participants[who].volume
     if one.side == side and so_far < one.volume {
-      fraction = (F64(so_far) + 0.5) / F64(one.volume)  // These are small enough to compare exactly.
+      // These are small enough to compare exactly.
+      fraction = (F64(so_far) + 0.5) / F64(one.volume)
       short.push((one.priority else Int.max_value(), fraction, -one.volume, who))
     }
   }

@@ -11,6 +11,8 @@ import ./rules {
   all_allowed, delivered, is_allowed, is_best, is_filed_once, is_linked, is_route, is_sound,
   is_workable, load, paired, strands_only_in_linked_zones, unlinked_zones_balance, zone_total,
 }
+import ./sharing
+import ./steps
 import ./stranding
 import ./trade { Leg, Trade }
 
@@ -26,17 +28,19 @@ pub fn settle(round: Round) -> Settlement {
     strands_only_in_linked_zones(round, result.trades)
   }
 
-  // Reducing the filings never adds one, and never costs any volume.
-  spec first_trades = pairing.first_pairing(round)
+  // Reducing the filings never adds one, and neither that nor sharing costs any volume.
+  spec first_trades = pairing.first_pairing(to_pair(round))
   claim result.first_count == first_trades.size and result.trades.size <= first_trades.size
-  claim delivered(result.trades) == delivered(first_trades)
+  claim delivered(result.trades) == delivered(pairing.first_pairing(round))
 
   // Every round is settled, short of having 2^48 participants.
   claim never panics except [sorted.SortedMap.count_one_more]
   claim terminates
 
-  first = pairing.first_pairing(round)
-  trades = filings.reduce(round, first)
+  wanted = to_pair(round)
+  first = pairing.first_pairing(wanted)
+  var trades = filings.reduce(wanted, first)
+  if round.step is some(step) { trades = steps.to_volumes(trades, step) }
   prove if unlinked_zones_balance(round) and trades.size < Size.max_items() {
     strands_only_in_linked_zones(round, trades)
   } by {
@@ -44,6 +48,11 @@ pub fn settle(round: Round) -> Settlement {
   }
 
   Settlement { tally: audited(round, trades), trades, first_count: first.size }
+}
+
+// If a round is shared, it's everyone's shares that are paired, and they can be paired in full.
+fn to_pair(round: Round) -> Round {
+  if round.step is some(step) { sharing.share_out(steps.to_steps(round, step)) } else { round }
 }
 
 pub spec fn is_settled(round: Round, settled: Settlement) -> Bool {
