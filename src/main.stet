@@ -1,4 +1,4 @@
-// pairs RESULTS LIMITS --out TRADES
+// pairs RESULTS LIMITS --out TRADES [--share STEP]
 //
 // Saves the trades, and prints a report. It exits with 0 if everything was paired, with 1 if some
 // volume is stranded, with 2 for bad input and with 3 if it couldn't write.
@@ -14,16 +14,18 @@ import ./rules {
   unlinked_zones_balance,
 }
 import ./settlement { is_settled }
+import ./volume { Step }
 
 // Turns a water exchange's pooled results into trades between one seller and one buyer.
 data Options {
   results: cli.File,  // a CSV file with the columns participant, zone, side and volume
   limits: cli.File,   // a CSV file with the columns from, to and limit
   out: cli.File,      // where to save the trades, as CSV
+  share: Text?,       // share stranded volume by priority and then pro rata, in steps such as 0.1
 }
 
 Options is cli.Cli {
-  results as "RESULTS", limits as "LIMITS", out as "-o --out TRADES"
+  results as "RESULTS", limits as "LIMITS", out as "-o --out TRADES", share as "--share STEP"
 }
 
 type Failure = bad_input(Text) | write_failed(Text)
@@ -71,22 +73,28 @@ fn read_text(file: cli.File) -> Text {
   io.read_text(file.path()) catch e { fail Failure.bad_input(e.unquoted()) }
 }
 
+fn read_step(text: Str) -> Step {
+  Step.of(volume.parse(text) else 0)
+    else fail Failure.bad_input("--share must be a volume above 0, with at most 6 decimal places")
+}
+
 fn read_round(options: Options) -> Round {
   claim if succeeds {
     is_sound(result) and unlinked_zones_balance(result) and has_plain_zones(result)
   }
 
   claim if succeeds {
-    any input.parse(results, limits) returned round {
+    any input.parse(results, limits, _) returned round {
       round == result
         and read_text(options.results) returned (results)
         and read_text(options.limits) returned (limits)
     }
   }
 
+  step = options.share.map(text => read_step(text))
   results = read_text(options.results)
   limits = read_text(options.limits)
-  input.parse(results, limits) catch e {
+  input.parse(results, limits, step) catch e {
     file = match e.source {
       :results => options.results
       :limits => options.limits

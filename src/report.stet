@@ -48,8 +48,10 @@ fn summary(round: Round, settled: Settlement) -> Text {
     ""
   }
 
+  sharing = if round.step is some(step) { "Shared in steps of {show(step)}.\n" } else { "" }
   "Pooled {show(all.pooled)}, paired {show(all.paired)}, stranded {show(all.stranded)}.\n"
     + "{settled.trades.size.with_noun("trade", "trades")} to file{saving}.\n"
+    + sharing
 }
 
 pub data Totals { pooled: Int, paired: Int, stranded: Int }
@@ -158,30 +160,48 @@ spec fn is_link_row(cells: [Text], round: Round, link: Link, used: Int) -> Bool 
     and reads_as(used_cell, used)
 }
 
+const headings: List<Text> = ["Participant", "Zone", "Side", "Pooled", "Paired", "Stranded"]
+const sharing_headings: List<Text> = ["Priority", "Filled"]
+
 fn participant_rows(round: Round, settled: Settlement) -> List<List<Text>> {
   proved require is_sound(round) and is_settled(round, settled)
 
   // Each participant has a row. What it calls paired is the volume of their trades, and with what
   // it calls stranded, that adds up exactly to their pooled result.
   claim result.size == round.participants.size + 1
-    and result[0] == ["Participant", "Zone", "Side", "Pooled", "Paired", "Stranded"]
+    and result[0] == if round.step is none { headings } else { headings + sharing_headings }
   claim every who, one in round.participants {
     is_participant_row(result[who + 1], round, one, paired(settled.trades, who))
   }
 
-  var rows: List<List<Text>> = [["Participant", "Zone", "Side", "Pooled", "Paired", "Stranded"]]
+  var rows: List<List<Text>> = [
+    if round.step is none { headings } else { headings + sharing_headings },
+  ]
   for who, one in round.participants {
     stranded = settled.tally.stranded[who]
     volumes: List<Text> = [show(one.volume), show(one.volume - stranded), show(stranded)]
-    rows.push([one.name, round.zones[one.zone], Text(one.side.verb)] + volumes)
+    var cells: List<Text> = [one.name, round.zones[one.zone], Text(one.side.verb)] + volumes
+    if round.step is not none {
+      cells.push(if one.priority is some(number) { "{number}" } else { "-" })
+      cells.push(percentage(one.volume - stranded, one.volume))
+    }
+
+    rows.push(cells)
   }
 
   rows
 }
 
+// It's rounded down, so that only someone who's paired in full sees 100.0%.
+fn percentage(part: Int, whole: Int) -> Text {
+  tenths = part.mul_div(1000, whole, :floor) else return "-"
+  "{tenths / 10}.{tenths % 10}%"
+}
+
 spec fn is_participant_row(cells: [Text], round: Round, one: Participant, traded: Int) -> Bool {
-  [name, zone, side, pooled_cell, paired_cell, stranded_cell] = cells else return false
-  name == one.name
+  [name, zone, side, pooled_cell, paired_cell, stranded_cell, ..] = cells else return false
+  cells.size == (if round.step is none { 6 } else { 8 })
+    and name == one.name
     and round.zones.get(one.zone) == zone
     and side == (if one.side == :seller { "sold" } else { "bought" })
     and reads_as(pooled_cell, one.volume)

@@ -40,3 +40,9 @@ test "separate places are explained separately, with the limits that hold them" 
       Cy: 7 of 11 is stranded.
     """
 }
+
+test "a percentage is rounded down, even of the largest result" {
+  expect percentage(2, 3) == "66.6%" and percentage(0, 3) == "0.0%" and percentage(0, 0) == "-"
+  largest = Int.max_value() / 2
+  expect percentage(largest - 1, largest) == "99.9%" and percentage(largest, largest) == "100.0%"
+}
