@@ -7,6 +7,7 @@ import re
 import subprocess
 from collections import Counter, defaultdict
 from decimal import Decimal
+from fractions import Fraction
 
 UNLIMITED = Decimal("Infinity")
 
@@ -33,22 +34,23 @@ def generate(rng, count, zone_count, largest, step):
     return results, limits
 
 
-def execute(results, limits):
+def execute(results, limits, step=None, priorities=None):
     with open("results.csv", "w") as file:
-        print("participant,zone,side,volume", file=file)
-        for name, (zone, side, volume) in results.items():
-            print(name, zone, side, volume, sep=",", file=file)
+        print("participant,zone,side,volume" + (",priority" if priorities else ""), file=file)
+        for name, row in results.items():
+            print(name, *row, *([priorities.get(name, "")] if priorities else []), sep=",", file=file)
     with open("limits.csv", "w") as file:
         print("from,to,limit", file=file)
         for (start, end), limit in limits.items():
             print(start, end, "unlimited" if limit == UNLIMITED else limit, sep=",", file=file)
 
-    command = [os.environ["PROGRAM"], "results.csv", "limits.csv", "--out", "trades.csv"]
+    options = ["--share", str(step)] if step else []
+    command = [os.environ["PROGRAM"], *options, "results.csv", "limits.csv", "--out", "trades.csv"]
     return subprocess.run(command, capture_output=True, text=True)
 
 
-def run(results, limits):
-    done = execute(results, limits)
+def run(results, limits, step=None, priorities=None):
+    done = execute(results, limits, step, priorities)
     assert done.stderr == "", done.stderr
     with open("trades.csv") as file:
         return done.returncode, done.stdout, list(csv.DictReader(file))
@@ -105,15 +107,30 @@ def check_explanation(results, limits, paired, section):
     return [name for name, _, _ in named]
 
 
+def reachable(limits, loads, zones, side="sold"):
+    """Where more could be sent from these zones' sellers, or come from for their buyers."""
+    moves = [link for link, limit in limits.items() if loads[link] < limit]
+    moves += [(end, start) for start, end in loads]
+    if side == "bought":
+        moves = [(end, start) for start, end in moves]
+    while more := {end for start, end in moves if start in zones} - zones:
+        zones = zones | more
+    return zones
+
+
+def participant_rows(report):
+    return [line.split() for line in report.split("\n\n")[-1].splitlines()[1:]]
+
+
 def check(results, limits, exit_code, report, trades):
     paired, loads = add_up(results, trades)
     assert all(load <= limits[link] for link, load in loads.items())
 
-    rows = [line.split() for line in report.split("\n\n")[-1].splitlines()[1:]]
+    rows = participant_rows(report)
     assert sorted(row[0] for row in rows) == sorted(results)
     stranded = defaultdict(set)
     for name, zone, side, *volumes in rows:
-        pooled, traded, left = map(Decimal, volumes)
+        pooled, traded, left = map(Decimal, volumes[:3])
         assert (zone, side, pooled) == results[name]
         assert traded == paired[name] and left >= 0 and traded + left == pooled
         if left > 0:
@@ -125,12 +142,33 @@ def check(results, limits, exit_code, report, trades):
     assert sorted(named) == sorted(name for name in results if paired[name] < results[name][2])
 
     # No stranded seller can reach a stranded buyer, even by undoing other trades.
-    moves = [link for link, limit in limits.items() if loads[link] < limit]
-    moves += [(end, start) for start, end in loads]
-    reached = stranded["sold"]
-    while more := {end for start, end in moves if start in reached} - reached:
-        reached |= more
-    assert not reached & stranded["bought"]
+    assert not reachable(limits, loads, stranded["sold"]) & stranded["bought"]
+
+
+def check_shares(results, limits, step, priorities, report, trades):
+    assert report.splitlines()[2] == f"Shared in steps of {step:f}."
+    for trade in trades:
+        volumes = [trade["volume"], *re.findall(r"\((.+?)\)", trade["route"])]
+        assert all(Decimal(volume) % step == 0 for volume in volumes)
+
+    # In each zone, the claims to the last step that anyone got, and to the next that they didn't.
+    paired, loads = add_up(results, trades)
+    granted, refused = defaultdict(list), defaultdict(list)
+    for place, (name, zone, side, *_, priority, filled) in enumerate(participant_rows(report)):
+        share, pooled = int(paired[name] / step), int(results[name][2] / step)
+        assert priority == str(priorities.get(name, "-"))
+        assert filled == "%d.%d%%" % divmod(1000 * share // pooled, 10)
+        for claims, handed in [(granted, share - 1), (refused, share)]:
+            if 0 <= handed < pooled:
+                fraction = Fraction(2 * handed + 1, 2 * pooled)
+                claims[side, zone].append((priorities.get(name, UNLIMITED), fraction, -pooled, place))
+
+    # Nobody who's short could take the place of someone with a worse claim.
+    worst = {key: max(claims) for key, claims in granted.items()}
+    for (side, zone), claims in refused.items():
+        best = min(claims)
+        for other in reachable(limits, loads, {zone}, side):
+            assert (side, other) not in worst or worst[side, other] < best
 
 
 def shuffled(rng, rows):
@@ -147,6 +185,19 @@ def check_late_typo():
         'pairs: results.csv: line 100001: the limits never mention the zone "Z 49999", '
         "where 0 was sold and 7 was bought\n"
     ), done.stderr
+
+
+def check_sharing(rng, shape, priority_count):
+    """Draws priorities from 1 up to `priority_count`, and leaves some of them blank."""
+    results, limits = generate(rng, *shape)
+    step = shape[-1]
+    drawn = [name for name in results if priority_count and rng.random() < 0.95]
+    priorities = {name: rng.randint(1, priority_count) for name in drawn}
+    outcome = run(results, limits, step, priorities)
+    check(results, limits, *outcome)
+    check_shares(results, limits, step, priorities, *outcome[1:])
+    if len(results) < 100_000:
+        assert run(shuffled(rng, results), shuffled(rng, limits), step, priorities) == outcome
 
 
 def main():
@@ -167,6 +218,13 @@ def main():
         check(results, limits, *outcome)
         assert run(shuffled(rng, results), shuffled(rng, limits)) == outcome
     check_late_typo()
+
+    for zones in range(1, 13):
+        check_sharing(rng, (60, zones, 30, Decimal("0.25")), zones % 4)
+    check_sharing(rng, (2_000, 100, 500, whole), 3)
+    check_sharing(rng, (20, 6, 4 * 10**17, finest), 0)
+    check_sharing(rng, (100_000, 30, 10**13, finest), 0)
+    check_sharing(rng, (100_000, 30, 10**8, finest), 10**9)
 
 
 main()
