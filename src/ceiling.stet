@@ -7,9 +7,6 @@ import ./round { Link, Participant, Round }
 import ./rules { delivered, is_allowed, is_route, is_workable, legs_load, load, paired, route_load }
 import ./trade { Leg, Trade }
 
-// The zones that are inside a line, and its ceiling.
-pub data Line { inside: List<Bool>, most: Int }
-
 // `inside` has a flag for each zone. Returns none if a link with no limit crosses the line.
 pub fn ceiling(round: Round, inside: [Bool]) -> Int? {
   claim if result is some(most) {

@@ -3,7 +3,7 @@
 // delivered, so trades that are booked out of it can't strand anything needlessly.
 part proofs/river
 
-import ./ceiling { Line }
+import ./ceiling
 import ./flow { Edge, Network }
 import ./round { Link, Participant, Round, Side }
 import ./rules {
@@ -93,14 +93,9 @@ fn new_edges(round: Round) -> List<Edge> {
   edges
 }
 
-// The line with the lowest ceiling, which is the most that can be delivered. The round needn't
-// balance.
-pub fn tightest_line(round: Round) -> Line {
-  network = Network(node(round.zones.size), new_edges(round))
-  Line {
-    inside: network.within_reach()[node(0)..],
-    most: network.edges.sum(edge => if edge.from == flow.source { edge.flow } else { 0 }),
-  }
+// Flags the zones inside the line that has the lowest ceiling. The round needn't balance.
+pub fn tightest_line(round: Round) -> List<Bool> {
+  Network(node(round.zones.size), new_edges(round)).within_reach()[node(0)..]
 }
 
 // The edge that holds the total for one side of a zone.

@@ -54,7 +54,5 @@ test "a zone is cut off just when stranded volume could serve a newcomer there" 
 test "the tightest line's ceiling is the most that can be delivered" (sketch: Sketch) {
   var round = sketch.round()
   _ = round.participants.pop()  // It no longer balances.
-  line = tightest_line(round)
-  expect line.most == most_deliverable(round)
-  expect ceiling.ceiling(round, line.inside) == line.most
+  expect ceiling.ceiling(round, tightest_line(round)) == most_deliverable(round)
 }

@@ -3,15 +3,17 @@
 // Handing out steps in order of rank goes on until some line around zones is full. Those behind it
 // then have their shares, and everyone else carries on. So this goes from one full line to the
 // next.
-import ./ceiling { Line, needs_no_exit }
-import ./ranking { Claimant, Run }
+import ./ceiling { leaves, needs_no_exit }
+import ./ranking { Claimant, Run, step_count }
 import ./river
 import ./round { Participant, Round, Side }
 
+// `room` is the most that can be delivered for those behind it, if the other side is unrationed.
+data Line { inside: List<Bool>, room: Int }
+
 // The round in which everyone's result is their share.
 pub fn share_out(round: Round) -> Round {
-  line = river.tightest_line(round)
-  (sellers, buyers) = (ration(round, :seller, line), ration(round, :buyer, line))
+  (sellers, buyers) = (ration(round, :seller), ration(round, :buyer))
   at_most(round, List.filled_by(round.participants.size, who => {
     if round.participants[who].side == :seller { sellers[who] } else { buyers[who] }
   }))
@@ -26,7 +28,7 @@ fn at_most(round: Round, runs: [Run]) -> Round {
 
 // Each participant's run goes from what they've been handed up to the most that they could still
 // get. This narrows one side's runs until their tops are the shares.
-fn ration(round: Round, side: Side, tightest: Line) -> List<Run> {
+fn ration(round: Round, side: Side) -> List<Run> {
   var runs = List.filled_by(round.participants.size, who => {
     one = round.participants[who]
     Run {
@@ -36,8 +38,11 @@ fn ration(round: Round, side: Side, tightest: Line) -> List<Run> {
     }
   })
 
-  while at_most(round, runs).total(side) > tightest.most {
-    (trial, full) = fill_next_line(round, side, runs, tightest)
+  // These lines are all going to fill. Starting from the latest saves finding them again.
+  var pending: List<Line> = [tightest_line(round, side, runs)]
+  while pending.pop() is some(line) {
+    if excess(round, side, runs, line) <= 0 { continue }
+    (trial, full) = fill_next_line(round, side, runs, line, edit pending)
     for who, edit run in runs {
       run.low = trial[who].high
       if is_behind(full.inside, side, round.participants[who]) { run.high = run.low }
@@ -47,25 +52,51 @@ fn ration(round: Round, side: Side, tightest: Line) -> List<Run> {
   runs
 }
 
-// Cuts the runs back to where the next line fills, and returns that line too. It starts from a line
+// Cuts the runs back to where the next line fills, and returns that line too. It starts from one
 // that they overfill, and each cut either fits or shows a line that fills sooner.
-fn fill_next_line(round: Round, side: Side, runs: [Run], overfull: Line) -> (List<Run>, Line) {
+fn fill_next_line(
+  round: Round,
+  side: Side,
+  runs: [Run],
+  overfull: Line,
+  edit pending: List<Line>,
+) -> (List<Run>, Line) {
   var trial = copy runs, line = copy overfull
   loop {
     trial = cut_back(round, side, trial, line)
-    capped = at_most(round, trial)
-    next = river.tightest_line(capped)
-    if next.most == capped.total(side) { return (trial, line) }
-    line = next
+    sooner = tightest_line(round, side, trial)
+    if excess(round, side, trial, sooner) <= 0 { return (trial, line) }
+    pending.push(replace(edit line, sooner))
   }
 }
 
 // Ends every run at the first step that a line has no room for.
 fn cut_back(round: Round, side: Side, runs: [Run], line: Line) -> List<Run> {
   behind = runs.filter(run => is_behind(line.inside, side, round.participants[run.claimant.who]))
-  excess = at_most(round, runs).total(side) - line.most
-  rank = ranking.first_refused(behind, ranking.step_count(behind) - excess)
+  rank = ranking.first_refused(behind, step_count(behind) - excess(round, side, runs, line))
   runs.map(run => Run { ..run, high: run.share_at(rank) })
+}
+
+// The line that the tops of these runs overfill by the most.
+fn tightest_line(round: Round, side: Side, runs: [Run]) -> Line {
+  inside = river.tightest_line(at_most(round, runs))
+  partners = round.participants.sum(one => if one.side != side and needs_no_exit(inside, one) {
+    one.volume
+  } else {
+    0
+  })
+
+  crossing =
+    round.links.sum(link => if leaves(inside, link) { link.limit else Int.max_value() } else { 0 })
+  Line { inside, room: partners + crossing }
+}
+
+fn excess(round: Round, side: Side, runs: [Run], line: Line) -> Int {
+  runs.sum(run => if is_behind(line.inside, side, round.participants[run.claimant.who]) {
+    run.high
+  } else {
+    0
+  }) - line.room
 }
 
 // Whether a participant is on this side, and has to share what a line lets through.
