@@ -10,11 +10,11 @@ import ./register
 import ./report
 import ./round { Round }
 import ./rules {
-  delivered, has_plain_zones, is_sound, pooled, strands_only_in_linked_zones,
+  delivered, has_plain_zones, has_whole_volumes, is_sound, pooled, strands_only_in_linked_zones,
   unlinked_zones_balance,
 }
 import ./settlement { is_settled }
-import ./volume { Step }
+import ./volume { Step, Volume }
 
 // Turns a water exchange's pooled results into trades between one seller and one buyer.
 data Options {
@@ -81,6 +81,16 @@ fn read_step(text: Str) -> Step {
 fn read_round(options: Options) -> Round {
   claim if succeeds {
     is_sound(result) and unlinked_zones_balance(result) and has_plain_zones(result)
+  }
+
+  // It has a step just if --share gives one, and then its volumes are whole steps.
+  claim if succeeds {
+    has_whole_volumes(result)
+      and if options.share is some(text) {
+        result.step is some(step) and volume.parse(text) == Volume(step)
+      } else {
+        result.step is none
+      }
   }
 
   claim if succeeds {

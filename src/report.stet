@@ -178,22 +178,38 @@ fn participant_rows(round: Round, settled: Settlement) -> List<List<Text>> {
     if round.step is none { headings } else { headings + sharing_headings },
   ]
   for who, one in round.participants {
-    stranded = settled.tally.stranded[who]
-    volumes: List<Text> = [show(one.volume), show(one.volume - stranded), show(stranded)]
-    var cells: List<Text> = [one.name, round.zones[one.zone], Text(one.side.verb)] + volumes
-    if round.step is not none {
-      cells.push(if one.priority is some(number) { "{number}" } else { "-" })
-      cells.push(percentage(one.volume - stranded, one.volume))
-    }
-
-    rows.push(cells)
+    rows.push(participant_row(round, one, settled.tally.stranded[who]))
   }
 
   rows
 }
 
+fn participant_row(round: Round, one: Participant, stranded: Int) -> List<Text> {
+  proved require 0 <= stranded <= one.volume
+  claim is_participant_row(result, round, one, one.volume - stranded)
+
+  traded = one.volume - stranded
+  var cells: List<Text> = [
+    one.name,
+    round.zones[one.zone],
+    Text(one.side.verb),
+    show(one.volume),
+    show(traded),
+    show(stranded),
+  ]
+  if round.step is not none {
+    cells.push(if one.priority is some(number) { "{number}" } else { "-" })
+    cells.push(percentage(traded, one.volume))
+  }
+
+  cells
+}
+
 // It's rounded down, so that only someone who's paired in full sees 100.0%.
 fn percentage(part: Int, whole: Int) -> Text {
+  proved require 0 <= part <= whole
+  claim is_percentage(result, part, whole)
+
   tenths = part.mul_div(1000, whole, :floor) else return "-"
   "{tenths / 10}.{tenths % 10}%"
 }
@@ -207,6 +223,19 @@ spec fn is_participant_row(cells: [Text], round: Round, one: Participant, traded
     and reads_as(pooled_cell, one.volume)
     and reads_as(paired_cell, traded)
     and reads_as(stranded_cell, one.volume - traded)
+    and (round.step is none
+      or (is_priority(cells[6], one) and is_percentage(cells[7], traded, one.volume)))
+}
+
+spec fn is_priority(cell: Str, one: Participant) -> Bool {
+  if one.priority is some(number) { cell == "{number}" } else { cell == "-" }
+}
+
+spec fn is_percentage(cell: Str, part: Int, whole: Int) -> Bool {
+  if whole == 0 { return cell == "-" }
+  any tenths in 0..=1000 {
+    tenths * whole <= 1000 * part < (tenths + 1) * whole and cell == "{tenths / 10}.{tenths % 10}%"
+  }
 }
 
 // Whether a cell is this exact volume, which is never negative.
