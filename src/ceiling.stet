@@ -32,6 +32,21 @@ pub fn ceiling(round: Round, inside: [Bool]) -> Int? {
   uncrossed + crossing
 }
 
+// A line's ceiling, for claims. A link with no limit counts as more than any round has.
+pub spec fn bound(round: Round, inside: [Bool]) -> Int {
+  round.participants.sum(one => if needs_no_exit(inside, one) { one.volume } else { 0 })
+    + exits(round.links, inside)
+}
+
+pub spec fn exits(links: [Link], inside: [Bool]) -> Int {
+  links.sum(link => if leaves(inside, link) { link.limit else Int.max_value() } else { 0 })
+}
+
+// Whether no line's ceiling is below this amount. The first pairing then delivers that much.
+pub spec fn lets_through(round: Round, amount: Int) -> Bool {
+  every inside: List<Bool> { bound(round, inside) >= amount }
+}
+
 pub fn is_inside(inside: [Bool], zone: Size) -> Bool { zone < inside.size and inside[zone] }
 
 pub fn leaves(inside: [Bool], link: Link) -> Bool {

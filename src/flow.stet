@@ -26,7 +26,9 @@ pub fn Network.new(node_count: Size, take edges: List<Edge>) -> Network {
 
   // Some line between the source and the sink has no room for more.
   claim total(result.edges) == Int.max_value() or any inside: List<Bool> {
-    separates(inside, source, sink) and exit_capacity(old edges, inside) == total(result.edges)
+    separates(inside, source, sink)
+      and exit_capacity(old edges, inside) == total(result.edges)
+      and is_full(result.edges, inside)
   }
 
   claim never panics
@@ -163,12 +165,65 @@ pub fn Network.has_room(self, from: Size, to: Size) -> Bool {
   @search(from, to, step => @room(step) > 0) is not none
 }
 
+// Flags the source's side of the line that has the least capacity between it and the sink.
+pub fn tightest_cut(node_count: Size, edges: [Edge]) -> List<Bool> {
+  proved require node_count > sink and every edge in edges { is_unused(edge, node_count) }
+  proved require exit_capacity(edges, [true]) < Int.max_value()
+  claim result.size == node_count and separates(result, source, sink)
+  claim every inside: List<Bool> {
+    if separates(inside, source, sink) {
+      exit_capacity(edges, result) <= exit_capacity(edges, inside)
+    }
+  }
+
+  claim never panics
+  claim terminates
+
+  network = Network(node_count, edges)
+  prove every inside: List<Bool> {
+    outflow(network.edges, inside) <= exit_capacity(edges, inside)
+  }
+
+  reached = network.within_reach()
+  proof full_line_is_tight(network.edges, edges, reached)
+  reached
+}
+
 // Flags the nodes that more could be sent to from the source.
-pub fn Network.within_reach(self) -> List<Bool> {
+fn Network.within_reach(self) -> List<Bool> {
+  proved require @node_count() > source and is_within_bounds(@edges)
+  claim result.size == @node_count() and result[source] and is_full(@edges, result)
+  claim is_within_every_full_line(@edges, result)
+  claim never panics
+  claim terminates
+
   var reached = List.filled_by(@steps_from.size, node => node == source)
   var pending: List<Size> = [source]
   while pending.pop() is some(current) {
-    for step in @steps_from[current] {
+    invariant reached.size == @node_count() and reached[source]
+    invariant is_within_every_full_line(@edges, reached)
+    invariant every node in pending { is_inside(reached, node) }
+    invariant every node, steps in @steps_from {
+      not reached[node] or pending.has(node) or has_no_way_out(self, steps, reached)
+    }
+
+    decreases reached.count(flag => not flag) + pending.size
+
+    spec work_left = reached.count(flag => not flag) + pending.size
+    for at, step in @steps_from[current] {
+      invariant reached.size == @node_count() and reached[source] and reached[current]
+      invariant is_within_every_full_line(@edges, reached)
+      invariant every node in pending { is_inside(reached, node) }
+      invariant every node, steps in @steps_from {
+        not reached[node]
+          or node == current
+          or pending.has(node)
+          or has_no_way_out(self, steps, reached)
+      }
+
+      invariant has_no_way_out(self, @steps_from[current][..at], reached)
+      invariant reached.count(flag => not flag) + pending.size == work_left
+
       (_, node) = @ends(step)
       if not reached[node] and @room(step) > 0 {
         reached[node] = true

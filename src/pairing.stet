@@ -1,6 +1,7 @@
 // Finds a workable pairing that delivers as much as possible, with no regard for its filings.
 part proofs/pairing
 
+import ./ceiling { lets_through }
 import ./river { Course, River }
 import ./round { Round, Side }
 import ./rules {
@@ -15,6 +16,10 @@ data Turn { who: Size, left: Int }
 pub fn first_pairing(round: Round) -> List<Trade> {
   proved require is_sound(round)
   claim is_best(round, result)
+  claim every amount: Int {
+    if lets_through(round, amount) { delivered(result) >= amount }
+  }
+
   claim never panics
   claim terminates
 
@@ -26,6 +31,10 @@ fn book_all(round: Round) -> List<Trade> {
   claim is_workable(round, result) and delivered(result) <= pooled(round, :seller)
   claim every rival: List<Trade> {
     if is_workable(round, rival) { delivered(rival) <= delivered(result) }
+  }
+
+  claim every amount: Int {
+    if lets_through(round, amount) { delivered(result) >= amount }
   }
 
   claim every link in 0..round.links.size { load(result, link) <= Int.max_value() }

@@ -3,12 +3,12 @@
 // delivered, so trades that are booked out of it can't strand anything needlessly.
 part proofs/river
 
-import ./ceiling
+import ./ceiling { bound, lets_through }
 import ./flow { Edge, Network }
 import ./round { Link, Participant, Round, Side }
 import ./rules {
-  all_allowed, load, delivered, is_route, is_sound, is_workable, legs_load, pooled, route_load,
-  zone_total,
+  all_allowed, load, delivered, is_in_range, is_route, is_sound, is_workable, legs_load, pooled,
+  route_load, zone_total,
 }
 import ./trade { Leg, Trade }
 
@@ -49,6 +49,11 @@ pub fn River.new(round: Round) -> River {
     if is_workable(round, rival) { delivered(rival) <= result.total() }
   }
 
+  // It carries as much as the lines let through.
+  claim every amount: Int {
+    if lets_through(round, amount) { result.total() >= amount }
+  }
+
   claim never panics
   claim terminates
 
@@ -68,10 +73,22 @@ pub fn River.new(round: Round) -> River {
     nothing_beats_the_cut(round, unused, inside)
   }
 
+  prove every inside: List<Bool> {
+    if flow.separates(inside, flow.source, flow.sink) {
+      flow.exit_capacity(unused, inside) == bound(round, zones_inside(round, inside))
+    }
+  } by {
+    cut_is_line(round, unused, inside, zones_inside(round, inside))
+  }
+
   River { network, link_count: round.links.size, zone_count, round: proof_only(round) }
 }
 
 fn new_edges(round: Round) -> List<Edge> {
+  proved require is_in_range(round)
+  claim result.size == round.links.size + 2 * round.zones.size and is_new(round, result)
+  claim never panics
+
   var edges = round.links.map(link => Edge {
     from: node(link.from),
     to: node(link.to),
@@ -95,7 +112,20 @@ fn new_edges(round: Round) -> List<Edge> {
 
 // Flags the zones inside the line that has the lowest ceiling. The round needn't balance.
 pub fn tightest_line(round: Round) -> List<Bool> {
-  Network(node(round.zones.size), new_edges(round)).within_reach()[node(0)..]
+  proved require is_in_range(round)
+  claim every inside: List<Bool> { bound(round, result) <= bound(round, inside) }
+  claim never panics
+  claim terminates
+
+  edges = new_edges(round)
+  proof cut_adds_up(round, edges, [true])
+  cut = flow.tightest_cut(node(round.zones.size), edges)
+  proof cut_is_line(round, edges, cut, cut[2..])
+  prove every inside: List<Bool> { flow.exit_capacity(edges, cut) <= bound(round, inside) } by {
+    cut_is_line(round, edges, nodes_inside(round, inside), inside)
+  }
+
+  cut[node(0)..]
 }
 
 // The edge that holds the total for one side of a zone.

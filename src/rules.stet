@@ -5,10 +5,15 @@ import ./volume { Step }
 
 // Whether every zone that a round refers to exists, and its pool balances and fits in an Int.
 pub spec fn is_sound(round: Round) -> Bool {
+  is_in_range(round) and pooled(round, :seller) == pooled(round, :buyer)
+}
+
+// The same, though it needn't balance.
+pub spec fn is_in_range(round: Round) -> Bool {
   (every one in round.participants { one.zone < round.zones.size })
     and (every link in round.links { link.from < round.zones.size and link.to < round.zones.size })
-    and pooled(round, :seller) == pooled(round, :buyer)
-    and pooled(round, :seller) + pooled(round, :buyer) <= Int.max_value()
+    and 2 * pooled(round, :seller) <= Int.max_value()
+    and 2 * pooled(round, :buyer) <= Int.max_value()
 }
 
 // What all the participants on one side sold or bought.

@@ -256,3 +256,20 @@ spec fn is_explored(
     if may_take(step) { is_seen(arrivals, from, end(edges, step)) }
   }
 }
+
+spec fn is_within_every_full_line(edges: [Edge], reached: [Bool]) -> Bool {
+  every inside: List<Bool> {
+    if is_inside(inside, source) and is_full(edges, inside) {
+      every node, flag in reached { not flag or is_inside(inside, node) }
+    }
+  }
+}
+
+// Whether each of these steps is full, or stays among the nodes that have been reached.
+spec fn has_no_way_out(network: Network, steps: [Step], reached: [Bool]) -> Bool {
+  every step in steps {
+    is_inside(reached, end(network.edges, step))
+      or (network.edges.get(step.edge) is some(edge)
+        and edge.flow == if step.is_forward { edge.capacity } else { edge.reserved })
+  }
+}

@@ -367,3 +367,24 @@ proof fn nothing_beats_the_cut(round: Round, edges: [Edge], inside: [Bool]) {
     ceiling.nothing_beats_the_line(round, zones, rival)
   }
 }
+
+// A line around zones, as a line around them and the source.
+spec fn nodes_inside(round: Round, zones: [Bool]) -> [Bool] {
+  range_list(0, round.zones.size + 2)
+    .map(node => node == flow.source or flow.is_inside(zones, node - 2))
+}
+
+proof fn cut_is_line(round: Round, edges: [Edge], nodes: [Bool], zones: [Bool]) {
+  require is_in_range(round),
+    is_new(round, edges),
+    edges.size == round.links.size + 2 * round.zones.size
+  require flow.separates(nodes, flow.source, flow.sink), zones.size <= Size.max_items()
+  require every zone in 0..round.zones.size {
+    flow.is_inside(nodes, zone + 2) == flow.is_inside(zones, zone)
+  }
+
+  claim flow.exit_capacity(edges, nodes) == bound(round, zones)
+
+  cut_adds_up(round, edges, nodes)
+  prove flow.exit_capacity(edges[..round.links.size], nodes) == ceiling.exits(round.links, zones)
+}
