@@ -151,3 +151,22 @@ proof fn next_adds_one(runs: [Run], rank: Rank) {
     next_passes_one(last, rank)
   }
 }
+
+pub proof fn places_are_distinct(runs: [Run]) {
+  require runs.size <= Size.max_items(), every at, run in runs { run.claimant.who == at }
+  claim every who: Int {
+    runs_of(runs, who) == if 0 <= who < runs.size { 1 } else { 0 }
+  }
+
+  if not runs.is_empty() { places_are_distinct(runs[..runs.size - 1]) }
+}
+
+// A step that's handed out before a rank comes before any that isn't.
+pub proof fn reach_keeps_order(one: Run, a: Int, other: Run, b: Int, rank: Rank) {
+  require one.low <= a < reach(one, rank), reach(other, rank) <= b < other.high
+  claim precedes(one.claimant, a, other.claimant, b)
+
+  reach_is_right(one, a, rank)
+  reach_is_right(other, b, rank)
+  order_holds(one.claimant, a, rank.claimant, rank.handed, other.claimant, b)
+}
