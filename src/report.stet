@@ -4,10 +4,9 @@ part proofs/report
 import unicode
 import ./audit { Tally }
 import ./round { Link, Participant, Round, Side }
-import ./rules { all_allowed, delivered, is_allowed, is_sound, load, paired, pooled }
+import ./rules { delivered, is_sound, load, over_side, paired, pooled }
 import ./settlement { Settlement, is_settled }
 import ./stranding { Bottleneck, FullLink }
-import ./trade { Trade }
 import ./volume { show }
 
 pub fn report(round: Round, settled: Settlement) -> Text {
@@ -73,12 +72,6 @@ pub fn totals(round: Round, settled: Settlement) -> Totals {
   sold = round.total(:seller)
   traded = settled.trades.sum(trade => trade.volume)
   Totals { pooled: sold, paired: traded, stranded: sold - traded }
-}
-
-// The sum of `amount` over the participants on one side.
-spec fn over_side(round: Round, side: Side, amount: fn(Int) -> Int) -> Int {
-  range_list(0, round.participants.size)
-    .sum(who => if round.participants[who].side == side { amount(who) } else { 0 })
 }
 
 data Wording { results: Str, move: Str, direction: Str }

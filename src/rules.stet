@@ -26,6 +26,12 @@ pub spec fn zone_total(round: Round, side: Side, zone: Int) -> Int {
   round.participants.sum(one => if one.side == side and one.zone == zone { one.volume } else { 0 })
 }
 
+// The sum of `amount` over the participants on one side.
+pub spec fn over_side(round: Round, side: Side, amount: fn(Int) -> Int) -> Int {
+  range_list(0, round.participants.size)
+    .sum(who => if round.participants[who].side == side { amount(who) } else { 0 })
+}
+
 // Whether some link names this zone, at either end and whatever its limit.
 pub spec fn is_linked(round: Round, zone: Int) -> Bool {
   any link in round.links { link.from == zone or link.to == zone }
@@ -53,6 +59,14 @@ pub spec fn is_whole(amount: Int, step: Step?) -> Bool {
 pub spec fn has_whole_volumes(round: Round) -> Bool {
   (every one in round.participants { is_whole(one.volume, round.step) })
     and every link in round.links { is_whole(link.limit else 0, round.step) }
+}
+
+// Whether every trade, and each part of its route, is a whole number of steps.
+pub spec fn has_whole_trades(round: Round, trades: [Trade]) -> Bool {
+  every trade in trades {
+    is_whole(trade.volume, round.step)
+      and every leg in trade.legs { is_whole(leg.volume, round.step) }
+  }
 }
 
 // The volume of a participant's trades.
@@ -142,4 +156,69 @@ pub spec fn is_best(round: Round, trades: [Trade]) -> Bool {
     })
     and delivered(trades) <= pooled(round, :seller)
     and every link in 0..round.links.size { load(trades, link) <= Int.max_value() }
+}
+
+// Whether no step could be moved from one participant to another on the same side who has the
+// better claim to it. A round with no step isn't shared.
+pub spec fn is_fair(round: Round, trades: [Trade]) -> Bool {
+  step = round.step else return true
+  every taker in 0..round.participants.size {
+    every giver in 0..round.participants.size {
+      every rival: List<Trade> {
+        if moves_step(round, trades, rival, step, giver, taker) {
+          not has_better_claim(
+            round,
+            step,
+            taker,
+            paired(trades, taker),
+            giver,
+            paired(rival, giver),
+          )
+        }
+      }
+    }
+  }
+}
+
+// Whether a rival pairing is workable, and on one side only differs by one step changing hands. The
+// other side may be paired in any way.
+pub spec fn moves_step(
+  round: Round,
+  trades: [Trade],
+  rival: [Trade],
+  step: Int,
+  giver: Int,
+  taker: Int,
+) -> Bool {
+  side = round.participants.get(taker)?.side else return false
+  giver != taker
+    and round.participants.get(giver)?.side == side
+    and is_workable(round, rival)
+    and every who, one in round.participants {
+      change = if who == taker { step } else if who == giver { -step } else { 0 }
+      one.side != side or paired(rival, who) == paired(trades, who) + change
+    }
+}
+
+// Whether the next step goes to one participant ahead of another, given what each has been handed.
+pub spec fn has_better_claim(
+  round: Round,
+  step: Int,
+  who: Int,
+  handed: Int,
+  other: Int,
+  other_handed: Int,
+) -> Bool {
+  one = round.participants.get(who) else return false
+  rival = round.participants.get(other) else return false
+  if one.priority != rival.priority {
+    number = one.priority else return false
+    return if rival.priority is some(later) { number < later } else { true }
+  }
+
+  // These are (handed + step / 2) / pooled for each, times twice both of their pooled results.
+  own = (2 * handed + step) * rival.volume
+  others = (2 * other_handed + step) * one.volume
+  if own != others { return own < others }
+  if one.volume != rival.volume { one.volume > rival.volume } else { who < other }
 }

@@ -1,27 +1,31 @@
 // Pairs a round, and adds up its trades.
-part proofs/settlement
+part proofs/fairness, proofs/settlement
 
 import sorted
 import ./audit { Tally }
 import ./ceiling
 import ./filings
 import ./pairing
+import ./ranking { Claimant }
 import ./round { Round, Side }
 import ./rules {
-  all_allowed, delivered, is_allowed, is_best, is_filed_once, is_linked, is_route, is_sound,
-  is_workable, load, paired, strands_only_in_linked_zones, unlinked_zones_balance, zone_total,
+  all_allowed, delivered, has_better_claim, has_whole_trades, has_whole_volumes, is_allowed,
+  is_best, is_fair, is_filed_once, is_linked, is_route, is_sound, is_workable, load, moves_step,
+  over_side, paired, pooled, strands_only_in_linked_zones, unlinked_zones_balance, zone_total,
 }
 import ./sharing
 import ./steps
 import ./stranding
 import ./trade { Leg, Trade }
+import ./volume { Step }
 
 // `first_count` is how many trades the first workable pairing had.
 pub data Settlement { trades: List<Trade>, tally: Tally, first_count: Size }
 
 pub fn settle(round: Round) -> Settlement {
-  proved require is_sound(round)
+  proved require is_sound(round) and has_whole_volumes(round)
   claim is_settled(round, result)
+  claim is_fair(round, result.trades) and has_whole_trades(round, result.trades)
 
   // The proof adds a trade, so it needs a list that isn't full. The register's text shows that.
   claim if unlinked_zones_balance(round) and result.trades.size < Size.max_items() {
@@ -31,7 +35,9 @@ pub fn settle(round: Round) -> Settlement {
   // Reducing the filings never adds one, and neither that nor sharing costs any volume.
   spec first_trades = pairing.first_pairing(to_pair(round))
   claim result.first_count == first_trades.size and result.trades.size <= first_trades.size
-  claim delivered(result.trades) == delivered(pairing.first_pairing(round))
+  claim if pairing.first_pairing(round) returns unshared {
+    delivered(result.trades) == delivered(unshared)
+  }
 
   // Every round is settled, short of having 2^48 participants.
   claim never panics except [sorted.SortedMap.count_one_more]
@@ -40,7 +46,15 @@ pub fn settle(round: Round) -> Settlement {
   wanted = to_pair(round)
   first = pairing.first_pairing(wanted)
   var trades = filings.reduce(wanted, first)
-  if round.step is some(step) { trades = steps.to_volumes(trades, step) }
+  if round.step is some(step) {
+    spec (counted, in_steps) = (steps.to_steps(round, step), trades)
+    proof shares_are_workable(counted, wanted, in_steps)
+    proof steps.trades_fit(counted, round, step, in_steps)
+    trades = steps.to_volumes(trades, step)
+    proof shares_settle(round, step, counted, wanted, trades, in_steps)
+  }
+
+  prove is_best(round, trades)
   prove if unlinked_zones_balance(round) and trades.size < Size.max_items() {
     strands_only_in_linked_zones(round, trades)
   } by {
@@ -52,6 +66,8 @@ pub fn settle(round: Round) -> Settlement {
 
 // If a round is shared, it's everyone's shares that are paired, and they can be paired in full.
 fn to_pair(round: Round) -> Round {
+  proved require is_sound(round) and has_whole_volumes(round)
+
   if round.step is some(step) { sharing.share_out(steps.to_steps(round, step)) } else { round }
 }
 

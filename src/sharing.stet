@@ -38,12 +38,7 @@ pub fn is_behind(inside: [Bool], side: Side, one: Participant) -> Bool {
 // The round in which everyone's result is their share.
 pub fn share_out(round: Round) -> Round {
   proved require is_sound(round)
-  claim is_sound(result) and is_within(result, round)
-
-  // The shares can all be delivered together, and they fill some line.
-  claim lets_through(result, pooled(result, :seller))
-  claim any inside: List<Bool> { bound(round, inside) == pooled(result, :seller) }
-  claim every side: Side { is_rationed(round, side, result) }
+  claim is_share_out(result, round)
   claim never panics
   claim terminates
 
@@ -69,6 +64,16 @@ fn at_most(round: Round, runs: [Run]) -> Round {
   var capped = copy round
   for who, edit one in capped.participants { one.volume = runs[who].high }
   capped
+}
+
+pub spec fn is_share_out(shared: Round, round: Round) -> Bool {
+  // The shares balance, and none is more than its result.
+  is_sound(shared)
+    and is_within(shared, round)
+    // They can all be delivered together, and they fill some line, so no more could be.
+    and lets_through(shared, pooled(shared, :seller))
+    and (any inside: List<Bool> { bound(round, inside) == pooled(shared, :seller) })
+    and every side: Side { is_rationed(round, side, shared) }
 }
 
 // Each participant's run goes from what they've been handed up to the most that they could still

@@ -8,7 +8,7 @@ spec fn over_exits(links: [Link], inside: [Bool], amount: fn(Int) -> Int) -> Int
 }
 
 // The sum of what's paired by the sellers outside the line and the buyers inside it.
-spec fn paired_without_exit(everyone: [Participant], inside: [Bool], trades: [Trade]) -> Int {
+pub spec fn paired_without_exit(everyone: [Participant], inside: [Bool], trades: [Trade]) -> Int {
   range_list(0, everyone.size)
     .sum(who => if needs_no_exit(inside, everyone[who]) { paired(trades, who) } else { 0 })
 }
@@ -112,6 +112,15 @@ pub proof fn nothing_beats_the_line(round: Round, inside: [Bool], trades: [Trade
       } else {
         0
       })
+
+  trades_are_counted(round, inside, trades)
+}
+
+pub proof fn only_exits_add(round: Round, inside: [Bool], trades: [Trade]) {
+  require is_workable(round, trades)
+  require not round.links.any(link => leaves(inside, link) and link.limit is none)
+  claim delivered(trades)
+    <= paired_without_exit(round.participants, inside, trades) + exits(round.links, inside)
 
   trades_are_counted(round, inside, trades)
 }

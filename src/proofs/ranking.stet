@@ -91,7 +91,7 @@ proof fn order_holds(one: Claimant, a: Int, two: Claimant, b: Int, three: Claima
   claim precedes(one, a, three, c)
 }
 
-proof fn order_is_strict(one: Claimant, a: Int, two: Claimant, b: Int) {
+pub proof fn order_is_strict(one: Claimant, a: Int, two: Claimant, b: Int) {
   claim not (precedes(one, a, two, b) and precedes(two, b, one, a))
 }
 
