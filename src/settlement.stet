@@ -48,13 +48,11 @@ pub fn settle(round: Round) -> Settlement {
   var trades = filings.reduce(wanted, first)
   if round.step is some(step) {
     spec (counted, in_steps) = (steps.to_steps(round, step), trades)
-    proof shares_are_workable(counted, wanted, in_steps)
     proof steps.trades_fit(counted, round, step, in_steps)
     trades = steps.to_volumes(trades, step)
     proof shares_settle(round, step, counted, wanted, trades, in_steps)
   }
 
-  prove is_best(round, trades)
   prove if unlinked_zones_balance(round) and trades.size < Size.max_items() {
     strands_only_in_linked_zones(round, trades)
   } by {

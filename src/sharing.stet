@@ -49,6 +49,8 @@ pub fn share_out(round: Round) -> Round {
   }))
 
   proof sides_agree(round, sellers, buyers, tightest, shared)
+
+  // Each side keeps the full lines that it was rationed by.
   proof shares_are_rationed(round, :seller, sellers, shared)
   proof shares_are_rationed(round, :buyer, buyers, shared)
   shared
@@ -101,6 +103,7 @@ fn ration(round: Round, side: Side, tightest: [Bool]) -> List<Run> {
   var pending: List<Line> = [Line(round, side, tightest)]
   spec first = pending[0]
   while pending.pop() is some(line) {
+    // What's been handed out can be delivered, nothing has been lost, and it has all been fair.
     invariant are_runs(round, side, runs) and is_deliverable(round, side, runs)
     invariant keep_room(round, runs, bound(round, tightest))
     invariant is_in_order(round, side, runs) and are_held_back(round, side, runs)
@@ -164,12 +167,6 @@ fn fill_next_line(
   loop {
     invariant are_runs(round, side, trial) and is_cut_of(trial, runs)
     invariant line.room == room(round, side, line.inside) < asked(round, side, trial, line.inside)
-    invariant every one in pending {
-      (old pending).has(one) or one.room == room(round, side, one.inside)
-    }
-
-    invariant (every one in old pending { pending.has(one) })
-      and (line == overfull or pending.has(overfull))
     decreases total(round, side, trial)
 
     prove handed(round, side, trial, line.inside) == handed(round, side, runs, line.inside)

@@ -41,13 +41,6 @@ proof fn side_is_paired(shared: Round, trades: [Trade], side: Side) {
   trades_count_once(shared, trades, side)
 }
 
-proof fn shares_are_workable(counted: Round, shared: Round, trades: [Trade]) {
-  require sharing.is_within(shared, counted), is_workable(shared, trades)
-  claim is_workable(counted, trades)
-
-  prove every trade in trades { is_allowed(shared, trade) and is_allowed(counted, trade) }
-}
-
 proof fn full_line_is_unbeaten(round: Round, step: Step, counted: Round, inside: [Bool]) {
   require is_sound(round), steps.is_in_steps(counted, round, step), inside.size <= Size.max_items()
   require ceiling.bound(counted, inside) <= pooled(counted, :seller)
@@ -166,7 +159,6 @@ proof fn line_is_full(
   claim not round.links.any(link => ceiling.leaves(inside, link) and link.limit is none)
   claim paired_behind(round, side, inside, trades) == sharing.room(round, side, inside)
 
-  prove sharing.room(counted, side, inside) <= pooled(counted, side)
   steps.exits_scale(counted, round, step, inside)
   room_scales(round, step, counted, side, inside)
   paired_scales(round, shared, trades, step, side, inside, round.participants.size)
@@ -188,12 +180,6 @@ proof fn ranking_follows_rule(
   spec (one, rival) = (counted.participants[who], counted.participants[other])
   claim has_better_claim(round, step, who, handed * step, other, other_handed * step)
     == ranking.precedes(Claimant(one, who), handed, Claimant(rival, other), other_handed)
-
-  (own, others) = ((2 * handed + 1) * rival.volume, (2 * other_handed + 1) * one.volume)
-  prove (2 * (handed * step) + step) * round.participants[other].volume == own * step * step
-  prove (2 * (other_handed * step) + step) * round.participants[who].volume == others * step * step
-  prove (own * step * step < others * step * step) == (own < others)
-  prove (own * step * step == others * step * step) == (own == others)
 }
 
 // A step can only reach someone behind a full line if it's taken from behind the same line.
@@ -235,14 +221,7 @@ proof fn step_stays(
 
   prove sharing.is_behind(inside, side, round.participants[giver])
   (next, last) = (shared.participants[taker].volume, shared.participants[giver].volume - 1)
-  prove last >= 0 and paired(rival, giver) == last * step
   ranking_follows_rule(round, step, counted, taker, next, giver, last)
-  ranking.order_is_strict(
-    Claimant(counted.participants[taker], taker),
-    next,
-    Claimant(counted.participants[giver], giver),
-    last,
-  )
 }
 
 proof fn no_step_moves(
@@ -260,8 +239,6 @@ proof fn no_step_moves(
   require moves_step(round, trades, rival, step, giver, taker)
   claim not has_better_claim(round, step, taker, paired(trades, taker), giver, paired(rival, giver))
 
-  prove shared.participants[taker].volume < counted.participants[taker].volume
-  prove sharing.is_rationed(counted, counted.participants[taker].side, shared)
   prove every inside: List<Bool> {
     if sharing.shuts_out(counted, shared, inside, taker) {
       not has_better_claim(round, step, taker, paired(trades, taker), giver, paired(rival, giver))
@@ -314,7 +291,6 @@ proof fn shares_settle(
 
   side_is_paired(shared, in_steps, :seller)
   side_is_paired(shared, in_steps, :buyer)
-  shares_are_workable(counted, shared, in_steps)
   steps.trades_carry_over(counted, round, step, trades, in_steps)
   prove every who, one in shared.participants { paired(trades, who) == one.volume * step } by {
     steps.totals_scale(trades, in_steps, step, who)

@@ -72,27 +72,17 @@ spec fn is_part(parts: [Run], runs: [Run]) -> Bool {
     })
 }
 
-proof fn count_is_right(one: Claimant, handed: Int, rank: Rank) {
-  require one.priority == rank.claimant.priority, handed >= 0
-  claim (handed < count_before(one, rank)) == comes_before(one, handed, rank)
-}
-
 proof fn reach_is_right(run: Run, handed: Int, rank: Rank) {
   require run.low <= handed < run.high
   claim (handed < reach(run, rank)) == comes_before(run.claimant, handed, rank)
-
-  if run.claimant.priority == rank.claimant.priority { count_is_right(run.claimant, handed, rank) }
 }
 
 // If the first comes before the second, and the third doesn't, the first comes before the third.
+// Counting steps at a rank only works because of this.
 proof fn order_holds(one: Claimant, a: Int, two: Claimant, b: Int, three: Claimant, c: Int) {
   require 0 <= a < one.pooled, 0 <= b < two.pooled, 0 <= c < three.pooled
   require precedes(one, a, two, b), not precedes(three, c, two, b)
   claim precedes(one, a, three, c)
-}
-
-pub proof fn order_is_strict(one: Claimant, a: Int, two: Claimant, b: Int) {
-  claim not (precedes(one, a, two, b) and precedes(two, b, one, a))
 }
 
 proof fn reach_grows(run: Run, earlier: Rank, later: Rank) {
@@ -100,13 +90,7 @@ proof fn reach_grows(run: Run, earlier: Rank, later: Rank) {
   claim reach(run, earlier) <= reach(run, later)
 
   handed = reach(run, later)
-  if handed < reach(run, earlier) {
-    reach_is_right(run, handed, earlier)
-    reach_is_right(run, handed, later)
-    order_holds(
-      run.claimant, handed, earlier.claimant, earlier.handed, later.claimant, later.handed,
-    )
-  }
+  if handed < reach(run, earlier) { reach_is_right(run, handed, earlier) }
 }
 
 // Whether a run's steps before `cut` and its steps from there on are on the right sides of `other`.
@@ -123,17 +107,7 @@ spec fn is_split(run: Run, cut: Rank, other: Rank) -> Bool {
 proof fn run_splits(run: Run, cut: Rank, other: Rank) {
   claim is_split(run, cut, other)
 
-  if run.has(other) { reach_is_right(run, other.handed, cut) }
-  order_is_strict(other.claimant, other.handed, cut.claimant, cut.handed)
   if other.is_before(cut) { reach_grows(run, other, cut) } else { reach_grows(run, cut, other) }
-}
-
-proof fn next_passes_one(run: Run, rank: Rank) {
-  require rank.claimant.who < Size.max_items()
-  claim if run.claimant.who != rank.claimant.who { reach(run, rank.next()) == reach(run, rank) }
-  claim if run.has(rank) {
-    reach(run, rank) == rank.handed and reach(run, rank.next()) == rank.handed + 1
-  }
 }
 
 proof fn next_adds_one(runs: [Run], rank: Rank) {
@@ -146,10 +120,7 @@ proof fn next_adds_one(runs: [Run], rank: Rank) {
     steps_before(runs, rank.next()) == steps_before(runs, rank) + 1
   }
 
-  if runs.last() is some(last) {
-    next_adds_one(runs[..runs.size - 1], rank)
-    next_passes_one(last, rank)
-  }
+  if runs.last() is some(last) { next_adds_one(runs[..runs.size - 1], rank) }
 }
 
 pub proof fn places_are_distinct(runs: [Run]) {

@@ -386,5 +386,4 @@ proof fn cut_is_line(round: Round, edges: [Edge], nodes: [Bool], zones: [Bool]) 
   claim flow.exit_capacity(edges, nodes) == bound(round, zones)
 
   cut_adds_up(round, edges, nodes)
-  prove flow.exit_capacity(edges[..round.links.size], nodes) == ceiling.exits(round.links, zones)
 }

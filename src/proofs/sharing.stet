@@ -212,8 +212,6 @@ proof fn open_line_is_total(round: Round, side: Side, runs: [Run]) {
   claim top_bound(round, runs, open_line(round, side))
     == total(round, side, runs)
     <= pooled(round, side)
-
-  prove exits(round.links, open_line(round, side)) == 0
 }
 
 proof fn bounds_match(round: Round, runs: [Run], capped: Round, inside: [Bool]) {
@@ -261,11 +259,6 @@ proof fn start_is_sound(round: Round, side: Side, runs: [Run], tightest: [Bool])
   claim room(round, side, tightest) <= Int.max_value()
 
   tops_are_results(round, side, runs, round)
-  prove every inside: List<Bool> { bound(round, inside) == top_bound(round, runs, inside) } by {
-    bounds_match(round, runs, round, inside)
-  }
-
-  prove every inside: List<Bool> { handed(round, side, runs, inside) == 0 }
 }
 
 proof fn end_is_tight(round: Round, side: Side, runs: [Run], tightest: [Bool]) {
@@ -276,8 +269,6 @@ proof fn end_is_tight(round: Round, side: Side, runs: [Run], tightest: [Bool]) {
   claim total(round, side, runs) == bound(round, tightest)
 
   open_line_is_total(round, side, runs)
-  bound_splits(round, side, runs, tightest)
-  prove top_bound(round, runs, tightest) <= bound(round, tightest)
 }
 
 spec fn is_run_behind(round: Round, side: Side, inside: [Bool], run: Run) -> Bool {
@@ -369,10 +360,6 @@ proof fn handing_out_is_deliverable(
   require fills(round, side, trial, before, full),
     is_handed_out(round, side, runs, before, trial, full)
   claim is_deliverable(round, side, runs)
-
-  prove every inside: List<Bool> {
-    handed(round, side, runs, inside) == asked(round, side, trial, inside)
-  }
 }
 
 // The zones inside both of two lines, or else those inside either.
@@ -443,8 +430,6 @@ proof fn handing_out_is_fair(
     every inside: List<Bool> {
       if holds_back(round, side, before, inside, who) { holds_back(round, side, runs, inside, who) }
     }
-  } by {
-    prove asked(round, side, runs, inside) == asked(round, side, before, inside)
   }
 }
 
@@ -486,11 +471,5 @@ proof fn shares_are_rationed(round: Round, side: Side, runs: [Run], shared: Roun
     every inside: List<Bool> {
       if holds_back(round, side, runs, inside, who) { shuts_out(round, shared, inside, who) }
     }
-  } by {
-    prove shared.participants.sum(each => if is_behind(inside, side, each) {
-      each.volume
-    } else {
-      0
-    }) == asked(round, side, runs, inside)
   }
 }

@@ -78,12 +78,7 @@ pub proof fn exits_scale(counted: Round, round: Round, step: Step, inside: [Bool
   claim exits(round.links, inside) == exits(counted.links, inside) * step
 
   pools_scale(counted, round, step)
-  prove pooled(counted, :seller) < Int.max_value() / step
-  prove every index, link in round.links {
-    not leaves(inside, link) or (counted.links[index].limit else 0) <= exits(counted.links, inside)
-  }
 
-  prove every link in round.links { not leaves(inside, link) or link.limit is not none }
   sums_scale(round.links, counted.links, step, link => if leaves(inside, link) {
     link.limit else Int.max_value()
   } else {
@@ -166,10 +161,6 @@ pub proof fn trades_fit(counted: Round, round: Round, step: Step, trades: [Trade
   claim every trade in trades {
     trade.volume * step <= Int.max_value()
       and every leg in trade.legs { leg.volume <= trade.volume }
-  }
-
-  prove every trade in trades {
-    is_allowed(counted, trade) and trade.volume <= paired(trades, trade.seller)
   }
 }
 
