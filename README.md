@@ -41,7 +41,43 @@ A route lists the zones that the water passes through, with ` > ` for each link.
 
 Names are written exactly as they were given, since the register has to match them. **A spreadsheet may run a name such as `=1+1` as a formula,** so take care if you open the trades in one.
 
-Stranded volume isn't shared evenly. It tends to fall on the smallest participants.
+## Sharing stranded volume
+By default, stranded volume isn't shared evenly. It tends to fall on the smallest participants. To share it by priority, and then pro rata, add `--share STEP`, where STEP is the register's smallest unit, such as `0.1`. Just as much is delivered.
+
+**Sharing usually takes more filings,** since it gives a part to many who would have had nothing. One generated round of 100,000 participants with tight limits went from about 51,000 trades to about 94,000.
+
+With `--share`:
+
+- Each result, and each limit other than `unlimited`, must be a whole number of steps. Nothing is rounded.
+- The results may have a column `priority`, with a whole number from 1 to 1000000000, or a blank. With no such column, all are blank. Without `--share`, it's ignored.
+- The report says what the step was, and gives each participant's `Priority` and how much of their result was `Filled`, rounded down to a tenth of a percent.
+
+### The rule, for participants
+> When the river can't carry everything that was traded, the water is handed out one small step at a time, among the sellers and, separately, among the buyers, until no more can be delivered.
+>
+> You can take a step if you're still short, and the river could deliver it along with all that your side has been handed so far. For that, the other side counts at its full pooled results. Of those who can take a step, it goes to:
+>
+> 1. the earliest priority, where 1 is first and a blank comes after every number;
+> 2. then whoever would have the smallest fraction of their pooled result, halfway through that step;
+> 3. then the larger pooled result;
+> 4. then whoever is listed first in the report.
+>
+> So if you have the same priority as someone behind the same full link, you both get the same fraction, to the nearest step, even in different zones. If a tighter link holds you back, you get what it allows, and the rest goes to others. Your trades add up to exactly what you were handed.
+>
+> For example, four buyers bought 100 between them, behind a link that can carry 70. The step is 0.5.
+>
+> | Buyer | Priority | Bought | Paired | Filled |
+> |-|-:|-:|-:|-:|
+> | Town | 1 | 30 | 30 | 100.0% |
+> | Nuts | 2 | 20 | 13.5 | 67.5% |
+> | Vines | 2 | 40 | 26.5 | 66.2% |
+> | Hay | blank | 10 | 0 | 0.0% |
+>
+> Town is served first, in full. That leaves 40 for Nuts and Vines, who bought 60, so each gets two thirds, to the nearest step. Nothing is left for Hay.
+
+To run that example:
+
+    tmp/main example/shared/results.csv example/shared/limits.csv --out tmp/trades.csv --share 0.5
 
 ## How sure you can be
 It's **proved**, for every round that's accepted, that the search ends without crashing and that its trades keep these rules:
@@ -52,24 +88,29 @@ It's **proved**, for every round that's accepted, that the search ends without c
 - No other set of trades that keeps those rules delivers more.
 - Nothing is stranded in a zone that the limits don't name.
 - A seller and a buyer have at most one trade, and there are no more trades than the first pairing had.
+- With `--share`, as much is delivered as without it.
+- With `--share`, no step could be moved from one participant to another on the same side who has the better claim to it, however the trades were rearranged.
+- With `--share`, every trade, and each part of its route, is a whole number of steps.
 
 That supposes that there's enough memory, and says nothing of how long it takes. The proofs go on in both directions:
 
 | It's proved that | Where that stops, and what's only tested |
 |-|-|
-| The round has one participant or link for each row that was read, with that row's name, zones, side and volume or limit. No participant, zone or link is there twice, and the pool balances, as does each zone that no link names. | Splitting the files into rows, finding each column by its heading, reading a number from its digits, which spellings count as one name, and that good input isn't refused. |
+| The round has one participant or link for each row that was read, with that row's name, zones, side and volume or limit, and with `--share` its priority. The step is the one that was given, and each volume and limit is a whole number of steps. No participant, zone or link is there twice, and the pool balances, as does each zone that no link names. | Splitting the files into rows, finding each column by its heading, reading a number from its digits, which spellings count as one name, and that good input isn't refused. |
 | The only text that's saved is a CSV file that reads back as those trades, with each one's names, zones, exact volume and routes. It's saved to `--out`, after finding that this isn't an input. | The few lines that hand the text to the disk, and that a failed save leaves the old file whole. |
 | No zone's name has `>` or `;` in it. Each saved route, read as "Reading the trades" says, gives just the links that its trade is counted against, in order, and the volume on each. | That no part of a route has a share of 0. |
-| The report is about the trades that were saved. Its first line's totals, its count of trades, and the figures in its two tables are those trades' own. | Laying out the tables, printing the first pairing's count, and that making the report never crashes. |
+| The report is about the trades that were saved. Its first line's totals, its count of trades, and the figures in its two tables are those trades' own. | Laying out the tables, printing the first pairing's count and the step, and that making the report never crashes. |
 | A run that finishes has the code 0 if nothing is stranded, and otherwise 1. | The codes 2 and 3, and their messages. |
 
 The explanations of stranded volume aren't proved. It's **checked on every run** that the zones where sales are stranded can let out no more than the trades deliver. If that failed, the program would stop with the trades saved and no report. Each explanation's zones, figures and advice are **only tested**.
 
+That the shares are the same as handing out a step at a time follows from the first two rules about `--share`, but that last link is **only tested**, against a slow model that does just that on small rounds.
+
 How few the filings are is **only tested** too. They equal the true minimum on 200 small rounds in one zone, and on 999 of 1,000 small rounds across zones and limits, where the minimum is of trades in whole units. The other one has one trade more. On 30 crowded rounds with full links, they're no more than in a pairing that the round was built around. On 15 larger rounds, the tests refuse any change that adds a filing.
 
-The filings are few, but not always the fewest possible, since finding those is as hard as subset sum. A round of 100,000 participants in 30 zones takes a few seconds. Time grows with the size of the river, and 10,000 participants in 1,000 zones take about half a minute.
+The filings are few, but not always the fewest possible, since finding those is as hard as subset sum. A round of 100,000 participants in 30 zones takes a few seconds, with or without `--share`, and whatever the step. Time grows with the size of the river, and 10,000 participants in 1,000 zones take about half a minute. Sharing can make a river of that size take three times as long.
 
 ## The code
-src/rules.stet states the rules, and src/settlement.stet applies them. `input` reads the round. `pairing` finds the first pairing from a maximum flow (`river`, `flow`), and `filings` reduces it (`draft`, `offers`, `waiting`). `audit` adds up the result, `stranding` finds what to explain, and `register` and `report` write it out. `ceiling` has the bound that shows a pairing to be the best, and the longer proofs are in src/proofs/.
+src/rules.stet states the rules, and src/settlement.stet applies them. `input` reads the round. If it's shared, `steps` counts it in steps, and `sharing` works out the shares (`ranking`), which are then paired like any other results. `pairing` finds the first pairing from a maximum flow (`river`, `flow`), and `filings` reduces it (`draft`, `offers`, `waiting`). `audit` adds up the result, `stranding` finds what to explain, and `register` and `report` write it out. `ceiling` has the bound that shows a pairing to be the best, and the longer proofs are in src/proofs/.
 
 A draft keeps the rules through any of its moves. So a new way to reduce the filings only has to prove that it picks waiting participants, and makes progress.

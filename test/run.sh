@@ -24,12 +24,19 @@ expect_exit 0 "$PROGRAM" results.csv limits.csv --out trades.csv
 expect_text out 'Pooled 5, paired 5, stranded 0.'
 expect_text trades.csv 'Ann,A,Bo,B,5,A > B'
 
-# The example in README.md.
+# The examples in README.md.
 example=$(dirname "$0")/../example
 expect_exit 1 "$PROGRAM" "$example/results.csv" "$example/limits.csv" --out trades.csv
 expect_text out '5 trades to file, down from 7 in the first workable pairing.'
 expect_text out 'Alder Farms: 20 of 120 is stranded.'
 expect_text trades.csv 'Alder Farms,Upper,Ferris Almonds,Lower,100,Upper > Junction > Lower'
+
+expect_exit 1 "$PROGRAM" "$example/shared/results.csv" "$example/shared/limits.csv" \
+  --out trades.csv --share 0.5
+expect_text out 'Hay          Lower  bought      10       0        10         -    0.0%'
+expect_text out 'Nuts         Lower  bought      20    13.5       6.5         2   67.5%'
+expect_text out 'Town         Lower  bought      30      30         0         1  100.0%'
+expect_text out 'Vines        Lower  bought      40    26.5      13.5         2   66.2%'
 
 expect_exit 2 "$PROGRAM" missing limits.csv --out trades.csv
 expect_text err 'no such file or folder'

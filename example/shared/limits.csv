@@ -1,0 +1,2 @@
+from,to,limit
+Upper,Lower,70
