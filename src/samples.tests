@@ -120,13 +120,29 @@ fn next_taker(round: Round, side: Side, handed: Round) -> Int? {
     }
   }
 
+  // The river treats everyone in a zone alike, so each zone is only tried once.
+  var tried = Set<Int>()
   for (_, _, _, who) in short.sorted_by(key => key) {
-    var more = copy handed
-    more.participants[who].volume += 1
+    zone = round.participants[who].zone
+    if tried.has(zone) { continue }
+    tried.add(zone)
+    var more = merged_by_zone(handed)
+    more.participants.push(Participant { name: "", zone, side, volume: 1 })
     if most_deliverable(more) == more.total(side) { return who }
   }
 
   none
+}
+
+fn merged_by_zone(round: Round) -> Round {
+  var participants = List<Participant>()
+  for side in Side.all {
+    for zone, volume in round.zone_totals(side) {
+      participants.push(Participant { name: "", zone, side, volume })
+    }
+  }
+
+  Round { zones: round.zones, participants, links: round.links }
 }
 
 // A slow model of the most that can be delivered. It moves one unit at a time between participants,

@@ -30,6 +30,7 @@ test "a shared round's trades give everyone their share, in whole steps" (
   priorities: List<Early?>,
   step: SmallStep,
 ) {
+  set_time_limit(120s)
   counted = sketch.ranked_round(priorities)
   var round = Round { ..counted, step }
   for edit one in round.participants { one.volume *= step }

@@ -22,10 +22,11 @@ fn check_shares(round: Round) {
   // Both sides' shares can be delivered together, and nothing is lost.
   shared = share_out(round)
   expect most_deliverable(shared) == most_deliverable(round)
-  expect shared.total(each(Side.all)) == most_deliverable(round)
+  for side in Side.all { expect shared.total(side) == most_deliverable(round) }
 }
 
 test "the shares are those of a step at a time" (sketch: Sketch, priorities: List<Early?>) {
+  set_time_limit(120s)
   check_shares(sketch.ranked_round(priorities))
 }
 

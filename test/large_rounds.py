@@ -38,7 +38,8 @@ def execute(results, limits, step=None, priorities=None):
     with open("results.csv", "w") as file:
         print("participant,zone,side,volume" + (",priority" if priorities else ""), file=file)
         for name, row in results.items():
-            print(name, *row, *([priorities.get(name, "")] if priorities else []), sep=",", file=file)
+            priority = [priorities.get(name, "")] if priorities else []
+            print(name, *row, *priority, sep=",", file=file)
     with open("limits.csv", "w") as file:
         print("from,to,limit", file=file)
         for (start, end), limit in limits.items():
@@ -161,7 +162,8 @@ def check_shares(results, limits, step, priorities, report, trades):
         for claims, handed in [(granted, share - 1), (refused, share)]:
             if 0 <= handed < pooled:
                 fraction = Fraction(2 * handed + 1, 2 * pooled)
-                claims[side, zone].append((priorities.get(name, UNLIMITED), fraction, -pooled, place))
+                rank = (priorities.get(name, UNLIMITED), fraction, -pooled, place)
+                claims[side, zone].append(rank)
 
     # Nobody who's short could take the place of someone with a worse claim.
     worst = {key: max(claims) for key, claims in granted.items()}
