@@ -1,7 +1,7 @@
 # Notes
 
 ## Open questions about the spec
-None.
+- Should `--limits-left` be able to update the limits file in place? The ticket replaces "whatever is already at FILE", but rule 7 says that no run overwrites its inputs. The rule is kept, so that's refused, and two file names have to take turns. In place, running a round again, as after an exit code of 3, could take its trades off the limits twice, with the old limits gone.
 
 ## Rules that must always hold
 1. My paired and stranded volumes add up exactly to my pooled result, and neither is negative.
@@ -10,7 +10,7 @@ None.
 4. Combined trades never exceed a link's limit.
 5. Volume is stranded only when no rearrangement of pairs could deliver more.
 6. Reducing the filings never costs any volume, and never adds a filing.
-7. A run that fails leaves no partial trades file, and no run overwrites its inputs.
+7. A run that fails leaves no partial file of trades or of limits left, and no run overwrites its inputs.
 8. A seller and a buyer have at most one trade.
 9. Every round that's accepted gets its trades.
 10. No volume is ever stranded in a zone that my limits don't name.
@@ -18,6 +18,8 @@ None.
 12. Sharing never costs volume: as much is delivered with `--share` as without it.
 13. With `--share`, no step could be moved from one participant to another on the same side who has the better claim to it.
 14. With `--share`, every trade, and each part of its route, is a whole number of steps.
+15. With `--limits-left`, what's left of each link's limit and what the saved trades use add up exactly to that limit.
+16. The file of limits left is always accepted as a limits file, with the same zones and links.
 
 ## Other rules
 - A trade may pass through other zones, and counts against each link that it crosses. A limit of 0 closes that link alone, and a way round it may be used. To keep trades from passing through a zone, give its sellers and its buyers a zone each, with a link from the first to the second.
@@ -42,10 +44,12 @@ None.
 - A round is refused if it has a zone that no row of the limits names, and whose own sales and purchases differ, even if the limits have only a header. A link names the zones at both its ends, even if it's closed. Nothing guesses at what was meant.
 - That refusal gives the line and the spelling of the zone's first row, and of several such zones, the one that comes first in the file. Any other mistake in either file is reported ahead of it.
 - A zone that the limits never name is accepted if it balances by itself, even at 0, and only trades within itself. A zone with no participants is a junction.
-- A refused round prints no report, and leaves any old trades file as it was.
+- A refused round prints no report, and leaves any old trades file, and any old file of limits left, as it was.
 - If a trade's water takes several routes, the route column gives each one's share, as in `A > B (3); A > C > B (2)`.
 - Fewer filings come before shorter routes, so a trade may cross zones although its seller had a local buyer.
 - The same rows give the same trades, in whatever order they come. Trades are listed by seller and then by buyer.
 - A zone that's spelled in several ways is written in one of them throughout.
 - An existing trades file is replaced, unless it's one of the inputs.
-- The report always goes to standard output, so with `--out /dev/stdout` it follows the trades.
+- An existing file at `--limits-left` is replaced, unless it's one of the inputs or the trades file. Then the round is refused, after any mistake in the files, and nothing is saved. Where that only shows once the trades are saved, as with a symbolic link to a trades file that didn't exist yet, the trades stay and the exit code is 3.
+- The limits left are saved after the trades, so if the trades can't be saved, neither are they. The two files are each saved whole, but not as a pair: a run that's killed between them leaves the new trades beside the old file.
+- The report always goes to standard output, so with `--out /dev/stdout` it follows the trades, and with `--limits-left /dev/stdout` the limits left. Both options may name one pipe or terminal.
