@@ -1,11 +1,13 @@
-// pairs RESULTS LIMITS --out TRADES [--share STEP]
+// pairs RESULTS LIMITS --out TRADES [--share STEP] [--limits-left FILE]
 //
-// Saves the trades, and prints a report. It exits with 0 if everything was paired, with 1 if some
-// volume is stranded, with 2 for bad input and with 3 if it couldn't write.
+// Saves the trades, then the limits that are left if they're asked for, and prints a report. It
+// exits with 0 if everything was paired, with 1 if some volume is stranded, with 2 for bad input
+// and with 3 if it couldn't write.
 import cli
 import io
 import system
 import ./input
+import ./limits_left
 import ./register
 import ./report
 import ./round { Round }
@@ -19,19 +21,25 @@ import ./volume { Step, Volume }
 // Turns a water exchange's pooled results into trades between one seller and one buyer.
 data Options {
   results: cli.File,  // a CSV file with the columns participant, zone, side and volume
-  limits: cli.File,   // a CSV file with the columns from, to and limit
-  out: cli.File,      // where to save the trades, as CSV
-  share: Text?,       // share stranded volume by priority and then pro rata, in steps such as 0.1
+  limits: cli.File,  // a CSV file with the columns from, to and limit
+  out: cli.File,  // where to save the trades, as CSV
+  share: Text?,  // share stranded volume by priority and then pro rata, in steps such as 0.1
+  limits_left: cli.File?,  // where to save what's left of each limit, for the next round
 }
 
 Options is cli.Cli {
-  results as "RESULTS", limits as "LIMITS", out as "-o --out TRADES", share as "--share STEP"
+  results as "RESULTS",
+  limits as "LIMITS",
+  out as "-o --out TRADES",
+  share as "--share STEP",
+  limits_left as "--limits-left FILE"
 }
 
 type Failure = bad_input(Text) | write_failed(Text)
 
-// The only thing that's ever saved is a settlement of the round that was read, and it's saved once.
-claim never uses files except [files.read, save_trades]
+// All that's ever saved is a settlement of the round that was read, and the limits that it leaves.
+// Each is saved once.
+claim never uses files except [files.read, save_trades, save_limits_left]
 
 claim before save_trades(_, text) {
   not save_trades called
@@ -132,10 +140,53 @@ fn check_output(out: cli.File, file: cli.File) {
   }
 }
 
+// Whether saving to one path would replace what's at the other, or is about to be.
+fn would_replace(path: Path, other: Path) -> Bool {
+  match io.stat(other)?.kind {
+    // What's written to a pipe or a terminal only follows what came before it.
+    :pipe | :socket | :char_device => false
+    none => io.is_within(path, other) and io.is_within(other, path)
+    else => io.is_same_file(path, other)
+  }
+}
+
+// The input, or the trades, that would be lost if the limits left were saved to `left`.
+fn file_in_the_way(left: cli.File, options: Options) -> cli.File? {
+  for file in [options.results, options.limits, options.out] {
+    if would_replace(left.path(), file.path()) { return file }
+  }
+
+  none
+}
+
+fn check_limits_left(left: cli.File, options: Options) {
+  // A path that can't be looked at mustn't cost the round its trades. It's tried again after them.
+  found = file_in_the_way(left, options) catch _ { return }
+  if found is some(file) {
+    fail Failure.bad_input("--limits-left would overwrite {file.path()}")
+  }
+}
+
 fn save_trades(out: Path, text: Str) {
   io.save_or_print(out, add => add(text)) catch e {
     fail Failure.write_failed("couldn't save the trades: {e.unquoted()}")
   }
+}
+
+fn limits_not_saved(reason: Str) -> Failure {
+  :write_failed("the trades are saved, but the limits left aren't: {reason}")
+}
+
+// Two names may only turn out to be one file once the trades exist, as when one is a link.
+fn recheck_limits_left(left: cli.File, options: Options) {
+  found = file_in_the_way(left, options) catch e { fail limits_not_saved(e.unquoted()) }
+  if found is some(file) {
+    fail limits_not_saved("{left.path()} would overwrite {file.path()}")
+  }
+}
+
+fn save_limits_left(left: Path, text: Str) {
+  io.save_or_print(left, add => add(text)) catch e { fail limits_not_saved(e.unquoted()) }
 }
 
 fn print_report(text: Str) {
@@ -148,7 +199,10 @@ fn print_report(text: Str) {
 
 fn run(options: Options) -> u8 {
   // A round that's accepted is always offered to the disk.
-  claim read_round failed _ or check_output failed _ or save_trades called
+  claim read_round failed _
+    or check_output failed _
+    or check_limits_left failed _
+    or save_trades called
 
   // It only succeeds once the trades and the report are out, and 0 means that nothing is stranded.
   claim if succeeds { save_trades returned _ and print_report returned _ }
@@ -161,8 +215,14 @@ fn run(options: Options) -> u8 {
   round = read_round(options)
   check_output(options.out, options.results)
   check_output(options.out, options.limits)
+  if options.limits_left is some(left) { check_limits_left(left, options) }
   settled = settlement.settle(round)
   save_trades(options.out.path(), register.to_csv(round, settled.trades))
+  if options.limits_left is some(left) {
+    recheck_limits_left(left, options)
+    save_limits_left(left.path(), limits_left.to_csv(round, settled))
+  }
+
   print_report(report.report(round, settled))
   if report.totals(round, settled).stranded > 0 { 1 } else { 0 }
 }

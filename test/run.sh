@@ -38,6 +38,28 @@ expect_text out 'Nuts         Lower  bought      20    13.5       6.5         2 
 expect_text out 'Town         Lower  bought      30      30         0         1  100.0%'
 expect_text out 'Vines        Lower  bought      40    26.5      13.5         2   66.2%'
 
+# The limits left replace neither an input nor the trades, whatever name leads to them.
+ln limits.csv hard.csv
+ln -s limits.csv soft.csv
+for name in hard.csv soft.csv; do
+  expect_exit 2 "$PROGRAM" results.csv limits.csv --out trades.csv --limits-left $name
+  expect_text err '--limits-left would overwrite limits.csv'
+  expect_text limits.csv 'A,B,9'
+done
+
+ln -s new.csv ahead.csv
+expect_exit 3 "$PROGRAM" results.csv limits.csv --out new.csv --limits-left ahead.csv
+expect_text err "the trades are saved, but the limits left aren't: ahead.csv would overwrite new.csv"
+expect_text new.csv 'Ann,A,Bo,B,5,A > B'
+
+# A pipe can be an input, or take the trades, the limits left and the report in turn.
+cat limits.csv | expect_exit 0 "$PROGRAM" results.csv /dev/fd/3 --out trades.csv \
+  --limits-left piped.csv 3<&0
+expect_text piped.csv 'A,B,4'
+
+"$PROGRAM" results.csv limits.csv --out /dev/stdout --limits-left /dev/stdout | tr '\n' '|' > out
+expect_text out 'Ann,A,Bo,B,5,A > B|from,to,limit|A,B,4|Pooled 5,'
+
 expect_exit 2 "$PROGRAM" missing limits.csv --out trades.csv
 expect_text err 'no such file or folder'
 
