@@ -34,27 +34,39 @@ def generate(rng, count, zone_count, largest, step):
     return results, limits
 
 
-def execute(results, limits, step=None, priorities=None):
+def write_results(results, priorities=None):
     with open("results.csv", "w") as file:
         print("participant,zone,side,volume" + (",priority" if priorities else ""), file=file)
         for name, row in results.items():
             priority = [priorities.get(name, "")] if priorities else []
             print(name, *row, *priority, sep=",", file=file)
+
+
+def execute(results, limits, step=None, priorities=None):
+    write_results(results, priorities)
     with open("limits.csv", "w") as file:
         print("from,to,limit", file=file)
         for (start, end), limit in limits.items():
             print(start, end, "unlimited" if limit == UNLIMITED else limit, sep=",", file=file)
+    return start_program(step)
 
-    options = ["--share", str(step)] if step else []
+
+def start_program(step):
+    options = ["--limits-left", "left.csv"] + (["--share", str(step)] if step else [])
     command = [os.environ["PROGRAM"], *options, "results.csv", "limits.csv", "--out", "trades.csv"]
     return subprocess.run(command, capture_output=True, text=True)
 
 
 def run(results, limits, step=None, priorities=None):
-    done = execute(results, limits, step, priorities)
+    return read_outcome(results, limits, execute(results, limits, step, priorities))
+
+
+def read_outcome(results, limits, done):
     assert done.stderr == "", done.stderr
     with open("trades.csv") as file:
-        return done.returncode, done.stdout, list(csv.DictReader(file))
+        trades = list(csv.DictReader(file))
+    check_limits_left(results, limits, done.stdout, trades)
+    return done.returncode, done.stdout, trades
 
 
 def add_up(results, trades):
@@ -77,6 +89,21 @@ def add_up(results, trades):
                 loads[link] += share
         assert routed == volume
     return paired, loads
+
+
+def read_limits_left():
+    with open("left.csv") as file:
+        header, *rows = csv.reader(file)
+    assert header == ["from", "to", "limit"]
+    return [((start, end), UNLIMITED if left == "unlimited" else Decimal(left))
+            for start, end, left in rows]
+
+
+def check_limits_left(results, limits, report, trades):
+    _, loads = add_up(results, trades)
+    rows = read_limits_left()
+    assert [link for link, _ in rows] == re.findall(r"^(\w+) > (\w+) ", report, re.MULTILINE)
+    assert {link: left + loads[link] for link, left in rows} == limits
 
 
 def check_explanation(results, limits, paired, section):
@@ -202,6 +229,24 @@ def check_sharing(rng, shape, priority_count):
         assert run(shuffled(rng, results), shuffled(rng, limits), step, priorities) == outcome
 
 
+def check_season(rng, step):
+    """Each round gets the file that the last one left, and together they keep to the limits."""
+    shape = (200, 8, 30, Decimal("0.25"))
+    results, season = generate(rng, *shape)
+    season = {link: 3 * limit for link, limit in season.items()}
+    used = add_up(results, run(results, season, step)[2])[1]
+    for _ in range(8):
+        limits = dict(read_limits_left())
+        os.replace("left.csv", "limits.csv")
+        results, _ = generate(rng, *shape)
+        write_results(results)
+        outcome = read_outcome(results, limits, start_program(step))
+        check(results, limits, *outcome)
+        used += add_up(results, outcome[2])[1]
+    assert all(used[link] <= limit for link, limit in season.items())
+    assert any(used[link] == limit > 0 for link, limit in season.items())
+
+
 def main():
     rng = random.Random(1)
     whole, finest = Decimal(1), Decimal("0.000001")
@@ -227,6 +272,9 @@ def main():
     check_sharing(rng, (20, 6, 4 * 10**17, finest), 0)
     check_sharing(rng, (100_000, 30, 10**13, finest), 0)
     check_sharing(rng, (100_000, 30, 10**8, finest), 10**9)
+
+    check_season(rng, None)
+    check_season(rng, Decimal("0.25"))
 
 
 main()
