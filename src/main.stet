@@ -63,6 +63,31 @@ claim before save_trades(out, _) {
   }
 }
 
+// The limits left are what the saved trades leave, and they're saved after those.
+claim before save_limits_left(_, text) {
+  not save_limits_left called
+    and not print_report called
+    and save_trades returned _
+    and settlement.settle.calls.size == 1
+    and read_round.calls.size == 1
+    and last read_round returned round
+    and last settlement.settle returned settled
+    and limits_left.is_limits_left(text, round, settled.trades)
+}
+
+// They go where --limits-left says, once that's been found to be neither an input nor the trades.
+claim before save_limits_left(path, _) {
+  any cli.read<Options>(_, _, _, _, _) returned options {
+    options.limits_left is some(left)
+      and path == left.path()
+      and after save_trades(out, _) returned _ {
+        would_replace(path, options.results.path()) returned false
+          and would_replace(path, options.limits.path()) returned false
+          and would_replace(path, out) returned false
+      }
+  }
+}
+
 // The report is about the trades that were saved.
 claim before print_report(text) {
   save_trades returned _
@@ -203,6 +228,9 @@ fn run(options: Options) -> u8 {
     or check_output failed _
     or check_limits_left failed _
     or save_trades called
+
+  // If the limits left are asked for, there's no report until they're saved.
+  claim before print_report(_) { options.limits_left is none or save_limits_left returned _ }
 
   // It only succeeds once the trades and the report are out, and 0 means that nothing is stranded.
   claim if succeeds { save_trades returned _ and print_report returned _ }
