@@ -1,12 +1,16 @@
 // Reads the results file and the limits file, and refuses anything that would take a guess.
-part proofs/input
+part proofs/input, proofs/limits_file
 
 import csv
+import system
 import unicode
+import ./limits_left { is_limits_left }
 import ./round { Link, Participant, Priority, Round, Side, last_priority }
 import ./rules {
-  has_plain_zones, has_whole_volumes, is_plain, is_sound, is_whole, unlinked_zones_balance,
+  has_plain_zones, has_whole_trades, has_whole_volumes, is_plain, is_sound, is_whole, legs_load,
+  load, route_load, unlinked_zones_balance,
 }
+import ./trade { Trade }
 import ./volume { Step, Volume }
 
 pub type Source = results | limits
@@ -18,7 +22,7 @@ data Mistake { message: Text }
 
 // `key` is the same for two spellings that differ only in case or in the spaces around them.
 type Name { key: Text, text: Text }
-  claim key_of(@text) == @key
+  claim key_of(@text) == @key and is_name(@text)
 
 data ResultRow {
   line: Int,
@@ -29,10 +33,12 @@ data ResultRow {
   priority: Priority?,
 }
 
-data LimitRow { from: Name, to: Name, limit: Volume? }
+type LimitRow { from: Name, to: Name, limit: Volume? }
+  claim @from.key != @to.key
 
 // One row's cells, without the spaces around them.
-data Row { line: Int, cells: List<Text> }
+type Row { line: Int, cells: List<Text> }
+  claim every cell in @cells { is_trimmed(cell) }
 
 const result_columns: [Str] = ["participant", "zone", "side", "volume"]
 const limit_columns: [Str] = ["from", "to", "limit"]
@@ -45,12 +51,17 @@ pub fn parse(results_text: Str, limits_text: Str, step: Step? = none) -> Round {
 
   claim if succeeds { result.step == step and has_whole_volumes(result) }
 
-  // The round has just what the rows say. Splitting a file into rows is only tested.
+  // The round has just what the rows say. Splitting an untidy file into rows is only tested.
   claim if succeeds { has_results(result, read_results(results_text, step)) }
   claim if succeeds { has_limits(result, read_rows(limits_text, limit_columns)) }
 
   // No participant, zone or link is there twice, however it was spelled.
   claim if succeeds { has_no_repeats(result) }
+
+  // Its links could be written as a limits file again, and such a file is accepted.
+  claim if succeeds { has_writable_links(result) }
+  claim if is_good_file(limits_text, step) { never fails Invalid { source: :limits, .. } }
+  claim if succeeds and is_tidy_limits(limits_text) { has_listed_links(result, limits_text) }
 
   results = parse_results(read_results(results_text, step), step) catch e {
     fail Invalid { source: :results, message: e.message }
@@ -80,6 +91,7 @@ fn read_results(text: Str, step: Step?) -> List<Row> {
 fn check_unlinked_zones(round: Round, results: [ResultRow]) {
   proved require is_sound(round) and results.size == round.participants.size
   claim succeeds == unlinked_zones_balance(round)
+  claim never fails Invalid { source: :limits, .. }
 
   linked = round.linked_zones()
   (sold, bought) = (round.zone_totals(:seller), round.zone_totals(:buyer))
@@ -106,6 +118,8 @@ fn assemble(results: [ResultRow], limits: [LimitRow], step: Step?) -> Round {
   claim keeps_results(result, results) and keeps_limits(result, limits) and result.step == step
   claim if has_distinct_names(results) and has_distinct_ends(limits) { has_no_repeats(result) }
   claim if are_plain_results(results) and are_plain_limits(limits) { has_plain_zones(result) }
+  claim every zone in result.zones { is_name(zone) }
+  claim every link in result.links { link.from != link.to }
 
   zones = zone_names(results, limits)
   participants = results.map(row => Participant {
@@ -307,6 +321,7 @@ fn check_balance(results: [ResultRow]) {
 
 fn parse_limits(rows: [Row], step: Step?) -> List<LimitRow> {
   proved require every row in rows { row.cells.size == 3 }
+  claim if are_good_limits(rows, step) { succeeds }
   claim if succeeds {
     are_limit_rows(result, rows) and has_distinct_ends(result) and are_plain_limits(result)
   }
@@ -323,6 +338,9 @@ fn parse_limits(rows: [Row], step: Step?) -> List<LimitRow> {
     }
 
     invariant has_distinct_ends(limits) and are_plain_limits(limits)
+    invariant every ends, _ in lines {
+      any one in limits { ends == (one.from.key, one.to.key) }
+    }
 
     from = row.zone(0, "from zone")
     to = row.zone(1, "to zone")
@@ -348,14 +366,27 @@ fn read_rows(text: Str, columns: [Str], optional_columns: [Str] = []) -> List<Ro
     every row in result { row.cells.size == columns.size + optional_columns.size }
   }
 
+  // A limits file that needs no tidying is read just as it is.
+  spec cells = csv.table_of(text, ',')
+  spec is_tidy = columns == limit_columns and optional_columns.size == 0 and is_tidy_limits(text)
+  claim if is_tidy { succeeds and are_rows_of(result, text) }
+
   var reader = csv.reader(text, ','), rows = List<Row>()
   header = next_row(edit reader) else Row { line: 1, cells: [] }
   positions = columns.map(column => header.find_column(column) else fail Mistake {
     message: "there's no {column} column (the header needs {columns.join(",")})",
   })
 
+  prove if is_tidy { positions == [0, 1, 2] }
   optional_positions = optional_columns.map(column => header.find_column(column))
   while next_row(edit reader) is some(row) {
+    invariant if is_tidy {
+      rows.size < cells.size
+        and is_ready(reader)
+        and csv.table_of(reader.remaining(), ',') == cells[rows.size + 1..]
+        and follows_header(rows, cells)
+    }
+
     // This may be the only sign of a comma in a name or a number.
     if row.cells.size != header.cells.size {
       fail row.mistake("a row has a different number of cells than the header")
@@ -363,6 +394,8 @@ fn read_rows(text: Str, columns: [Str], optional_columns: [Str] = []) -> List<Ro
 
     var wanted = Row { line: row.line, cells: positions.map(at => row.cells[at]) }
     for found in optional_positions {
+      invariant if is_tidy { wanted.cells == row.cells }
+
       wanted.cells.push(if found is some(at) { row.cells[at] } else { "" })
     }
 
@@ -374,8 +407,22 @@ fn read_rows(text: Str, columns: [Str], optional_columns: [Str] = []) -> List<Ro
 
 // The next row that isn't blank, with all of its cells.
 fn next_row(edit reader: csv.Reader) -> Row? {
+  spec ahead = csv.table_of((old reader).remaining(), ',')
+  claim if is_ready(old reader) and ahead.size == 0 { succeeds and result is none }
+  claim if is_ready(old reader) and ahead.size > 0 and is_tidy_row(ahead[0]) {
+    succeeds
+      and result is some(row)
+      and row.cells == ahead[0]
+      and is_ready(reader)
+      and csv.table_of(reader.remaining(), ',') == ahead[1..]
+  }
+
   {
     while reader.next() {
+      invariant if is_ready(old reader) and (ahead.size == 0 or is_tidy_row(ahead[0])) {
+        is_ready(reader) and reader.remaining() == (old reader).remaining()
+      }
+
       row = Row { line: reader.line, cells: reader.row.map(cell => Text(unicode.trim(cell))) }
       if not row.is_blank() { return row }
     }
@@ -390,7 +437,17 @@ fn Row.is_blank(self) -> Bool { @cells.all(cell => cell.is_empty()) }
 
 // Only a column that's read has to have a heading of its own.
 fn Row.find_column(self, column: Str) -> Size? {
+  claim every at in 0..3 {
+    if @cells == limit_columns and column == limit_columns[at] { succeeds and result == at }
+  }
+
   headings = @cells.map(cell => unicode.name_key(cell))
+  prove every at, cell in @cells {
+    if @cells == limit_columns { headings[at] == cell }
+  } by {
+    if @cells == limit_columns { heading_is_its_key(cell) }
+  }
+
   if headings.count(heading => heading == column) > 1 {
     fail @mistake("there's more than one {column} column")
   }
@@ -403,12 +460,12 @@ fn Row.mistake(self, message: Str) -> Mistake { Mistake { message: "line {@line}
 fn Row.name(self, at: Size, label: Str) -> Name {
   text = @cells[at]
   if text.is_empty() { fail @mistake("the {label} is blank") }
-  if text.char_list().any(c => c.is_unsafe_to_print()) {
-    fail @mistake("the {label} has a control character in it")
-  }
+  if has_control_char(text) { fail @mistake("the {label} has a control character in it") }
 
   Name { key: unicode.name_key(text), text }
 }
+
+fn has_control_char(text: Str) -> Bool { text.char_list().any(c => c.is_unsafe_to_print()) }
 
 fn Row.zone(self, at: Size, label: Str) -> Name {
   name = @name(at, label)

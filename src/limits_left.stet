@@ -46,6 +46,7 @@ pub fn to_csv(round: Round, settled: Settlement) -> Text {
 pub spec fn is_limits_left(text: Str, round: Round, trades: [Trade]) -> Bool {
   rows = csv.table_of(text, ',')
   csv.is_table(text, ',', system.no_limit)
+    and not text.starts_with("\u{feff}")
     and rows.size == round.links.size + 1
     and rows[0] == ["from", "to", "limit"]
     and every index, link in round.links {
@@ -62,7 +63,10 @@ spec fn is_link_row(cells: [List<u8>], round: Round, link: Link, used: Int) -> B
     and to == end
     and if link.limit is some(limit) {
       any text: Text {
-        left == text and volume.parse(text) is some(amount) and amount + used == limit
+        left == text
+          and volume.is_bare_number(text)
+          and volume.parse(text) is some(amount)
+          and amount + used == limit
       }
     } else {
       left == "unlimited"

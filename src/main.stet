@@ -73,6 +73,10 @@ claim before save_limits_left(_, text) {
     and last read_round returned round
     and last settlement.settle returned settled
     and limits_left.is_limits_left(text, round, settled.trades)
+    // With these, `input.left_is_accepted` shows that the next round accepts them.
+    and input.has_writable_links(round)
+    and has_whole_volumes(round)
+    and has_whole_trades(round, settled.trades)
 }
 
 // They go where --limits-left says, once that's been found to be neither an input nor the trades.
@@ -117,6 +121,8 @@ fn read_round(options: Options) -> Round {
   claim if succeeds {
     is_sound(result) and unlinked_zones_balance(result) and has_plain_zones(result)
   }
+
+  claim if succeeds { input.has_writable_links(result) }
 
   // It has a step just if --share gives one, and then its volumes are whole steps.
   claim if succeeds {

@@ -1,4 +1,5 @@
 // Volumes of water, which are exact. The unit is whatever the input files use.
+import unicode
 
 // A count of millionths of the unit, so a round in megalitres is exact to the litre.
 pub type Volume = Int where it >= 0
@@ -19,6 +20,7 @@ pub fn parse(text: Str) -> Volume? {
 pub fn show(volume: Int) -> Text {
   claim if volume >= 0 { parse(result) == volume }
   claim not result.has(';') and not result.has('(')  // so it can be a share in a route
+  claim is_bare_number(result)                       // so it can be a limit in a file
   claim never panics
   claim terminates
 
@@ -26,6 +28,11 @@ pub fn show(volume: Int) -> Text {
   full = Written.units(volume).text()
   short = full.without_trailing_zeros()
   if Written.read(short)?.units == volume { short } else { full }
+}
+
+// Whether a text has no spaces around it, and couldn't be taken for the word that means no limit.
+pub spec fn is_bare_number(text: Str) -> Bool {
+  unicode.trim(text) == text and not text.equals_no_case_ascii("unlimited")
 }
 
 expect parse("12.5") == 12_500_000
