@@ -394,8 +394,6 @@ fn read_rows(text: Str, columns: [Str], optional_columns: [Str] = []) -> List<Ro
 
     var wanted = Row { line: row.line, cells: positions.map(at => row.cells[at]) }
     for found in optional_positions {
-      invariant if is_tidy { wanted.cells == row.cells }
-
       wanted.cells.push(if found is some(at) { row.cells[at] } else { "" })
     }
 

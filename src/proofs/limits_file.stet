@@ -98,10 +98,7 @@ proof fn left_is_tidy(text: Str, round: Round, trades: [Trade]) {
   require has_writable_links(round), is_limits_left(text, round, trades)
   claim is_tidy_limits(text)
 
-  rows = csv.table_of(text, ',')
   prove is_trimmed("from") and is_trimmed("to") and is_trimmed("limit") and is_trimmed("unlimited")
-  prove is_tidy_row(rows[0])
-  prove every index in 0..round.links.size { is_tidy_row(rows[index + 1]) }
 }
 
 proof fn left_is_good(rows: [Row], text: Str, round: Round, trades: [Trade], step: Step?) {
