@@ -24,7 +24,7 @@ It also prints a report, which begins like this and ends with each link's use an
       Upper > Junction is full at 100. Raising its limit would deliver more.
       Alder Farms: 20 of 120 is stranded.
 
-The exit code is 0 if everything was paired, 1 if some volume is stranded (the trades are still saved), 2 for bad input, and 3 if the trades or the report couldn't be written. If the report's reader stops early, as `head` does, the code may be 141, and the trades are still saved.
+The exit code is 0 if everything was paired, 1 if some volume is stranded (the trades are still saved), 2 for bad input, and 3 if the trades, the limits left or the report couldn't be written. If the report's reader stops early, as `head` does, the code may be 141, and the trades are still saved.
 
 ## The input
 Both files are CSV with a header row. Volumes are in any one unit, with up to six decimal places.
@@ -40,6 +40,32 @@ A zone's name can't have `>` or `;` in it, though a participant's can.
 A route lists the zones that the water passes through, with ` > ` for each link. It has shares only when it has a `;`, and then each part ends with its share, as in `A > Zone (7) (3); A > C > Zone (7) (2)`. With no `;`, the whole volume takes that one way, and any brackets are part of a zone's name, as in `A > Zone (7)`.
 
 Names are written exactly as they were given, since the register has to match them. **A spreadsheet may run a name such as `=1+1` as a formula,** so take care if you open the trades in one.
+
+## Carrying limits over to the next round
+If a limit lasts for several rounds, add `--limits-left FILE`. That saves each limit less what this round's trades send across its link, as a limits file for the next round. Here are two rounds in a row:
+
+    tmp/main example/results.csv example/limits.csv --out tmp/trades1.csv --limits-left tmp/left.csv
+    tmp/main example/next_results.csv tmp/left.csv --out tmp/trades2.csv --limits-left tmp/later.csv
+
+The first uses 140 of the 150 from Junction to Lower, and all 100 from Upper to Junction. It leaves this in left.csv:
+
+    from,to,limit
+    Junction,Lower,10
+    Tributary,Junction,unlimited
+    Upper,Junction,0
+
+The second has 25 to send from Tributary to Lower, so 10 is paired and 15 is stranded. It leaves this in later.csv:
+
+    from,to,limit
+    Junction,Lower,0
+    Tributary,Junction,unlimited
+    Upper,Junction,0
+
+- The file has a row for each link, in the report's order and spelling, and none of your other columns. Trades the other way give nothing back.
+- It's saved even if volume is stranded, with or without `--share`, and changes nothing in the trades or the report.
+- An old file is replaced without asking, and a refused round leaves it as it was.
+- **FILE can't be one of that run's inputs, or its trades file.** That's refused, with the exit code 2. So let two names take turns: a third round would read later.csv and save left.csv. Or copy FILE over your limits once the trades are filed. Either way, you can run a round again without its trades being taken off twice.
+- It's saved after the trades and before the report. If it can't be, the exit code is 3, any old file stays whole, and there's no report. The message says that the trades are saved. **After a run that fails or is interrupted, FILE may still be an earlier round's,** so run that round again before the next.
 
 ## Sharing stranded volume
 By default, stranded volume isn't shared evenly. It tends to fall on the smallest participants. To share it by priority, and then pro rata, add `--share STEP`, where STEP is the register's smallest unit, such as `0.1`. Just as much is delivered.
@@ -97,7 +123,9 @@ That supposes that there's enough memory, and says nothing of how long it takes.
 | It's proved that | Where that stops, and what's only tested |
 |-|-|
 | The round has one participant or link for each row that was read, with that row's name, zones, side and volume or limit, and with `--share` its priority. The step is the one that was given, and each volume and limit is a whole number of steps. No participant, zone or link is there twice, and the pool balances, as does each zone that no link names. | Splitting the files into rows, finding each column by its heading, reading a number from its digits, which spellings count as one name, and that good input isn't refused. |
-| The only text that's saved is a CSV file that reads back as those trades, with each one's names, zones, exact volume and routes. It's saved to `--out`, after finding that this isn't an input. | The few lines that hand the text to the disk, and that a failed save leaves the old file whole. |
+| Apart from the limits left, the only text that's saved is a CSV file that reads back as those trades, with each one's names, zones, exact volume and routes. It's saved to `--out`, after finding that this isn't an input. | The few lines that hand the text to the disk, and that a failed save leaves the old file whole. |
+| With `--limits-left`, a CSV file with a row for each link is saved there, after the trades and before the report. For each link with a limit, what's left and what the saved trades use add up exactly to that limit, and `unlimited` stays `unlimited`. | Telling whether two paths lead to one file, which keeps it off the inputs and the trades. The lines that hand the text to the disk, and that a failed save leaves the old file whole. |
+| Whatever its results are, the next round finds no mistake in that file, without `--share` or with the same step. It reads the same links between the same zones, with just what was left. | Reading the file from the disk. A round may still be refused for its results, or for a different step. |
 | No zone's name has `>` or `;` in it. Each saved route, read as "Reading the trades" says, gives just the links that its trade is counted against, in order, and the volume on each. | That no part of a route has a share of 0. |
 | The report is about the trades that were saved. Its first line's totals, its count of trades, and the figures in its two tables are those trades' own. | Laying out the tables, printing the first pairing's count and the step, and that making the report never crashes. |
 | A run that finishes has the code 0 if nothing is stranded, and otherwise 1. | The codes 2 and 3, and their messages. |
@@ -111,6 +139,6 @@ How few the filings are is **only tested** too. They equal the true minimum on 2
 The filings are few, but not always the fewest possible, since finding those is as hard as subset sum. A round of 100,000 participants in 30 zones takes a few seconds, with or without `--share`, and whatever the step. Time grows with the size of the river, and 10,000 participants in 1,000 zones take about half a minute. Sharing can make a river of that size take three times as long.
 
 ## The code
-src/rules.stet states the rules, and src/settlement.stet applies them. `input` reads the round. If it's shared, `steps` counts it in steps, and `sharing` works out the shares (`ranking`), which are then paired like any other results. `pairing` finds the first pairing from a maximum flow (`river`, `flow`), and `filings` reduces it (`draft`, `offers`, `waiting`). `audit` adds up the result, `stranding` finds what to explain, and `register` and `report` write it out. `ceiling` has the bound that shows a pairing to be the best, and the longer proofs are in src/proofs/.
+src/rules.stet states the rules, and src/settlement.stet applies them. `input` reads the round. If it's shared, `steps` counts it in steps, and `sharing` works out the shares (`ranking`), which are then paired like any other results. `pairing` finds the first pairing from a maximum flow (`river`, `flow`), and `filings` reduces it (`draft`, `offers`, `waiting`). `audit` adds up the result, `stranding` finds what to explain, and `register`, `limits_left` and `report` write it out. `ceiling` has the bound that shows a pairing to be the best, and the longer proofs are in src/proofs/.
 
 A draft keeps the rules through any of its moves. So a new way to reduce the filings only has to prove that it picks waiting participants, and makes progress.

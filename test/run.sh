@@ -31,6 +31,15 @@ expect_text out '5 trades to file, down from 7 in the first workable pairing.'
 expect_text out 'Alder Farms: 20 of 120 is stranded.'
 expect_text trades.csv 'Alder Farms,Upper,Ferris Almonds,Lower,100,Upper > Junction > Lower'
 
+expect_exit 1 "$PROGRAM" "$example/results.csv" "$example/limits.csv" --out trades1.csv \
+  --limits-left left.csv
+expect_exit 1 "$PROGRAM" "$example/next_results.csv" left.csv --out trades2.csv \
+  --limits-left later.csv
+expect_text out 'Pooled 25, paired 10, stranded 15.'
+rows='from,to,limit\nJunction,Lower,%s\nTributary,Junction,unlimited\nUpper,Junction,0\n'
+printf "$rows" 10 | cmp - left.csv
+printf "$rows" 0 | cmp - later.csv
+
 expect_exit 1 "$PROGRAM" "$example/shared/results.csv" "$example/shared/limits.csv" \
   --out trades.csv --share 0.5
 expect_text out 'Hay          Lower  bought      10       0        10         -    0.0%'
