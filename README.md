@@ -65,7 +65,7 @@ The second has 25 to send from Tributary to Lower, so 10 is paired and 15 is str
 - It's saved even if volume is stranded, with or without `--share`, and changes nothing in the trades or the report.
 - An old file is replaced without asking, and a refused round leaves it as it was.
 - **FILE can't be one of that run's inputs, or its trades file.** That's refused, with the exit code 2. So let two names take turns: a third round would read later.csv and save left.csv. Or copy FILE over your limits once the trades are filed. Either way, you can run a round again without its trades being taken off twice.
-- It's saved after the trades and before the report. If it can't be, the exit code is 3, any old file stays whole, and there's no report. The message says that the trades are saved. **After a run that fails or is interrupted, FILE may still be an earlier round's,** so run that round again before the next.
+- It's saved after the trades and before the report. If it can't be, the exit code is 3, any old file stays whole, and there's no report. The message says that the trades are saved. **After a run that fails or is interrupted, FILE may still be an earlier round's,** so run that round again before the next. Don't let two runs save to the same names at once, or you may get one's trades and the other's limits left.
 
 ## Sharing stranded volume
 By default, stranded volume isn't shared evenly. It tends to fall on the smallest participants. To share it by priority, and then pro rata, add `--share STEP`, where STEP is the register's smallest unit, such as `0.1`. Just as much is delivered.
@@ -106,37 +106,47 @@ To run that example:
     tmp/main example/shared/results.csv example/shared/limits.csv --out tmp/trades.csv --share 0.5
 
 ## How sure you can be
-It's **proved**, for every round that's accepted, that the search ends without crashing and that its trades keep these rules:
+For every round that's accepted, it's **proved** that the search ends without crashing, given enough memory, and that its trades keep these rules:
 
 - Each participant's paired and stranded volumes add up exactly to their pooled result, and neither is negative.
 - Each trade is a positive volume from a seller to a buyer, along links in their permitted directions.
 - Combined trades don't exceed any link's limit.
-- No other set of trades that keeps those rules delivers more.
+- No other set of trades that keeps those rules delivers more in this round.
 - Nothing is stranded in a zone that the limits don't name.
-- A seller and a buyer have at most one trade, and there are no more trades than the first pairing had.
+- A seller and a buyer have at most one trade, and there are no more trades than in the first workable pairing.
 - With `--share`, as much is delivered as without it.
 - With `--share`, no step could be moved from one participant to another on the same side who has the better claim to it, however the trades were rearranged.
 - With `--share`, every trade, and each part of its route, is a whole number of steps.
 
-That supposes that there's enough memory, and says nothing of how long it takes. The proofs go on in both directions:
+**Each round is settled by itself, and nothing saves your limits for later rounds.** To save a filing, trades may cross links that local trades wouldn't need, and a route sometimes takes a detour that saves nothing. So a round can use far more of a limit than it had to, and a later round may have volume stranded for it. REVIEWS.md has examples.
 
-| It's proved that | Where that stops, and what's only tested |
-|-|-|
-| The round has one participant or link for each row that was read, with that row's name, zones, side and volume or limit, and with `--share` its priority. The step is the one that was given, and each volume and limit is a whole number of steps. No participant, zone or link is there twice, and the pool balances, as does each zone that no link names. | Splitting the files into rows, finding each column by its heading, reading a number from its digits, which spellings count as one name, and that good input isn't refused. |
-| Apart from the limits left, the only text that's saved is a CSV file that reads back as those trades, with each one's names, zones, exact volume and routes. It's saved to `--out`, after finding that this isn't an input. | The few lines that hand the text to the disk, and that a failed save leaves the old file whole. |
-| With `--limits-left`, a CSV file with a row for each link is saved there, after the trades and before the report. For each link with a limit, what's left and what the saved trades use add up exactly to that limit, and `unlimited` stays `unlimited`. | Telling whether two paths lead to one file, which keeps it off the inputs and the trades. The lines that hand the text to the disk, and that a failed save leaves the old file whole. |
-| Whatever its results are, the next round finds no mistake in that file, without `--share` or with the same step. It reads the same links between the same zones, with just what was left. | Reading the file from the disk. A round may still be refused for its results, or for a different step. |
-| No zone's name has `>` or `;` in it. Each saved route, read as "Reading the trades" says, gives just the links that its trade is counted against, in order, and the volume on each. | That no part of a route has a share of 0. |
-| The report is about the trades that were saved. Its first line's totals, its count of trades, and the figures in its two tables are those trades' own. | Laying out the tables, printing the first pairing's count and the step, and that making the report never crashes. |
-| A run that finishes has the code 0 if nothing is stranded, and otherwise 1. | The codes 2 and 3, and their messages. |
+These are proved too:
 
-The explanations of stranded volume aren't proved. It's **checked on every run** that the zones where sales are stranded can let out no more than the trades deliver. If that failed, the program would stop with the trades saved and no report. Each explanation's zones, figures and advice are **only tested**.
+- **The input.** Each row that's read becomes one participant or link, just as the row gives it. None is there twice. The pool balances, and so does each zone that no link names. With `--share`, the step and the priorities are the ones given, and each volume and limit is a whole number of steps.
+- **The trades file** has just those trades, with their names, zones and exact volumes. Each route, read as "Reading the trades" says, gives just the links that its trade is counted against, in order, and the volume on each.
+- **The limits left** have a row for each link. What's left and what the saved trades use add up exactly to the link's limit, and `unlimited` stays `unlimited`.
+- **The next round** finds no mistake in the limits left, without `--share` or with the same step. It reads the same links between the same zones, with just what was left. It may still be refused for its results.
+- **The order.** The trades are saved to `--out`, then the limits left to `--limits-left` if you ask for them, and then the report is printed. Nothing else is saved.
+- **The report's** totals, its count of trades and the figures in its two tables are those of the saved trades.
+- **The exit code** of a run that finishes is 0 if nothing is stranded, and otherwise 1.
 
-That the shares are the same as handing out a step at a time follows from the first two rules about `--share`, but that last link is **only tested**, against a slow model that does just that on small rounds.
+These are **only tested**:
+
+- Reading the files: splitting them into rows, finding each column by its heading, reading a number from its digits, and which spellings count as one name. Also that good input isn't refused, apart from the limits left.
+- Writing the files: that the text reaches the disk, and that a failed save leaves the old file whole.
+- That an output never replaces an input or the other output. The check is proved to come before each save, but telling whether two paths lead to one file isn't proved.
+- That no part of a route has a share of 0.
+- That the shares are just what handing out a step at a time would give. They're compared with a slow model that does that, on small rounds.
+- The rest of the report: its layout, the first pairing's count, the step, and the explanations of stranded volume. Also that making the report never crashes.
+- The exit codes 2 and 3, and their messages.
+
+One part of the explanations is **checked on every run**: that the links out of the zones with stranded sales account for all that's stranded. If that failed, the program would stop with the files saved and no report.
 
 How few the filings are is **only tested** too. They equal the true minimum on 200 small rounds in one zone, and on 999 of 1,000 small rounds across zones and limits, where the minimum is of trades in whole units. The other one has one trade more. On 30 crowded rounds with full links, they're no more than in a pairing that the round was built around. On 15 larger rounds, the tests refuse any change that adds a filing.
 
-The filings are few, but not always the fewest possible, since finding those is as hard as subset sum. A round of 100,000 participants in 30 zones takes a few seconds, with or without `--share`, and whatever the step. Time grows with the size of the river, and 10,000 participants in 1,000 zones take about half a minute. Sharing can make a river of that size take three times as long.
+The filings are few, but not always the fewest possible, since finding those is as hard as subset sum.
+
+Nothing is proved about time. A round of 100,000 participants in 30 zones usually takes a few seconds, with or without `--share`, and whatever the step. Time grows with the number of zones and links. With a tight link between every two zones, that round took up to 15 seconds, and one in 100 zones took about 100. A round of 10,000 participants in 1,000 zones can take about half a minute, and sharing can make a river of that size take several times as long.
 
 ## The code
 src/rules.stet states the rules, and src/settlement.stet applies them. `input` reads the round. If it's shared, `steps` counts it in steps, and `sharing` works out the shares (`ranking`), which are then paired like any other results. `pairing` finds the first pairing from a maximum flow (`river`, `flow`), and `filings` reduces it (`draft`, `offers`, `waiting`). `audit` adds up the result, `stranding` finds what to explain, and `register`, `limits_left` and `report` write it out. `ceiling` has the bound that shows a pairing to be the best, and the longer proofs are in src/proofs/.
