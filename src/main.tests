@@ -806,3 +806,75 @@ test "two runs that leave limits in one file act as if one ran after the other" 
     check_concurrent(leaving, "results tighter --out other --limits-left left")
   })
 }
+
+test "equal trades don't pass each other" with scenarios {
+  results = "Ann,A,sold,20\nCy,A,bought,10\nDi,A,bought,20\nAbe,B,sold,30\nBo,B,bought,20"
+  limits = "A,B,30\nB,A,30"
+  with_round(results, limits, () => {
+    stdout = """
+      Pooled 50, paired 50, stranded 0.
+      3 trades to file, down from 4 in the first workable pairing.
+
+      Link   Limit  Used
+      A > B     30     0
+      B > A     30    10
+
+      Participant  Zone  Side    Pooled  Paired  Stranded
+      Abe          B     sold        30      30         0
+      Ann          A     sold        20      20         0
+      Bo           B     bought      20      20         0
+      Cy           A     bought      10      10         0
+      Di           A     bought      20      20         0
+
+      """
+    expect run_command(leaving) == CommandResult { stdout }
+    expect read_file("trades") == header + """
+      Abe,B,Bo,B,20,B
+      Abe,B,Cy,A,10,B > A
+      Ann,A,Di,A,20,A
+
+      """
+    expect read_file("left") == "from,to,limit\nA,B,30\nB,A,20\n"
+  })
+}
+
+test "equal shares don't pass each other for part of the way" with scenarios {
+  results = """
+    Ann,A,sold,30
+    Al,A,bought,30
+    Ben,B,sold,30
+    Bev,B,sold,20
+    Bo,B,bought,20
+    Cy,C,bought,30
+    """
+  limits = "A,B,30\nB,A,30\nB,C,30"
+  with_round(results, limits, () => {
+    stdout = """
+      Pooled 80, paired 80, stranded 0.
+      3 trades to file, down from 4 in the first workable pairing.
+      Shared in steps of 1.
+
+      Link   Limit  Used
+      A > B     30     0
+      B > A     30     0
+      B > C     30    30
+
+      Participant  Zone  Side    Pooled  Paired  Stranded  Priority  Filled
+      Al           A     bought      30      30         0         -  100.0%
+      Ann          A     sold        30      30         0         -  100.0%
+      Ben          B     sold        30      30         0         -  100.0%
+      Bev          B     sold        20      20         0         -  100.0%
+      Bo           B     bought      20      20         0         -  100.0%
+      Cy           C     bought      30      30         0         -  100.0%
+
+      """
+    expect run_command("{leaving} --share 1") == CommandResult { stdout }
+    expect read_file("trades") == header + """
+      Ann,A,Al,A,30,A
+      Ben,B,Cy,C,30,B > C
+      Bev,B,Bo,B,20,B
+
+      """
+    expect read_file("left") == "from,to,limit\nA,B,30\nB,A,30\nB,C,0\n"
+  })
+}
