@@ -1,0 +1,57 @@
+// Whether trades spend the limits for nothing, by slow models of the rules.
+import random
+import ./round { Round }
+import ./samples { Sketch, Small }
+import ./settlement
+import ./trade { Leg, Trade }
+
+// Up to 40 participants in standard lots, on a river whose links may be tight, loose or unlimited.
+fn round_of_lots(edit rng: random.Rng) -> Round {
+  var sketch = Sketch { sellers: [], buyers: [], links: [] }
+  for _ in 0..=rng.below(20) {
+    sketch.sellers.push((rng.below(5), 1 + rng.below(4)))
+    sketch.buyers.push((rng.below(5), 1 + rng.below(4)))
+  }
+
+  for _ in 0..4 + rng.below(12) {
+    limit: Small? = if rng.below(4) == 0 { none } else { Small(rng.below(13)) }
+    sketch.links.push((rng.below(5), rng.below(5), limit))
+  }
+
+  sketch.round()
+}
+
+fn stops(round: Round, trade: Trade, leg: Leg) -> List<Size> {
+  leg.route.map(link => round.links[link].from) + [round.participants[trade.buyer].zone]
+}
+
+// Each two zones that a trade's water goes between, in that order, if it has one route.
+fn passages(round: Round, trade: Trade) -> List<(Size, Size)> {
+  [leg] = trade.legs else return []
+  zones = stops(round, trade, leg)
+  var found = List<(Size, Size)>()
+  for at, from in zones {
+    for to in zones[at + 1..] { found.push((from, to)) }
+  }
+
+  found
+}
+
+// A slow model of whether two equal trades go between the same two zones in opposite directions.
+fn has_crossing(round: Round, trades: [Trade]) -> Bool {
+  var seen = Set<(Int, Size, Size)>()
+  for trade in trades {
+    for (from, to) in passages(round, trade) {
+      if seen.has((trade.volume, to, from)) { return true }
+      seen.add((trade.volume, from, to))
+    }
+  }
+
+  false
+}
+
+test "no round has equal trades that pass each other" {
+  var rng = random.new(each(0..150)), round = round_of_lots(edit rng)
+  if each(false, true) { round.step = 1 }
+  expect not has_crossing(round, settlement.settle(round).trades)
+}
