@@ -16,6 +16,7 @@ import ./rules {
 import ./sharing
 import ./steps
 import ./stranding
+import ./thrift
 import ./trade { Leg, Trade }
 import ./volume { Step }
 
@@ -45,7 +46,7 @@ pub fn settle(round: Round) -> Settlement {
 
   wanted = to_pair(round)
   first = pairing.first_pairing(wanted)
-  var trades = filings.reduce(wanted, first)
+  var trades = thrift.spare_limits(wanted, filings.reduce(wanted, first))
   if round.step is some(step) {
     spec (counted, in_steps) = (steps.to_steps(round, step), trades)
     proof steps.trades_fit(counted, round, step, in_steps)
