@@ -878,3 +878,114 @@ test "equal shares don't pass each other for part of the way" with scenarios {
     expect read_file("left") == "from,to,limit\nA,B,30\nB,A,30\nB,C,0\n"
   })
 }
+
+test "a trade takes no limited detour beside an unlimited link" with scenarios {
+  results = "Eve,E,sold,5\nFay,F,sold,6\nAnn,A,sold,20\nDi,D,bought,12\nEd,E,bought,19"
+  limits = "A,C,8\nA,D,10\nC,D,unlimited\nD,E,unlimited\nF,D,2\nF,E,unlimited"
+  with_round(results, limits, () => {
+    stdout = """
+      Pooled 31, paired 29, stranded 2.
+      4 trades to file.
+
+      Stranded sales in A: 2
+        20 was sold there and 0 was bought, and only 18 can leave.
+        A > C is full at 8. Raising its limit would deliver more.
+        A > D is full at 10. Raising its limit would deliver more.
+        Ann: 2 of 20 is stranded.
+
+      Stranded purchases in C, D, E, F: 2
+        11 was sold there and 31 was bought, and only 18 can arrive.
+        A > C is full at 8. Raising its limit would deliver more.
+        A > D is full at 10. Raising its limit would deliver more.
+        Ed: 2 of 19 is stranded.
+
+      Link       Limit  Used
+      A > C          8     8
+      A > D         10    10
+      C > D  unlimited     8
+      D > E  unlimited     6
+      F > D          2     0
+      F > E  unlimited     6
+
+      Participant  Zone  Side    Pooled  Paired  Stranded
+      Ann          A     sold        20      18         2
+      Di           D     bought      12      12         0
+      Ed           E     bought      19      17         2
+      Eve          E     sold         5       5         0
+      Fay          F     sold         6       6         0
+
+      """
+    expect run_command(leaving) == CommandResult { exit_code: 1, stdout }
+    expect read_file("left")
+      == "from,to,limit\nA,C,0\nA,D,0\nC,D,unlimited\nD,E,unlimited\nF,D,2\nF,E,unlimited\n"
+  })
+}
+
+test "a trade doesn't send its own water both ways" with scenarios {
+  results = "Ann,A,sold,7\nFay,F,sold,16\nGil,G,bought,23"
+  limits = "A,B,4\nA,G,10\nB,A,5\nB,C,6\nC,G,9\nE,A,6\nF,B,7\nF,E,7"
+  with_round(results, limits, () => {
+    stdout = """
+      Pooled 23, paired 16, stranded 7.
+      2 trades to file.
+
+      Stranded sales in A, B, E, F: 7
+        23 was sold there and 0 was bought, and only 16 can leave.
+        A > G is full at 10. Raising its limit would deliver more.
+        B > C is full at 6. Raising its limit would deliver more.
+        Fay: 7 of 16 is stranded.
+
+      Stranded purchases in C, G: 7
+        0 was sold there and 23 was bought, and only 16 can arrive.
+        A > G is full at 10. Raising its limit would deliver more.
+        B > C is full at 6. Raising its limit would deliver more.
+        Gil: 7 of 23 is stranded.
+
+      Link   Limit  Used
+      A > B      4     0
+      A > G     10    10
+      B > A      5     1
+      B > C      6     6
+      C > G      9     6
+      E > A      6     2
+      F > B      7     7
+      F > E      7     2
+
+      Participant  Zone  Side    Pooled  Paired  Stranded
+      Ann          A     sold         7       7         0
+      Fay          F     sold        16       9         7
+      Gil          G     bought      23      16         7
+
+      """
+    expect run_command(leaving) == CommandResult { exit_code: 1, stdout }
+    expect read_file("left")
+      == "from,to,limit\nA,B,4\nA,G,0\nB,A,4\nB,C,0\nC,G,3\nE,A,4\nF,B,0\nF,E,5\n"
+  })
+}
+
+test "a longer way is taken if it has no limit" with scenarios {
+  results = "Ann,A,sold,5\nBo,B,bought,5"
+  limits = "A,B,10\nA,C,unlimited\nC,B,unlimited"
+  with_round(results, limits, () => {
+    stdout = """
+      Pooled 5, paired 5, stranded 0.
+      1 trade to file.
+
+      Link       Limit  Used
+      A > B         10     0
+      A > C  unlimited     5
+      C > B  unlimited     5
+
+      Participant  Zone  Side    Pooled  Paired  Stranded
+      Ann          A     sold         5       5         0
+      Bo           B     bought       5       5         0
+
+      """
+    expect run_command(leaving) == CommandResult { stdout }
+    expect read_file("trades") == header + """
+      Ann,A,Bo,B,5,A > C > B
+
+      """
+    expect read_file("left") == "from,to,limit\nA,B,10\nA,C,unlimited\nC,B,unlimited\n"
+  })
+}
