@@ -1,11 +1,11 @@
 // Whether trades spend the limits for nothing, by slow models of the rules.
 import random
-import ./round { Round }
-import ./samples { Sketch, Small, describe, round_of }
+import ./round { Participant, Round }
+import ./samples { Sketch, Small, describe, most_deliverable, round_of }
 import ./settlement
 import ./thrift
 import ./trade { Leg, Trade }
-import ./volume
+import ./volume { Volume }
 
 // Up to 40 participants in standard lots, on a river whose links may be tight, loose or unlimited.
 fn round_of_lots(edit rng: random.Rng) -> Round {
@@ -52,10 +52,43 @@ fn has_crossing(round: Round, trades: [Trade]) -> Bool {
   false
 }
 
-test "no round has equal trades that pass each other" {
+// What some trades use of each link, where it has a limit.
+fn limits_used(round: Round, trades: [Trade]) -> List<Int> {
+  var used = List.filled(round.links.size, 0)
+  for leg in trades.flat_map(trade => trade.legs) {
+    for link in leg.route {
+      if round.links[link].limit is not none { used[link] += leg.volume }
+    }
+  }
+
+  used
+}
+
+// A slow model of whether a trade could be delivered with a unit less of one of its limited links,
+// and no more of the others.
+fn has_detour(round: Round, trade: Trade) -> Bool {
+  parties = [trade.seller, trade.buyer]
+  participants = parties.map(who => Participant { ..round.participants[who], volume: trade.volume })
+  used = limits_used(round, [trade])
+  for spared, amount in used {
+    if amount == 0 { continue }
+    var alone = Round { ..round, participants }
+    for index, edit link in alone.links {
+      link.limit = link.limit.map(_ => Volume(used[index] - if index == spared { 1 } else { 0 }))
+    }
+
+    if most_deliverable(alone) == trade.volume { return true }
+  }
+
+  false
+}
+
+test "no round has equal trades that pass each other, or a trade with a detour" {
   var rng = random.new(each(0..150)), round = round_of_lots(edit rng)
   if each(false, true) { round.step = 1 }
-  expect not has_crossing(round, settlement.settle(round).trades)
+  trades = settlement.settle(round).trades
+  expect not has_crossing(round, trades)
+  expect not trades.any(trade => has_detour(round, trade))
 }
 
 fn spared(round: Round, trades: [Trade]) -> Text {
