@@ -184,24 +184,28 @@ pub fn tightest_cut(node_count: Size, edges: [Edge]) -> List<Bool> {
     outflow(network.edges, inside) <= exit_capacity(edges, inside)
   }
 
-  reached = network.within_reach()
+  var reached = List.filled(node_count, false)
+  network.reach(source, edit reached)
   proof full_line_is_tight(network.edges, edges, reached)
   reached
 }
 
-// Flags the nodes that more could be sent to from the source.
-fn Network.within_reach(self) -> List<Bool> {
-  proved require @node_count() > source and is_within_bounds(@edges)
-  claim result.size == @node_count() and result[source] and is_full(@edges, result)
-  claim is_within_every_full_line(@edges, result)
+// Flags a node, and those that more could be sent to from it. It doesn't search beyond the nodes
+// that are flagged already.
+fn Network.reach(self, from: Size, edit reached: List<Bool>) {
+  proved require from < @node_count() == reached.size and is_within_bounds(@edges)
+  proved require is_full(@edges, reached)
+  claim reached.size == @node_count() and reached[from] and is_full(@edges, reached)
+  claim is_least_line(@edges, reached, old reached, from)
   claim never panics
   claim terminates
 
-  var reached = List.filled_by(@steps_from.size, node => node == source)
-  var pending: List<Size> = [source]
+  if reached[from] { return }
+  reached[from] = true
+  var pending: List<Size> = [from]
   while pending.pop() is some(current) {
-    invariant reached.size == @node_count() and reached[source]
-    invariant is_within_every_full_line(@edges, reached)
+    invariant reached.size == @node_count() and reached[from]
+    invariant is_least_line(@edges, reached, old reached, from)
     invariant every node in pending { is_inside(reached, node) }
     invariant every node, steps in @steps_from {
       not reached[node] or pending.has(node) or has_no_way_out(self, steps, reached)
@@ -211,8 +215,8 @@ fn Network.within_reach(self) -> List<Bool> {
 
     spec work_left = reached.count(flag => not flag) + pending.size
     for at, step in @steps_from[current] {
-      invariant reached.size == @node_count() and reached[source] and reached[current]
-      invariant is_within_every_full_line(@edges, reached)
+      invariant reached.size == @node_count() and reached[from] and reached[current]
+      invariant is_least_line(@edges, reached, old reached, from)
       invariant every node in pending { is_inside(reached, node) }
       invariant every node, steps in @steps_from {
         not reached[node]
@@ -231,8 +235,6 @@ fn Network.within_reach(self) -> List<Bool> {
       }
     }
   }
-
-  reached
 }
 
 // A breadth-first search.
@@ -445,4 +447,34 @@ pub fn Network.narrow(edit self, index: Size, amount: Int) {
   claim never panics
 
   @edges[index].capacity -= amount
+}
+
+// Takes away all the flow, and gives each edge a new capacity.
+pub fn Network.drain(edit self, capacity: fn(Size) -> Int) {
+  for index, edit edge in @edges { (edge.capacity, edge.flow) = (capacity(index), 0) }
+}
+
+// Lowers the capacity of each of these edges in turn, as far as it can go with the same total.
+// Returns whether any fell. It's quickest if they're in the order that the flow takes them.
+pub fn Network.tighten(edit self, indexes: [Size]) -> Bool {
+  var reached = List.filled(@steps_from.size, false), has_fallen = false
+  for index in indexes {
+    // No flow can get out of what's been reached, so most edges need no search of their own.
+    @reach(@edges[index].from, edit reached)
+    if not reached[@edges[index].to] { continue }
+    if @relieve(index) { has_fallen = true }
+    reached = List.filled(@steps_from.size, false)
+  }
+
+  has_fallen
+}
+
+// Sends as much as it can of an edge's flow round it, and leaves it only the capacity for the rest.
+// Returns whether that's less than it had.
+fn Network.relieve(edit self, index: Size) -> Bool {
+  Edge { from, to, capacity, flow, .. } = @edges[index]
+  (@edges[index].capacity, @edges[index].flow) = (0, 0)
+  rest = flow - @push(from, to, flow)
+  (@edges[index].capacity, @edges[index].flow) = (rest, rest)
+  rest < capacity
 }

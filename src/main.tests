@@ -982,10 +982,9 @@ test "a longer way is taken if it has no limit" with scenarios {
 
       """
     expect run_command(leaving) == CommandResult { stdout }
-    expect read_file("trades") == header + """
-      Ann,A,Bo,B,5,A > C > B
-
-      """
+    expect read_file("trades") == "{header}Ann,A,Bo,B,5,A > C > B\n"
+    expect run_command("{leaving} --share 2.5").exit_code == 0
+    expect read_file("trades") == "{header}Ann,A,Bo,B,5,A > C > B\n"
     expect read_file("left") == "from,to,limit\nA,B,10\nA,C,unlimited\nC,B,unlimited\n"
   })
 }

@@ -368,3 +368,12 @@ fn River.restore(edit self, course: Course, leg: Leg) {
   proof loads_of_path(self, course, leg.volume)
   @network.restore(@path(course), leg.volume)
 }
+
+// Takes out all the water, and leaves each link just this much room.
+pub fn River.drain(edit self, room: fn(Size) -> Int) {
+  link_count = @link_count
+  @network.drain(index => if index < link_count { room(index) } else { 0 })
+}
+
+// Leaves each of these links only the room that the water needs. Returns whether any lost some.
+pub fn River.tighten(edit self, links: [Size]) -> Bool { @network.tighten(links) }

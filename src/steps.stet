@@ -8,9 +8,8 @@ import ./rules {
   is_route, is_sound, is_workable, legs_load, load, paired, pooled, route_load,
 }
 import ./trade { Leg, Trade }
-import ./volume { Step }
+import ./volume { Step, Volume }
 
-// A link with no limit gets the most that a volume can hold, which is more than any round has.
 pub fn to_steps(round: Round, step: Step) -> Round {
   proved require is_sound(round) and round.step == step and has_whole_volumes(round)
   claim is_sound(result) and is_in_steps(result, round, step)
@@ -21,7 +20,7 @@ pub fn to_steps(round: Round, step: Step) -> Round {
     participants: round.participants.map(one => Participant { ..one, volume: one.volume / step }),
     links: round.links.map(link => Link {
       ..link,
-      limit: (link.limit else Int.max_value()) / step,
+      limit: link.limit.map(limit => Volume(limit / step)),
     }),
   }
 

@@ -1,6 +1,7 @@
 // Whether trades spend the limits for nothing, by slow models of the rules.
 import random
-import ./round { Participant, Round }
+import ./audit
+import ./round { Link, Participant, Round, Side }
 import ./samples { Sketch, Small, describe, most_deliverable, round_of }
 import ./settlement
 import ./thrift
@@ -113,4 +114,73 @@ test "trades that a swap brings together are filed as one, and uncrossed again" 
   round = round_of(results, "A,B,9 A,C,9 B,A,9 C,A,9")
   trades = [along(0, 1, 3, [0]), along(0, 3, 2, [1]), along(2, 3, 3, [2, 1]), along(4, 5, 5, [3])]
   expect spared(round, trades) == "Ann>Fay:5 Cy>Bo:3 Ed>Di:5"
+}
+
+// The links of a route that wanders from a zone, and stops before it would come back to one.
+fn wander(round: Round, from: Size, edit rng: random.Rng) -> List<Size> {
+  var zones: List<Size> = [from], route = List<Size>()
+  while rng.below(6) > 0 {
+    ways = List<Size>.filled_by(round.links.size, link => link).filter(link => {
+      round.links[link].from == zones.last() and not zones.has(round.links[link].to)
+    })
+
+    link = rng.choice(ways) else break
+    route.push(link)
+    zones.push(round.links[link].to)
+  }
+
+  route
+}
+
+// A round, and a pairing for it that's far more wasteful than any that the program would find. Each
+// of eight zones has one seller and one buyer, so a swap often gives a pair two trades.
+fn tangle(edit rng: random.Rng) -> (Round, List<Trade>) {
+  var round = Round { zones: List.filled(8, ""), participants: [], links: [] }
+  unlimited_in_ten = rng.below(6)
+  for zone in 0..8 {
+    for side in Side.all {
+      round.participants.push(Participant { name: "", zone, side, volume: 999 })
+    }
+
+    for to in 0..8 {
+      if to == zone or rng.below(3) > 0 { continue }
+      limit: Volume? = if rng.below(10) < unlimited_in_ten { none } else { 999 }
+      round.links.push(Link { from: zone, to, limit })
+    }
+  }
+
+  var trades = List<Trade>()
+  for _ in 0..rng.below(40) {
+    from = rng.below(8)
+    route = wander(round, from, edit rng)
+    to = route.last().map(link => round.links[link].to) else from
+    trades.push(Trade(2 * from, 2 * to + 1, [Leg { volume: 1 + rng.below(2), route }]))
+  }
+
+  (round, trade.combine(trades))
+}
+
+test "any pairing loses all its waste, and nothing else" (seed: Int) {
+  var rng = random.new(seed)
+  (round, tangled) = tangle(edit rng)
+  trades = thrift.spare_limits(round, tangled)
+  expect not has_crossing(round, trades)
+  expect not trades.any(trade => has_detour(round, trade))
+
+  expect audit.tally(round, trades).stranded == audit.tally(round, tangled).stranded
+  expect trades.size <= tangled.size and trade.combine(trades) == trades
+  before = limits_used(round, tangled)
+  for link, used in limits_used(round, trades) { expect used <= before[link] }
+  for trade in trades {
+    for leg in trade.legs {
+      expect leg.volume > 0 and Set.of(stops(round, trade, leg)).size == leg.route.size + 1
+    }
+  }
+}
+
+test "a pairing with no waste is left as it is" (seed: Int) {
+  var rng = random.new(seed)
+  (round, tangled) = tangle(edit rng)
+  trades = tangled.filter(trade => not has_detour(round, trade))
+  expect has_crossing(round, trades) or thrift.spare_limits(round, trades) == trades
 }

@@ -257,10 +257,13 @@ spec fn is_explored(
   }
 }
 
-spec fn is_within_every_full_line(edges: [Edge], reached: [Bool]) -> Bool {
+// Whether the nodes that were reached since `before` are inside every full line around `from`.
+spec fn is_least_line(edges: [Edge], reached: [Bool], before: [Bool], from: Int) -> Bool {
   every inside: List<Bool> {
-    if is_inside(inside, source) and is_full(edges, inside) {
-      every node, flag in reached { not flag or is_inside(inside, node) }
+    if is_inside(inside, from) and is_full(edges, inside) {
+      every node, flag in reached {
+        not flag or is_inside(before, node) or is_inside(inside, node)
+      }
     }
   }
 }

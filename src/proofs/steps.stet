@@ -16,11 +16,10 @@ pub spec fn is_in_steps(counted: Round, round: Round, step: Step) -> Bool {
       same = counted.links[index]
       same.from == link.from
         and same.to == link.to
-        and same.limit is some(steps)
         and if link.limit is some(limit) {
-          steps * step == limit
+          same.limit is some(steps) and steps * step == limit
         } else {
-          steps == Int.max_value() / step
+          same.limit is none
         }
     }
 }

@@ -1,0 +1,44 @@
+// Reroutes each trade that could do with less of a limited link, and no more of any other.
+import ./river { River }
+import ./round { Round }
+import ./trade { Leg, Trade }
+
+pub type Router { river: River }
+
+pub fn Router.new(round: Round) -> Router { Router { river: River(round) } }
+
+// Takes every detour out of a trade.
+pub fn Router.reroute(edit self, round: Round, edit trade: Trade) {
+  (from, to) = (round.participants[trade.seller].zone, round.participants[trade.buyer].zone)
+  if leaner_legs(edit @river, round, from, to, trade.legs) is some(legs) { trade.legs = legs }
+}
+
+// Returns none if these legs have no detour. It empties the river and puts just them in it, so that
+// the limited links have only the room that the legs use.
+fn leaner_legs(edit river: River, round: Round, from: Size, to: Size, legs: [Leg]) -> List<Leg>? {
+  limited = limited_links(round, legs)
+  if limited.is_empty() { return none }
+  volume = legs.sum(leg => leg.volume)
+  river.drain(link => if round.links[link].limit is none { volume } else { 0 })
+  river.cancel(from, to, legs)
+  if not river.tighten(limited) { return none }
+
+  var leaner = List<Leg>()
+  while river.course(:seller, from) is some(course) {
+    leaner.push(river.book(course, volume) else panic("the course has water"))
+  }
+
+  leaner
+}
+
+// The links with a limit that these legs cross, once each and in the order that they come.
+fn limited_links(round: Round, legs: [Leg]) -> List<Size> {
+  var links = Set<Size>()
+  for leg in legs {
+    for link in leg.route {
+      if round.links[link].limit is not none { links.add(link) }
+    }
+  }
+
+  links.keys()
+}
