@@ -57,7 +57,10 @@ fn Lanes.enter(edit self, round: Round, at: Size, route: [Size]) -> (Size, Cross
 fn Lanes.first_crossing(self, round: Round, route: [Size]) -> (List<Size>, Crossing)? {
   if @trades.is_empty() or @trades.has(route) { return none }
   stops = Stops(round, route)
-  for other, _ in @trades {
+
+  // The latest lanes tend to be the longest, and one long crossing saves many short ones.
+  for place in reverse 0..@trades.size {
+    other = @trades.key_at(place)
     if stops.crossing(round.links, other) is some(crossing) { return (other, crossing) }
   }
 
@@ -75,7 +78,10 @@ fn Lanes.leave(edit self, route: [Size]) -> Size {
 // buyer with several trades.
 pub fn uncross(round: Round, edit trades: [Trade]) -> Bool {
   var by_volume = Map<Int, Lanes>(), has_swapped = false
+
+  // Taking the shortest routes first keeps the lanes short, and so quick to search.
   var pending = List<Size>.filled_by(trades.size, at => at)
+  pending.sort_by_int(at => -trades[at].legs[0].route.size)
   while pending.pop() is some(at) {
     [leg] = trades[at].legs else continue
     if leg.route.is_empty() { continue }

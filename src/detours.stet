@@ -3,14 +3,29 @@ import ./river { River }
 import ./round { Round }
 import ./trade { Leg, Trade }
 
-pub type Router { river: River }
+// Many trades have one route, and the same one. `known` has what becomes of one unit on each such
+// route that's been seen, which is none if it has no detour.
+pub type Router { river: River, known: Map<List<Size>, List<Leg>?> = Map() }
 
 pub fn Router.new(round: Round) -> Router { Router { river: River(round) } }
 
 // Takes every detour out of a trade.
 pub fn Router.reroute(edit self, round: Round, edit trade: Trade) {
   (from, to) = (round.participants[trade.seller].zone, round.participants[trade.buyer].zone)
-  if leaner_legs(edit @river, round, from, to, trade.legs) is some(legs) { trade.legs = legs }
+  if trade.legs is [only] {
+    if @for_one_unit(round, from, to, only.route) is some(legs) {
+      trade.legs = legs.map(leg => Leg { ..leg, volume: leg.volume * trade.volume })
+    }
+  } else if leaner_legs(edit @river, round, from, to, trade.legs) is some(legs) {
+    trade.legs = legs
+  }
+}
+
+fn Router.for_one_unit(edit self, round: Round, from: Size, to: Size, route: [Size]) -> List<Leg>? {
+  if @known.get(route) is some(answer) { return answer }
+  answer = leaner_legs(edit @river, round, from, to, [Leg { volume: 1, route }])
+  @known[route] = answer
+  answer
 }
 
 // Returns none if these legs have no detour. It empties the river and puts just them in it, so that
