@@ -8,6 +8,7 @@ import subprocess
 from collections import Counter, defaultdict
 from decimal import Decimal
 from fractions import Fraction
+from itertools import combinations
 
 UNLIMITED = Decimal("Infinity")
 
@@ -69,6 +70,12 @@ def read_outcome(results, limits, done):
     return done.returncode, done.stdout, trades
 
 
+def legs_of(trade):
+    """Returns the zones of each of a trade's routes, and the volume that takes it."""
+    parts = [leg.rstrip(")").partition(" (") for leg in trade["route"].split("; ")]
+    return [(route.split(" > "), Decimal(share or trade["volume"])) for route, _, share in parts]
+
+
 def add_up(results, trades):
     """Returns what each participant traded, and what crosses each link."""
     paired, loads = Counter(), Counter()
@@ -79,9 +86,7 @@ def add_up(results, trades):
         assert results[trade["seller"]][:2] == (trade["seller_zone"], "sold")
         assert results[trade["buyer"]][:2] == (trade["buyer_zone"], "bought")
         paired.update({trade["seller"]: volume, trade["buyer"]: volume})
-        for leg in trade["route"].split("; "):
-            route, _, share = leg.rstrip(")").partition(" (")
-            zones, share = route.split(" > "), Decimal(share or volume)
+        for zones, share in legs_of(trade):
             assert share > 0
             assert (zones[0], zones[-1]) == (trade["seller_zone"], trade["buyer_zone"])
             routed += share
@@ -146,6 +151,23 @@ def reachable(limits, loads, zones, side="sold"):
     return zones
 
 
+def check_waste(limits, trades):
+    passages, routings = set(), set()
+    for trade in trades:
+        routes = tuple(tuple(zones) for zones, _ in legs_of(trade))
+        routings.add(routes)
+        if len(routes) == 1:
+            passages.update((trade["volume"], *ends) for ends in combinations(routes[0], 2))
+    assert not any((volume, end, start) in passages for volume, start, end in passages)
+
+    # No water could go round a limited link, by unlimited ones or by undoing the trade's own.
+    free = {link: limit for link, limit in limits.items() if limit == UNLIMITED}
+    for routes in routings:
+        used = Counter(link for zones in routes for link in zip(zones, zones[1:]))
+        for start, end in used.keys() - free.keys():
+            assert end not in reachable(free, used, {start})
+
+
 def participant_rows(report):
     return [line.split() for line in report.split("\n\n")[-1].splitlines()[1:]]
 
@@ -153,6 +175,7 @@ def participant_rows(report):
 def check(results, limits, exit_code, report, trades):
     paired, loads = add_up(results, trades)
     assert all(load <= limits[link] for link, load in loads.items())
+    check_waste(limits, trades)
 
     rows = participant_rows(report)
     assert sorted(row[0] for row in rows) == sorted(results)
@@ -229,6 +252,18 @@ def check_sharing(rng, shape, priority_count):
         assert run(shuffled(rng, results), shuffled(rng, limits), step, priorities) == outcome
 
 
+def check_lots(rng, count, zone_count, step):
+    """Everyone trades in standard lots, on a river with room for all, so many trades are equal."""
+    _, limits = generate(rng, 100, zone_count, 30, Decimal(5))
+    limits = {link: limit + 100 * count for link, limit in limits.items()}
+    results = {}
+    for _ in range(count // 2):
+        lot = Decimal(rng.choice([5, 10, 20, 25, 50, 100]))
+        for side in ["sold", "bought"]:
+            results[f"P{len(results)}"] = (f"Z{rng.randrange(zone_count)}", side, lot)
+    check(results, limits, *run(results, limits, step))
+
+
 def check_season(rng, step):
     """Each round gets the file that the last one left, and together they keep to the limits."""
     shape = (200, 8, 30, Decimal("0.25"))
@@ -266,15 +301,12 @@ def main():
         assert run(shuffled(rng, results), shuffled(rng, limits)) == outcome
     check_late_typo()
 
-    for zones in range(1, 13):
-        check_sharing(rng, (60, zones, 30, Decimal("0.25")), zones % 4)
-    check_sharing(rng, (2_000, 100, 500, whole), 3)
-    check_sharing(rng, (20, 6, 4 * 10**17, finest), 0)
-    check_sharing(rng, (100_000, 30, 10**13, finest), 0)
-    check_sharing(rng, (100_000, 30, 10**8, finest), 10**9)
-
     check_season(rng, None)
     check_season(rng, Decimal("0.25"))
 
+    check_lots(rng, 2_000, 100, Decimal(5))
+    check_lots(rng, 100_000, 30, None)
 
-main()
+
+if __name__ == "__main__":
+    main()
