@@ -988,3 +988,49 @@ test "a longer way is taken if it has no limit" with scenarios {
     expect read_file("left") == "from,to,limit\nA,B,10\nA,C,unlimited\nC,B,unlimited\n"
   })
 }
+
+test "ditto marks that would lose a link exit with 2, and save nothing" with scenarios {
+  with_round("Ann,A,sold,10\nDi,D,bought,10", "", () => {
+    write_file("limits", "from,to,limit,note\nA,B,10,season\nB,C,10,\"\nC,D,10,\"\nD,A,5,winter\n")
+    expect run_command(leaving) == CommandResult {
+      exit_code: 2,
+      stderr: "pairs: limits: line 3: a cell has a line break in it, "
+        + "which may be from a stray quote or a ditto mark\n",
+    }
+
+    expect read_file("trades") is none and read_file("left") is none
+  })
+}
+
+test "the results may have a line break, and saving a filing may spend limits" with scenarios {
+  results = """
+    participant,zone,side,volume,note
+    Ann,A,sold,10,"Lot 4
+    River Road"
+    Al,A,bought,6,
+    Amy,A,bought,4,
+    Bo,B,bought,10,
+    Ben,B,sold,6,
+    Bev,B,sold,4,
+    """
+  with_files(results, "A,B,10\nB,A,10", () => {
+    stdout = """
+      Pooled 20, paired 20, stranded 0.
+      3 trades to file, down from 4 in the first workable pairing.
+
+      Link   Limit  Used
+      A > B     10    10
+      B > A     10    10
+
+      Participant  Zone  Side    Pooled  Paired  Stranded
+      Al           A     bought       6       6         0
+      Amy          A     bought       4       4         0
+      Ann          A     sold        10      10         0
+      Ben          B     sold         6       6         0
+      Bev          B     sold         4       4         0
+      Bo           B     bought      10      10         0
+
+      """
+    expect run_command(leaving) == CommandResult { stdout }
+  })
+}
