@@ -1,5 +1,5 @@
 import random
-import ./samples { Sketch }
+import ./samples { Sketch, Small }
 
 const results_header = "participant,zone,side,volume\n"
 const limits_header = "from,to,limit\n"
@@ -259,4 +259,47 @@ test "each result and limit has to be a whole number of steps" {
     == "results: line 3: the volume 0.299999 isn't a whole number of steps of 0.1"
   expect shared_refusal("Ann,Uper,sold,1,\nBo,B,bought,1,", "A,B,1\nB,A,2.55")
     == "limits: line 3: the limit 2.55 isn't a whole number of steps of 0.1"
+}
+
+// Notes as they're typed by hand, with nothing done to make them CSV.
+table Note | text: Str {
+  blank    | ""
+  word     | "winter"
+  ditto    | "\""
+  quoted   | "\"dry, mostly\""
+  opened   | "\"see below"
+  inches   | "pipe of 6\""
+  two_rows | "\"Lot 4\nRiver Road\""
+}
+
+test "limits that are accepted have a link for each line" (notes: [Note; 4], place: Small) {
+  var lines = List<Text>()
+  for at, note in notes {
+    var cells: List<Text> = if at == 0 { ["from", "to", "limit"] } else { ["A", "Z{at}", "9"] }
+    cells.insert(place % 4, note.text)
+    lines.push(cells.join(","))
+  }
+
+  ending = each("\n", "\r\n", "\r")
+  round = parse(results_header, lines.join(ending)) catch _ { return }
+  expect round.links.size == lines.join("\n").lines().size - 1
+}
+
+test "a line break in any cell of the limits is refused, at the line where its row begins" {
+  // The third row is blank but for the break.
+  var rows: List<List<Text>> = [
+    ["from", "to", "limit", "note"],
+    ["A", "B", "9", "x"],
+    ["", "", "", ""],
+    ["B", "A", "9", ""],
+  ]
+  (row, column, line_break) = (each(0..4), each(0..4), each("\n", "\r\n", "\r"))
+  cell = copy rows[row][column]
+  rows[row][column] = "\"{each(cell + line_break, line_break + cell, cell + line_break + cell)}\""
+  _ = parse(results_header, "\n" + rows.map(cells => cells.join(",")).join("\n")) catch e {
+    expect e.source == :limits and e.message.starts_with("line {row + 2}: a cell has a line break")
+    return
+  }
+
+  expect false
 }
