@@ -35,6 +35,7 @@
 - Names are written exactly as given, even `=1+1`, since the register has to match them.
 - Participants, zones and column headings are matched without regard to case or surrounding spaces. Other columns are ignored, and so are blank rows, even above the header.
 - A file with two columns for one heading that's needed is refused. So is a row that isn't blank and has more or fewer cells than the header.
+- Limits with a line break (CR or LF) in any cell are refused, even in the header, in a column that's ignored or in a row that's otherwise blank. The message gives the line where that row begins.
 - `sell` and `buy` are accepted for `sold` and `bought`.
 - A result of 0 is accepted, and gets no trade.
 - A number may have an exponent, as in `1.2E+3`, but no commas.

@@ -36,6 +36,8 @@ A zone that no row of the limits names is taken for a typo, and the round is ref
 
 A zone's name can't have `>` or `;` in it, though a participant's can.
 
+No cell of the limits may have a line break in it, even in a column that's ignored. Two stray quotes, such as ditto marks (`"`) in two rows running, make one cell of all that's between them, which would lose a link. The results may have line breaks in columns that are ignored. **So a row that's lost that way from the results may go unnoticed,** if the pool still balances. **So may a file that's cut short,** as when `A,B,100` becomes `A,B,1`.
+
 ## Reading the trades
 A route lists the zones that the water passes through, with ` > ` for each link. It has shares only when it has a `;`, and then each part ends with its share, as in `A > Zone (7) (3); A > C > Zone (7) (2)`. With no `;`, the whole volume takes that one way, and any brackets are part of a zone's name, as in `A > Zone (7)`.
 

@@ -53,7 +53,9 @@ pub fn parse(results_text: Str, limits_text: Str, step: Step? = none) -> Round {
 
   // The round has just what the rows say. Splitting an untidy file into rows is only tested.
   claim if succeeds { has_results(result, read_results(results_text, step)) }
-  claim if succeeds { has_limits(result, read_rows(limits_text, limit_columns)) }
+  claim if succeeds {
+    has_limits(result, read_rows(:limits, limits_text, limit_columns))
+  }
 
   // No participant, zone or link is there twice, however it was spelled.
   claim if succeeds { has_no_repeats(result) }
@@ -67,7 +69,7 @@ pub fn parse(results_text: Str, limits_text: Str, step: Step? = none) -> Round {
     fail Invalid { source: :results, message: e.message }
   }
 
-  limits = parse_limits(read_rows(limits_text, limit_columns), step) catch e {
+  limits = parse_limits(read_rows(:limits, limits_text, limit_columns), step) catch e {
     fail Invalid { source: :limits, message: e.message }
   }
 
@@ -80,9 +82,9 @@ pub fn parse(results_text: Str, limits_text: Str, step: Step? = none) -> Round {
 // Priorities are only read if they're going to be used.
 fn read_results(text: Str, step: Step?) -> List<Row> {
   if step is none {
-    read_rows(text, result_columns)
+    read_rows(:results, text, result_columns)
   } else {
-    read_rows(text, result_columns, ["priority"])
+    read_rows(:results, text, result_columns, ["priority"])
   }
 }
 
@@ -361,7 +363,7 @@ fn parse_limits(rows: [Row], step: Step?) -> List<LimitRow> {
 
 // Returns each row's cells in these columns, in this order. It skips the rows that are blank in all
 // of them, as a spreadsheet's often are. The optional columns come last, and are blank if missing.
-fn read_rows(text: Str, columns: [Str], optional_columns: [Str] = []) -> List<Row> {
+fn read_rows(source: Source, text: Str, columns: [Str], optional_columns: [Str] = []) -> List<Row> {
   claim if succeeds {
     every row in result { row.cells.size == columns.size + optional_columns.size }
   }
@@ -372,14 +374,14 @@ fn read_rows(text: Str, columns: [Str], optional_columns: [Str] = []) -> List<Ro
   claim if is_tidy { succeeds and are_rows_of(result, text) }
 
   var reader = csv.reader(text, ','), rows = List<Row>()
-  header = next_row(edit reader) else Row { line: 1, cells: [] }
+  header = next_row(source, edit reader) else Row { line: 1, cells: [] }
   positions = columns.map(column => header.find_column(column) else fail Mistake {
     message: "there's no {column} column (the header needs {columns.join(",")})",
   })
 
   prove if is_tidy { positions == [0, 1, 2] }
   optional_positions = optional_columns.map(column => header.find_column(column))
-  while next_row(edit reader) is some(row) {
+  while next_row(source, edit reader) is some(row) {
     invariant if is_tidy {
       rows.size < cells.size
         and is_ready(reader)
@@ -404,7 +406,7 @@ fn read_rows(text: Str, columns: [Str], optional_columns: [Str] = []) -> List<Ro
 }
 
 // The next row that isn't blank, with all of its cells.
-fn next_row(edit reader: csv.Reader) -> Row? {
+fn next_row(source: Source, edit reader: csv.Reader) -> Row? {
   spec ahead = csv.table_of((old reader).remaining(), ',')
   claim if is_ready(old reader) and ahead.size == 0 { succeeds and result is none }
   claim if is_ready(old reader) and ahead.size > 0 and is_tidy_row(ahead[0]) {
@@ -422,14 +424,24 @@ fn next_row(edit reader: csv.Reader) -> Row? {
       }
 
       row = Row { line: reader.line, cells: reader.row.map(cell => Text(unicode.trim(cell))) }
+      if source == :limits and reader.row.any(cell => has_line_break(cell)) {
+        fail row.mistake(line_break_problem)
+      }
+
       if not row.is_blank() { return row }
     }
-  } catch e {
+  } catch csv.ParseError(e) {
     fail Mistake { message: "line {e.line}: {e.kind.message()}" }
   }
 
   none
 }
+
+// Two stray quotes are valid CSV, and make one cell of all the rows between them.
+const line_break_problem =
+  "a cell has a line break in it, which may be from a stray quote or a ditto mark"
+
+fn has_line_break(cell: Str) -> Bool { cell.has('\n') or cell.has('\r') }
 
 fn Row.is_blank(self) -> Bool { @cells.all(cell => cell.is_empty()) }
 
