@@ -1034,3 +1034,29 @@ test "the results may have a line break, and saving a filing may spend limits" w
     expect run_command(leaving) == CommandResult { stdout }
   })
 }
+
+test "a zone is written as the limits spell it" with scenarios {
+  results = "Aaron,UPPER,sold,0\nAnn,Upper,sold,5\nBo,lower,bought,5"
+  limits = "Upper,Lower,9"
+  with_round(results, limits, () => {
+    stdout = """
+      Pooled 5, paired 5, stranded 0.
+      1 trade to file.
+
+      Link           Limit  Used
+      Upper > Lower      9     5
+
+      Participant  Zone   Side    Pooled  Paired  Stranded
+      Aaron        Upper  sold         0       0         0
+      Ann          Upper  sold         5       5         0
+      Bo           Lower  bought       5       5         0
+
+      """
+    expect run_command(leaving) == CommandResult { stdout }
+    expect read_file("trades") == header + """
+      Ann,Upper,Bo,Lower,5,Upper > Lower
+
+      """
+    expect read_file("left") == "from,to,limit\nUpper,Lower,4\n"
+  })
+}
