@@ -303,3 +303,28 @@ test "a line break in any cell of the limits is refused, at the line where its r
 
   expect false
 }
+
+fn respelled(zone: Str, edit rng: random.Rng) -> Text {
+  "{zone}{["creek", "Creek", "CREEK", "crEEk"][rng.below(4)]}"
+}
+
+fn file_of(header: Str, rows: [List<Text>]) -> Text {
+  header + rows.map(row => row.join(",")).join("\n")
+}
+
+test "zones are spelled as some limit spells them, whatever the results or the order of rows" (
+  sketch: Sketch,
+  seed: Int,
+) {
+  var rng = random.new(seed)
+  var (results, limits) = rows_of(sketch.accepted_round())
+  for edit row in results { row[1] = respelled(row[1], edit rng) }
+  for edit row in limits {
+    for at in 0..2 { row[at] = respelled(row[at], edit rng) }
+  }
+
+  zones = parse(file_of(results_header, results), file_of(limits_header, limits)).zones
+  expect zones.all(zone => limits.any(row => row[0] == zone or row[1] == zone))
+  rng.shuffle(edit limits)
+  expect parse(results_header, file_of(limits_header, limits)).zones == zones
+}
