@@ -49,7 +49,7 @@
 - If a trade's water takes several routes, the route column gives each one's share, as in `A > B (3); A > C > B (2)`.
 - Fewer filings come before shorter routes, so a trade may cross zones although its seller had a local buyer.
 - The same rows give the same trades, in whatever order they come. Trades are listed by seller and then by buyer.
-- A zone that's spelled in several ways is written in one of them throughout.
+- If the limits spell a zone in several ways, it's written throughout as in the first link that the report lists for it. A zone that they don't name is written as its first participant in the report spells it.
 - An existing trades file is replaced, unless it's one of the inputs.
 - An existing file at `--limits-left` is replaced, unless it's one of the inputs or the trades file. Then the round is refused, after any mistake in the files, and nothing is saved. Where that only shows once the trades are saved, as with a symbolic link to a trades file that didn't exist yet, the trades stay and the exit code is 3.
 - The limits left are saved after the trades, so if the trades can't be saved, neither are they. The two files are each saved whole, but not as a pair: a run that's killed between them leaves the new trades beside the old file.

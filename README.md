@@ -34,7 +34,7 @@ Both files are CSV with a header row. Volumes are in any one unit, with up to si
 
 A zone that no row of the limits names is taken for a typo, and the round is refused, unless that zone's own sales and purchases are equal. So a zone that really is cut off needs a closed link, such as `Island,Lower,0`. A typo goes unnoticed if its zone balances, or if it's in the limits and leaves no zone unnamed.
 
-A zone's name can't have `>` or `;` in it, though a participant's can.
+Zones are matched without regard to case, and each one that the limits name is written as they spell it, in the trades, the report and the limits left. A zone's name can't have `>` or `;` in it, though a participant's can.
 
 No cell of the limits may have a line break in it, even in a column that's ignored. Two stray quotes, such as ditto marks (`"`) in two rows running, make one cell of all that's between them, which would lose a link. The results may have line breaks in columns that are ignored. **So a row that's lost that way from the results may go unnoticed,** if the pool still balances. **So may a file that's cut short,** as when `A,B,100` becomes `A,B,1`.
 

@@ -220,7 +220,8 @@ spec fn has_no_repeats(round: Round) -> Bool {
     })
 }
 
-// Each zone that either file names, once and in order.
+// Each zone that either file names, once and in order. It keeps the first spelling, so the limits
+// go first. Their rows are in order of their zones, so the file's order makes no difference.
 fn zone_names(results: [ResultRow], limits: [LimitRow]) -> List<Name> {
   claim is_in_order(result)
   claim every row in results { has_name(result, row.zone) }
@@ -229,7 +230,7 @@ fn zone_names(results: [ResultRow], limits: [LimitRow]) -> List<Name> {
     every name in result { is_plain(name.text) }
   }
 
-  var zones = results.map(row => row.zone) + limits.flat_map(row => [row.from, row.to])
+  var zones = limits.flat_map(row => [row.from, row.to]) + results.map(row => row.zone)
   prove every row in limits { zones.has(row.from) and zones.has(row.to) }
   zones.sort_by(zone => zone.key[..])
   spec sorted = zones

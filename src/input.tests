@@ -17,7 +17,7 @@ test "a spreadsheet's files are read, and put in order of name" {
     + "2.5,Sold,\"Wu, Li\",Upper,x\r\n,,,,\r\n2.50,buy, Ann ,lower,\r\n"
   limits = "from,to,limit\nUPPER,Gorge,1\ngorge,Lower,Unlimited\n"
   expect parse(results, limits) == Round {
-    zones: ["gorge", "lower", "Upper"],
+    zones: ["gorge", "Lower", "UPPER"],
     participants: [
       Participant { name: "Ann", zone: 1, side: :buyer, volume: 2_500_000 },
       Participant { name: "Wu, Li", zone: 2, side: :seller, volume: 2_500_000 },

@@ -19,8 +19,8 @@ test "with no links, there's only the header" {
 
 test "a zone is spelled as the report spells it" {
   round = round_of("Ann,Upper,sold,5 Bo,lower,bought,5", "UPPER,Gorge,9 gorge,LOWER,9")
-  expect round.links.map(link => round.link_name(link)) == ["gorge > lower", "Upper > gorge"]
-  expect left_by(round) == "from,to,limit\ngorge,lower,4\nUpper,gorge,4\n"
+  expect round.links.map(link => round.link_name(link)) == ["gorge > LOWER", "UPPER > gorge"]
+  expect left_by(round) == "from,to,limit\ngorge,LOWER,4\nUPPER,gorge,4\n"
 }
 
 test "trades the other way give nothing back" {
