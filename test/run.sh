@@ -69,6 +69,15 @@ expect_text piped.csv 'A,B,4'
 "$PROGRAM" results.csv limits.csv --out /dev/stdout --limits-left /dev/stdout | tr '\n' '|' > out
 expect_text out 'Ann,A,Bo,B,5,A > B|from,to,limit|A,B,4|Pooled 5,'
 
+# Neither output replaces the file that the report is going to, which here is out.
+lost='would overwrite the file that the report is going to'
+expect_exit 2 "$PROGRAM" results.csv limits.csv --out out
+expect_text err "--out $lost"
+expect_exit 2 "$PROGRAM" results.csv limits.csv --out trades.csv --limits-left out
+expect_text err "--limits-left $lost"
+expect_exit 2 "$PROGRAM" results.csv results.csv --out out
+expect_text err "there's no from column"
+
 expect_exit 2 "$PROGRAM" missing limits.csv --out trades.csv
 expect_text err 'no such file or folder'
 
