@@ -1,7 +1,7 @@
 # Notes
 
 ## Open questions about the spec
-- Should `--limits-left` be able to update the limits file in place? The ticket replaces "whatever is already at FILE", but rule 7 says that no run overwrites its inputs. The rule is kept, so that's refused, and two file names have to take turns. In place, running a round again, as after an exit code of 3, could take its trades off the limits twice, with the old limits gone.
+- Do two equal trades "cross between the same two zones" if no single link joins those zones, as with `A > B` and `B > C > A`? I took it that they do, since swapping their buyers saves limits just the same. Three or more equal trades that only go round in a circle together are left as they are.
 
 ## Rules that must always hold
 1. My paired and stranded volumes add up exactly to my pooled result, and neither is negative.
@@ -20,6 +20,9 @@
 14. With `--share`, every trade, and each part of its route, is a whole number of steps.
 15. With `--limits-left`, what's left of each link's limit and what the saved trades use add up exactly to that limit.
 16. The file of limits left is always accepted as a limits file, with the same zones and links.
+17. No two trades of the same volume, each with one route, cross between two zones in opposite directions.
+18. No trade could be routed to use less of a limited link without using more of another.
+19. A run that ends with 0 or 1 never saves over its own report.
 
 ## Other rules
 - A trade may pass through other zones, and counts against each link that it crosses. A limit of 0 closes that link alone, and a way round it may be used. To keep trades from passing through a zone, give its sellers and its buyers a zone each, with a link from the first to the second.
@@ -47,10 +50,12 @@
 - A zone that the limits never name is accepted if it balances by itself, even at 0, and only trades within itself. A zone with no participants is a junction.
 - A refused round prints no report, and leaves any old trades file, and any old file of limits left, as it was.
 - If a trade's water takes several routes, the route column gives each one's share, as in `A > B (3); A > C > B (2)`.
-- Fewer filings come before shorter routes, so a trade may cross zones although its seller had a local buyer.
+- Saving a filing may spend limits, so a trade may cross zones although its seller had a local buyer.
+- Keeping rules 17 and 18 changes nobody's paired volume, adds no filing and uses no more of any limited link. Rule 17 holds on unlimited links too.
 - The same rows give the same trades, in whatever order they come. Trades are listed by seller and then by buyer.
 - If the limits spell a zone in several ways, it's written throughout as in the first link that the report lists for it. A zone that they don't name is written as its first participant in the report spells it.
-- An existing trades file is replaced, unless it's one of the inputs.
-- An existing file at `--limits-left` is replaced, unless it's one of the inputs or the trades file. Then the round is refused, after any mistake in the files, and nothing is saved. Where that only shows once the trades are saved, as with a symbolic link to a trades file that didn't exist yet, the trades stay and the exit code is 3.
+- An existing trades file is replaced, unless it's one of the inputs or the report's file.
+- An existing file at `--limits-left` is replaced, unless it's one of the inputs, the trades file or the report's file. Then the round is refused, after any mistake in the files, and nothing is saved. Where that only shows once the trades are saved, as with a symbolic link to a trades file that didn't exist yet, the trades stay and the exit code is 3.
 - The limits left are saved after the trades, so if the trades can't be saved, neither are they. The two files are each saved whole, but not as a pair: a run that's killed between them leaves the new trades beside the old file.
 - The report always goes to standard output, so with `--out /dev/stdout` it follows the trades, and with `--limits-left /dev/stdout` the limits left. Both options may name one pipe or terminal.
+- An output is refused if any path, hard link or symbolic link leads it to the file that the report is going to, after any mistake in the files. The exceptions are `/dev/stdout`, `/dev/stderr`, `/dev/fd/N`, `/proc/self/fd/N` and a symbolic link straight to one of those, which are written in turn.

@@ -26,6 +26,8 @@ It also prints a report, which begins like this and ends with each link's use an
 
 The exit code is 0 if everything was paired, 1 if some volume is stranded (the trades are still saved), 2 for bad input, and 3 if the trades, the limits left or the report couldn't be written. If the report's reader stops early, as `head` does, the code may be 141, and the trades are still saved.
 
+`--out` and `--limits-left` can't name the file that the report is going to, as in `--out x > x`. That's refused with the exit code 2, and nothing is saved. To get the trades and then the report in one file, use `--out /dev/stdout`.
+
 ## The input
 Both files are CSV with a header row. Volumes are in any one unit, with up to six decimal places.
 

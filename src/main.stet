@@ -4,6 +4,7 @@
 // exits with 0 if everything was paired, with 1 if some volume is stranded, with 2 for bad input
 // and with 3 if it couldn't write.
 import cli
+import file_details
 import io
 import system
 import ./input
@@ -53,13 +54,14 @@ claim before save_trades(_, text) {
     and register.has_readable_routes(text, round, settled.trades)
 }
 
-// It goes where --out says, and only once that's been found to be neither of the inputs.
+// It goes where --out says, and only once that's been found to be neither an input nor the report.
 claim before save_trades(out, _) {
   any cli.read<Options>(_, _, _, _, _) returned options {
     out == options.out.path()
       and read_round(options) returned _
       and is_same_file(options.out, options.results) returned false
       and is_same_file(options.out, options.limits) returned false
+      and is_report_file(out) returned false
   }
 }
 
@@ -79,7 +81,8 @@ claim before save_limits_left(_, text) {
     and has_whole_trades(round, settled.trades)
 }
 
-// They go where --limits-left says, once that's been found to be neither an input nor the trades.
+// They go where --limits-left says, once that's been found to be no input, and neither the trades
+// nor the report.
 claim before save_limits_left(path, _) {
   any cli.read<Options>(_, _, _, _, _) returned options {
     options.limits_left is some(left)
@@ -88,6 +91,7 @@ claim before save_limits_left(path, _) {
         would_replace(path, options.results.path()) returned false
           and would_replace(path, options.limits.path()) returned false
           and would_replace(path, out) returned false
+          and is_report_file(path) returned false
       }
   }
 }
@@ -171,6 +175,31 @@ fn check_output(out: cli.File, file: cli.File) {
   }
 }
 
+const report_file = "the file that the report is going to"
+
+// Whether a path leads to the file that standard output was sent to. What's saved by the name of a
+// stream, or a link to that name, only comes before the report.
+fn is_report_file(path: Path) -> Bool {
+  if io.stat(path)?.kind != :file or is_stream_name(path.display()) { return false }
+  if not io.is_same_file(path, "/dev/stdout") { return false }
+
+  // Only a link that can be read could turn out to name a stream.
+  target = file_details.link_target(path) catch _ { return true }
+  not is_stream_name(target.utf8_lossy())
+}
+
+fn is_stream_name(name: Str) -> Bool {
+  number = name.strip_prefix("/dev/fd/") else name.strip_prefix("/proc/self/fd/") else ""
+  name == "/dev/stdout" or name == "/dev/stderr" or number.to_u64() is not none
+}
+
+fn check_report(out: Path) {
+  is_in_the_way = is_report_file(out) catch e { fail trades_not_saved(e.unquoted()) }
+  if is_in_the_way {
+    fail Failure.bad_input("--out would overwrite {report_file}")
+  }
+}
+
 // Whether saving to one path would replace what's at the other, or is about to be.
 fn would_replace(path: Path, other: Path) -> Bool {
   match io.stat(other)?.kind {
@@ -181,27 +210,27 @@ fn would_replace(path: Path, other: Path) -> Bool {
   }
 }
 
-// The input, or the trades, that would be lost if the limits left were saved to `left`.
-fn file_in_the_way(left: cli.File, options: Options) -> cli.File? {
+// Names the input, trades or report that would be lost if the limits left were saved to `left`.
+fn file_in_the_way(left: cli.File, options: Options) -> Text? {
   for file in [options.results, options.limits, options.out] {
-    if would_replace(left.path(), file.path()) { return file }
+    if would_replace(left.path(), file.path()) { return file.path().display() }
   }
 
-  none
+  if is_report_file(left.path()) { report_file } else { none }
 }
 
 fn check_limits_left(left: cli.File, options: Options) {
   // A path that can't be looked at mustn't cost the round its trades. It's tried again after them.
   found = file_in_the_way(left, options) catch _ { return }
   if found is some(file) {
-    fail Failure.bad_input("--limits-left would overwrite {file.path()}")
+    fail Failure.bad_input("--limits-left would overwrite {file}")
   }
 }
 
+fn trades_not_saved(reason: Str) -> Failure { :write_failed("couldn't save the trades: {reason}") }
+
 fn save_trades(out: Path, text: Str) {
-  io.save_or_print(out, add => add(text)) catch e {
-    fail Failure.write_failed("couldn't save the trades: {e.unquoted()}")
-  }
+  io.save_or_print(out, add => add(text)) catch e { fail trades_not_saved(e.unquoted()) }
 }
 
 fn limits_not_saved(reason: Str) -> Failure {
@@ -212,7 +241,7 @@ fn limits_not_saved(reason: Str) -> Failure {
 fn recheck_limits_left(left: cli.File, options: Options) {
   found = file_in_the_way(left, options) catch e { fail limits_not_saved(e.unquoted()) }
   if found is some(file) {
-    fail limits_not_saved("{left.path()} would overwrite {file.path()}")
+    fail limits_not_saved("{left.path()} would overwrite {file}")
   }
 }
 
@@ -232,6 +261,7 @@ fn run(options: Options) -> u8 {
   // A round that's accepted is always offered to the disk.
   claim read_round failed _
     or check_output failed _
+    or check_report failed _
     or check_limits_left failed _
     or save_trades called
 
@@ -249,6 +279,7 @@ fn run(options: Options) -> u8 {
   round = read_round(options)
   check_output(options.out, options.results)
   check_output(options.out, options.limits)
+  check_report(options.out.path())
   if options.limits_left is some(left) { check_limits_left(left, options) }
   settled = settlement.settle(round)
   save_trades(options.out.path(), register.to_csv(round, settled.trades))
