@@ -146,6 +146,8 @@ pub fn Network.path(self, from: Size, to: Size, may_use: fn(Size) -> Bool) -> Li
     is_path(@edges, path, from, to) and every index in path { may_use(index) }
   }
 
+  claim if result is some(path) { never_returns(@edges, path) }
+
   claim if result is none {
     any inside: List<Bool> {
       separates(inside, from, to) and every index, edge in @edges {
@@ -246,6 +248,12 @@ fn Network.search(self, from: Size, to: Size, may_take: fn(Step) -> Bool) -> Lis
       and every step in steps { may_take(step) and start(@edges, step) != to }
   }
 
+  claim if result is some(steps) {
+    every j in 0..steps.size {
+      every i in 0..=j { start(@edges, steps[i]) != end(@edges, steps[j]) }
+    }
+  }
+
   // If there's no way, then some line between the two nodes has no step out.
   claim if result is none {
     any inside: List<Bool> {
@@ -316,6 +324,9 @@ fn Network.search(self, from: Size, to: Size, may_take: fn(Step) -> Bool) -> Lis
     }
 
     invariant places[node] <= places[to]
+    invariant every i in 0..steps.size {
+      every j in 0..=i { start(@edges, steps[i]) != end(@edges, steps[j]) }
+    }
 
     decreases places[node]
 

@@ -5,8 +5,8 @@ import ./ceiling { lets_through }
 import ./river { Course, River }
 import ./round { Round, Side }
 import ./rules {
-  all_allowed, delivered, is_allowed, is_best, is_sound, is_workable, load, paired, pooled,
-  route_load, zone_total,
+  all_allowed, delivered, has_no_loop, has_no_loops, is_allowed, is_best, is_sound, is_workable,
+  load, paired, pooled, route_load, zone_total,
 }
 import ./trade { Leg, Trade }
 
@@ -29,6 +29,7 @@ pub fn first_pairing(round: Round) -> List<Trade> {
 fn book_all(round: Round) -> List<Trade> {
   proved require is_sound(round)
   claim is_workable(round, result) and delivered(result) <= pooled(round, :seller)
+  claim has_no_loops(round, result)
   claim every rival: List<Trade> {
     if is_workable(round, rival) { delivered(rival) <= delivered(result) }
   }

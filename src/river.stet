@@ -7,8 +7,8 @@ import ./ceiling { bound, lets_through }
 import ./flow { Edge, Network }
 import ./round { Link, Participant, Round, Side }
 import ./rules {
-  all_allowed, load, delivered, is_in_range, is_route, is_sound, is_workable, legs_load, pooled,
-  route_load, zone_total,
+  all_allowed, load, delivered, has_no_loop, has_no_loops, is_in_range, is_route, is_sound,
+  is_workable, legs_load, pooled, route_load, zone_total,
 }
 import ./trade { Leg, Trade }
 
@@ -331,7 +331,7 @@ fn River.book_over_routes(
 // A shortest route whose links each have `room` left under their limits.
 fn River.route(self, from: Size, to: Size, room: Int, avoided: [Size]) -> List<Size>? {
   proved require from < @round.zones.size and to < @round.zones.size
-  claim if result is some(route) { @leads(route, from, to) and flow.has_no_repeat(route) }
+  claim if result is some(route) { @is_course(Course { from, to, route }) }
   claim never panics
   claim terminates
 

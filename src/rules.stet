@@ -99,6 +99,23 @@ pub spec fn is_route(links: [Link], route: [Size], from: Int, to: Int) -> Bool {
     and is_route(links, route[..route.size - 1], from, links[last].from)
 }
 
+// Whether a route never comes back to a zone.
+pub spec fn has_no_loop(links: [Link], route: [Size]) -> Bool {
+  every j in 0..route.size {
+    every i in 0..=j { start_of(links, route[i]) != end_of(links, route[j]) }
+  }
+}
+
+pub spec fn start_of(links: [Link], link: Int) -> Int { links.get(link)?.from else -1 }
+
+pub spec fn end_of(links: [Link], link: Int) -> Int { links.get(link)?.to else -1 }
+
+pub spec fn has_no_loops(round: Round, trades: [Trade]) -> Bool {
+  every trade in trades {
+    every leg in trade.legs { has_no_loop(round.links, leg.route) }
+  }
+}
+
 // Whether a trade is a positive volume from a seller to a buyer, all of which has a way to get
 // there.
 pub spec fn is_allowed(round: Round, trade: Trade) -> Bool {
@@ -147,10 +164,11 @@ pub spec fn is_filed_once(trades: [Trade]) -> Bool {
 }
 
 // Whether these trades are workable, each pair is filed once, and no rearrangement of pairs could
-// deliver more. Their totals also fit in an Int, even on a link with no limit.
+// deliver more. No route has a loop, and the totals fit in an Int, even on a link with no limit.
 pub spec fn is_best(round: Round, trades: [Trade]) -> Bool {
   is_workable(round, trades)
     and is_filed_once(trades)
+    and has_no_loops(round, trades)
     and (every rival: List<Trade> {
       if is_workable(round, rival) { delivered(rival) <= delivered(trades) }
     })

@@ -4,8 +4,9 @@ part proofs/steps
 import ./ceiling { bound, exits, leaves, needs_no_exit }
 import ./round { Link, Participant, Round, Side }
 import ./rules {
-  all_allowed, delivered, has_whole_trades, has_whole_volumes, is_allowed, is_best, is_filed_once,
-  is_route, is_sound, is_workable, legs_load, load, paired, pooled, route_load,
+  all_allowed, delivered, end_of, start_of, has_no_loops, has_whole_trades, has_whole_volumes,
+  is_allowed, is_best, is_filed_once, is_route, is_sound, is_workable, legs_load, load, paired,
+  pooled, route_load,
 }
 import ./trade { Leg, Trade }
 import ./volume { Step, Volume }

@@ -1,7 +1,10 @@
 // What's filed with the register.
-import ./round { Round }
+part proofs/trade
+
+import ./round { Link, Round }
 import ./rules {
-  all_allowed, delivered, is_allowed, is_filed_once, legs_load, load, paired, route_load,
+  all_allowed, delivered, has_no_loop, has_no_loops, is_allowed, is_filed_once, is_route, legs_load,
+  load, paired, route_load,
 }
 import ./volume { Volume }
 
@@ -28,6 +31,12 @@ pub fn combine(trades: [Trade]) -> List<Trade> {
     if all_allowed(round, trades) { all_allowed(round, result) }
   }
 
+  claim every round: Round {
+    if has_no_loops(round, trades) { has_no_loops(round, result) }
+  }
+
+  claim result.size <= trades.size
+
   claim never panics
   claim terminates
 
@@ -46,6 +55,10 @@ pub fn combine(trades: [Trade]) -> List<Trade> {
     invariant every link: Int { load(combined, link) == load(in_order[..at], link) }
     invariant every round: Round {
       if all_allowed(round, trades) { all_allowed(round, combined) }
+    }
+
+    invariant every round: Round {
+      if has_no_loops(round, trades) { has_no_loops(round, combined) }
     }
 
     if combined.is_empty() or not is_same_pair(combined[combined.size - 1], trade) {
@@ -84,6 +97,11 @@ fn Trade.absorb(edit self, other: Trade) {
         and (is_allowed(round, old self) or (old @volume == 0 and (old @legs).is_empty())) {
       is_allowed(round, self)
     }
+  }
+
+  claim every one in @legs {
+    (any was in old @legs { was.route == one.route })
+      or (any was in other.legs { was.route == one.route })
   }
 
   @volume += other.volume

@@ -291,6 +291,8 @@ proof fn shares_settle(
 
   side_is_paired(shared, in_steps, :seller)
   side_is_paired(shared, in_steps, :buyer)
+  steps.pools_scale(counted, round, step)
+  prove delivered(in_steps) <= pooled(counted, :seller)
   steps.trades_carry_over(counted, round, step, trades, in_steps)
   prove every who, one in shared.participants { paired(trades, who) == one.volume * step } by {
     steps.totals_scale(trades, in_steps, step, who)
@@ -298,7 +300,6 @@ proof fn shares_settle(
 
   shares_are_fair(round, step, counted, shared, trades)
   steps.totals_scale(trades, in_steps, step, 0)
-  steps.pools_scale(counted, round, step)
   prove delivered(trades) == pooled(shared, :seller) * step
     and pooled(shared, :seller) <= pooled(counted, :seller)
   prove every inside: List<Bool> {

@@ -98,6 +98,13 @@ pub spec fn has_no_repeat(path: [Size]) -> Bool {
   }
 }
 
+// Whether a path never comes back to a node.
+pub spec fn never_returns(edges: [Edge], path: [Size]) -> Bool {
+  every j in 0..path.size {
+    every i in 0..=j { edges.get(path[i])?.from != edges.get(path[j])?.to }
+  }
+}
+
 pub spec fn is_path(edges: [Edge], path: [Size], from: Int, to: Int) -> Bool {
   is_chain(edges, path, from, to) and has_no_repeat(path)
 }

@@ -78,6 +78,7 @@ proof fn sale_is_booked(
   require is_booked(round, before, trades, most),
     river.has_booked(before, course.from, course.to, sale.legs)
   require is_allowed(round, sale), sale.legs.size == 1, sale.legs[0].route == course.route
+  require has_no_loop(round.links, course.route)
   claim is_booked(round, river, trades + [sale], most)
 }
 

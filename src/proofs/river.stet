@@ -27,13 +27,15 @@ pub spec fn River.leads(self, route: [Size], from: Int, to: Int) -> Bool {
 }
 
 pub spec fn River.can_take(self, legs: [Leg], from: Int, to: Int) -> Bool {
-  0 <= from < @round.zones.size
-    and 0 <= to < @round.zones.size
-    and every leg in legs { is_route(@round.links, leg.route, from, to) }
+  0 <= from < @round.zones.size and 0 <= to < @round.zones.size and every leg in legs {
+    is_route(@round.links, leg.route, from, to) and has_no_loop(@round.links, leg.route)
+  }
 }
 
 pub spec fn River.is_course(self, course: Course) -> Bool {
-  @leads(course.route, course.from, course.to) and flow.has_no_repeat(course.route)
+  @leads(course.route, course.from, course.to)
+    and flow.has_no_repeat(course.route)
+    and has_no_loop(@round.links, course.route)
 }
 
 // Whether some water takes the whole of a course.
@@ -64,6 +66,7 @@ pub spec fn River.has_booked(self, before: River, from: Int, to: Int, legs: [Leg
 // Whether some trades and what's left in the river add up to `most`, and to each link's limit.
 pub spec fn River.accounts_for(self, trades: [Trade], most: Int) -> Bool {
   all_allowed(@round, trades)
+    and has_no_loops(@round, trades)
     and delivered(trades) + @total() == most
     and every index, link in @round.links {
       load(trades, index) + @spare(index) == (link.limit else Int.max_value())
@@ -194,7 +197,8 @@ proof fn course_is_path(river: River, course: Course) {
 proof fn path_from_is_course(river: River, zone: Size, path: [Size]) {
   require zone < river.zone_count, river.flowing(:seller, zone) != 0, path.size <= Size.max_items()
   require flow.is_path(river.network.edges, path, zone + 2, flow.sink),
-    flow.has_water(river.network.edges, path)
+    flow.has_water(river.network.edges, path),
+    flow.never_returns(river.network.edges, path)
   claim path.size > 0
     and path[path.size - 1] >= river.gate_at(:buyer, 0)
     and river.is_taking(Course {
@@ -214,7 +218,8 @@ proof fn path_from_is_course(river: River, zone: Size, path: [Size]) {
 proof fn path_to_is_course(river: River, zone: Size, path: [Size]) {
   require zone < river.zone_count, river.flowing(:buyer, zone) != 0, path.size <= Size.max_items()
   require flow.is_path(river.network.edges, path, flow.source, zone + 2),
-    flow.has_water(river.network.edges, path)
+    flow.has_water(river.network.edges, path),
+    flow.never_returns(river.network.edges, path)
   claim path.size > 0 and path[0] >= river.gate_at(:seller, 0) and river.is_taking(Course {
     from: Size(path[0] - river.gate_at(:seller, 0)),
     to: zone,

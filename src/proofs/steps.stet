@@ -79,7 +79,7 @@ pub proof fn exits_scale(counted: Round, round: Round, step: Step, inside: [Bool
   pools_scale(counted, round, step)
 
   sums_scale(round.links, counted.links, step, link => if leaves(inside, link) {
-    link.limit else Int.max_value()
+    link.limit else 0
   } else {
     0
   })
@@ -171,8 +171,9 @@ pub proof fn trades_carry_over(
   in_steps: [Trade],
 ) {
   require is_in_steps(counted, round, step), round.step == step, are_scaled(trades, in_steps, step)
-  require is_workable(counted, in_steps), is_filed_once(in_steps)
-  claim is_workable(round, trades) and is_filed_once(trades)
+  require is_workable(counted, in_steps), is_filed_once(in_steps), has_no_loops(counted, in_steps)
+  require delivered(in_steps) * step <= Int.max_value()
+  claim is_workable(round, trades) and is_filed_once(trades) and has_no_loops(round, trades)
   claim has_whole_trades(round, trades)
   claim every link in 0..round.links.size { load(trades, link) <= Int.max_value() }
 
@@ -180,6 +181,12 @@ pub proof fn trades_carry_over(
     trade_carries_over(counted, round, step, trade, in_steps[at])
   }
 
+  prove every link: Int {
+    start_of(round.links, link) == start_of(counted.links, link)
+      and end_of(round.links, link) == end_of(counted.links, link)
+  }
+
+  prove has_no_loops(round, trades)
   prove every who, one in round.participants { paired(trades, who) <= one.volume } by {
     totals_scale(trades, in_steps, step, who)
   }
@@ -188,5 +195,6 @@ pub proof fn trades_carry_over(
     load(trades, index) <= (link.limit else Int.max_value())
   } by {
     totals_scale(trades, in_steps, step, index)
+    trade.trades_load_once(round, trades, index)
   }
 }
