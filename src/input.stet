@@ -376,11 +376,7 @@ fn read_rows(source: Source, text: Str, columns: [Str], optional_columns: [Str] 
 
   var reader = csv.reader(text, ','), rows = List<Row>()
   header = next_row(source, edit reader) else Row { line: 1, cells: [] }
-  positions = columns.map(column => header.find_column(column) else fail Mistake {
-    message: "there's no {column} column (the header needs {columns.join(",")})",
-  })
-
-  prove if is_tidy { positions == [0, 1, 2] }
+  positions = header.find_columns(columns)
   optional_positions = optional_columns.map(column => header.find_column(column))
   while next_row(source, edit reader) is some(row) {
     invariant if is_tidy {
@@ -445,6 +441,25 @@ const line_break_problem =
 fn has_line_break(cell: Str) -> Bool { cell.has('\n') or cell.has('\r') }
 
 fn Row.is_blank(self) -> Bool { @cells.all(cell => cell.is_empty()) }
+
+fn Row.find_columns(self, columns: [Str]) -> List<Size> {
+  claim if succeeds { result.size == columns.size }
+  claim if @cells == limit_columns and columns == limit_columns { succeeds and result == [0, 1, 2] }
+
+  var positions = List<Size>()
+  for at, column in columns {
+    invariant positions.size == at
+    invariant if @cells == limit_columns and columns == limit_columns {
+      every done, position in positions { position == done }
+    }
+
+    positions.push(@find_column(column) else fail Mistake {
+      message: "there's no {column} column (the header needs {columns.join(",")})",
+    })
+  }
+
+  positions
+}
 
 // Only a column that's read has to have a heading of its own.
 fn Row.find_column(self, column: Str) -> Size? {

@@ -30,9 +30,13 @@ pub fn show(volume: Int) -> Text {
   if Written.read(short)?.units == volume { short } else { full }
 }
 
-// Whether a text has no spaces around it, and couldn't be taken for the word that means no limit.
+// Whether a text is one line with no spaces around it, and couldn't be taken for the word that
+// means no limit.
 pub spec fn is_bare_number(text: Str) -> Bool {
-  unicode.trim(text) == text and not text.equals_no_case_ascii("unlimited")
+  unicode.trim(text) == text
+    and not text.equals_no_case_ascii("unlimited")
+    and not text.has('\n')
+    and not text.has('\r')
 }
 
 expect parse("12.5") == 12_500_000
