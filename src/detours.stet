@@ -1,59 +1,156 @@
 // Reroutes each trade that could do with less of a limited link, and no more of any other.
-import ./river { River }
-import ./round { Round }
-import ./trade { Leg, Trade }
+part proofs/detours
+
+import ./ceiling { is_inside, leaves, over_exits }
+import ./river { Course, River, volume_of }
+import ./round { Link, Round }
+import ./rules {
+  has_no_detours, has_no_loop, all_allowed, is_allowed, is_route, is_sound, legs_load, uses_no_more,
+}
+import ./steps
+import ./trade { Leg, Trade, legs_load_once }
 
 // Many trades have one route, and the same one. `known` has what becomes of one unit on each such
-// route that's been seen, which is none if it has no detour.
-pub type Router { river: River, known: Map<List<Size>, List<Leg>?> = Map() }
+// course that's been seen, which is none if it has no detour.
+pub type Router { pub readonly river: River, known: Map<Course, List<Leg>?> = Map() }
+  claim every course, answer in @known { is_answer_for(@river.round.links, course, answer) }
 
-pub fn Router.new(round: Round) -> Router { Router { river: River(round) } }
+pub fn Router.new(round: Round) -> Router {
+  proved require is_sound(round)
+  claim result.river.round == round
+  claim never panics
+  claim terminates
 
-// Takes every detour out of a trade.
-pub fn Router.reroute(edit self, round: Round, edit trade: Trade) {
-  (from, to) = (round.participants[trade.seller].zone, round.participants[trade.buyer].zone)
-  if trade.legs is [only] {
-    if @for_one_unit(round, from, to, only.route) is some(legs) {
-      trade.legs = legs.map(leg => Leg { ..leg, volume: leg.volume * trade.volume })
-    }
-  } else if leaner_legs(edit @river, round, from, to, trade.legs) is some(legs) {
-    trade.legs = legs
-  }
+  Router { river: River(round) }
 }
 
-fn Router.for_one_unit(edit self, round: Round, from: Size, to: Size, route: [Size]) -> List<Leg>? {
-  if @known.get(route) is some(answer) { return answer }
-  answer = leaner_legs(edit @river, round, from, to, [Leg { volume: 1, route }])
-  @known[route] = answer
+// Returns the legs that a trade should have, or none if its own have no detour.
+pub fn Router.reroute(edit self, round: Round, trade: Trade) -> List<Leg>? {
+  proved require round == @river.round
+    and is_allowed(round, trade)
+    and 2 * trade.volume <= Int.max_value()
+  proved require every leg in trade.legs { has_no_loop(round.links, leg.route) }
+  claim @river.round == round
+  claim is_answer(
+    round.links,
+    round.participants[trade.seller].zone,
+    round.participants[trade.buyer].zone,
+    trade.legs,
+    result,
+  )
+  claim never panics
+  claim terminates
+
+  (from, to) = (round.participants[trade.seller].zone, round.participants[trade.buyer].zone)
+  [only] = trade.legs else return leaner_legs(edit @river, round, from, to, trade.legs)
+  answer = @for_one_unit(round, Course { from, to, route: only.route })
+  spec unit: List<Leg> = [Leg { volume: 1, route: only.route }]
+  legs = answer else {
+    proof stays_lean(round.links, round.links, from, to, trade.legs, unit, trade.volume)
+    return none
+  }
+
+  prove every leg in legs { leg.volume <= 1 }
+  scaled = legs.map(leg => Leg { ..leg, volume: leg.volume * trade.volume })
+  proof stays_leaner(round.links, from, to, trade.legs, scaled, unit, legs, trade.volume)
+  scaled
+}
+
+fn Router.for_one_unit(edit self, round: Round, course: Course) -> List<Leg>? {
+  proved require round == @river.round and @river.leads(course.route, course.from, course.to)
+  proved require has_no_loop(round.links, course.route)
+  claim @river.round == round and is_answer_for(round.links, course, result)
+  claim never panics
+  claim terminates
+
+  if @known.get(course) is some(answer) { return answer }
+  legs = [Leg { volume: 1, route: course.route }]
+  answer = leaner_legs(edit @river, round, course.from, course.to, legs)
+  @known[course] = answer
   answer
 }
 
 // Returns none if these legs have no detour. It empties the river and puts just them in it, so that
 // the limited links have only the room that the legs use.
 fn leaner_legs(edit river: River, round: Round, from: Size, to: Size, legs: [Leg]) -> List<Leg>? {
-  limited = limited_links(round, legs)
+  proved require round == river.round and river.can_take(legs, from, to)
+  proved require 0 < 2 * volume_of(legs) <= Int.max_value()
+  claim river.round == round and is_answer(round.links, from, to, legs, result)
+  claim never panics
+  claim terminates
+
+  limited = limited_links(round.links, legs)
   if limited.is_empty() { return none }
   volume = legs.sum(leg => leg.volume)
-  river.drain(link => if round.links[link].limit is none { volume } else { 0 })
-  river.cancel(from, to, legs)
-  if not river.tighten(limited) { return none }
-
-  var leaner = List<Leg>()
-  while river.course(:seller, from) is some(course) {
-    leaner.push(river.book(course, volume) else panic("the course has water"))
+  prove every link in 0..round.links.size { legs_load(legs, link) <= volume } by {
+    legs_load_once(round.links, legs, from, to, link)
   }
 
+  river.drain(round.links, volume)
+  river.cancel(from, to, legs)
+  prove is_alone(river, from, to, volume)
+  spec loaded = river
+  prove has_room_of(loaded, legs)
+  has_fallen = river.tighten(limited)
+  prove is_alone(river, from, to, volume) and is_all_tight(river)
+  if not has_fallen {
+    proof fits_lean(river, from, to, legs)
+    return none
+  }
+
+  spec tight = river
+  leaner = book_all(edit river, from, to, volume)
+  proof fits_lean(tight, from, to, leaner)
+  prove uses_no_more(round.links, leaner, legs) and not uses_no_more(round.links, legs, leaner)
   leaner
 }
 
+fn book_all(edit river: River, from: Size, to: Size, volume: Int) -> List<Leg> {
+  proved require is_alone(river, from, to, volume)
+  claim river.round == (old river).round and river.can_take(result, from, to)
+  claim volume_of(result) == volume and fits(old river, result)
+  claim never panics
+  claim terminates
+
+  var legs = List<Leg>()
+  while river.course(:seller, from) is some(course) {
+    invariant river.has_booked(old river, from, to, legs) and river.can_take(legs, from, to)
+    decreases river.flowing(:seller, from)
+
+    proof river.is_within_bounds()
+    prove course.to == to
+    legs.push(river.book(course, volume) else panic("the course has water"))
+  }
+
+  proof river.is_within_bounds()
+  proof river.is_empty_once_dry()
+  legs
+}
+
 // The links with a limit that these legs cross, once each and in the order that they come.
-fn limited_links(round: Round, legs: [Leg]) -> List<Size> {
-  var links = Set<Size>()
+fn limited_links(links: [Link], legs: [Leg]) -> List<Size> {
+  proved require every leg in legs {
+    every link in leg.route { link < links.size }
+  }
+
+  claim every index in result { index < links.size and links[index].limit is not none }
+  claim every index, link in links {
+    link.limit is none or result.has(index) or legs_load(legs, index) == 0
+  }
+
+  claim never panics
+  claim terminates
+
+  var found = Set<Size>()
   for leg in legs {
     for link in leg.route {
-      if round.links[link].limit is not none { links.add(link) }
+      if links[link].limit is not none { found.add(link) }
     }
   }
 
-  links.keys()
+  prove every leg in legs {
+    every link in leg.route { links[link].limit is none or found.has(link) }
+  }
+
+  found.keys()
 }

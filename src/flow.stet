@@ -462,18 +462,46 @@ pub fn Network.narrow(edit self, index: Size, amount: Int) {
 
 // Takes away all the flow, and gives each edge a new capacity.
 pub fn Network.drain(edit self, capacity: fn(Size) -> Int) {
+  proved require is_flow(@edges) and every index in 0..@edges.size { capacity(index) >= 0 }
+  claim @node_count() == (old self).node_count() and has_same_ends(@edges, old @edges)
+  claim is_flow(@edges) and total(@edges) == 0
+  claim every index, edge in @edges { edge.capacity == capacity(index) }
+
   for index, edit edge in @edges { (edge.capacity, edge.flow) = (capacity(index), 0) }
+  prove every inside: List<Bool> { outflow(@edges, inside) == 0 }
 }
 
 // Lowers the capacity of each of these edges in turn, as far as it can go with the same total.
 // Returns whether any fell. It's quickest if they're in the order that the flow takes them.
 pub fn Network.tighten(edit self, indexes: [Size]) -> Bool {
+  proved require is_flow(@edges)
+    and total(@edges) >= 0
+    and every index in indexes { index < @edges.size }
+  claim @node_count() == (old self).node_count() and is_flow(@edges)
+  claim is_narrowed(@edges, old @edges, indexes, result)
+  claim every index in indexes { is_tight(@edges, index) }
+  claim never panics
+  claim terminates
+
   var reached = List.filled(@steps_from.size, false), has_fallen = false
-  for index in indexes {
+  for at, index in indexes {
+    invariant @node_count() == (old self).node_count() == reached.size and is_flow(@edges)
+    invariant is_narrowed(@edges, old @edges, indexes, has_fallen) and is_full(@edges, reached)
+    invariant every done in indexes[..at] { is_tight(@edges, done) }
+
     // No flow can get out of what's been reached, so most edges need no search of their own.
     @reach(@edges[index].from, edit reached)
-    if not reached[@edges[index].to] { continue }
+    if not reached[@edges[index].to] {
+      proof full_line_holds_edge(@edges, reached, index)
+      continue
+    }
+
+    spec before = @edges
     if @relieve(index) { has_fallen = true }
+    prove every done in indexes[..at] { is_tight(@edges, done) } by {
+      stays_tight(@edges, before, done)
+    }
+
     reached = List.filled(@steps_from.size, false)
   }
 
@@ -483,9 +511,24 @@ pub fn Network.tighten(edit self, indexes: [Size]) -> Bool {
 // Sends as much as it can of an edge's flow round it, and leaves it only the capacity for the rest.
 // Returns whether that's less than it had.
 fn Network.relieve(edit self, index: Size) -> Bool {
+  proved require is_flow(@edges) and total(@edges) >= 0 and index < @edges.size
+  claim @node_count() == (old self).node_count() and is_flow(@edges)
+  claim is_narrowed(@edges, old @edges, [index], result) and is_tight(@edges, index)
+  claim never panics
+  claim terminates
+
   Edge { from, to, capacity, flow, .. } = @edges[index]
   (@edges[index].capacity, @edges[index].flow) = (0, 0)
   rest = flow - @push(from, to, flow)
+  spec pushed = @edges
   (@edges[index].capacity, @edges[index].flow) = (rest, rest)
+  prove every inside: List<Bool> { outflow(@edges, inside) == outflow(old @edges, inside) }
+  prove is_flow(@edges)
+  prove every inside: List<Bool> {
+    if separates(inside, from, to) and is_full(pushed, inside) { is_tight(@edges, index) }
+  } by {
+    full_line_holds_edge(@edges, inside, index)
+  }
+
   rest < capacity
 }

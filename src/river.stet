@@ -3,7 +3,7 @@
 // delivered, so trades that are booked out of it can't strand anything needlessly.
 part proofs/river
 
-import ./ceiling { bound, lets_through }
+import ./ceiling { bound, is_inside, leaves, lets_through, over_exits }
 import ./flow { Edge, Network }
 import ./round { Link, Participant, Round, Side }
 import ./rules {
@@ -369,11 +369,32 @@ fn River.restore(edit self, course: Course, leg: Leg) {
   @network.restore(@path(course), leg.volume)
 }
 
-// Takes out all the water, and leaves each link just this much room.
-pub fn River.drain(edit self, room: fn(Size) -> Int) {
-  link_count = @link_count
-  @network.drain(index => if index < link_count { room(index) } else { 0 })
+// Takes out all the water, and leaves no room but this much on each link that has no limit.
+pub fn River.drain(edit self, links: [Link], room: Int) {
+  proved require links == @round.links and room >= 0
+  claim @round == old @round and @total() == 0
+  claim every index, link in links {
+    @spare(index) == if link.limit is none { room } else { 0 }
+  }
+
+  claim every side: Side {
+    every zone in 0..@round.zones.size { @unbooked(side, zone) == 0 }
+  }
+
+  claim never panics
+  claim terminates
+
+  @network.drain(index => if index < links.size and links[index].limit is none { room } else { 0 })
 }
 
 // Leaves each of these links only the room that the water needs. Returns whether any lost some.
-pub fn River.tighten(edit self, links: [Size]) -> Bool { @network.tighten(links) }
+pub fn River.tighten(edit self, links: [Size]) -> Bool {
+  proved require @total() >= 0 and every link in links { link < @round.links.size }
+  claim @is_narrowed(old self, links, result) and every link in links { @is_tight(link) }
+  claim never panics
+  claim terminates
+
+  has_fallen = @network.tighten(links)
+  prove every link in links { @is_tight(link) } by { tight_edge_is_tight_link(self, link) }
+  has_fallen
+}

@@ -176,6 +176,52 @@ pub spec fn is_best(round: Round, trades: [Trade]) -> Bool {
     and every link in 0..round.links.size { load(trades, link) <= Int.max_value() }
 }
 
+// Whether no two trades of the same volume, each with one route, cross between two zones in
+// opposite directions.
+pub spec fn has_no_crossings(round: Round, trades: [Trade]) -> Bool {
+  every one in trades {
+    every other in trades {
+      if one.volume == other.volume and one.legs.size == 1 and other.legs.size == 1 {
+        never_cross(round.links, one.legs[0].route, other.legs[0].route)
+      }
+    }
+  }
+}
+
+// Whether no stretch of one route, of one link or several, has the ends of a stretch of the other
+// the other way round.
+pub spec fn never_cross(links: [Link], route: [Size], other: [Size]) -> Bool {
+  every j in 0..route.size {
+    every i in 0..=j {
+      every l in 0..other.size {
+        every k in 0..=l {
+          start_of(links, route[i]) != end_of(links, other[l])
+            or end_of(links, route[j]) != start_of(links, other[k])
+        }
+      }
+    }
+  }
+}
+
+// Whether no trade could be routed to use less of a limited link without using more of another.
+pub spec fn has_no_detours(round: Round, trades: [Trade]) -> Bool {
+  every trade in trades {
+    every rival: List<Leg> {
+      if is_allowed(round, Trade { ..trade, legs: rival })
+          and uses_no_more(round.links, rival, trade.legs) {
+        uses_no_more(round.links, trade.legs, rival)
+      }
+    }
+  }
+}
+
+// Whether some legs use no more of any limited link than others do.
+pub spec fn uses_no_more(links: [Link], legs: [Leg], others: [Leg]) -> Bool {
+  every index, link in links {
+    link.limit is none or legs_load(legs, index) <= legs_load(others, index)
+  }
+}
+
 // Whether no step could be moved from one participant to another on the same side who has the
 // better claim to it. A round with no step isn't shared.
 pub spec fn is_fair(round: Round, trades: [Trade]) -> Bool {

@@ -4,14 +4,16 @@ part proofs/fairness, proofs/settlement
 import sorted
 import ./audit { Tally }
 import ./ceiling
+import ./detours
 import ./filings
 import ./pairing
 import ./ranking { Claimant }
 import ./round { Round, Side }
 import ./rules {
-  all_allowed, delivered, has_better_claim, has_whole_trades, has_whole_volumes, is_allowed,
-  is_best, is_fair, is_filed_once, is_linked, is_route, is_sound, is_workable, load, moves_step,
-  over_side, paired, pooled, strands_only_in_linked_zones, unlinked_zones_balance, zone_total,
+  all_allowed, delivered, has_better_claim, has_no_crossings, has_no_detours, has_whole_trades,
+  has_whole_volumes, is_allowed, is_best, is_fair, is_filed_once, is_linked, is_route, is_sound,
+  is_workable, load, moves_step, over_side, paired, pooled, strands_only_in_linked_zones,
+  unlinked_zones_balance, zone_total,
 }
 import ./sharing
 import ./steps
@@ -27,6 +29,7 @@ pub fn settle(round: Round) -> Settlement {
   proved require is_sound(round) and has_whole_volumes(round)
   claim is_settled(round, result)
   claim is_fair(round, result.trades) and has_whole_trades(round, result.trades)
+  claim has_no_crossings(round, result.trades) and has_no_detours(round, result.trades)
 
   // The proof adds a trade, so it needs a list that isn't full. The register's text shows that.
   claim if unlinked_zones_balance(round) and result.trades.size < Size.max_items() {
@@ -52,7 +55,10 @@ pub fn settle(round: Round) -> Settlement {
     proof steps.trades_fit(counted, round, step, in_steps)
     trades = steps.to_volumes(trades, step)
     proof shares_settle(round, step, counted, wanted, trades, in_steps)
+    proof thrift.stays_thrifty(round, wanted, trades, in_steps, step)
   }
+
+  proof detours.lean_has_no_detours(round, trades)
 
   prove if unlinked_zones_balance(round) and trades.size < Size.max_items() {
     strands_only_in_linked_zones(round, trades)

@@ -3,7 +3,7 @@
 part of ceiling
 
 // The sum of `amount` over the links that cross the line outward.
-spec fn over_exits(links: [Link], inside: [Bool], amount: fn(Int) -> Int) -> Int {
+pub spec fn over_exits(links: [Link], inside: [Bool], amount: fn(Int) -> Int) -> Int {
   range_list(0, links.size).sum(link => if leaves(inside, links[link]) { amount(link) } else { 0 })
 }
 
@@ -37,7 +37,7 @@ proof fn route_crosses(
   }
 }
 
-proof fn legs_cross(links: [Link], inside: [Bool], legs: [Leg], from: Size, to: Size) {
+pub proof fn legs_cross(links: [Link], inside: [Bool], legs: [Leg], from: Size, to: Size) {
   require every leg in legs { is_route(links, leg.route, from, to) }
   claim over_exits(links, inside, link => legs_load(legs, link))
     >= if is_inside(inside, from) and not is_inside(inside, to) {

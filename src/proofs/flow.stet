@@ -283,3 +283,44 @@ spec fn has_no_way_out(network: Network, steps: [Step], reached: [Bool]) -> Bool
         and edge.flow == if step.is_forward { edge.capacity } else { edge.reserved })
   }
 }
+
+// Whether the total is the same, and only these edges have lost capacity, if any has.
+pub spec fn is_narrowed(edges: [Edge], before: [Edge], indexes: [Size], has_fallen: Bool) -> Bool {
+  has_same_ends(edges, before)
+    and total(edges) == total(before)
+    and (every index, edge in edges {
+      edge.capacity == before[index].capacity
+        or (has_fallen and edge.capacity < before[index].capacity and indexes.has(index))
+    })
+    and (not has_fallen or any index, edge in edges { edge.capacity < before[index].capacity })
+}
+
+// Whether the total needs all of an edge's capacity, since it leaves a line that has none to spare.
+pub spec fn is_tight(edges: [Edge], index: Int) -> Bool {
+  edge = edges.get(index) else return false
+  edge.capacity == 0 or any inside: List<Bool> {
+    separates(inside, edge.from, edge.to)
+      and separates(inside, source, sink)
+      and exit_capacity(edges, inside) <= total(edges)
+  }
+}
+
+proof fn full_line_holds_edge(edges: [Edge], inside: [Bool], index: Int) {
+  require is_flow(edges), is_full(edges, inside), inside.size <= Size.max_items()
+  require 0 <= index < edges.size, separates(inside, edges[index].from, edges[index].to)
+  require total(edges) >= 0
+  claim is_tight(edges, index)
+
+  full_line_is_tight(edges, edges, inside)
+  prove edges[index].capacity <= exit_capacity(edges, inside)
+}
+
+proof fn stays_tight(edges: [Edge], before: [Edge], index: Int) {
+  require is_tight(before, index), has_same_ends(edges, before), total(edges) == total(before)
+  require every at, edge in edges { 0 <= edge.capacity <= before[at].capacity }
+  claim is_tight(edges, index)
+
+  prove every inside: List<Bool> {
+    exit_capacity(edges, inside) <= exit_capacity(before, inside)
+  }
+}

@@ -94,6 +94,13 @@ pub spec fn River.has_stranded(self, before: River, side: Side, zone: Int, volum
     }
 }
 
+pub proof fn River.is_within_bounds(self) {
+  claim every link in 0..@round.links.size { @spare(link) >= 0 }
+  claim every side: Side {
+    every zone in 0..@round.zones.size { 0 <= @flowing(side, zone) <= @unbooked(side, zone) }
+  }
+}
+
 pub proof fn River.is_empty_once_dry(self) {
   require every zone in 0..@round.zones.size { @flowing(:seller, zone) == 0 }
   claim @total() == 0
@@ -146,7 +153,7 @@ proof fn water_goes_on(river: River, side: Side, zone: Int, inside: [Bool]) {
   }
 }
 
-proof fn links_make_route(links: [Link], route: [Size], from: Int, to: Int) {
+pub proof fn links_make_route(links: [Link], route: [Size], from: Int, to: Int) {
   require every link in route { link < links.size }
   require if route.is_empty() {
     from == to
@@ -162,7 +169,7 @@ proof fn links_make_route(links: [Link], route: [Size], from: Int, to: Int) {
   }
 }
 
-proof fn route_makes_links(links: [Link], route: [Size], from: Int, to: Int) {
+pub proof fn route_makes_links(links: [Link], route: [Size], from: Int, to: Int) {
   require is_route(links, route, from, to)
   claim every link in route { link < links.size }
   claim if route.is_empty() {
@@ -391,4 +398,75 @@ proof fn cut_is_line(round: Round, edges: [Edge], nodes: [Bool], zones: [Bool]) 
   claim flow.exit_capacity(edges, nodes) == bound(round, zones)
 
   cut_adds_up(round, edges, nodes)
+}
+
+// Whether this is `before`, with less room on some of these links if `has_fallen`.
+pub spec fn River.is_narrowed(self, before: River, links: [Size], has_fallen: Bool) -> Bool {
+  @round == before.round
+    and @total() == before.total()
+    and (every side: Side {
+      every zone in 0..@round.zones.size { @unbooked(side, zone) == before.unbooked(side, zone) }
+    })
+    and (every link in 0..@round.links.size {
+      @spare(link) == before.spare(link)
+        or (has_fallen and @spare(link) < before.spare(link) and links.has(link))
+    })
+    and (not has_fallen or any link in 0..@round.links.size { @spare(link) < before.spare(link) })
+}
+
+// Whether the water needs all of a link's room, since it leaves a line that has none to spare.
+pub spec fn River.is_tight(self, link: Int) -> Bool {
+  ends = @round.links.get(link) else return false
+  @spare(link) == 0 or any inside: List<Bool> { leaves(inside, ends) and @fills(inside) }
+}
+
+// Whether the water would fill the links out of a line, and any one side of a zone that needn't
+// cross it.
+pub spec fn River.fills(self, inside: List<Bool>) -> Bool {
+  exits = over_exits(@round.links, inside, link => @spare(link))
+  every zone in 0..@round.zones.size {
+    exits
+        + (if is_inside(inside, zone) { @unbooked(:buyer, zone) } else { @unbooked(:seller, zone) })
+      <= @total()
+  }
+}
+
+proof fn tight_cut_is_filled(river: River, nodes: List<Bool>, zones: List<Bool>) {
+  require flow.separates(nodes, flow.source, flow.sink), nodes.size >= 2, zones == nodes[2..]
+  require flow.exit_capacity(river.network.edges, nodes) <= river.total()
+  claim river.fills(zones)
+
+  (edges, count) = (river.network.edges, river.link_count)
+  prove flow.exit_capacity(edges, nodes)
+    == flow.exit_capacity(edges[..count], nodes) + flow.exit_capacity(edges[count..], nodes)
+  prove flow.exit_capacity(edges[..count], nodes)
+    == over_exits(river.round.links, zones, link => river.spare(link))
+  prove every zone in 0..river.zone_count {
+    (if is_inside(zones, zone) {
+      river.unbooked(:buyer, zone)
+    } else {
+      river.unbooked(:seller, zone)
+    }) <= flow.exit_capacity(edges[count..], nodes)
+  } by {
+    gate = edges[count..][zone + if is_inside(zones, zone) { river.zone_count } else { 0 }]
+    prove flow.separates(nodes, gate.from, gate.to)
+    prove gate.capacity <= flow.exit_capacity(edges[count..], nodes)
+  }
+}
+
+proof fn tight_edge_is_tight_link(river: River, link: Size) {
+  require link < river.link_count, flow.is_tight(river.network.edges, link)
+  claim river.is_tight(link)
+
+  edge = river.network.edges[link]
+  prove every nodes: List<Bool> {
+    if flow.separates(nodes, edge.from, edge.to)
+        and flow.separates(nodes, flow.source, flow.sink)
+        and flow.exit_capacity(river.network.edges, nodes) <= river.total() {
+      river.is_tight(link)
+    }
+  } by {
+    tight_cut_is_filled(river, nodes, nodes[2..])
+    prove leaves(nodes[2..], river.round.links[link])
+  }
 }

@@ -35,7 +35,7 @@ spec fn is_scaled(trade: Trade, counted: Trade, step: Step) -> Bool {
     and are_scaled_legs(trade.legs, counted.legs, step)
 }
 
-spec fn are_scaled_legs(legs: [Leg], counted: [Leg], step: Step) -> Bool {
+pub spec fn are_scaled_legs(legs: [Leg], counted: [Leg], step: Step) -> Bool {
   legs.size == counted.size and every at, leg in legs {
     leg.route == counted[at].route and leg.volume == counted[at].volume * step
   }
@@ -89,7 +89,7 @@ proof fn route_scales(route: [Size], volume: Int, step: Step, link: Int) {
   claim route_load(route, volume * step, link) == route_load(route, volume, link) * step
 }
 
-proof fn legs_scale(legs: [Leg], counted: [Leg], step: Step, link: Int) {
+pub proof fn legs_scale(legs: [Leg], counted: [Leg], step: Step, link: Int) {
   require are_scaled_legs(legs, counted, step)
   claim legs.sum(leg => leg.volume) == counted.sum(leg => leg.volume) * step
   claim legs_load(legs, link) == legs_load(counted, link) * step
