@@ -79,14 +79,19 @@ fn Stops.crossing(self, links: [Link], route: ProofOnly<List<Size>>, other: [Siz
   found
 }
 
-// Trades of one volume that each have one route, by that route.
-type Lanes { trades: Map<List<Size>, List<Size>> = Map() }
-  claim every _, lane in @trades { not lane.is_empty() and has_no_repeat(lane) }
+// The link by which a lane leaves some zone. `lane` is its position among the lanes.
+data Exit { lane: Size, link: Size }
+
+// Trades of one volume that each have one route, by that route. A lane stays once it's empty, so
+// that the others keep their positions.
+type Lanes { trades: Map<List<Size>, List<Size>> = Map(), exits: Map<Size, List<Exit>> = Map() }
+  claim every _, lane in @trades { has_no_repeat(lane) }
 
 // Adds a trade, unless it crosses another. Then it takes that one out, and returns it.
 fn Lanes.enter(edit self, round: Round, at: Size, route: List<Size>) -> (Size, Crossing)? {
   proved require is_in_range(round) and @are_clear(round.links) and not @has(route, at)
   proved require are_links(round.links, route) and has_no_loop(round.links, route)
+  proved require is_chain(round.links, route)
   claim @are_clear(round.links)
   claim if result is some((gone, crossing)) {
     any other: List<Size> {
@@ -100,51 +105,86 @@ fn Lanes.enter(edit self, round: Round, at: Size, route: List<Size>) -> (Size, C
   claim never panics
   claim terminates
 
-  if @first_crossing(round, route) is some((other, crossing)) { return (@leave(other), crossing) }
+  if @first_crossing(round, route) is some((other, crossing)) {
+    return (@trades[other].pop() else panic("an empty lane crosses nothing"), crossing)
+  }
 
-  @trades.get_or_insert(route, []).push(at)
+  if not @trades.has(route) { @open(round.links, route) }
+  @trades[route].push(at)
   none
 }
 
+fn Lanes.open(edit self, links: [Link], route: List<Size>) {
+  proved require are_links(links, route)
+    and is_chain(links, route)
+    and @are_indexed(links)
+    and not @trades.has(route)
+  claim @are_indexed(links) and @trades.get(route)?.size == 0
+  claim every other: List<Size> {
+    other == route or @trades.get(other) == (old @trades).get(other)
+  }
+
+  claim never panics
+
+  lane = @trades.size
+  for at, link in route {
+    invariant every zone: Size {
+      every exit: Exit {
+        lists(@exits, zone, exit)
+          == (lists(old @exits, zone, exit)
+            or (exit.lane == lane
+              and route[..at].has(exit.link)
+              and start_of(links, exit.link) == zone))
+      }
+    }
+
+    @exits.get_or_insert(links[link].from, []).push(Exit { lane, link })
+  }
+
+  @trades[route] = []
+}
+
+// A lane can only go back between two of a route's zones if it leaves one of them by another link.
 fn Lanes.first_crossing(self, round: Round, route: List<Size>) -> (List<Size>, Crossing)? {
-  proved require is_in_range(round) and @are_clear(round.links) and are_links(round.links, route)
+  proved require is_in_range(round) and @are_clear(round.links)
+  proved require are_links(round.links, route) and has_no_loop(round.links, route)
   claim if result is some((other, crossing)) {
-    @trades.has(other) and is_widest(round.links, route, other, crossing, other.size)
+    @is_used(other) and is_widest(round.links, route, other, crossing, other.size)
   } else {
-    every other, _ in @trades { never_cross(round.links, route, other) }
+    every other: List<Size> {
+      not @is_used(other) or never_cross(round.links, route, other)
+    }
   }
 
   claim never panics
   claim terminates
 
-  if @trades.is_empty() or @trades.has(route) { return none }
+  if @trades.is_empty() or (@trades.get(route) is some(own) and not own.is_empty()) { return none }
   stops = Stops(round, route)
+  for at, link in route {
+    invariant every j in 0..at { @is_passed(round.links, route, j) }
 
-  // The latest lanes tend to be the longest, and one long crossing saves many short ones.
-  for place in reverse 0..@trades.size {
-    invariant every later in place..@trades.size {
-      never_cross(round.links, route, @trades.key_at(later))
-    }
+    exits = @exits.get(round.links[link].to) else continue
 
-    other = @trades.key_at(place)
-    if stops.crossing(round.links, proof_only(route), other) is some(crossing) {
-      return (other, crossing)
+    // The latest lanes tend to be the longest, and one long crossing saves many short ones.
+    for place, exit in reverse exits {
+      invariant every done in exits[place..] { @is_harmless(round.links, route, at, done) }
+
+      if route.get(at + 1) == exit.link or @trades.value_at(exit.lane).is_empty() { continue }
+      other = @trades.key_at(exit.lane)
+      if stops.crossing(round.links, proof_only(route), other) is some(crossing) {
+        return (other, crossing)
+      }
     }
   }
 
+  prove every lane in 0..@trades.size {
+    @trades.value_at(lane).is_empty() or never_cross(round.links, route, @trades.key_at(lane))
+  } by {
+    passed_lane_never_crosses(self, round.links, route, lane)
+  }
+
   none
-}
-
-// Takes out a trade that has this route.
-fn Lanes.leave(edit self, route: List<Size>) -> Size {
-  proved require @trades.has(route)
-  claim (old self).adds(self, route, result)
-  claim every other, _ in @trades { (old @trades).has(other) }
-  claim never panics
-
-  at = @trades[route].pop() else panic("a lane is never empty")
-  if @trades[route].is_empty() { @trades.swap_remove(route) }
-  at
 }
 
 // Swaps buyers until no trades cross, and returns whether any did. That may leave a seller and a
@@ -161,27 +201,84 @@ pub fn uncross(round: Round, edit trades: List<Trade>) -> Bool {
   claim never panics
   claim terminates
 
-  var by_volume = Map<Int, Lanes>(), has_swapped = false
-
-  // Taking the shortest routes first keeps the lanes short, and so quick to search.
-  var pending = List<Size>.filled_by(trades.size, at => at)
-  pending.sort_by_int(at => -trades[at].legs[0].route.size)
-  while pending.pop() is some(at) {
-    invariant is_shortened(round, trades, old trades)
+  groups = by_volume(trades)
+  var has_swapped = false
+  for place in 0..groups.size {
+    invariant is_shortened(round, trades, old trades) and has_same_volumes(trades, old trades)
     invariant if has_swapped {
       length(round, trades) < length(round, old trades)
     } else {
       trades == old trades
     }
 
-    invariant every _, lanes in by_volume { lanes.are_clear(round.links) }
-    invariant has_no_repeat(pending) and every one in pending { one < trades.size }
-    invariant are_in_lanes(by_volume, trades, pending)
+    invariant every done in 0..place { is_uncrossed(round.links, trades, groups.key_at(done)) }
+
+    if uncross_volume(round, edit trades, groups.key_at(place), groups.value_at(place)) {
+      has_swapped = true
+    }
+  }
+
+  prove every trade in trades { is_uncrossed(round.links, trades, trade.volume) }
+  has_swapped
+}
+
+// The positions of the trades that have each volume.
+fn by_volume(trades: [Trade]) -> Map<Int, List<Size>> {
+  claim every trade in trades { result.has(trade.volume) }
+  claim every volume, group in result { is_group(group, trades, volume) }
+  claim never panics
+
+  var groups = Map<Int, List<Size>>()
+  for at, trade in trades {
+    invariant every done in trades[..at] { groups.has(done.volume) }
+    invariant every volume, group in groups { is_group(group, trades[..at], volume) }
+
+    groups.get_or_insert(trade.volume, []).push(at)
+  }
+
+  groups
+}
+
+fn uncross_volume(
+  round: Round,
+  edit trades: List<Trade>,
+  volume: Int,
+  take pending: List<Size>,
+) -> Bool {
+  proved require is_in_range(round) and all_allowed(round, trades) and has_no_loops(round, trades)
+  proved require is_group(pending, trades, volume)
+  claim is_shortened(round, trades, old trades) and only_changes(trades, old trades, volume)
+  claim is_uncrossed(round.links, trades, volume)
+  claim if result {
+    length(round, trades) < length(round, old trades)
+  } else {
+    trades == old trades
+  }
+
+  claim never panics
+  claim terminates
+
+  if pending.size == 1 { return false }
+
+  // Taking the shortest routes first keeps the lanes short, and so quick to search.
+  pending.sort_by_int(at => -trades[at].legs[0].route.size)
+  var lanes = Lanes {}, has_swapped = false
+  while pending.pop() is some(at) {
+    invariant is_shortened(round, trades, old trades) and only_changes(trades, old trades, volume)
+    invariant if has_swapped {
+      length(round, trades) < length(round, old trades)
+    } else {
+      trades == old trades
+    }
+
+    invariant has_no_repeat(pending)
+      and every one in pending { one < trades.size and trades[one].volume == volume }
+    invariant lanes.are_clear(round.links) and lanes.hold(trades, volume, pending)
     decreases (length(round, trades), pending.size)
 
     [leg] = trades[at].legs else continue
     if leg.route.is_empty() { continue }
-    edit lanes = by_volume.get_or_insert(trades[at].volume, Lanes {})
+    proof allowed_is_chain(round, trades[at])
     (other, crossing) = lanes.enter(round, at, leg.route) else continue
     swap_buyers(round, edit trades, at, other, crossing)
     pending.push(at)
@@ -189,7 +286,7 @@ pub fn uncross(round: Round, edit trades: List<Trade>) -> Bool {
     has_swapped = true
   }
 
-  proof lanes_have_no_crossings(round, by_volume, trades)
+  proof lanes_are_uncrossed(round.links, lanes, trades, volume)
   has_swapped
 }
 
@@ -199,6 +296,7 @@ fn swap_buyers(round: Round, edit trades: List<Trade>, one: Size, other: Size, c
   proved require can_swap(round.links, trades[one], trades[other], crossing)
   claim is_shortened(round, trades, old trades)
     and length(round, trades) < length(round, old trades)
+  claim has_same_volumes(trades, old trades)
   claim every at, trade in trades { at == one or at == other or trade == (old trades)[at] }
   claim never panics
 

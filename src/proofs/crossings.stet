@@ -57,39 +57,161 @@ spec fn Lanes.adds(self, before: Lanes, route: List<Size>, at: Size) -> Bool {
   }
 }
 
+spec fn Lanes.is_used(self, route: List<Size>) -> Bool {
+  @trades.get(route) is some(lane) and lane.size > 0
+}
+
 spec fn Lanes.are_clear(self, links: [Link]) -> Bool {
-  every route, _ in @trades {
-    are_links(links, route) and every other, _ in @trades { never_cross(links, route, other) }
+  @are_indexed(links) and every route: List<Size> {
+    every other: List<Size> {
+      if @is_used(route) and @is_used(other) { never_cross(links, route, other) }
+    }
   }
 }
 
-// Whether the lanes have just the trades with one route across links, apart from those pending.
-spec fn are_in_lanes(by_volume: Map<Int, Lanes>, trades: [Trade], pending: [Size]) -> Bool {
-  (every volume, lanes in by_volume {
-    every route: List<Size> {
-      every at: Size {
-        if lanes.has(route, at) {
-          at < trades.size
-            and not pending.has(at)
-            and trades[at].volume == volume
-            and trades[at].legs.size == 1
-            and trades[at].legs[0].route == route
+spec fn lists(exits: Map<Size, List<Exit>>, zone: Size, exit: Exit) -> Bool {
+  exits.get(zone) is some(listed) and listed.has(exit)
+}
+
+// Whether every exit is a lane's, and every link of a lane is an exit from its zone.
+spec fn Lanes.are_indexed(self, links: [Link]) -> Bool {
+  (every zone: Size {
+    every exit: Exit { not lists(@exits, zone, exit) or exit.lane < @trades.size }
+  })
+    and every lane in 0..@trades.size {
+      is_chain(links, @trades.key_at(lane)) and every link in @trades.key_at(lane) {
+        link < links.size and lists(@exits, links[link].from, Exit { lane, link })
+      }
+    }
+}
+
+// Whether an exit after a route's link is just its next link, or is of a lane that's no trouble.
+spec fn Lanes.is_harmless(self, links: [Link], route: [Size], at: Int, exit: Exit) -> Bool {
+  route.get(at + 1) == exit.link
+    or exit.lane >= @trades.size
+    or @trades.value_at(exit.lane).size == 0
+    or never_cross(links, route, @trades.key_at(exit.lane))
+}
+
+spec fn Lanes.is_passed(self, links: [Link], route: [Size], at: Int) -> Bool {
+  0 <= at < route.size and route[at] < links.size and every exit: Exit {
+    not lists(@exits, links[route[at]].to, exit) or @is_harmless(links, route, at, exit)
+  }
+}
+
+// Whether `other` goes on as `route` does, wherever it leaves a zone that `route` comes to.
+spec fn follows(links: [Link], route: [Size], other: [Size]) -> Bool {
+  every j in 0..route.size {
+    every k in 0..other.size {
+      if end_of(links, route[j]) == start_of(links, other[k]) {
+        j + 1 < route.size and route[j + 1] == other[k]
+      }
+    }
+  }
+}
+
+spec fn is_chain(links: [Link], route: [Size]) -> Bool {
+  every at in 1..route.size { end_of(links, route[at - 1]) == start_of(links, route[at]) }
+}
+
+proof fn follower_stays_on(links: [Link], route: [Size], other: [Size], j: Int, k: Int, l: Int) {
+  require follows(links, route, other),
+    is_chain(links, other),
+    0 <= j < route.size,
+    0 <= k <= l < other.size
+  require end_of(links, route[j]) == start_of(links, other[k])
+  decreases l - k
+  claim j + 1 + l - k < route.size and route[j + 1 + l - k] == other[l]
+
+  if k < l { follower_stays_on(links, route, other, j + 1, k + 1, l) }
+}
+
+proof fn passed_lane_never_crosses(lanes: Lanes, links: [Link], route: [Size], lane: Size) {
+  require lanes.are_indexed(links), lane < lanes.trades.size, has_no_loop(links, route)
+  require every at in 0..route.size { lanes.is_passed(links, route, at) }
+
+  spec other = lanes.trades.key_at(lane)
+  claim lanes.trades.value_at(lane).size == 0 or never_cross(links, route, other)
+
+  if lanes.trades.value_at(lane).size > 0 and not never_cross(links, route, other) {
+    prove follows(links, route, other)
+    prove every j in 0..route.size {
+      every l in 0..other.size {
+        every k in 0..=l {
+          if end_of(links, route[j]) == start_of(links, other[k]) {
+            j + 1 + l - k < route.size and route[j + 1 + l - k] == other[l]
+          }
         }
+      }
+    } by {
+      follower_stays_on(links, route, other, j, k, l)
+    }
+  }
+}
+
+// Whether these are the positions of the trades of one volume, once each.
+spec fn is_group(group: [Size], trades: [Trade], volume: Int) -> Bool {
+  has_no_repeat(group)
+    and (every at in group { at < trades.size and trades[at].volume == volume })
+    and every at, trade in trades { trade.volume != volume or group.has(at) }
+}
+
+spec fn has_same_volumes(trades: [Trade], before: [Trade]) -> Bool {
+  trades.size == before.size and every at, trade in trades { trade.volume == before[at].volume }
+}
+
+spec fn only_changes(trades: [Trade], before: [Trade], volume: Int) -> Bool {
+  has_same_volumes(trades, before)
+    and every at, trade in trades { trade.volume == volume or trade == before[at] }
+}
+
+spec fn is_uncrossed(links: [Link], trades: [Trade], volume: Int) -> Bool {
+  every one in trades {
+    every other in trades {
+      if one.volume == volume
+          and other.volume == volume
+          and one.legs.size == 1
+          and other.legs.size == 1 {
+        never_cross(links, one.legs[0].route, other.legs[0].route)
+      }
+    }
+  }
+}
+
+// Whether the lanes have just the trades of this volume with one route across links, apart from
+// those that are pending.
+spec fn Lanes.hold(self, trades: [Trade], volume: Int, pending: [Size]) -> Bool {
+  (every route: List<Size> {
+    every at: Size {
+      if @has(route, at) {
+        at < trades.size
+          and not pending.has(at)
+          and trades[at].volume == volume
+          and trades[at].legs.size == 1
+          and trades[at].legs[0].route == route
       }
     }
   })
     and every at, trade in trades {
-      pending.has(at)
+      trade.volume != volume
+        or pending.has(at)
         or trade.legs.size != 1
         or trade.legs[0].route.size == 0
-        or (by_volume.get(trade.volume) is some(lanes) and lanes.has(trade.legs[0].route, at))
+        or @has(trade.legs[0].route, at)
     }
 }
 
-proof fn lanes_have_no_crossings(round: Round, by_volume: Map<Int, Lanes>, trades: List<Trade>) {
-  require are_in_lanes(by_volume, trades, []),
-    every _, lanes in by_volume { lanes.are_clear(round.links) }
-  claim has_no_crossings(round, trades)
+proof fn lanes_are_uncrossed(links: [Link], lanes: Lanes, trades: List<Trade>, volume: Int) {
+  require lanes.hold(trades, volume, []), lanes.are_clear(links)
+  claim is_uncrossed(links, trades, volume)
+}
+
+proof fn allowed_is_chain(round: Round, trade: Trade) {
+  require is_allowed(round, trade), trade.legs.size == 1
+  claim is_chain(round.links, trade.legs[0].route)
+
+  (from, to) = (round.participants[trade.seller].zone, round.participants[trade.buyer].zone)
+  river.route_makes_links(round.links, trade.legs[0].route, from, to)
 }
 
 // How far all the water goes, in links.
