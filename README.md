@@ -1,6 +1,6 @@
 # pairs
 
-A water exchange clears each round as a pool, but the river register only accepts trades between one seller and one buyer. `pairs` turns the pooled results into such trades. It delivers as much as the links between zones allow, keeps the filings few, and explains whatever is stranded.
+A water exchange clears each round as a pool, but the river register only accepts trades between one seller and one buyer. `pairs` turns the pooled results into such trades. It delivers as much as the links between zones allow, keeps the filings few, spends no limit on a detour or on equal trades that pass each other, and explains whatever is stranded.
 
     stet build
     tmp/main example/results.csv example/limits.csv --out tmp/trades.csv
@@ -68,7 +68,7 @@ The second has 25 to send from Tributary to Lower, so 10 is paired and 15 is str
 - The file has a row for each link, in the report's order and spelling, and none of your other columns. Trades the other way give nothing back.
 - It's saved even if volume is stranded, with or without `--share`, and changes nothing in the trades or the report.
 - An old file is replaced without asking, and a refused round leaves it as it was.
-- **FILE can't be one of that run's inputs, or its trades file.** That's refused, with the exit code 2. So let two names take turns: a third round would read later.csv and save left.csv. Or copy FILE over your limits once the trades are filed. Either way, you can run a round again without its trades being taken off twice.
+- **FILE can't be one of that run's inputs, its trades file or its report's file.** That's refused, with the exit code 2. So let two names take turns: a third round would read later.csv and save left.csv. Or copy FILE over your limits once the trades are filed. Either way, you can run a round again without its trades being taken off twice.
 - It's saved after the trades and before the report. If it can't be, the exit code is 3, any old file stays whole, and there's no report. The message says that the trades are saved. **After a run that fails or is interrupted, FILE may still be an earlier round's,** so run that round again before the next. Don't let two runs save to the same names at once, or you may get one's trades and the other's limits left.
 
 ## Sharing stranded volume
@@ -118,11 +118,14 @@ For every round that's accepted, it's **proved** that the search ends without cr
 - No other set of trades that keeps those rules delivers more in this round.
 - Nothing is stranded in a zone that the limits don't name.
 - A seller and a buyer have at most one trade, and there are no more trades than in the first workable pairing.
+- No two trades of the same volume, each with one route, cross between two zones in opposite directions, whether by one link or by several.
+- No trade could be routed to use less of a limited link without using more of another, and no route comes to a zone twice.
+- The step that takes out those crossings and detours changes nobody's paired volume, adds no filing and uses no more of any limited link.
 - With `--share`, as much is delivered as without it.
 - With `--share`, no step could be moved from one participant to another on the same side who has the better claim to it, however the trades were rearranged.
 - With `--share`, every trade, and each part of its route, is a whole number of steps.
 
-**Each round is settled by itself, and nothing saves your limits for later rounds.** To save a filing, trades may cross links that local trades wouldn't need, and a route sometimes takes a detour that saves nothing. So a round can use far more of a limit than it had to, and a later round may have volume stranded for it. REVIEWS.md has examples.
+**Each round is settled by itself, and may still use more of a limit than it had to.** To save a filing, trades may cross links that local trades wouldn't need. Trades of different volumes may pass each other, and so may those with several routes. Nothing prefers one limited link to another. So a later round may have volume stranded that another pairing would have left room for. Unlimited links cost nothing, so a trade takes those even if that way is longer.
 
 These are proved too:
 
@@ -136,9 +139,9 @@ These are proved too:
 
 These are **only tested**:
 
-- Reading the files: splitting them into rows, finding each column by its heading, reading a number from its digits, and which spellings count as one name. Also that good input isn't refused, apart from the limits left.
+- Reading the files: splitting them into rows, finding each column by its heading, reading a number from its digits, which spellings count as one name, and that a zone is written as the limits spell it. Also that limits with a line break are refused, and that good input isn't refused, apart from the limits left.
 - Writing the files: that the text reaches the disk, and that a failed save leaves the old file whole.
-- That an output never replaces an input or the other output. The check is proved to come before each save, but telling whether two paths lead to one file isn't proved.
+- That an output never replaces an input, the other output or the report's file. The check is proved to come before each save, but telling whether two paths lead to one file isn't proved.
 - That no part of a route has a share of 0.
 - That the shares are just what handing out a step at a time would give. They're compared with a slow model that does that, on small rounds.
 - The rest of the report: its layout, the first pairing's count, the step, and the explanations of stranded volume. Also that making the report never crashes.
@@ -150,9 +153,9 @@ How few the filings are is **only tested** too. They equal the true minimum on 2
 
 The filings are few, but not always the fewest possible, since finding those is as hard as subset sum.
 
-Nothing is proved about time. A round of 100,000 participants in 30 zones usually takes a few seconds, with or without `--share`, and whatever the step. Time grows with the number of zones and links. With a tight link between every two zones, that round took up to 15 seconds, and one in 100 zones took about 100. A round of 10,000 participants in 1,000 zones can take about half a minute, and sharing can make a river of that size take several times as long.
+Nothing is proved about time. A round of 100,000 participants in 30 zones usually takes a few seconds, with or without `--share`, and whatever the step. Time grows with the number of zones and links. With a tight link between every two zones, that round took up to 15 seconds, and one in 100 zones took about 100. A round of 10,000 participants in 1,000 zones can take about half a minute, and sharing can make a river of that size take several times as long. Taking out crossings and detours usually adds little. With standard lots on a river of 1,000 zones, it added up to 2 seconds for 100,000 participants.
 
 ## The code
-src/rules.stet states the rules, and src/settlement.stet applies them. `input` reads the round. If it's shared, `steps` counts it in steps, and `sharing` works out the shares (`ranking`), which are then paired like any other results. `pairing` finds the first pairing from a maximum flow (`river`, `flow`), and `filings` reduces it (`draft`, `offers`, `waiting`). `audit` adds up the result, `stranding` finds what to explain, and `register`, `limits_left` and `report` write it out. `ceiling` has the bound that shows a pairing to be the best, and the longer proofs are in src/proofs/.
+src/rules.stet states the rules, and src/settlement.stet applies them. `input` reads the round. If it's shared, `steps` counts it in steps, and `sharing` works out the shares (`ranking`), which are then paired like any other results. `pairing` finds the first pairing from a maximum flow (`river`, `flow`), and `filings` reduces it (`draft`, `offers`, `waiting`). `thrift` then takes out what spends limits for nothing (`detours`, `crossings`). `audit` adds up the result, `stranding` finds what to explain, and `register`, `limits_left` and `report` write it out. `ceiling` has the bound that shows a pairing to be the best, and the longer proofs are in src/proofs/.
 
 A draft keeps the rules through any of its moves. So a new way to reduce the filings only has to prove that it picks waiting participants, and makes progress.
