@@ -29,9 +29,6 @@ fn Stops.new(round: Round, route: [Size]) -> Stops {
   var starts = List<Size>.filled(round.zones.size, route.size)
   var ends = List<Size>.filled(round.zones.size, 0)
   for at, index in route {
-    invariant starts.size == round.zones.size
-      and Stops { starts, ends }.are_of(round.links, route, at)
-
     link = round.links[index]
     starts[link.from] = min(starts[link.from], at)
     ends[link.to] = at + 1
@@ -205,12 +202,6 @@ pub fn uncross(round: Round, edit trades: List<Trade>) -> Bool {
   var has_swapped = false
   for place in 0..groups.size {
     invariant is_shortened(round, trades, old trades) and has_same_volumes(trades, old trades)
-    invariant if has_swapped {
-      length(round, trades) < length(round, old trades)
-    } else {
-      trades == old trades
-    }
-
     invariant every done in 0..place { is_uncrossed(round.links, trades, groups.key_at(done)) }
 
     if uncross_volume(round, edit trades, groups.key_at(place), groups.value_at(place)) {
@@ -265,12 +256,6 @@ fn uncross_volume(
   var lanes = Lanes {}, has_swapped = false
   while pending.pop() is some(at) {
     invariant is_shortened(round, trades, old trades) and only_changes(trades, old trades, volume)
-    invariant if has_swapped {
-      length(round, trades) < length(round, old trades)
-    } else {
-      trades == old trades
-    }
-
     invariant has_no_repeat(pending)
       and every one in pending { one < trades.size and trades[one].volume == volume }
     invariant lanes.are_clear(round.links) and lanes.hold(trades, volume, pending)

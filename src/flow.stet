@@ -485,6 +485,7 @@ pub fn Network.tighten(edit self, indexes: [Size]) -> Bool {
 
   var reached = List.filled(@steps_from.size, false), has_fallen = false
   for at, index in indexes {
+    // Capacities only fall, so an edge that's been made tight stays tight.
     invariant @node_count() == (old self).node_count() == reached.size and is_flow(@edges)
     invariant is_narrowed(@edges, old @edges, indexes, has_fallen) and is_full(@edges, reached)
     invariant every done in indexes[..at] { is_tight(@edges, done) }
@@ -523,7 +524,6 @@ fn Network.relieve(edit self, index: Size) -> Bool {
   spec pushed = @edges
   (@edges[index].capacity, @edges[index].flow) = (rest, rest)
   prove every inside: List<Bool> { outflow(@edges, inside) == outflow(old @edges, inside) }
-  prove is_flow(@edges)
   prove every inside: List<Bool> {
     if separates(inside, from, to) and is_full(pushed, inside) { is_tight(@edges, index) }
   } by {

@@ -447,8 +447,7 @@ fn Row.find_columns(self, columns: [Str]) -> List<Size> {
   claim if @cells == limit_columns and columns == limit_columns { succeeds and result == [0, 1, 2] }
 
   var positions = List<Size>()
-  for at, column in columns {
-    invariant positions.size == at
+  for column in columns {
     invariant if @cells == limit_columns and columns == limit_columns {
       every done, position in positions { position == done }
     }

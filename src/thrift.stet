@@ -24,6 +24,7 @@ pub fn spare_limits(round: Round, take trades: List<Trade>) -> List<Trade> {
   // A new route may cross another trade, and a swap may leave a detour or give a pair two trades.
   var router = Router(round)
   loop {
+    // Each pass that isn't the last uses less of the limits, or else the same over shorter routes.
     invariant router.river.round == round
       and is_filed_once(trades)
       and is_no_worse(round, trades, old trades)
@@ -56,6 +57,7 @@ fn reroute_all(edit router: Router, round: Round, edit trades: List<Trade>) {
   claim terminates
 
   for at in 0..trades.size {
+    // The trades that are done are lean, and any change so far has spared some limit.
     invariant router.river.round == round and trades.size == (old trades).size
     invariant is_filed_once(trades) and is_no_worse(round, trades, old trades)
     invariant every done in 0..at { is_lean_trade(round, trades[done]) }

@@ -134,7 +134,6 @@ proof fn passed_lane_never_crosses(lanes: Lanes, links: [Link], route: [Size], l
   claim lanes.trades.value_at(lane).size == 0 or never_cross(links, route, other)
 
   if lanes.trades.value_at(lane).size > 0 and not never_cross(links, route, other) {
-    prove follows(links, route, other)
     prove every j in 0..route.size {
       every l in 0..other.size {
         every k in 0..=l {
@@ -352,10 +351,5 @@ proof fn less_load_is_shorter(round: Round, trades: [Trade], before: [Trade], sp
     spared,
     link => load(trades, link) + if link == spared { 1 } else { 0 },
     link => load(trades, link),
-  )
-  sum_le(
-    links,
-    link => load(trades, link) + if link == spared { 1 } else { 0 },
-    link => load(before, link),
   )
 }

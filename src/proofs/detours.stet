@@ -90,7 +90,6 @@ proof fn filled_line_is_bottleneck(
   claim is_bottleneck(river.round.links, from, to, legs, inside)
 
   links = river.round.links
-  river.is_within_bounds()
   exits = over_exits(links, inside, link => river.spare(link))
   others = over_exits(links, inside, link => if link == index { 0 } else { river.spare(link) })
   prove exits == others + river.spare(index)

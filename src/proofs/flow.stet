@@ -312,7 +312,6 @@ proof fn full_line_holds_edge(edges: [Edge], inside: [Bool], index: Int) {
   claim is_tight(edges, index)
 
   full_line_is_tight(edges, edges, inside)
-  prove edges[index].capacity <= exit_capacity(edges, inside)
 }
 
 proof fn stays_tight(edges: [Edge], before: [Edge], index: Int) {

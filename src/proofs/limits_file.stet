@@ -96,25 +96,12 @@ proof fn heading_is_its_key(heading: Str) {
   prove unicode.nfc(heading) == heading
 }
 
-proof fn name_has_no_line_break(name: Str) {
-  require not has_control_char(name)
-  claim not has_line_break(name)
-
-  prove every at, byte in name.bytes { byte != '\n' and byte != '\r' } by {
-    if byte == '\n' or byte == '\r' {
-      utf8_chars_cut(name, at)
-      prove utf8_chars(name.bytes[at..])[0] == byte
-      prove Int(u32(name.char_list()[utf8_chars(name.bytes[..at]).size])) == byte
-    }
-  }
-}
-
 proof fn left_is_tidy(text: Str, round: Round, trades: [Trade]) {
   require has_writable_links(round), is_limits_left(text, round, trades)
   claim is_tidy_limits(text)
 
   prove is_trimmed("from") and is_trimmed("to") and is_trimmed("limit") and is_trimmed("unlimited")
-  prove every zone in round.zones { not has_line_break(zone) } by { name_has_no_line_break(zone) }
+  prove every zone in round.zones { not has_line_break(zone) }
 }
 
 proof fn left_is_good(rows: [Row], text: Str, round: Round, trades: [Trade], step: Step?) {

@@ -214,9 +214,6 @@ proof fn path_from_is_course(river: River, zone: Size, path: [Size]) {
       route: path[..path.size - 1],
     })
 
-  edges = river.network.edges
-  prove every index in path { edges[index].from != flow.source }
-
   to = path[path.size - 1] - river.gate_at(:buyer, 0)
   links_make_route(river.round.links, path[..path.size - 1], zone, to)
 }
@@ -437,8 +434,6 @@ proof fn tight_cut_is_filled(river: River, nodes: List<Bool>, zones: List<Bool>)
   claim river.fills(zones)
 
   (edges, count) = (river.network.edges, river.link_count)
-  prove flow.exit_capacity(edges, nodes)
-    == flow.exit_capacity(edges[..count], nodes) + flow.exit_capacity(edges[count..], nodes)
   prove flow.exit_capacity(edges[..count], nodes)
     == over_exits(river.round.links, zones, link => river.spare(link))
   prove every zone in 0..river.zone_count {
@@ -447,10 +442,6 @@ proof fn tight_cut_is_filled(river: River, nodes: List<Bool>, zones: List<Bool>)
     } else {
       river.unbooked(:seller, zone)
     }) <= flow.exit_capacity(edges[count..], nodes)
-  } by {
-    gate = edges[count..][zone + if is_inside(zones, zone) { river.zone_count } else { 0 }]
-    prove flow.separates(nodes, gate.from, gate.to)
-    prove gate.capacity <= flow.exit_capacity(edges[count..], nodes)
   }
 }
 
@@ -467,6 +458,5 @@ proof fn tight_edge_is_tight_link(river: River, link: Size) {
     }
   } by {
     tight_cut_is_filled(river, nodes, nodes[2..])
-    prove leaves(nodes[2..], river.round.links[link])
   }
 }

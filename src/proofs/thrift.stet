@@ -47,12 +47,6 @@ proof fn leaner_is_better(round: Round, trades: [Trade], before: [Trade], at: In
     load(trades, link) - legs_load(trade.legs, link)
       == load(before, link) - legs_load(was.legs, link)
   }
-
-  prove every index, link in round.links {
-    if link.limit is not none and load(trades, index) < load(before, index) {
-      limits_used(round, trades) < limits_used(round, before)
-    }
-  }
 }
 
 proof fn no_worse_is_best(round: Round, trades: [Trade], before: [Trade]) {
@@ -81,14 +75,8 @@ pub proof fn stays_thrifty(
   claim is_thrifty(round, trades)
 
   prove every at, trade in trades { is_lean_trade(round, trade) } by {
-    prove is_lean_trade(shared, in_steps[at])
     (from, to) = (round.participants[trade.seller].zone, round.participants[trade.buyer].zone)
     detours.stays_lean(round.links, shared.links, from, to, trade.legs, in_steps[at].legs, step)
-  }
-
-  prove every link: Int {
-    start_of(round.links, link) == start_of(shared.links, link)
-      and end_of(round.links, link) == end_of(shared.links, link)
   }
 
   prove every i, one in trades {
@@ -99,6 +87,5 @@ pub proof fn stays_thrifty(
     }
   } by {
     prove in_steps[i].volume == in_steps[j].volume
-    prove never_cross(shared.links, in_steps[i].legs[0].route, in_steps[j].legs[0].route)
   }
 }

@@ -15,7 +15,6 @@ proof fn route_loads_once(
   if route.last() is some(last) {
     earlier = route[..route.size - 1]
     route_loads_once(links, earlier, from, links[last].from, volume, link)
-    prove not earlier.has(last)
   }
 }
 
