@@ -13,8 +13,9 @@ import ./register
 import ./report
 import ./round { Round }
 import ./rules {
-  delivered, has_no_crossings, has_no_detours, has_plain_zones, has_whole_trades, has_whole_volumes,
-  is_fair, is_sound, pooled, strands_only_in_linked_zones, unlinked_zones_balance,
+  delivered, has_no_crossings, has_no_detours, has_no_loops, has_plain_zones, has_whole_trades,
+  has_whole_volumes, is_fair, is_sound, pooled, strands_only_in_linked_zones,
+  unlinked_zones_balance,
 }
 import ./settlement { is_settled }
 import ./volume { Step, Volume }
@@ -51,6 +52,7 @@ claim before save_trades(_, text) {
     and is_fair(round, settled.trades)
     and has_no_crossings(round, settled.trades)
     and has_no_detours(round, settled.trades)
+    and has_no_loops(round, settled.trades)
     and has_whole_trades(round, settled.trades)
     and register.is_register(text, round, settled.trades)
     and register.has_readable_routes(text, round, settled.trades)

@@ -10,10 +10,10 @@ import ./pairing
 import ./ranking { Claimant }
 import ./round { Round, Side }
 import ./rules {
-  all_allowed, delivered, has_better_claim, has_no_crossings, has_no_detours, has_whole_trades,
-  has_whole_volumes, is_allowed, is_best, is_fair, is_filed_once, is_linked, is_route, is_sound,
-  is_workable, load, moves_step, over_side, paired, pooled, strands_only_in_linked_zones,
-  unlinked_zones_balance, zone_total,
+  all_allowed, delivered, has_better_claim, has_no_crossings, has_no_detours, has_no_loops,
+  has_whole_trades, has_whole_volumes, is_allowed, is_best, is_fair, is_filed_once, is_linked,
+  is_route, is_sound, is_workable, load, moves_step, over_side, paired, pooled,
+  strands_only_in_linked_zones, unlinked_zones_balance, zone_total,
 }
 import ./sharing
 import ./steps
@@ -30,6 +30,7 @@ pub fn settle(round: Round) -> Settlement {
   claim is_settled(round, result)
   claim is_fair(round, result.trades) and has_whole_trades(round, result.trades)
   claim has_no_crossings(round, result.trades) and has_no_detours(round, result.trades)
+  claim has_no_loops(round, result.trades)
 
   // The proof adds a trade, so it needs a list that isn't full. The register's text shows that.
   claim if unlinked_zones_balance(round) and result.trades.size < Size.max_items() {
