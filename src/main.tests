@@ -51,6 +51,34 @@ test "the trades are saved, and everyone is accounted for" with scenarios {
   })
 }
 
+test "a spreadsheet's files are paired, and printed trades come before the report" with scenarios {
+  results = "\u{feff}Volume, Side ,Participant,Zone,Note\r\n"
+    + "6.5,Sell,\"Wu, Li\",upper,x\r\n,,,,\r\n5E0,buy, Bo ,LOWER,\r\n1.50,bought,Cy,Upper,\r\n"
+  limits = "\r\nfrom,to,limit\r\nUpper,Lower,3\r\nUpper,Creek,Unlimited\r\nCreek,Lower,2\r\n"
+  with_files(results, "", () => {
+    write_file("limits", limits)
+    stdout = """
+      seller,seller_zone,buyer,buyer_zone,volume,route
+      "Wu, Li",Upper,Bo,Lower,5,Upper > Lower (3); Upper > Creek > Lower (2)
+      "Wu, Li",Upper,Cy,Upper,1.5,Upper
+      Pooled 6.5, paired 6.5, stranded 0.
+      2 trades to file.
+
+      Link               Limit  Used
+      Creek > Lower          2     2
+      Upper > Creek  unlimited     2
+      Upper > Lower          3     3
+
+      Participant  Zone   Side    Pooled  Paired  Stranded
+      Bo           Lower  bought       5       5         0
+      Cy           Upper  bought     1.5     1.5         0
+      Wu, Li       Upper  sold       6.5     6.5         0
+
+      """
+    expect run_command("results limits --out /dev/stdout") == CommandResult { stdout }
+  })
+}
+
 test "stranded volume exits with 1, and the rest is still filed" with scenarios {
   with_round("Ann,A,sold,5\nBo,B,bought,5", "A,B,3", () => {
     stdout = """
@@ -176,6 +204,65 @@ test "a zone that's cut off by a closed link has its volume stranded" with scena
       """
     expect run_command(command) == CommandResult { exit_code: 1, stdout }
     expect read_file("trades") == header
+  })
+}
+
+test "a link that only runs the other way delivers nothing" with scenarios {
+  with_round("Ann,A,sold,5\nBo,B,bought,5", "B,A,unlimited", () => {
+    stdout = """
+      Pooled 5, paired 0, stranded 5.
+      0 trades to file.
+
+      Stranded sales in A: 5
+        5 was sold there and 0 was bought, and nothing can leave.
+        No link leads out.
+        B > A only runs the other way.
+        Ann: 5 of 5 is stranded.
+
+      Stranded purchases in B: 5
+        0 was sold there and 5 was bought, and nothing can arrive.
+        No link leads in.
+        B > A only runs the other way.
+        Bo: 5 of 5 is stranded.
+
+      Link       Limit  Used
+      B > A  unlimited     0
+
+      Participant  Zone  Side    Pooled  Paired  Stranded
+      Ann          A     sold         5       0         5
+      Bo           B     bought       5       0         5
+
+      """
+    expect run_command(command) == CommandResult { exit_code: 1, stdout }
+  })
+}
+
+test "of two full links in a row, raising one wouldn't help" with scenarios {
+  with_round("Ann,A,sold,9\nBo,C,bought,9", "A,B,4\nB,C,4", () => {
+    stdout = """
+      Pooled 9, paired 4, stranded 5.
+      1 trade to file.
+
+      Stranded sales in A: 5
+        9 was sold there and 0 was bought, and only 4 can leave.
+        A > B is full at 4. Raising its limit alone wouldn't help.
+        Ann: 5 of 9 is stranded.
+
+      Stranded purchases in C: 5
+        0 was sold there and 9 was bought, and only 4 can arrive.
+        B > C is full at 4. Raising its limit alone wouldn't help.
+        Bo: 5 of 9 is stranded.
+
+      Link   Limit  Used
+      A > B      4     4
+      B > C      4     4
+
+      Participant  Zone  Side    Pooled  Paired  Stranded
+      Ann          A     sold         9       4         5
+      Bo           C     bought       9       4         5
+
+      """
+    expect run_command(command) == CommandResult { exit_code: 1, stdout }
   })
 }
 
@@ -763,6 +850,34 @@ test "new trades are kept if the limits left turn out to have the same file" wit
   })
 }
 
+test "a run that's stopped before its trades are saved changes no file" with scenarios {
+  pair = "Ann,A,sold,5\nBo,B,bought,5"
+  (results, options, exit_code, message) = each(
+    (pair, "--out ./limits", 2, "--out would overwrite limits"),
+    (pair, "--out trades --limits-left ./trades", 2, "--limits-left would overwrite trades"),
+    // A mistake in the files comes ahead of a file that's in the way.
+    (
+      "Ann,A,sold,5\nBo,B,bought,2\nBO,B,bought,3",
+      "--out trades --limits-left limits",
+      2,
+      "results: line 4: BO already has a result, on line 3",
+    ),
+    (
+      pair,
+      "--out missing/trades --limits-left left",
+      3,
+      "couldn't save the trades: missing/trades: no such file or folder",
+    ),
+  )
+  with_round(results, "A,B,9", () => {
+    names = ["results", "limits", "trades", "left"]
+    before = names.map(name => read_file(name))
+    expect run_command("results limits {options}")
+      == CommandResult { exit_code, stderr: "pairs: {message}\n" }
+    expect names.map(name => read_file(name)) == before
+  })
+}
+
 test "limits left that can't be saved exit with 3, after the trades" with scenarios {
   (path, reason) = each(
     ("missing/left", "no such file or folder"),
@@ -835,6 +950,34 @@ test "equal trades don't pass each other" with scenarios {
 
       """
     expect read_file("left") == "from,to,limit\nA,B,30\nB,A,20\n"
+  })
+}
+
+test "equal trades don't pass each other, even if one goes by several links" with scenarios {
+  results = "Ann,A,sold,20\nCy,A,bought,10\nDi,A,bought,20\nAbe,B,sold,30\nBo,B,bought,20"
+  with_round(results, "A,B,30\nB,C,30\nC,A,30", () => {
+    stdout = """
+      from,to,limit
+      A,B,30
+      B,C,20
+      C,A,20
+      Pooled 50, paired 50, stranded 0.
+      3 trades to file, down from 4 in the first workable pairing.
+
+      Link   Limit  Used
+      A > B     30     0
+      B > C     30    10
+      C > A     30    10
+
+      Participant  Zone  Side    Pooled  Paired  Stranded
+      Abe          B     sold        30      30         0
+      Ann          A     sold        20      20         0
+      Bo           B     bought      20      20         0
+      Cy           A     bought      10      10         0
+      Di           A     bought      20      20         0
+
+      """
+    expect run_command("{command} --limits-left /dev/stdout") == CommandResult { stdout }
   })
 }
 

@@ -69,6 +69,18 @@ expect_text piped.csv 'A,B,4'
 "$PROGRAM" results.csv limits.csv --out /dev/stdout --limits-left /dev/stdout | tr '\n' '|' > out
 expect_text out 'Ann,A,Bo,B,5,A > B|from,to,limit|A,B,4|Pooled 5,'
 
+# Only --out is refused for naming a pipe that an input came from.
+cat limits.csv | expect_exit 2 "$PROGRAM" results.csv /dev/fd/3 --out /dev/fd/3 3<&0
+expect_text err '--out would overwrite /dev/fd/3'
+
+# A path that can't be looked at stops the run if it's --out, but otherwise the trades are saved.
+ln -s loop loop
+expect_exit 3 "$PROGRAM" results.csv limits.csv --out loop
+expect_text err 'pairs: loop: '
+expect_exit 3 "$PROGRAM" results.csv limits.csv --out kept.csv --limits-left loop
+expect_text err "pairs: the trades are saved, but the limits left aren't: loop: "
+expect_text kept.csv 'Ann,A,Bo,B,5,A > B'
+
 # Neither output replaces the file that the report is going to, which here is out.
 lost='would overwrite the file that the report is going to'
 expect_exit 2 "$PROGRAM" results.csv limits.csv --out out
