@@ -4,11 +4,11 @@
 // exits with 0 if everything was paired, with 1 if some volume is stranded, with 2 for bad input
 // and with 3 if it couldn't write.
 import cli
-import file_details
 import io
 import system
 import ./input
 import ./limits_left
+import ./overwrite { Files }
 import ./register
 import ./report
 import ./round { Round }
@@ -63,9 +63,9 @@ claim before save_trades(out, _) {
   any cli.read<Options>(_, _, _, _, _) returned options {
     out == options.out.path()
       and read_round(options) returned _
-      and is_same_file(options.out, options.results) returned false
-      and is_same_file(options.out, options.limits) returned false
-      and is_report_file(out) returned false
+      and overwrite.would_replace(:trades, out, options.results.path()) returned false
+      and overwrite.would_replace(:trades, out, options.limits.path()) returned false
+      and overwrite.would_replace_report(out) returned false
   }
 }
 
@@ -92,10 +92,10 @@ claim before save_limits_left(path, _) {
     options.limits_left is some(left)
       and path == left.path()
       and after save_trades(out, _) returned _ {
-        would_replace(path, options.results.path()) returned false
-          and would_replace(path, options.limits.path()) returned false
-          and would_replace(path, out) returned false
-          and is_report_file(path) returned false
+        overwrite.would_replace(:limits_left, path, options.results.path()) returned false
+          and overwrite.would_replace(:limits_left, path, options.limits.path()) returned false
+          and overwrite.would_replace(:limits_left, path, out) returned false
+          and overwrite.would_replace_report(path) returned false
       }
   }
 }
@@ -163,72 +163,37 @@ fn read_round(options: Options) -> Round {
   }
 }
 
-fn is_same_file(out: cli.File, file: cli.File) -> Bool {
-  claim if succeeds {
-    any io.is_same_file(one, other) returned answer {
-      one == out.path() and other == file.path() and answer == result
-    }
+fn Options.files(self) -> Files { Files { results: @results, limits: @limits, trades: @out } }
+
+// Refuses the round, before anything is saved, if either output would overwrite a file.
+fn refuse_overwrites(options: Options) {
+  // The trades are saved next, so if there's no telling what they'd replace, the run has to stop.
+  // The two messages for that differ only in their wording.
+  lost_to_trades = overwrite.lost_file(:trades, options.out.path(), options.files()) catch e {
+    fail if e.is_about_report { trades_not_saved(e.reason) } else { Failure.write_failed(e.reason) }
   }
 
-  io.is_same_file(out.path(), file.path()) catch e { fail Failure.write_failed(e.unquoted()) }
-}
+  if lost_to_trades is some(file) { fail Failure.bad_input("--out would overwrite {file}") }
 
-fn check_output(out: cli.File, file: cli.File) {
-  if is_same_file(out, file) {
-    fail Failure.bad_input("--out would overwrite {file.path()}")
-  }
-}
-
-const report_file = "the file that the report is going to"
-
-// Whether a path leads to the file that standard output was sent to. What's saved by the name of a
-// stream, or a link to that name, only comes before the report.
-fn is_report_file(path: Path) -> Bool {
-  if io.stat(path)?.kind != :file or is_stream_name(path.display()) { return false }
-  if not io.is_same_file(path, "/dev/stdout") { return false }
-
-  // Only a link that can be read could turn out to name a stream.
-  target = file_details.link_target(path) catch _ { return true }
-  not is_stream_name(target.utf8_lossy())
-}
-
-fn is_stream_name(name: Str) -> Bool {
-  number = name.strip_prefix("/dev/fd/") else name.strip_prefix("/proc/self/fd/") else ""
-  name == "/dev/stdout" or name == "/dev/stderr" or number.to_u64() is not none
-}
-
-fn check_report(out: Path) {
-  is_in_the_way = is_report_file(out) catch e { fail trades_not_saved(e.unquoted()) }
-  if is_in_the_way {
-    fail Failure.bad_input("--out would overwrite {report_file}")
-  }
-}
-
-// Whether saving to one path would replace what's at the other, or is about to be.
-fn would_replace(path: Path, other: Path) -> Bool {
-  match io.stat(other)?.kind {
-    // What's written to a pipe or a terminal only follows what came before it.
-    :pipe | :socket | :char_device => false
-    none => io.is_within(path, other) and io.is_within(other, path)
-    else => io.is_same_file(path, other)
-  }
-}
-
-// Names the input, trades or report that would be lost if the limits left were saved to `left`.
-fn file_in_the_way(left: cli.File, options: Options) -> Text? {
-  for file in [options.results, options.limits, options.out] {
-    if would_replace(left.path(), file.path()) { return file.path().display() }
+  // A doubt about the limits left mustn't cost the round its trades, so it waits until after them.
+  left = options.limits_left else return
+  lost_to_limits = overwrite.lost_file(:limits_left, left.path(), options.files()) catch _ {
+    return
   }
 
-  if is_report_file(left.path()) { report_file } else { none }
-}
-
-fn check_limits_left(left: cli.File, options: Options) {
-  // A path that can't be looked at mustn't cost the round its trades. It's tried again after them.
-  found = file_in_the_way(left, options) catch _ { return }
-  if found is some(file) {
+  if lost_to_limits is some(file) {
     fail Failure.bad_input("--limits-left would overwrite {file}")
   }
+}
+
+// Asks about the limits left again, since two names may only turn out to be one file once the
+// trades exist, as when one is a link. By then it's too late to refuse the round.
+fn stop_late_overwrite(left: Path, options: Options) {
+  lost = overwrite.lost_file(:limits_left, left, options.files()) catch e {
+    fail limits_not_saved(e.reason)
+  }
+
+  if lost is some(file) { fail limits_not_saved("{left} would overwrite {file}") }
 }
 
 fn trades_not_saved(reason: Str) -> Failure { :write_failed("couldn't save the trades: {reason}") }
@@ -239,14 +204,6 @@ fn save_trades(out: Path, text: Str) {
 
 fn limits_not_saved(reason: Str) -> Failure {
   :write_failed("the trades are saved, but the limits left aren't: {reason}")
-}
-
-// Two names may only turn out to be one file once the trades exist, as when one is a link.
-fn recheck_limits_left(left: cli.File, options: Options) {
-  found = file_in_the_way(left, options) catch e { fail limits_not_saved(e.unquoted()) }
-  if found is some(file) {
-    fail limits_not_saved("{left.path()} would overwrite {file}")
-  }
 }
 
 fn save_limits_left(left: Path, text: Str) {
@@ -263,11 +220,7 @@ fn print_report(text: Str) {
 
 fn run(options: Options) -> u8 {
   // A round that's accepted is always offered to the disk.
-  claim read_round failed _
-    or check_output failed _
-    or check_report failed _
-    or check_limits_left failed _
-    or save_trades called
+  claim read_round failed _ or refuse_overwrites failed _ or save_trades called
 
   // If the limits left are asked for, there's no report until they're saved.
   claim before print_report(_) { options.limits_left is none or save_limits_left returned _ }
@@ -281,14 +234,11 @@ fn run(options: Options) -> u8 {
   }
 
   round = read_round(options)
-  check_output(options.out, options.results)
-  check_output(options.out, options.limits)
-  check_report(options.out.path())
-  if options.limits_left is some(left) { check_limits_left(left, options) }
+  refuse_overwrites(options)
   settled = settlement.settle(round)
   save_trades(options.out.path(), register.to_csv(round, settled.trades))
   if options.limits_left is some(left) {
-    recheck_limits_left(left, options)
+    stop_late_overwrite(left.path(), options)
     save_limits_left(left.path(), limits_left.to_csv(round, settled))
   }
 
