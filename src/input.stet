@@ -1,9 +1,11 @@
 // Reads the results file and the limits file, and refuses anything that would take a guess.
 part proofs/input, proofs/limits_file
 
-import csv
-import system
 import unicode
+import ./input/rows {
+  Column, Layout, Mistake, Row, are_rows_of, fits, has_line_break, is_header, is_key, is_tidy,
+  is_trimmed, read_rows,
+}
 import ./limits_left { is_limits_left }
 import ./round { Link, Participant, Priority, Round, Side, last_priority }
 import ./rules {
@@ -16,9 +18,6 @@ import ./volume { Step, Volume }
 pub type Source = results | limits
 
 pub data Invalid { source: Source, message: Text }
-
-// A mistake in a file, before we know which file to blame.
-data Mistake { message: Text }
 
 // `key` is the same for two spellings that differ only in case or in the spaces around them.
 type Name { key: Text, text: Text }
@@ -36,12 +35,26 @@ data ResultRow {
 type LimitRow { from: Name, to: Name, limit: Volume? }
   claim @from.key != @to.key
 
-// One row's cells, without the spaces around them.
-type Row { line: Int, cells: List<Text> }
-  claim every cell in @cells { is_trimmed(cell) }
+// Priorities are only read if they're going to be used.
+fn results_layout(step: Step?) -> Layout {
+  Layout {
+    columns: [
+      Column { heading: "participant" },
+      Column { heading: "zone" },
+      Column { heading: "side" },
+      Column { heading: "volume" },
+      Column { heading: "priority", need: if step is none { :ignored } else { :optional } },
+    ],
+    allows_line_breaks: true,
+  }
+}
 
-const result_columns: [Str] = ["participant", "zone", "side", "volume"]
-const limit_columns: [Str] = ["from", "to", "limit"]
+// Two stray quotes are valid CSV, and make one cell of all the rows between them. That would lose a
+// link, so no cell may have a line break.
+const limits_layout = Layout {
+  columns: [Column { heading: "from" }, Column { heading: "to" }, Column { heading: "limit" }],
+  allows_line_breaks: false,
+}
 
 // The round has everything in order of its name, so the order of the rows changes nothing.
 pub fn parse(results_text: Str, limits_text: Str, step: Step? = none) -> Round {
@@ -52,10 +65,11 @@ pub fn parse(results_text: Str, limits_text: Str, step: Step? = none) -> Round {
   claim if succeeds { result.step == step and has_whole_volumes(result) }
 
   // The round has just what the rows say. Splitting an untidy file into rows is only tested.
-  claim if succeeds { has_results(result, read_results(results_text, step)) }
   claim if succeeds {
-    has_limits(result, read_rows(:limits, limits_text, limit_columns))
+    has_results(result, read_rows(results_text, results_layout(step)))
   }
+
+  claim if succeeds { has_limits(result, read_rows(limits_text, limits_layout)) }
 
   // No participant, zone or link is there twice, however it was spelled.
   claim if succeeds { has_no_repeats(result) }
@@ -65,27 +79,18 @@ pub fn parse(results_text: Str, limits_text: Str, step: Step? = none) -> Round {
   claim if is_good_file(limits_text, step) { never fails Invalid { source: :limits, .. } }
   claim if succeeds and is_tidy_limits(limits_text) { has_listed_links(result, limits_text) }
 
-  results = parse_results(read_results(results_text, step), step) catch e {
+  results = parse_results(read_rows(results_text, results_layout(step)), step) catch e {
     fail Invalid { source: :results, message: e.message }
   }
 
-  limits = parse_limits(read_rows(:limits, limits_text, limit_columns), step) catch e {
+  limits = parse_limits(read_rows(limits_text, limits_layout), step) catch e {
     fail Invalid { source: :limits, message: e.message }
   }
 
   round = assemble(results, limits, step)
-  proof results_carry_over(round, results, read_results(results_text, step))
+  proof results_carry_over(round, results, read_rows(results_text, results_layout(step)))
   check_unlinked_zones(round, results)
   round
-}
-
-// Priorities are only read if they're going to be used.
-fn read_results(text: Str, step: Step?) -> List<Row> {
-  if step is none {
-    read_rows(:results, text, result_columns)
-  } else {
-    read_rows(:results, text, result_columns, ["priority"])
-  }
 }
 
 // A zone that no link names, and that doesn't balance by itself, is probably mistyped. `results`
@@ -156,12 +161,13 @@ spec fn has_results(round: Round, rows: [Row]) -> Bool {
 }
 
 spec fn is_participant(round: Round, one: Participant, cells: [Text]) -> Bool {
-  cells.size == (if round.step is none { 4 } else { 5 })
+  cells.size == 5
     and one.name == cells[0]
     and is_zone(round, one.zone, cells[1])
     and is_side(one.side, cells[2])
     and volume.parse(cells[3]) == one.volume
-    and is_priority(one.priority, cells.get(4) else "")
+    and is_priority(one.priority, cells[4])
+    and (round.step is not none or one.priority is none)
 }
 
 spec fn is_priority(priority: Priority?, cell: Str) -> Bool {
@@ -248,7 +254,7 @@ fn position(sorted_names: [Name], name: Name) -> Size {
 }
 
 fn parse_results(rows: [Row], step: Step?) -> List<ResultRow> {
-  proved require every row in rows { row.cells.size >= 4 }
+  proved require every row in rows { row.cells.size == 5 }
   claim if succeeds { are_result_rows(result, rows) }
   claim if succeeds {
     every one in result { is_whole(one.volume, step) }
@@ -267,23 +273,23 @@ fn parse_results(rows: [Row], step: Step?) -> List<ResultRow> {
 
     invariant has_distinct_names(results) and are_plain_results(results)
 
-    participant = row.name(0, "participant")
+    participant = read_name(row, 0, "participant")
     if lines.get(participant.key) is some(earlier) {
       fail row.mistake("{participant.text} already has a result, on line {earlier}")
     }
 
     lines[participant.key] = row.line
-    zone = row.zone(1, "zone")
+    zone = read_zone(row, 1, "zone")
     side = parse_side(row.cells[2]) else fail row.mistake("the side must be sold or bought")
     amount = volume.parse(row.cells[3]) else fail row.mistake("the volume must be {volume_form}")
-    row.check_steps("volume", amount, step)
+    check_steps(row, "volume", amount, step)
     results.push(ResultRow {
       line: row.line,
       participant,
       zone,
       side,
       volume: amount,
-      priority: row.priority(4),
+      priority: read_priority(row, 4),
     })
   }
 
@@ -345,16 +351,16 @@ fn parse_limits(rows: [Row], step: Step?) -> List<LimitRow> {
       any one in limits { ends == (one.from.key, one.to.key) }
     }
 
-    from = row.zone(0, "from zone")
-    to = row.zone(1, "to zone")
+    from = read_zone(row, 0, "from zone")
+    to = read_zone(row, 1, "to zone")
     if from.key == to.key { fail row.mistake("a link must join two different zones") }
     if lines.get((from.key, to.key)) is some(earlier) {
       fail row.mistake("{from.text} > {to.text} already has a limit, on line {earlier}")
     }
 
     lines[(from.key, to.key)] = row.line
-    limit = row.limit(2)
-    if limit is some(amount) { row.check_steps("limit", amount, step) }
+    limit = read_limit(row, 2)
+    if limit is some(amount) { check_steps(row, "limit", amount, step) }
     limits.push(LimitRow { from, to, limit })
   }
 
@@ -362,140 +368,22 @@ fn parse_limits(rows: [Row], step: Step?) -> List<LimitRow> {
   limits
 }
 
-// Returns each row's cells in these columns, in this order. It skips the rows that are blank in all
-// of them, as a spreadsheet's often are. The optional columns come last, and are blank if missing.
-fn read_rows(source: Source, text: Str, columns: [Str], optional_columns: [Str] = []) -> List<Row> {
-  claim if succeeds {
-    every row in result { row.cells.size == columns.size + optional_columns.size }
+fn read_name(row: Row, at: Size, label: Str) -> Name {
+  text = row.cells[at]
+  if text.is_empty() { fail row.mistake("the {label} is blank") }
+  if has_control_char(text) {
+    fail row.mistake("the {label} has a control character in it")
   }
-
-  // A limits file that needs no tidying is read just as it is.
-  spec cells = csv.table_of(text, ',')
-  spec is_tidy = columns == limit_columns and optional_columns.size == 0 and is_tidy_limits(text)
-  claim if is_tidy { succeeds and are_rows_of(result, text) }
-
-  var reader = csv.reader(text, ','), rows = List<Row>()
-  header = next_row(source, edit reader) else Row { line: 1, cells: [] }
-  positions = header.find_columns(columns)
-  optional_positions = optional_columns.map(column => header.find_column(column))
-  while next_row(source, edit reader) is some(row) {
-    invariant if is_tidy {
-      rows.size < cells.size
-        and is_ready(reader)
-        and csv.table_of(reader.remaining(), ',') == cells[rows.size + 1..]
-        and follows_header(rows, cells)
-    }
-
-    // This may be the only sign of a comma in a name or a number.
-    if row.cells.size != header.cells.size {
-      fail row.mistake("a row has a different number of cells than the header")
-    }
-
-    var wanted = Row { line: row.line, cells: positions.map(at => row.cells[at]) }
-    for found in optional_positions {
-      wanted.cells.push(if found is some(at) { row.cells[at] } else { "" })
-    }
-
-    if not wanted.is_blank() { rows.push(wanted) }
-  }
-
-  rows
-}
-
-// The next row that isn't blank, with all of its cells.
-fn next_row(source: Source, edit reader: csv.Reader) -> Row? {
-  spec ahead = csv.table_of((old reader).remaining(), ',')
-  claim if is_ready(old reader) and ahead.size == 0 { succeeds and result is none }
-  claim if is_ready(old reader) and ahead.size > 0 and is_tidy_row(ahead[0]) {
-    succeeds
-      and result is some(row)
-      and row.cells == ahead[0]
-      and is_ready(reader)
-      and csv.table_of(reader.remaining(), ',') == ahead[1..]
-  }
-
-  {
-    while reader.next() {
-      invariant if is_ready(old reader) and (ahead.size == 0 or is_tidy_row(ahead[0])) {
-        is_ready(reader) and reader.remaining() == (old reader).remaining()
-      }
-
-      row = Row { line: reader.line, cells: reader.row.map(cell => Text(unicode.trim(cell))) }
-      if source == :limits and reader.row.any(cell => has_line_break(cell)) {
-        fail row.mistake(line_break_problem)
-      }
-
-      if not row.is_blank() { return row }
-    }
-  } catch csv.ParseError(e) {
-    fail Mistake { message: "line {e.line}: {e.kind.message()}" }
-  }
-
-  none
-}
-
-// Two stray quotes are valid CSV, and make one cell of all the rows between them.
-const line_break_problem =
-  "a cell has a line break in it, which may be from a stray quote or a ditto mark"
-
-fn has_line_break(cell: Str) -> Bool { cell.has('\n') or cell.has('\r') }
-
-fn Row.is_blank(self) -> Bool { @cells.all(cell => cell.is_empty()) }
-
-fn Row.find_columns(self, columns: [Str]) -> List<Size> {
-  claim if succeeds { result.size == columns.size }
-  claim if @cells == limit_columns and columns == limit_columns { succeeds and result == [0, 1, 2] }
-
-  var positions = List<Size>()
-  for column in columns {
-    invariant if @cells == limit_columns and columns == limit_columns {
-      every done, position in positions { position == done }
-    }
-
-    positions.push(@find_column(column) else fail Mistake {
-      message: "there's no {column} column (the header needs {columns.join(",")})",
-    })
-  }
-
-  positions
-}
-
-// Only a column that's read has to have a heading of its own.
-fn Row.find_column(self, column: Str) -> Size? {
-  claim every at in 0..3 {
-    if @cells == limit_columns and column == limit_columns[at] { succeeds and result == at }
-  }
-
-  headings = @cells.map(cell => unicode.name_key(cell))
-  prove every at, cell in @cells {
-    if @cells == limit_columns { headings[at] == cell }
-  } by {
-    if @cells == limit_columns { heading_is_its_key(cell) }
-  }
-
-  if headings.count(heading => heading == column) > 1 {
-    fail @mistake("there's more than one {column} column")
-  }
-
-  headings.find_where(heading => heading == column)
-}
-
-fn Row.mistake(self, message: Str) -> Mistake { Mistake { message: "line {@line}: {message}" } }
-
-fn Row.name(self, at: Size, label: Str) -> Name {
-  text = @cells[at]
-  if text.is_empty() { fail @mistake("the {label} is blank") }
-  if has_control_char(text) { fail @mistake("the {label} has a control character in it") }
 
   Name { key: unicode.name_key(text), text }
 }
 
 fn has_control_char(text: Str) -> Bool { text.char_list().any(c => c.is_unsafe_to_print()) }
 
-fn Row.zone(self, at: Size, label: Str) -> Name {
-  name = @name(at, label)
+fn read_zone(row: Row, at: Size, label: Str) -> Name {
+  name = read_name(row, at, label)
   if name.text.has('>') or name.text.has(';') {
-    fail @mistake("the {label} \"{name.text}\" {separator_problem}")
+    fail row.mistake("the {label} \"{name.text}\" {separator_problem}")
   }
 
   name
@@ -504,27 +392,27 @@ fn Row.zone(self, at: Size, label: Str) -> Name {
 const separator_problem = "can't have > or ; in it, since they separate the parts of a route"
 
 // A blank is refused, so that a forgotten limit can't open a link.
-fn Row.limit(self, at: Size) -> Volume? {
-  if @cells[at].equals_no_case_ascii("unlimited") { return none }
-  limit =
-    volume.parse(@cells[at]) else fail @mistake("the limit must be unlimited, or {volume_form}")
+fn read_limit(row: Row, at: Size) -> Volume? {
+  if row.cells[at].equals_no_case_ascii("unlimited") { return none }
+  limit = volume.parse(row.cells[at])
+    else fail row.mistake("the limit must be unlimited, or {volume_form}")
   limit
 }
 
-fn Row.check_steps(self, label: Str, amount: Volume, step: Step?) {
+fn check_steps(row: Row, label: Str, amount: Volume, step: Step?) {
   size = step else return
   if amount % size != 0 {
-    fail @mistake(
+    fail row.mistake(
       "the {label} {volume.show(amount)} isn't a whole number of steps of {volume.show(size)}"
     )
   }
 }
 
-fn Row.priority(self, at: Size) -> Priority? {
-  cell = @cells.get(at) else return none
+fn read_priority(row: Row, at: Size) -> Priority? {
+  cell = row.cells[at]
   if cell.is_empty() { return none }
   priority = parse_priority(cell)
-    else fail @mistake("the priority must be blank, or a whole number from 1 to {last_priority}")
+    else fail row.mistake("the priority must be blank, or a whole number from 1 to {last_priority}")
   priority
 }
 

@@ -2,12 +2,12 @@
 part of input
 
 spec fn is_result_row(result: ResultRow, cells: [Text]) -> Bool {
-  cells.size >= 4
+  cells.size == 5
     and result.participant.text == cells[0]
     and result.zone.text == cells[1]
     and is_side(result.side, cells[2])
     and volume.parse(cells[3]) == result.volume
-    and is_priority(result.priority, cells.get(4) else "")
+    and is_priority(result.priority, cells[4])
 }
 
 spec fn are_result_rows(results: [ResultRow], rows: [Row]) -> Bool {
@@ -98,9 +98,6 @@ spec fn keeps_limits(round: Round, limits: [LimitRow]) -> Bool {
 
 proof fn results_carry_over(round: Round, results: [ResultRow], rows: [Row]) {
   require keeps_results(round, results), are_result_rows(results, rows)
-  require every row in rows {
-    row.cells.size == if round.step is none { 4 } else { 5 }
-  }
-
+  require every row in rows { round.step is not none or row.cells[4] == "" }
   claim has_results(round, rows)
 }

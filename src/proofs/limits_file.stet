@@ -1,8 +1,6 @@
 // What it takes for a limits file to be accepted.
 part of input
 
-spec fn is_trimmed(text: Str) -> Bool { unicode.trim(text) == text }
-
 spec fn is_name(text: Str) -> Bool {
   text.size > 0 and is_trimmed(text) and not has_control_char(text)
 }
@@ -39,14 +37,7 @@ spec fn has_same_ends(one: [Text], other: [Text]) -> Bool {
 }
 
 // Whether this is CSV with just the header that's needed, and no spaces or blanks to skip.
-spec fn is_tidy_limits(text: Str) -> Bool {
-  rows = csv.table_of(text, ',')
-  csv.is_table(text, ',', system.no_limit)
-    and not text.starts_with("\u{feff}")
-    and rows.size > 0
-    and rows[0] == ["from", "to", "limit"]
-    and every cells in rows { is_tidy_row(cells) }
-}
+spec fn is_tidy_limits(text: Str) -> Bool { is_tidy(text, limits_layout.columns) }
 
 spec fn is_good_file(text: Str, step: Step?) -> Bool {
   is_tidy_limits(text) and every rows: List<Row> {
@@ -58,37 +49,9 @@ spec fn has_listed_links(round: Round, text: Str) -> Bool {
   any rows: List<Row> { are_rows_of(rows, text) and has_limits(round, rows) }
 }
 
-// Whether these are all the rows below a text's header.
-spec fn are_rows_of(rows: [Row], text: Str) -> Bool {
-  cells = csv.table_of(text, ',')
-  rows.size == cells.size - 1 and follows_header(rows, cells)
-}
-
-spec fn is_tidy_row(cells: [List<u8>]) -> Bool {
-  cells.size == 3 and cells[0].size > 0 and every cell in cells {
-    any text: Text {
-      cell == text and is_trimmed(text) and not has_line_break(text)
-    }
-  }
-}
-
-spec fn follows_header(rows: [Row], cells: [List<List<u8>>]) -> Bool {
-  rows.size < cells.size and every at, row in rows { row.cells == cells[at + 1] }
-}
-
-// Whether a reader is as `csv.reader` made it, and all that it has left is CSV.
-spec fn is_ready(reader: csv.Reader) -> Bool {
-  not reader.has_failed()
-    and not reader.is_exact()
-    and reader.separator_byte() == ','
-    and reader.names.size == 0
-    and reader.max_cells == system.no_limit
-    and csv.is_table(reader.remaining(), ',', system.no_limit)
-}
-
 proof fn heading_is_its_key(heading: Str) {
   require heading == "from" or heading == "to" or heading == "limit"
-  claim unicode.name_key(heading) == heading
+  claim is_key(heading)
 
   prove unicode.trim(heading) == heading
   prove unicode.nfd(heading) == heading
@@ -100,6 +63,11 @@ proof fn left_is_tidy(text: Str, round: Round, trades: [Trade]) {
   require has_writable_links(round), is_limits_left(text, round, trades)
   claim is_tidy_limits(text)
 
+  heading_is_its_key("from")
+  heading_is_its_key("to")
+  heading_is_its_key("limit")
+  header: List<Text> = ["from", "to", "limit"]
+  prove is_header(header, limits_layout.columns)
   prove is_trimmed("from") and is_trimmed("to") and is_trimmed("limit") and is_trimmed("unlimited")
   prove every zone in round.zones { not has_line_break(zone) }
 }
