@@ -2,6 +2,7 @@
 part proofs/input, proofs/limits_file
 
 import unicode
+import ./input/cells { Name, is_name, key_of }
 import ./input/rows {
   Column, Layout, Mistake, Row, are_rows_of, fits, has_line_break, is_header, is_key, is_tidy,
   is_trimmed, read_rows,
@@ -18,10 +19,6 @@ import ./volume { Step, Volume }
 pub type Source = results | limits
 
 pub data Invalid { source: Source, message: Text }
-
-// `key` is the same for two spellings that differ only in case or in the spaces around them.
-type Name { key: Text, text: Text }
-  claim key_of(@text) == @key and is_name(@text)
 
 data ResultRow {
   line: Int,
@@ -161,12 +158,12 @@ spec fn has_results(round: Round, rows: [Row]) -> Bool {
 }
 
 spec fn is_participant(round: Round, one: Participant, cells: [Text]) -> Bool {
-  cells.size == 5
-    and one.name == cells[0]
-    and is_zone(round, one.zone, cells[1])
-    and is_side(one.side, cells[2])
-    and volume.parse(cells[3]) == one.volume
-    and is_priority(one.priority, cells[4])
+  [name, zone, side, amount, priority] = cells else return false
+  one.name == name
+    and is_zone(round, one.zone, zone)
+    and is_side(one.side, side)
+    and volume.parse(amount) == one.volume
+    and is_priority(one.priority, priority)
     and (round.step is not none or one.priority is none)
 }
 
@@ -192,10 +189,8 @@ spec fn has_limits(round: Round, rows: [Row]) -> Bool {
 }
 
 spec fn is_link(round: Round, link: Link, cells: [Text]) -> Bool {
-  cells.size == 3
-    and is_zone(round, link.from, cells[0])
-    and is_zone(round, link.to, cells[1])
-    and is_limit(link.limit, cells[2])
+  [from, to, limit] = cells else return false
+  is_zone(round, link.from, from) and is_zone(round, link.to, to) and is_limit(link.limit, limit)
 }
 
 spec fn is_limit(limit: Volume?, cell: Str) -> Bool {
@@ -209,9 +204,6 @@ spec fn is_zone(round: Round, zone: Size, cell: Str) -> Bool {
 spec fn is_same_name(one: Str, other: Str) -> Bool {
   key_of(one) is not none and key_of(one) == key_of(other)
 }
-
-// To a proof, this is none if the call runs out of memory.
-fn key_of(name: Str) -> Text? { unicode.name_key(name) }
 
 spec fn has_no_repeats(round: Round) -> Bool {
   Round { zones, participants, links, .. } = round
@@ -273,39 +265,27 @@ fn parse_results(rows: [Row], step: Step?) -> List<ResultRow> {
 
     invariant has_distinct_names(results) and are_plain_results(results)
 
-    participant = read_name(row, 0, "participant")
+    [name_cell, zone_cell, side_cell, volume_cell, priority_cell] =
+      row.cells else panic("a row has a cell for each column")
+    participant = cells.read_name(row, name_cell, "participant")
     if lines.get(participant.key) is some(earlier) {
       fail row.mistake("{participant.text} already has a result, on line {earlier}")
     }
 
     lines[participant.key] = row.line
-    zone = read_zone(row, 1, "zone")
-    side = parse_side(row.cells[2]) else fail row.mistake("the side must be sold or bought")
-    amount = volume.parse(row.cells[3]) else fail row.mistake("the volume must be {volume_form}")
-    check_steps(row, "volume", amount, step)
     results.push(ResultRow {
       line: row.line,
       participant,
-      zone,
-      side,
-      volume: amount,
-      priority: read_priority(row, 4),
+      zone: cells.read_zone(row, zone_cell, "zone"),
+      side: cells.read_side(row, side_cell),
+      volume: cells.read_volume(row, volume_cell, step),
+      priority: cells.read_priority(row, priority_cell),
     })
   }
 
   check_balance(results)
   results.sort_by(result => result.participant.key[..])
   results
-}
-
-const volume_form = "a number from 0 to about 9 trillion, with at most 6 decimal places"
-
-fn parse_side(text: Str) -> Side? {
-  match text.lower_ascii() {
-    "sold" | "sell" => :seller
-    "bought" | "buy" => :buyer
-    else => none
-  }
 }
 
 // Once the whole round's volumes add up without overflow, so does any part of them.
@@ -351,73 +331,18 @@ fn parse_limits(rows: [Row], step: Step?) -> List<LimitRow> {
       any one in limits { ends == (one.from.key, one.to.key) }
     }
 
-    from = read_zone(row, 0, "from zone")
-    to = read_zone(row, 1, "to zone")
+    [from_cell, to_cell, limit_cell] = row.cells else panic("a row has a cell for each column")
+    from = cells.read_zone(row, from_cell, "from zone")
+    to = cells.read_zone(row, to_cell, "to zone")
     if from.key == to.key { fail row.mistake("a link must join two different zones") }
     if lines.get((from.key, to.key)) is some(earlier) {
       fail row.mistake("{from.text} > {to.text} already has a limit, on line {earlier}")
     }
 
     lines[(from.key, to.key)] = row.line
-    limit = read_limit(row, 2)
-    if limit is some(amount) { check_steps(row, "limit", amount, step) }
-    limits.push(LimitRow { from, to, limit })
+    limits.push(LimitRow { from, to, limit: cells.read_limit(row, limit_cell, step) })
   }
 
   limits.sort_by(row => (row.from.key[..], row.to.key[..]))
   limits
-}
-
-fn read_name(row: Row, at: Size, label: Str) -> Name {
-  text = row.cells[at]
-  if text.is_empty() { fail row.mistake("the {label} is blank") }
-  if has_control_char(text) {
-    fail row.mistake("the {label} has a control character in it")
-  }
-
-  Name { key: unicode.name_key(text), text }
-}
-
-fn has_control_char(text: Str) -> Bool { text.char_list().any(c => c.is_unsafe_to_print()) }
-
-fn read_zone(row: Row, at: Size, label: Str) -> Name {
-  name = read_name(row, at, label)
-  if name.text.has('>') or name.text.has(';') {
-    fail row.mistake("the {label} \"{name.text}\" {separator_problem}")
-  }
-
-  name
-}
-
-const separator_problem = "can't have > or ; in it, since they separate the parts of a route"
-
-// A blank is refused, so that a forgotten limit can't open a link.
-fn read_limit(row: Row, at: Size) -> Volume? {
-  if row.cells[at].equals_no_case_ascii("unlimited") { return none }
-  limit = volume.parse(row.cells[at])
-    else fail row.mistake("the limit must be unlimited, or {volume_form}")
-  limit
-}
-
-fn check_steps(row: Row, label: Str, amount: Volume, step: Step?) {
-  size = step else return
-  if amount % size != 0 {
-    fail row.mistake(
-      "the {label} {volume.show(amount)} isn't a whole number of steps of {volume.show(size)}"
-    )
-  }
-}
-
-fn read_priority(row: Row, at: Size) -> Priority? {
-  cell = row.cells[at]
-  if cell.is_empty() { return none }
-  priority = parse_priority(cell)
-    else fail row.mistake("the priority must be blank, or a whole number from 1 to {last_priority}")
-  priority
-}
-
-// A priority may be written in any way that a volume may.
-fn parse_priority(text: Str) -> Priority? {
-  millionths = try volume.parse(text)
-  if millionths % volume.unit == 0 { Priority.of(millionths / volume.unit) } else { none }
 }

@@ -1,4 +1,5 @@
 import random
+import ./input/cells { separator_problem, volume_form }
 import ./samples { Sketch, Small }
 
 const results_header = "participant,zone,side,volume\n"

@@ -2,12 +2,12 @@
 part of input
 
 spec fn is_result_row(result: ResultRow, cells: [Text]) -> Bool {
-  cells.size == 5
-    and result.participant.text == cells[0]
-    and result.zone.text == cells[1]
-    and is_side(result.side, cells[2])
-    and volume.parse(cells[3]) == result.volume
-    and is_priority(result.priority, cells[4])
+  [name, zone, side, amount, priority] = cells else return false
+  result.participant.text == name
+    and result.zone.text == zone
+    and is_side(result.side, side)
+    and volume.parse(amount) == result.volume
+    and is_priority(result.priority, priority)
 }
 
 spec fn are_result_rows(results: [ResultRow], rows: [Row]) -> Bool {
@@ -36,10 +36,8 @@ spec fn is_balanced(results: [ResultRow]) -> Bool {
 }
 
 spec fn is_limit_row(limit: LimitRow, cells: [Text]) -> Bool {
-  cells.size == 3
-    and limit.from.text == cells[0]
-    and limit.to.text == cells[1]
-    and is_limit(limit.limit, cells[2])
+  [from, to, most] = cells else return false
+  limit.from.text == from and limit.to.text == to and is_limit(limit.limit, most)
 }
 
 spec fn are_limit_rows(limits: [LimitRow], rows: [Row]) -> Bool {
@@ -98,6 +96,6 @@ spec fn keeps_limits(round: Round, limits: [LimitRow]) -> Bool {
 
 proof fn results_carry_over(round: Round, results: [ResultRow], rows: [Row]) {
   require keeps_results(round, results), are_result_rows(results, rows)
-  require every row in rows { round.step is not none or row.cells[4] == "" }
+  require every row in rows { fits(row.cells, results_layout(round.step).columns) }
   claim has_results(round, rows)
 }

@@ -1,10 +1,6 @@
 // What it takes for a limits file to be accepted.
 part of input
 
-spec fn is_name(text: Str) -> Bool {
-  text.size > 0 and is_trimmed(text) and not has_control_char(text)
-}
-
 // Whether each link joins two zones that can be told apart, and no other link joins the same two.
 pub spec fn has_writable_links(round: Round) -> Bool {
   has_no_repeats(round)
@@ -30,10 +26,9 @@ spec fn is_good_limit(cells: [Text], step: Step?) -> Bool {
 }
 
 spec fn has_same_ends(one: [Text], other: [Text]) -> Bool {
-  one.size == 3
-    and other.size == 3
-    and is_same_name(one[0], other[0])
-    and is_same_name(one[1], other[1])
+  [from, to, _] = one else return false
+  [other_from, other_to, _] = other else return false
+  is_same_name(from, other_from) and is_same_name(to, other_to)
 }
 
 // Whether this is CSV with just the header that's needed, and no spaces or blanks to skip.
