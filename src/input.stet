@@ -3,6 +3,10 @@ part proofs/input, proofs/limits_file
 
 import unicode
 import ./input/cells { Name, is_name, key_of }
+import ./input/meaning {
+  has_limits, has_no_repeats, has_results, is_limit, is_participant, is_priority, is_same_name,
+  is_side, is_zone,
+}
 import ./input/rows {
   Column, Layout, Mistake, Row, are_rows_of, fits, has_line_break, is_header, is_key, is_tidy,
   is_trimmed, read_rows,
@@ -144,78 +148,6 @@ fn assemble(results: [ResultRow], limits: [LimitRow], step: Step?) -> Round {
 
   prove every i, row in results { key_of(round.participants[i].name) == row.participant.key }
   round
-}
-
-// Whether there's a participant for each row, and a row for each participant.
-spec fn has_results(round: Round, rows: [Row]) -> Bool {
-  round.participants.size == rows.size
-    and (every row in rows {
-      any one in round.participants { is_participant(round, one, row.cells) }
-    })
-    and (every one in round.participants {
-      any row in rows { is_participant(round, one, row.cells) }
-    })
-}
-
-spec fn is_participant(round: Round, one: Participant, cells: [Text]) -> Bool {
-  [name, zone, side, amount, priority] = cells else return false
-  one.name == name
-    and is_zone(round, one.zone, zone)
-    and is_side(one.side, side)
-    and volume.parse(amount) == one.volume
-    and is_priority(one.priority, priority)
-    and (round.step is not none or one.priority is none)
-}
-
-spec fn is_priority(priority: Priority?, cell: Str) -> Bool {
-  number = priority else return cell.is_empty()
-  volume.parse(cell) is some(read) and read == number * 1_000_000
-}
-
-spec fn is_side(side: Side, cell: Str) -> Bool {
-  word = cell.lower_ascii()
-  if side == :seller { word == "sold" or word == "sell" } else { word == "bought" or word == "buy" }
-}
-
-// Whether there's a link for each row, and a row for each link.
-spec fn has_limits(round: Round, rows: [Row]) -> Bool {
-  round.links.size == rows.size
-    and (every row in rows {
-      any link in round.links { is_link(round, link, row.cells) }
-    })
-    and (every link in round.links {
-      any row in rows { is_link(round, link, row.cells) }
-    })
-}
-
-spec fn is_link(round: Round, link: Link, cells: [Text]) -> Bool {
-  [from, to, limit] = cells else return false
-  is_zone(round, link.from, from) and is_zone(round, link.to, to) and is_limit(link.limit, limit)
-}
-
-spec fn is_limit(limit: Volume?, cell: Str) -> Bool {
-  if limit is none { cell.equals_no_case_ascii("unlimited") } else { volume.parse(cell) == limit }
-}
-
-spec fn is_zone(round: Round, zone: Size, cell: Str) -> Bool {
-  zone < round.zones.size and is_same_name(round.zones[zone], cell)
-}
-
-spec fn is_same_name(one: Str, other: Str) -> Bool {
-  key_of(one) is not none and key_of(one) == key_of(other)
-}
-
-spec fn has_no_repeats(round: Round) -> Bool {
-  Round { zones, participants, links, .. } = round
-  (every j in 0..zones.size {
-    every i in 0..j { not is_same_name(zones[i], zones[j]) }
-  })
-    and (every j in 0..participants.size {
-      every i in 0..j { not is_same_name(participants[i].name, participants[j].name) }
-    })
-    and (every j in 0..links.size {
-      every i in 0..j { links[i].from != links[j].from or links[i].to != links[j].to }
-    })
 }
 
 // Each zone that either file names, once and in order. It keeps the first spelling, so the limits

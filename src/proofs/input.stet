@@ -98,4 +98,10 @@ proof fn results_carry_over(round: Round, results: [ResultRow], rows: [Row]) {
   require keeps_results(round, results), are_result_rows(results, rows)
   require every row in rows { fits(row.cells, results_layout(round.step).columns) }
   claim has_results(round, rows)
+
+  prove every at, one in round.participants {
+    every row in rows {
+      if is_result_row(results[at], row.cells) { is_participant(round, one, row.cells) }
+    }
+  }
 }
