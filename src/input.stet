@@ -1,18 +1,23 @@
-// Reads the results file and the limits file, and refuses anything that would take a guess.
-part proofs/input, proofs/limits_file
+// Assembles a round from the results file and the limits file, and refuses anything that would take
+// a guess. The modules in input/ read and check each file by itself.
+part proofs/input, proofs/next_round
 
 import unicode
 import ./input/cells { Name, is_name, key_of }
-import ./input/meaning {
-  has_limits, has_no_repeats, has_results, is_limit, is_participant, is_priority, is_same_name,
-  is_side, is_zone,
+import ./input/limits_file {
+  LimitRow, are_good_limits, are_plain_limits, has_distinct_ends, is_good_file, is_tidy_limits,
+  limits_layout, parse_limits,
+}
+import ./input/meaning { has_limits, has_no_repeats, has_results, is_participant, is_zone }
+import ./input/results_file {
+  ResultRow, are_plain_results, are_result_rows, describe_totals, has_distinct_names, is_balanced,
+  is_result_row, parse_results, results_layout,
 }
 import ./input/rows {
-  Column, Layout, Mistake, Row, are_rows_of, fits, has_line_break, is_header, is_key, is_tidy,
-  is_trimmed, read_rows,
+  Row, are_rows_of, fits, has_line_break, is_header, is_key, is_trimmed, read_rows,
 }
 import ./limits_left { is_limits_left }
-import ./round { Link, Participant, Priority, Round, Side, last_priority }
+import ./round { Link, Participant, Priority, Round, Side }
 import ./rules {
   has_plain_zones, has_whole_trades, has_whole_volumes, is_plain, is_sound, is_whole, legs_load,
   load, route_load, unlinked_zones_balance,
@@ -23,39 +28,6 @@ import ./volume { Step, Volume }
 pub type Source = results | limits
 
 pub data Invalid { source: Source, message: Text }
-
-data ResultRow {
-  line: Int,
-  participant: Name,
-  zone: Name,
-  side: Side,
-  volume: Volume,
-  priority: Priority?,
-}
-
-type LimitRow { from: Name, to: Name, limit: Volume? }
-  claim @from.key != @to.key
-
-// Priorities are only read if they're going to be used.
-fn results_layout(step: Step?) -> Layout {
-  Layout {
-    columns: [
-      Column { heading: "participant" },
-      Column { heading: "zone" },
-      Column { heading: "side" },
-      Column { heading: "volume" },
-      Column { heading: "priority", need: if step is none { :ignored } else { :optional } },
-    ],
-    allows_line_breaks: true,
-  }
-}
-
-// Two stray quotes are valid CSV, and make one cell of all the rows between them. That would lose a
-// link, so no cell may have a line break.
-const limits_layout = Layout {
-  columns: [Column { heading: "from" }, Column { heading: "to" }, Column { heading: "limit" }],
-  allows_line_breaks: false,
-}
 
 // The round has everything in order of its name, so the order of the rows changes nothing.
 pub fn parse(results_text: Str, limits_text: Str, step: Step? = none) -> Round {
@@ -117,10 +89,6 @@ fn check_unlinked_zones(round: Round, results: [ResultRow]) {
   }
 }
 
-fn describe_totals(sold: Int, bought: Int) -> Text {
-  "{volume.show(sold)} was sold and {volume.show(bought)} was bought"
-}
-
 fn assemble(results: [ResultRow], limits: [LimitRow], step: Step?) -> Round {
   claim if is_balanced(results) { is_sound(result) }
   claim keeps_results(result, results) and keeps_limits(result, limits) and result.step == step
@@ -175,106 +143,4 @@ fn position(sorted_names: [Name], name: Name) -> Size {
   }
 
   sorted_names.partition_point(other => other.key < name.key)
-}
-
-fn parse_results(rows: [Row], step: Step?) -> List<ResultRow> {
-  proved require every row in rows { row.cells.size == 5 }
-  claim if succeeds { are_result_rows(result, rows) }
-  claim if succeeds {
-    every one in result { is_whole(one.volume, step) }
-  }
-
-  claim if succeeds {
-    has_distinct_names(result) and is_balanced(result) and are_plain_results(result)
-  }
-
-  var results = List<ResultRow>(), lines = Map<Text, Int>()
-  for at, row in rows {
-    invariant results.size == at and every i in 0..at { is_result_row(results[i], rows[i].cells) }
-    invariant every one in results {
-      lines.has(one.participant.key) and is_whole(one.volume, step)
-    }
-
-    invariant has_distinct_names(results) and are_plain_results(results)
-
-    [name_cell, zone_cell, side_cell, volume_cell, priority_cell] =
-      row.cells else panic("a row has a cell for each column")
-    participant = cells.read_name(row, name_cell, "participant")
-    if lines.get(participant.key) is some(earlier) {
-      fail row.mistake("{participant.text} already has a result, on line {earlier}")
-    }
-
-    lines[participant.key] = row.line
-    results.push(ResultRow {
-      line: row.line,
-      participant,
-      zone: cells.read_zone(row, zone_cell, "zone"),
-      side: cells.read_side(row, side_cell),
-      volume: cells.read_volume(row, volume_cell, step),
-      priority: cells.read_priority(row, priority_cell),
-    })
-  }
-
-  check_balance(results)
-  results.sort_by(result => result.participant.key[..])
-  results
-}
-
-// Once the whole round's volumes add up without overflow, so does any part of them.
-fn check_balance(results: [ResultRow]) {
-  claim succeeds == is_balanced(results)
-
-  var total = 0, sold = 0
-  for at, result in results {
-    invariant sold == side_total(results[..at], :seller)
-    invariant total == sold + side_total(results[..at], :buyer)
-
-    total = total.checked_add(result.volume)
-      else fail Mistake { message: "the volumes add up to more than about 9 trillion" }
-    if result.side == :seller { sold += result.volume }
-  }
-
-  bought = total - sold
-  if sold != bought {
-    fail Mistake { message: "the pool doesn't balance: {describe_totals(sold, bought)}" }
-  }
-}
-
-fn parse_limits(rows: [Row], step: Step?) -> List<LimitRow> {
-  proved require every row in rows { row.cells.size == 3 }
-  claim if are_good_limits(rows, step) { succeeds }
-  claim if succeeds {
-    are_limit_rows(result, rows) and has_distinct_ends(result) and are_plain_limits(result)
-  }
-
-  claim if succeeds {
-    every one in result { is_whole(one.limit else 0, step) }
-  }
-
-  var limits = List<LimitRow>(), lines = Map<(Text, Text), Int>()
-  for at, row in rows {
-    invariant limits.size == at and every i in 0..at { is_limit_row(limits[i], rows[i].cells) }
-    invariant every one in limits {
-      lines.has((one.from.key, one.to.key)) and is_whole(one.limit else 0, step)
-    }
-
-    invariant has_distinct_ends(limits) and are_plain_limits(limits)
-    invariant every ends, _ in lines {
-      any one in limits { ends == (one.from.key, one.to.key) }
-    }
-
-    [from_cell, to_cell, limit_cell] = row.cells else panic("a row has a cell for each column")
-    from = cells.read_zone(row, from_cell, "from zone")
-    to = cells.read_zone(row, to_cell, "to zone")
-    if from.key == to.key { fail row.mistake("a link must join two different zones") }
-    if lines.get((from.key, to.key)) is some(earlier) {
-      fail row.mistake("{from.text} > {to.text} already has a limit, on line {earlier}")
-    }
-
-    lines[(from.key, to.key)] = row.line
-    limits.push(LimitRow { from, to, limit: cells.read_limit(row, limit_cell, step) })
-  }
-
-  limits.sort_by(row => (row.from.key[..], row.to.key[..]))
-  limits
 }

@@ -1,70 +1,5 @@
-// What's known of the rows part of the way to a round.
+// Why a round has just what the two files' rows say.
 part of input
-
-spec fn is_result_row(result: ResultRow, cells: [Text]) -> Bool {
-  [name, zone, side, amount, priority] = cells else return false
-  result.participant.text == name
-    and result.zone.text == zone
-    and is_side(result.side, side)
-    and volume.parse(amount) == result.volume
-    and is_priority(result.priority, priority)
-}
-
-spec fn are_result_rows(results: [ResultRow], rows: [Row]) -> Bool {
-  results.size == rows.size
-    and (every row in rows {
-      any one in results { is_result_row(one, row.cells) }
-    })
-    and (every one in results {
-      any row in rows { is_result_row(one, row.cells) }
-    })
-}
-
-spec fn has_distinct_names(results: [ResultRow]) -> Bool {
-  every j in 0..results.size {
-    every i in 0..j { results[i].participant.key != results[j].participant.key }
-  }
-}
-
-spec fn side_total(results: [ResultRow], side: Side) -> Int {
-  results.sum(one => if one.side == side { one.volume } else { 0 })
-}
-
-spec fn is_balanced(results: [ResultRow]) -> Bool {
-  (sold, bought) = (side_total(results, :seller), side_total(results, :buyer))
-  sold == bought and sold + bought <= Int.max_value()
-}
-
-spec fn is_limit_row(limit: LimitRow, cells: [Text]) -> Bool {
-  [from, to, most] = cells else return false
-  limit.from.text == from and limit.to.text == to and is_limit(limit.limit, most)
-}
-
-spec fn are_limit_rows(limits: [LimitRow], rows: [Row]) -> Bool {
-  limits.size == rows.size
-    and (every row in rows {
-      any one in limits { is_limit_row(one, row.cells) }
-    })
-    and (every one in limits {
-      any row in rows { is_limit_row(one, row.cells) }
-    })
-}
-
-spec fn has_distinct_ends(limits: [LimitRow]) -> Bool {
-  every j in 0..limits.size {
-    every i in 0..j {
-      limits[i].from.key != limits[j].from.key or limits[i].to.key != limits[j].to.key
-    }
-  }
-}
-
-spec fn are_plain_results(results: [ResultRow]) -> Bool {
-  every one in results { is_plain(one.zone.text) }
-}
-
-spec fn are_plain_limits(limits: [LimitRow]) -> Bool {
-  every one in limits { is_plain(one.from.text) and is_plain(one.to.text) }
-}
 
 spec fn is_in_order(names: [Name]) -> Bool {
   every j in 0..names.size {

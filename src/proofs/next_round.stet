@@ -1,4 +1,4 @@
-// What it takes for a limits file to be accepted.
+// Why the next round accepts the limits that this one leaves.
 part of input
 
 // Whether each link joins two zones that can be told apart, and no other link joins the same two.
@@ -7,37 +7,6 @@ pub spec fn has_writable_links(round: Round) -> Bool {
     and has_plain_zones(round)
     and (every zone in round.zones { is_name(zone) })
     and every link in round.links { link.from != link.to }
-}
-
-spec fn are_good_limits(rows: [Row], step: Step?) -> Bool {
-  (every row in rows { is_good_limit(row.cells, step) }) and every j in 0..rows.size {
-    every i in 0..j { not has_same_ends(rows[i].cells, rows[j].cells) }
-  }
-}
-
-spec fn is_good_limit(cells: [Text], step: Step?) -> Bool {
-  [from, to, limit] = cells else return false
-  is_name(from)
-    and is_plain(from)
-    and is_name(to)
-    and is_plain(to)
-    and not is_same_name(from, to)
-    and (limit == "unlimited" or (volume.parse(limit) is some(amount) and is_whole(amount, step)))
-}
-
-spec fn has_same_ends(one: [Text], other: [Text]) -> Bool {
-  [from, to, _] = one else return false
-  [other_from, other_to, _] = other else return false
-  is_same_name(from, other_from) and is_same_name(to, other_to)
-}
-
-// Whether this is CSV with just the header that's needed, and no spaces or blanks to skip.
-spec fn is_tidy_limits(text: Str) -> Bool { is_tidy(text, limits_layout.columns) }
-
-spec fn is_good_file(text: Str, step: Step?) -> Bool {
-  is_tidy_limits(text) and every rows: List<Row> {
-    if are_rows_of(rows, text) { are_good_limits(rows, step) }
-  }
 }
 
 spec fn has_listed_links(round: Round, text: Str) -> Bool {
