@@ -1,15 +1,10 @@
 import ./pairing
-import ./samples { Sketch, round_of }
-
-const unit = 1_000_000
+import ./samples { Sketch, round_of, sale }
+import ./volume { unit }
 
 // Participants 0 and 1 sell, and 2 and 3 buy. Link 0 is from A to B, and link 1 from B to C.
 fn chain() -> Round {
   round_of("Ann,A,sold,5 Bo,B,sold,5 Cy,C,bought,9 Di,A,bought,1", "A,B,unlimited B,C,7")
-}
-
-fn sale(seller: Size, buyer: Size, units: Size, route: [Size]) -> Trade {
-  Trade(seller, buyer, [Leg { volume: units * unit, route }])
 }
 
 test "workable trades are added up" {

@@ -1,12 +1,13 @@
 import random
 import ./input/cells { separator_problem, volume_form }
-import ./samples { Sketch, Small }
+import ./samples { Sketch, Small, limits_header, priority_header, results_header }
 
-const results_header = "participant,zone,side,volume\n"
-const limits_header = "from,to,limit\n"
+const tenth = 100_000
 
-fn refusal(results: Str, limits: Str = "") -> Text {
-  _ = parse(results_header + results, limits_header + limits) catch e {
+// Why a round with these rows is refused. If there's a step, each result ends with a priority.
+fn refusal(results: Str, limits: Str = "", step: Step? = none) -> Text {
+  header = if step is none { results_header } else { priority_header }
+  _ = parse(header + results, limits_header + limits, step) catch e {
     return "{e.source}: {e.message}"
   }
 
@@ -214,18 +215,6 @@ test "zones are refused just as the model says" (sketch: Sketch, seed: Int) {
   ) == expected_refusal(results, limits)
 }
 
-const priority_header = "participant,zone,side,volume,priority\n"
-const tenth = 100_000
-
-// The same as `refusal`, with priorities and a step of 0.1.
-fn shared_refusal(results: Str, limits: Str = "") -> Text {
-  _ = parse(priority_header + results, limits_header + limits, tenth) catch e {
-    return "{e.source}: {e.message}"
-  }
-
-  "accepted"
-}
-
 fn priorities(results: Str, step: Step?) -> List<Priority?> {
   parse(results, limits_header, step).participants.map(one => one.priority)
 }
@@ -239,9 +228,9 @@ test "a priority is written like any other number, and may be blank or shared" {
 
 test "any other priority is refused" {
   priority = each("0", "-1", "1.5", "1.0000001", "1000000001", "1e30", "high", "-", "\"1,000\"")
-  expect shared_refusal("Ann,A,sold,0,1\nBo,A,sold,0,{priority}")
+  expect refusal("Ann,A,sold,0,1\nBo,A,sold,0,{priority}", step: tenth)
     == "results: line 3: the priority must be blank, or a whole number from 1 to 1000000000"
-  expect shared_refusal(",,,,1") == "results: line 2: the participant is blank"
+  expect refusal(",,,,1", step: tenth) == "results: line 2: the participant is blank"
 }
 
 test "the priority column is only read with a step" {
@@ -254,11 +243,11 @@ test "the priority column is only read with a step" {
 }
 
 test "each result and limit has to be a whole number of steps" {
-  expect shared_refusal("Ann,A,sold,0.3,\nBo,B,bought,0.30,", "A,B,2.5\nB,A,unlimited\nA,C,0")
+  expect refusal("Ann,A,sold,0.3,\nBo,B,bought,0.30,", "A,B,2.5\nB,A,unlimited\nA,C,0", tenth)
     == "accepted"
-  expect shared_refusal("Ann,A,sold,0.3,\nBo,A,bought,0.299999,\nCy,A,bought,0.000001,")
+  expect refusal("Ann,A,sold,0.3,\nBo,A,bought,0.299999,\nCy,A,bought,0.000001,", step: tenth)
     == "results: line 3: the volume 0.299999 isn't a whole number of steps of 0.1"
-  expect shared_refusal("Ann,Uper,sold,1,\nBo,B,bought,1,", "A,B,1\nB,A,2.55")
+  expect refusal("Ann,Uper,sold,1,\nBo,B,bought,1,", "A,B,1\nB,A,2.55", tenth)
     == "limits: line 3: the limit 2.55 isn't a whole number of steps of 0.1"
 }
 

@@ -1,9 +1,6 @@
 import ./audit
 import ./input
-import ./samples { Sketch, round_of }
-import ./trade { Leg, Trade }
-
-const no_results = "participant,zone,side,volume\n"
+import ./samples { Sketch, results_header, round_of, sale }
 
 fn left_by(round: Round) -> Text { to_csv(round, settlement.settle(round)) }
 
@@ -25,10 +22,7 @@ test "a zone is spelled as the report spells it" {
 
 test "trades the other way give nothing back" {
   round = round_of("Ann,A,sold,5 Bo,B,bought,5 Cy,B,sold,3 Di,A,bought,3", "A,B,9 B,A,9")
-  trades = [
-    Trade(0, 1, [Leg { volume: 5_000_000, route: [0] }]),
-    Trade(2, 3, [Leg { volume: 3_000_000, route: [1] }]),
-  ]
+  trades = [sale(0, 1, 5, [0]), sale(2, 3, 3, [1])]
   settled = Settlement { trades, tally: audit.tally(round, trades), first_count: 2 }
   expect to_csv(round, settled) == "from,to,limit\nA,B,4\nB,A,6\n"
 }
@@ -50,7 +44,7 @@ test "the next round reads the same links, less what the trades send" (
   round.links.sort_by(link => (link.from, link.to))
   if is_shared { round.step = 1 }
   settled = settlement.settle(round)
-  next = input.parse(no_results, to_csv(round, settled))
+  next = input.parse(results_header, to_csv(round, settled))
   expect next.zones == round.zones
 
   var links = copy next.links
@@ -69,6 +63,6 @@ test "a zone with any name that's accepted is read back" (name: Text, other: Tex
   var writer = csv.Writer.for_programs(',')
   writer.write_row(header)
   writer.write_row([name, other, "7"])
-  round = input.parse(no_results, writer.take_text()) catch _ { return }
-  expect input.parse(no_results, left_by(round)) == round
+  round = input.parse(results_header, writer.take_text()) catch _ { return }
+  expect input.parse(results_header, left_by(round)) == round
 }

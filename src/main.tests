@@ -3,22 +3,23 @@ import server/scenarios {
   CommandResult, check_all_or_nothing, check_concurrent, main_host, read_file, run_command,
   write_file,
 }
+import ./samples { limits_header, priority_header, results_header }
 
 const command = "results limits --out trades"
 const header = "seller,seller_zone,buyer,buyer_zone,volume,route\n"
 
 // Runs a test's commands on a machine whose files `results` and `limits` have these rows.
 fn with_round(results: Str, limits: Str, scene: fn()) {
-  with_files("participant,zone,side,volume\n{results}", limits, scene)
+  with_files(results_header + results, limits, scene)
 }
 
 // The same, where each result ends with a priority.
 fn with_priorities(results: Str, limits: Str, scene: fn()) {
-  with_files("participant,zone,side,volume,priority\n{results}", limits, scene)
+  with_files(priority_header + results, limits, scene)
 }
 
 fn with_files(results_file: Str, limits: Str, scene: fn()) {
-  limits_file = "from,to,limit\n{limits}"
+  limits_file = limits_header + limits
   files: [(Str, [u8])] = [("results", results_file.bytes), ("limits", limits_file.bytes)]
   scenarios.run(main, autostart: false, files: files, scene)
 }
@@ -355,7 +356,7 @@ test "the report says how many filings were saved" with scenarios {
 
 test "two runs that save to one file act as if one ran after the other" with scenarios {
   with_round("Ann,A,sold,5\nBo,B,bought,5", "A,B,9", () => {
-    write_file("tighter", "from,to,limit\nA,B,3")
+    write_file("tighter", limits_header + "A,B,3")
     check_concurrent(command, "results tighter --out trades")
   })
 }
@@ -749,9 +750,7 @@ test "each round is cleared within what the last one left" with scenarios {
   })
 }
 
-fn write_results(rows: Str) {
-  write_file("results", "participant,zone,side,volume\n{rows}")
-}
+fn write_results(rows: Str) { write_file("results", results_header + rows) }
 
 fn season_limits(down: Str, up: Str) -> Text {
   """
@@ -917,7 +916,7 @@ test "whatever fails, the limits left are the old file or the whole new one" wit
 
 test "two runs that leave limits in one file act as if one ran after the other" with scenarios {
   with_round("Ann,A,sold,5\nBo,B,bought,5", "A,B,9", () => {
-    write_file("tighter", "from,to,limit\nA,B,3")
+    write_file("tighter", limits_header + "A,B,3")
     check_concurrent(leaving, "results tighter --out other --limits-left left")
   })
 }

@@ -1,6 +1,5 @@
 import ./samples { Sketch, Small, Zone, most_deliverable, round_of }
-
-const unit = 1_000_000
+import ./volume { unit }
 
 fn River.deliverable(self) -> Int {
   @network.edges.sum(edge => if edge.to == flow.sink { edge.flow } else { 0 })

@@ -1,17 +1,26 @@
-// Rounds for the other tests to use.
+// Rounds, trades and slow models for the other tests to use.
 import ./input
 import ./round { Link, Participant, Priority, Round, Side }
-import ./trade { Trade }
+import ./trade { Leg, Trade }
 import ./volume
+
+pub const results_header = "participant,zone,side,volume\n"
+pub const priority_header = "participant,zone,side,volume,priority\n"
+pub const limits_header = "from,to,limit\n"
 
 // The rows of the two files, without their headers, and with spaces between them.
 pub fn round_of(results: Str, limits: Str = "") -> Round {
   input.parse(
-    "participant,zone,side,volume\n{results.replace(" ", "\n")}",
-    "from,to,limit\n{limits.replace(" ", "\n")}",
+    results_header + results.replace(" ", "\n"),
+    limits_header + limits.replace(" ", "\n"),
   ) catch e {
     panic("{e.message}")
   }
+}
+
+// A trade of some whole units, by one route.
+pub fn sale(seller: Size, buyer: Size, units: Size, route: [Size]) -> Trade {
+  Trade(seller, buyer, [Leg { volume: units * volume.unit, route }])
 }
 
 // Describes trades, as in "Ann>Bo:5 Ann>Cy:2".

@@ -1,9 +1,8 @@
-import ./samples { Early, Sketch, model_shares, most_deliverable, round_of }
-import ./trade { Leg }
+import ./samples { Early, Sketch, model_shares, most_deliverable, round_of, sale }
 
 test "a pairing that blocks a seller isn't the most possible" {
   round = round_of("Ann,A,sold,5 Bo,B,sold,5 Cy,C,bought,5 Di,D,bought,5", "A,C,5 A,D,5 B,C,5")
-  blocking = [Trade(0, 2, [Leg { volume: 5_000_000, route: [0] }])]
+  blocking = [sale(0, 2, 5, [0])]
   expect not is_most_possible(round, blocking, audit.tally(round, blocking))
 }
 

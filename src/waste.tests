@@ -2,7 +2,7 @@
 import random
 import ./audit
 import ./round { Link, Participant, Round, Side }
-import ./samples { Sketch, Small, describe, most_deliverable, round_of }
+import ./samples { Sketch, Small, describe, most_deliverable, round_of, sale }
 import ./settlement
 import ./thrift
 import ./trade { Leg, Trade }
@@ -96,23 +96,19 @@ fn spared(round: Round, trades: [Trade]) -> Text {
   describe(round, thrift.spare_limits(round, trades))
 }
 
-fn along(seller: Size, buyer: Size, units: Int, route: List<Size>) -> Trade {
-  Trade(seller, buyer, [Leg { volume: units * volume.unit, route }])
-}
-
 const two_pairs = "Ann,A,sold,5 Bo,B,bought,5 Cy,B,sold,5 Di,A,bought,5"
 
 test "trades are uncrossed on unlimited links too, and if one goes a longer way" {
   direct = round_of(two_pairs, "A,B,unlimited B,A,unlimited")
-  expect spared(direct, [along(0, 1, 5, [0]), along(2, 3, 5, [1])]) == "Ann>Di:5 Cy>Bo:5"
+  expect spared(direct, [sale(0, 1, 5, [0]), sale(2, 3, 5, [1])]) == "Ann>Di:5 Cy>Bo:5"
   ring = round_of(two_pairs, "A,B,5 B,C,5 C,A,5")
-  expect spared(ring, [along(0, 1, 5, [0]), along(2, 3, 5, [1, 2])]) == "Ann>Di:5 Cy>Bo:5"
+  expect spared(ring, [sale(0, 1, 5, [0]), sale(2, 3, 5, [1, 2])]) == "Ann>Di:5 Cy>Bo:5"
 }
 
 test "trades that a swap brings together are filed as one, and uncrossed again" {
   results = "Ann,A,sold,5 Bo,B,bought,3 Cy,B,sold,3 Di,C,bought,5 Ed,C,sold,5 Fay,A,bought,5"
   round = round_of(results, "A,B,9 A,C,9 B,A,9 C,A,9")
-  trades = [along(0, 1, 3, [0]), along(0, 3, 2, [1]), along(2, 3, 3, [2, 1]), along(4, 5, 5, [3])]
+  trades = [sale(0, 1, 3, [0]), sale(0, 3, 2, [1]), sale(2, 3, 3, [2, 1]), sale(4, 5, 5, [3])]
   expect spared(round, trades) == "Ann>Fay:5 Cy>Bo:3 Ed>Di:5"
 }
 
