@@ -4,7 +4,6 @@ import ./audit
 import ./round { Link, Participant, Round, Side }
 import ./samples { Sketch, Small, describe, most_deliverable, round_of, sale }
 import ./settlement
-import ./thrift
 import ./trade { Leg, Trade }
 import ./volume { Volume }
 
@@ -54,7 +53,7 @@ fn has_crossing(round: Round, trades: [Trade]) -> Bool {
 }
 
 // What some trades use of each link, where it has a limit.
-fn limits_used(round: Round, trades: [Trade]) -> List<Int> {
+fn use_of_limits(round: Round, trades: [Trade]) -> List<Int> {
   var used = List.filled(round.links.size, 0)
   for leg in trades.flat_map(trade => trade.legs) {
     for link in leg.route {
@@ -70,7 +69,7 @@ fn limits_used(round: Round, trades: [Trade]) -> List<Int> {
 fn has_detour(round: Round, trade: Trade) -> Bool {
   parties = [trade.seller, trade.buyer]
   participants = parties.map(who => Participant { ..round.participants[who], volume: trade.volume })
-  used = limits_used(round, [trade])
+  used = use_of_limits(round, [trade])
   for spared, amount in used {
     if amount == 0 { continue }
     var alone = Round { ..round, participants }
@@ -92,9 +91,7 @@ test "no round has equal trades that pass each other, or a trade with a detour" 
   expect not trades.any(trade => has_detour(round, trade))
 }
 
-fn spared(round: Round, trades: [Trade]) -> Text {
-  describe(round, thrift.spare_limits(round, trades))
-}
+fn spared(round: Round, trades: [Trade]) -> Text { describe(round, spare_limits(round, trades)) }
 
 const two_pairs = "Ann,A,sold,5 Bo,B,bought,5 Cy,B,sold,5 Di,A,bought,5"
 
@@ -159,14 +156,14 @@ fn tangle(edit rng: random.Rng) -> (Round, List<Trade>) {
 test "any pairing loses all its waste, and nothing else" (seed: Int) {
   var rng = random.new(seed)
   (round, tangled) = tangle(edit rng)
-  trades = thrift.spare_limits(round, tangled)
+  trades = spare_limits(round, tangled)
   expect not has_crossing(round, trades)
   expect not trades.any(trade => has_detour(round, trade))
 
   expect audit.tally(round, trades).stranded == audit.tally(round, tangled).stranded
   expect trades.size <= tangled.size and trade.combine(trades) == trades
-  before = limits_used(round, tangled)
-  for link, used in limits_used(round, trades) { expect used <= before[link] }
+  before = use_of_limits(round, tangled)
+  for link, used in use_of_limits(round, trades) { expect used <= before[link] }
   for trade in trades {
     for leg in trade.legs {
       expect leg.volume > 0 and Set.of(stops(round, trade, leg)).size == leg.route.size + 1
@@ -178,5 +175,5 @@ test "a pairing with no waste is left as it is" (seed: Int) {
   var rng = random.new(seed)
   (round, tangled) = tangle(edit rng)
   trades = tangled.filter(trade => not has_detour(round, trade))
-  expect has_crossing(round, trades) or thrift.spare_limits(round, trades) == trades
+  expect has_crossing(round, trades) or spare_limits(round, trades) == trades
 }
