@@ -1,24 +1,26 @@
-// These tests run the real main on a simulated machine.
+// These tests run the real main on a simulated machine. This file has the main job, and the helpers
+// for the files in command/, which have one subject each.
 import server/scenarios {
   CommandResult, check_all_or_nothing, check_concurrent, main_host, read_file, run_command,
   write_file,
 }
 import ./samples { limits_header, priority_header, results_header }
 
-const command = "results limits --out trades"
-const header = "seller,seller_zone,buyer,buyer_zone,volume,route\n"
+pub const command = "results limits --out trades"
+pub const command_with_left = "{command} --limits-left left"
+pub const trades_header = "seller,seller_zone,buyer,buyer_zone,volume,route\n"
 
 // Runs a test's commands on a machine whose files `results` and `limits` have these rows.
-fn with_round(results: Str, limits: Str, scene: fn()) {
+pub fn with_round(results: Str, limits: Str, scene: fn()) {
   with_files(results_header + results, limits, scene)
 }
 
 // The same, where each result ends with a priority.
-fn with_priorities(results: Str, limits: Str, scene: fn()) {
+pub fn with_priorities(results: Str, limits: Str, scene: fn()) {
   with_files(priority_header + results, limits, scene)
 }
 
-fn with_files(results_file: Str, limits: Str, scene: fn()) {
+pub fn with_files(results_file: Str, limits: Str, scene: fn()) {
   limits_file = limits_header + limits
   files: [(Str, [u8])] = [("results", results_file.bytes), ("limits", limits_file.bytes)]
   scenarios.run(main, autostart: false, files: files, scene)
@@ -44,7 +46,7 @@ test "the trades are saved, and everyone is accounted for" with scenarios {
 
       """
     expect run_command(command) == CommandResult { stdout }
-    expect read_file("trades") == header + """
+    expect read_file("trades") == trades_header + """
       "Wu, Li",A,Bo,B,5,A > B (3); A > C > B (2)
       "Wu, Li",A,Cy,A,1.5,A
 
@@ -52,271 +54,11 @@ test "the trades are saved, and everyone is accounted for" with scenarios {
   })
 }
 
-test "a spreadsheet's files are paired, and printed trades come before the report" with scenarios {
-  results = "\u{feff}Volume, Side ,Participant,Zone,Note\r\n"
-    + "6.5,Sell,\"Wu, Li\",upper,x\r\n,,,,\r\n5E0,buy, Bo ,LOWER,\r\n1.50,bought,Cy,Upper,\r\n"
-  limits = "\r\nfrom,to,limit\r\nUpper,Lower,3\r\nUpper,Creek,Unlimited\r\nCreek,Lower,2\r\n"
-  with_files(results, "", () => {
-    write_file("limits", limits)
-    stdout = """
-      seller,seller_zone,buyer,buyer_zone,volume,route
-      "Wu, Li",Upper,Bo,Lower,5,Upper > Lower (3); Upper > Creek > Lower (2)
-      "Wu, Li",Upper,Cy,Upper,1.5,Upper
-      Pooled 6.5, paired 6.5, stranded 0.
-      2 trades to file.
-
-      Link               Limit  Used
-      Creek > Lower          2     2
-      Upper > Creek  unlimited     2
-      Upper > Lower          3     3
-
-      Participant  Zone   Side    Pooled  Paired  Stranded
-      Bo           Lower  bought       5       5         0
-      Cy           Upper  bought     1.5     1.5         0
-      Wu, Li       Upper  sold       6.5     6.5         0
-
-      """
-    expect run_command("results limits --out /dev/stdout") == CommandResult { stdout }
-  })
-}
-
-test "stranded volume exits with 1, and the rest is still filed" with scenarios {
-  with_round("Ann,A,sold,5\nBo,B,bought,5", "A,B,3", () => {
-    stdout = """
-      Pooled 5, paired 3, stranded 2.
-      1 trade to file.
-
-      Stranded sales in A: 2
-        5 was sold there and 0 was bought, and only 3 can leave.
-        A > B is full at 3. Raising its limit would deliver more.
-        Ann: 2 of 5 is stranded.
-
-      Stranded purchases in B: 2
-        0 was sold there and 5 was bought, and only 3 can arrive.
-        A > B is full at 3. Raising its limit would deliver more.
-        Bo: 2 of 5 is stranded.
-
-      Link   Limit  Used
-      A > B      3     3
-
-      Participant  Zone  Side    Pooled  Paired  Stranded
-      Ann          A     sold         5       3         2
-      Bo           B     bought       5       3         2
-
-      """
-    expect run_command(command) == CommandResult { exit_code: 1, stdout }
-    expect read_file("trades") == "{header}Ann,A,Bo,B,3,A > B\n"
-  })
-}
-
 test "an empty round has no trades" with scenarios {
   with_round("", "", () => {
     expect run_command(command)
       == CommandResult { stdout: "Pooled 0, paired 0, stranded 0.\n0 trades to file.\n" }
-    expect read_file("trades") == header
-  })
-}
-
-test "bad input exits with 2, names the file and saves nothing" with scenarios {
-  with_round("", "A,A,9", () => {
-    expect run_command(command) == CommandResult {
-      exit_code: 2,
-      stderr: "pairs: limits: line 2: a link must join two different zones\n",
-    }
-
-    expect run_command("x limits --out trades")
-      == CommandResult { exit_code: 2, stderr: "pairs: x: no such file or folder\n" }
-    expect read_file("trades") is none
-  })
-}
-
-test "a mistake in the results names that file, and leaves the old trades" with scenarios {
-  with_round("Ann,A,sold,1", "", () => {
-    write_file("trades", "the last round's trades")
-    expect run_command(command) == CommandResult {
-      exit_code: 2,
-      stderr: "pairs: results: the pool doesn't balance: 1 was sold and 0 was bought\n",
-    }
-
-    expect read_file("trades") == "the last round's trades"
-  })
-}
-
-test "a mistyped zone exits with 2, and leaves the old trades" with scenarios {
-  results = "Ann,Upper Murray,sold,50\nBo,Upper  Murray,sold,30\nCy,Lower,bought,80"
-  with_round(results, "Upper Murray,Lower,100", () => {
-    write_file("trades", "the last round's trades")
-    expect run_command(command) == CommandResult {
-      exit_code: 2,
-      stderr: "pairs: results: line 3: the limits never mention the zone \"Upper  Murray\", "
-        + "where 30 was sold and 0 was bought\n",
-    }
-
-    expect read_file("trades") == "the last round's trades"
-  })
-}
-
-test "a zone that balances by itself needs no link" with scenarios {
-  results = "Ann,A,sold,5\nBo,B,bought,5\nCy,Bore,sold,3\nDi,Bore,bought,3\nEd,Idle,sold,0"
-  with_round(results, "A,B,10", () => {
-    stdout = """
-      Pooled 8, paired 8, stranded 0.
-      2 trades to file.
-
-      Link   Limit  Used
-      A > B     10     5
-
-      Participant  Zone  Side    Pooled  Paired  Stranded
-      Ann          A     sold         5       5         0
-      Bo           B     bought       5       5         0
-      Cy           Bore  sold         3       3         0
-      Di           Bore  bought       3       3         0
-      Ed           Idle  sold         0       0         0
-
-      """
-    expect run_command(command) == CommandResult { stdout }
-    expect read_file("trades") == "{header}Ann,A,Bo,B,5,A > B\nCy,Bore,Di,Bore,3,Bore\n"
-  })
-}
-
-test "a zone that's cut off by a closed link has its volume stranded" with scenarios {
-  with_round("Ann,A,sold,5\nBo,B,bought,5", "A,B,0", () => {
-    stdout = """
-      Pooled 5, paired 0, stranded 5.
-      0 trades to file.
-
-      Stranded sales in A: 5
-        5 was sold there and 0 was bought, and nothing can leave.
-        A > B is closed. Raising its limit would deliver more.
-        Ann: 5 of 5 is stranded.
-
-      Stranded purchases in B: 5
-        0 was sold there and 5 was bought, and nothing can arrive.
-        A > B is closed. Raising its limit would deliver more.
-        Bo: 5 of 5 is stranded.
-
-      Link   Limit  Used
-      A > B      0     0
-
-      Participant  Zone  Side    Pooled  Paired  Stranded
-      Ann          A     sold         5       0         5
-      Bo           B     bought       5       0         5
-
-      """
-    expect run_command(command) == CommandResult { exit_code: 1, stdout }
-    expect read_file("trades") == header
-  })
-}
-
-test "a link that only runs the other way delivers nothing" with scenarios {
-  with_round("Ann,A,sold,5\nBo,B,bought,5", "B,A,unlimited", () => {
-    stdout = """
-      Pooled 5, paired 0, stranded 5.
-      0 trades to file.
-
-      Stranded sales in A: 5
-        5 was sold there and 0 was bought, and nothing can leave.
-        No link leads out.
-        B > A only runs the other way.
-        Ann: 5 of 5 is stranded.
-
-      Stranded purchases in B: 5
-        0 was sold there and 5 was bought, and nothing can arrive.
-        No link leads in.
-        B > A only runs the other way.
-        Bo: 5 of 5 is stranded.
-
-      Link       Limit  Used
-      B > A  unlimited     0
-
-      Participant  Zone  Side    Pooled  Paired  Stranded
-      Ann          A     sold         5       0         5
-      Bo           B     bought       5       0         5
-
-      """
-    expect run_command(command) == CommandResult { exit_code: 1, stdout }
-  })
-}
-
-test "of two full links in a row, raising one wouldn't help" with scenarios {
-  with_round("Ann,A,sold,9\nBo,C,bought,9", "A,B,4\nB,C,4", () => {
-    stdout = """
-      Pooled 9, paired 4, stranded 5.
-      1 trade to file.
-
-      Stranded sales in A: 5
-        9 was sold there and 0 was bought, and only 4 can leave.
-        A > B is full at 4. Raising its limit alone wouldn't help.
-        Ann: 5 of 9 is stranded.
-
-      Stranded purchases in C: 5
-        0 was sold there and 9 was bought, and only 4 can arrive.
-        B > C is full at 4. Raising its limit alone wouldn't help.
-        Bo: 5 of 9 is stranded.
-
-      Link   Limit  Used
-      A > B      4     4
-      B > C      4     4
-
-      Participant  Zone  Side    Pooled  Paired  Stranded
-      Ann          A     sold         9       4         5
-      Bo           C     bought       9       4         5
-
-      """
-    expect run_command(command) == CommandResult { exit_code: 1, stdout }
-  })
-}
-
-test "a zone that can't be read in a route exits with 2, and leaves the old trades" with scenarios {
-  (results, limits, place) = each(
-    (
-      "Ann,A,sold,5\nCy,D,bought,5",
-      "A,B > C,9\nB > C,D,9\nA,B,0\nB,C,0",
-      `limits: line 2: the to zone "B > C"`,
-    ),
-    (
-      "Ann,East;West,sold,5\nBo,East;West,bought,5",
-      "A,B,9",
-      `results: line 2: the zone "East;West"`,
-    ),
-  )
-  with_round(results, limits, () => {
-    write_file("trades", "the last round's trades")
-    expect run_command(command) == CommandResult {
-      exit_code: 2,
-      stderr: "pairs: {place} can't have > or ; in it, since they separate the parts of a route\n",
-    }
-
-    expect read_file("trades") == "the last round's trades"
-  })
-}
-
-test "a participant may have a route's separators, and a zone may have brackets" with scenarios {
-  results = "Ann; Al,A,sold,5\nBo > Co,Zone (7),bought,5"
-  with_round(results, "A,Zone (7),0\nA,C,5\nC,Zone (7),5", () => {
-    stdout = """
-      Pooled 5, paired 5, stranded 0.
-      1 trade to file.
-
-      Link          Limit  Used
-      A > C             5     5
-      A > Zone (7)      0     0
-      C > Zone (7)      5     5
-
-      Participant  Zone      Side    Pooled  Paired  Stranded
-      Ann; Al      A         sold         5       5         0
-      Bo > Co      Zone (7)  bought       5       5         0
-
-      """
-    expect run_command(command) == CommandResult { stdout }
-    expect read_file("trades") == "{header}Ann; Al,A,Bo > Co,Zone (7),5,A > C > Zone (7)\n"
-  })
-}
-
-test "a name that a spreadsheet would run is written as it was given" with scenarios {
-  with_round("=1+1,@A,sold,5\n-Bo,@A,bought,5", "", () => {
-    expect run_command(command).exit_code == 0
-    expect read_file("trades") == "{header}=1+1,@A,-Bo,@A,5,@A\n"
+    expect read_file("trades") == trades_header
   })
 }
 
@@ -350,7 +92,7 @@ test "the report says how many filings were saved" with scenarios {
   with_round("Ann,A,sold,10\nBo,A,sold,7\nCy,A,bought,7\nDi,A,bought,10", "", () => {
     expect run_command(command).stdout.lines()[1]
       == "2 trades to file, down from 3 in the first workable pairing."
-    expect read_file("trades") == "{header}Ann,A,Di,A,10,A\nBo,A,Cy,A,7,A\n"
+    expect read_file("trades") == "{trades_header}Ann,A,Di,A,10,A\nBo,A,Cy,A,7,A\n"
   })
 }
 
@@ -400,7 +142,7 @@ test "stranded volume is shared pro rata, to the nearest step" with scenarios {
 
       """
     expect run_command("{command} --share 1") == CommandResult { exit_code: 1, stdout }
-    expect read_file("trades") == header + """
+    expect read_file("trades") == trades_header + """
       Ann,Upper,Di,Lower,4,Upper > Lower
       Bo,Upper,Di,Lower,14,Upper > Lower
       Cy,Upper,Di,Lower,27,Upper > Lower
@@ -445,7 +187,7 @@ test "those behind one link share it across zones, unless a tighter link holds t
 
       """
     expect run_command("{command} --share 0.1") == CommandResult { exit_code: 1, stdout }
-    expect read_file("trades") == header + """
+    expect read_file("trades") == trades_header + """
       Ann,Upper,Di,Lower,53.3,Upper > Junction > Lower
       Bo,Creek,Di,Lower,26.7,Creek > Junction > Lower
       Cy,Hill,Di,Lower,5,Hill > Junction > Lower
@@ -493,7 +235,7 @@ test "an earlier priority is served first, and a blank one last" with scenarios 
 
       """
     expect run_command("{command} --share 0.5") == CommandResult { exit_code: 1, stdout }
-    expect read_file("trades") == header + """
+    expect read_file("trades") == trades_header + """
       Sam,Upper,Nuts,Lower,13.5,Upper > Lower
       Sam,Upper,Town,Lower,30,Upper > Lower
       Sam,Upper,Vines,Lower,26.5,Upper > Lower
@@ -534,7 +276,7 @@ test "both sides' shares are delivered together" with scenarios {
 
       """
     expect run_command("{command} --share 1") == CommandResult { exit_code: 1, stdout }
-    expect read_file("trades") == header + """
+    expect read_file("trades") == trades_header + """
       Ann,A,Cy,C,4,A > C
       Ann,A,Di,D,6,A > D
       Bo,B,Cy,C,6,B > C
@@ -580,7 +322,7 @@ test "the largest results are shared in the smallest steps" with scenarios {
 
       """
     expect run_command("{command} --share 0.000001") == CommandResult { exit_code: 1, stdout }
-    expect read_file("trades") == header + """
+    expect read_file("trades") == trades_header + """
       Ann,A,Di,B,250000000000.000001,A > B
       Bo,A,Di,B,250000000000,A > B
       Cy,A,Di,B,500000000000.000001,A > B
@@ -653,7 +395,6 @@ test "a bad priority exits with 2, but is ignored without --share" with scenario
   })
 }
 
-const leaving = "{command} --limits-left left"
 const old_limits = "the last round's limits"
 const not_saved = "pairs: the trades are saved, but the limits left aren't"
 
@@ -675,7 +416,7 @@ test "each round is cleared within what the last one left" with scenarios {
       Bo           Lower  bought    60.5    60.5         0
 
       """
-    expect run_command(leaving) == CommandResult { stdout }
+    expect run_command(command_with_left) == CommandResult { stdout }
     expect read_file("left") == season_limits("39.5", "20")
 
     write_results("Cy,Upper,sold,50\nDi,Lower,bought,50")
@@ -799,7 +540,7 @@ test "a shared round's limits left have no other columns, and are read back" wit
       Cy           Lower        bought      40      20        20         -   50.0%
 
       """
-    expect run_command("{leaving} --share 0.5") == CommandResult { exit_code: 1, stdout }
+    expect run_command("{command_with_left} --share 0.5") == CommandResult { exit_code: 1, stdout }
     expect read_file("left") == "from,to,limit\nCreek,Lower,0\n{hill},Creek,7\n{hill},Lower,0\n"
 
     write_results("")
@@ -823,7 +564,7 @@ test "saving the limits left changes nothing in the trades or the report" with s
   with_round("Ann,A,sold,6\nBo,A,sold,4\nCy,B,bought,10", "A,B,3\nA,C,9\nC,B,2", () => {
     without = run_command("results limits --out plain{sharing}")
     expect read_file("left") is none
-    expect run_command("{leaving}{sharing}") == without
+    expect run_command("{command_with_left}{sharing}") == without
     expect read_file("trades") == read_file("plain")
     expect read_file("left") == "from,to,limit\nA,B,0\nA,C,7\nC,B,0\n"
   })
@@ -845,7 +586,7 @@ test "new trades are kept if the limits left turn out to have the same file" wit
     main_host().edit_disk(disk => { disk.ignores_case = true })
     expect run_command("{command} --limits-left TRADES")
       == CommandResult { exit_code: 3, stderr: "{not_saved}: TRADES would overwrite trades\n" }
-    expect read_file("trades") == "{header}Ann,A,Bo,B,5,A > B\n"
+    expect read_file("trades") == "{trades_header}Ann,A,Bo,B,5,A > B\n"
   })
 }
 
@@ -889,7 +630,7 @@ test "limits left that can't be saved exit with 3, after the trades" with scenar
     expect run_command("{command} --limits-left {path}")
       == CommandResult { exit_code: 3, stderr: "{not_saved}: {path}: {reason}\n" }
     main_host().edit_disk(disk => { disk.denied = [] })
-    expect read_file("trades") == "{header}Ann,A,Bo,B,5,A > B\n"
+    expect read_file("trades") == "{trades_header}Ann,A,Bo,B,5,A > B\n"
     expect read_file("left") == old_limits
   })
 }
@@ -908,16 +649,16 @@ test "a round that gets no trades leaves the old limits left" with scenarios {
 test "whatever fails, the limits left are the old file or the whole new one" with scenarios {
   with_round("Ann,A,sold,5\nBo,B,bought,5", "A,B,9", () => {
     // The two files aren't saved as a pair, so the trades start as they're going to end.
-    write_file("trades", "{header}Ann,A,Bo,B,5,A > B\n")
+    write_file("trades", "{trades_header}Ann,A,Bo,B,5,A > B\n")
     write_file("left", old_limits)
-    check_all_or_nothing(leaving)
+    check_all_or_nothing(command_with_left)
   })
 }
 
 test "two runs that leave limits in one file act as if one ran after the other" with scenarios {
   with_round("Ann,A,sold,5\nBo,B,bought,5", "A,B,9", () => {
     write_file("tighter", limits_header + "A,B,3")
-    check_concurrent(leaving, "results tighter --out other --limits-left left")
+    check_concurrent(command_with_left, "results tighter --out other --limits-left left")
   })
 }
 
@@ -941,8 +682,8 @@ test "equal trades don't pass each other" with scenarios {
       Di           A     bought      20      20         0
 
       """
-    expect run_command(leaving) == CommandResult { stdout }
-    expect read_file("trades") == header + """
+    expect run_command(command_with_left) == CommandResult { stdout }
+    expect read_file("trades") == trades_header + """
       Abe,B,Bo,B,20,B
       Abe,B,Cy,A,10,B > A
       Ann,A,Di,A,20,A
@@ -1010,8 +751,8 @@ test "equal shares don't pass each other for part of the way" with scenarios {
       Cy           C     bought      30      30         0         -  100.0%
 
       """
-    expect run_command("{leaving} --share 1") == CommandResult { stdout }
-    expect read_file("trades") == header + """
+    expect run_command("{command_with_left} --share 1") == CommandResult { stdout }
+    expect read_file("trades") == trades_header + """
       Ann,A,Al,A,30,A
       Ben,B,Cy,C,30,B > C
       Bev,B,Bo,B,20,B
@@ -1057,7 +798,7 @@ test "a trade takes no limited detour beside an unlimited link" with scenarios {
       Fay          F     sold         6       6         0
 
       """
-    expect run_command(leaving) == CommandResult { exit_code: 1, stdout }
+    expect run_command(command_with_left) == CommandResult { exit_code: 1, stdout }
     expect read_file("left")
       == "from,to,limit\nA,C,0\nA,D,0\nC,D,unlimited\nD,E,unlimited\nF,D,2\nF,E,unlimited\n"
   })
@@ -1099,7 +840,7 @@ test "a trade doesn't send its own water both ways" with scenarios {
       Gil          G     bought      23      16         7
 
       """
-    expect run_command(leaving) == CommandResult { exit_code: 1, stdout }
+    expect run_command(command_with_left) == CommandResult { exit_code: 1, stdout }
     expect read_file("left")
       == "from,to,limit\nA,B,4\nA,G,0\nB,A,4\nB,C,0\nC,G,3\nE,A,4\nF,B,0\nF,E,5\n"
   })
@@ -1123,24 +864,11 @@ test "a longer way is taken if it has no limit" with scenarios {
       Bo           B     bought       5       5         0
 
       """
-    expect run_command(leaving) == CommandResult { stdout }
-    expect read_file("trades") == "{header}Ann,A,Bo,B,5,A > C > B\n"
-    expect run_command("{leaving} --share 2.5").exit_code == 0
-    expect read_file("trades") == "{header}Ann,A,Bo,B,5,A > C > B\n"
+    expect run_command(command_with_left) == CommandResult { stdout }
+    expect read_file("trades") == "{trades_header}Ann,A,Bo,B,5,A > C > B\n"
+    expect run_command("{command_with_left} --share 2.5").exit_code == 0
+    expect read_file("trades") == "{trades_header}Ann,A,Bo,B,5,A > C > B\n"
     expect read_file("left") == "from,to,limit\nA,B,10\nA,C,unlimited\nC,B,unlimited\n"
-  })
-}
-
-test "ditto marks that would lose a link exit with 2, and save nothing" with scenarios {
-  with_round("Ann,A,sold,10\nDi,D,bought,10", "", () => {
-    write_file("limits", "from,to,limit,note\nA,B,10,season\nB,C,10,\"\nC,D,10,\"\nD,A,5,winter\n")
-    expect run_command(leaving) == CommandResult {
-      exit_code: 2,
-      stderr: "pairs: limits: line 3: a cell has a line break in it, "
-        + "which may be from a stray quote or a ditto mark\n",
-    }
-
-    expect read_file("trades") is none and read_file("left") is none
   })
 }
 
@@ -1173,32 +901,6 @@ test "the results may have a line break, and saving a filing may spend limits" w
       Bo           B     bought      10      10         0
 
       """
-    expect run_command(leaving) == CommandResult { stdout }
-  })
-}
-
-test "a zone is written as the limits spell it" with scenarios {
-  results = "Aaron,UPPER,sold,0\nAnn,Upper,sold,5\nBo,lower,bought,5"
-  limits = "Upper,Lower,9"
-  with_round(results, limits, () => {
-    stdout = """
-      Pooled 5, paired 5, stranded 0.
-      1 trade to file.
-
-      Link           Limit  Used
-      Upper > Lower      9     5
-
-      Participant  Zone   Side    Pooled  Paired  Stranded
-      Aaron        Upper  sold         0       0         0
-      Ann          Upper  sold         5       5         0
-      Bo           Lower  bought       5       5         0
-
-      """
-    expect run_command(leaving) == CommandResult { stdout }
-    expect read_file("trades") == header + """
-      Ann,Upper,Bo,Lower,5,Upper > Lower
-
-      """
-    expect read_file("left") == "from,to,limit\nUpper,Lower,4\n"
+    expect run_command(command_with_left) == CommandResult { stdout }
   })
 }
