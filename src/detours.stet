@@ -8,29 +8,31 @@ import ./rules {
   has_no_detours, has_no_loop, all_allowed, is_allowed, is_route, is_sound, legs_load, uses_no_more,
 }
 import ./steps
-import ./trade { Leg, Trade, legs_load_once }
+import ./trade { Leg, Trade }
 
+// `scratch` holds one trade at a time, and nothing in it matters from one to the next.
+//
 // Many trades have one route, and the same one. `known` has what becomes of one unit on each such
 // course that's been seen, which is none if it has no detour.
-pub type Router { pub readonly river: River, known: Map<Course, List<Leg>?> = Map() }
-  claim every course, answer in @known { is_answer_for(@river.round.links, course, answer) }
+pub type Router { pub readonly scratch: River, known: Map<Course, List<Leg>?> = Map() }
+  claim every course, answer in @known { is_answer_for(@scratch.round.links, course, answer) }
 
 pub fn Router.new(round: Round) -> Router {
   proved require is_sound(round)
-  claim result.river.round == round
+  claim result.scratch.round == round
   claim never panics
   claim terminates
 
-  Router { river: River(round) }
+  Router { scratch: River(round) }
 }
 
 // Returns the legs that a trade should have, or none if its own have no detour.
 pub fn Router.reroute(edit self, round: Round, trade: Trade) -> List<Leg>? {
-  proved require round == @river.round
+  proved require round == @scratch.round
     and is_allowed(round, trade)
     and 2 * trade.volume <= Int.max_value()
   proved require every leg in trade.legs { has_no_loop(round.links, leg.route) }
-  claim @river.round == round
+  claim @scratch.round == round
   claim is_answer(
     round.links,
     round.participants[trade.seller].zone,
@@ -42,7 +44,7 @@ pub fn Router.reroute(edit self, round: Round, trade: Trade) -> List<Leg>? {
   claim terminates
 
   (from, to) = (round.participants[trade.seller].zone, round.participants[trade.buyer].zone)
-  [only] = trade.legs else return leaner_legs(edit @river, round, from, to, trade.legs)
+  [only] = trade.legs else return leaner_legs(edit @scratch, round, from, to, trade.legs)
   answer = @for_one_unit(round, Course { from, to, route: only.route })
   spec unit: List<Leg> = [Leg { volume: 1, route: only.route }]
   legs = answer else {
@@ -57,21 +59,20 @@ pub fn Router.reroute(edit self, round: Round, trade: Trade) -> List<Leg>? {
 }
 
 fn Router.for_one_unit(edit self, round: Round, course: Course) -> List<Leg>? {
-  proved require round == @river.round and @river.leads(course.route, course.from, course.to)
+  proved require round == @scratch.round and @scratch.leads(course.route, course.from, course.to)
   proved require has_no_loop(round.links, course.route)
-  claim @river.round == round and is_answer_for(round.links, course, result)
+  claim @scratch.round == round and is_answer_for(round.links, course, result)
   claim never panics
   claim terminates
 
   if @known.get(course) is some(answer) { return answer }
   legs = [Leg { volume: 1, route: course.route }]
-  answer = leaner_legs(edit @river, round, course.from, course.to, legs)
+  answer = leaner_legs(edit @scratch, round, course.from, course.to, legs)
   @known[course] = answer
   answer
 }
 
-// Returns none if these legs have no detour. It empties the river and puts just them in it, so that
-// the limited links have only the room that the legs use.
+// Returns none if these legs have no detour. Whatever the river held is lost.
 fn leaner_legs(edit river: River, round: Round, from: Size, to: Size, legs: [Leg]) -> List<Leg>? {
   proved require round == river.round and river.can_take(legs, from, to)
   proved require 0 < 2 * volume_of(legs) <= Int.max_value()
@@ -82,17 +83,9 @@ fn leaner_legs(edit river: River, round: Round, from: Size, to: Size, legs: [Leg
   limited = limited_links(round.links, legs)
   if limited.is_empty() { return none }
   volume = legs.sum(leg => leg.volume)
-  prove every link in 0..round.links.size { legs_load(legs, link) <= volume } by {
-    legs_load_once(round.links, legs, from, to, link)
-  }
-
-  river.drain(round.links, volume)
-  river.cancel(from, to, legs)
-  prove is_alone(river, from, to, volume)
-  spec loaded = river
-  prove has_room_of(loaded, legs)
+  river.hold_only(round.links, from, to, legs)
   has_fallen = river.tighten(limited)
-  prove is_alone(river, from, to, volume) and is_all_tight(river)
+  prove river.is_alone(from, to, volume) and is_all_tight(river)
   if not has_fallen {
     proof fits_lean(river, from, to, legs)
     return none
@@ -106,7 +99,7 @@ fn leaner_legs(edit river: River, round: Round, from: Size, to: Size, legs: [Leg
 }
 
 fn book_all(edit river: River, from: Size, to: Size, volume: Int) -> List<Leg> {
-  proved require is_alone(river, from, to, volume)
+  proved require river.is_alone(from, to, volume)
   claim river.round == (old river).round and river.can_take(result, from, to)
   claim volume_of(result) == volume and fits(old river, result)
   claim never panics

@@ -425,8 +425,8 @@ pub fn Network.withdraw(edit self, path: [Size], amount: Int) {
   }
 }
 
-// Undoes a withdrawal.
-pub fn Network.restore(edit self, path: [Size], amount: Int) {
+// Adds some flow to a path from the source to the sink, along with the capacity that it needs.
+pub fn Network.deposit(edit self, path: [Size], amount: Int) {
   proved require is_flow(@edges) and is_chain(@edges, path, source, sink) and amount >= 0
   proved require every index, edge in @edges {
     edge.capacity + route_load(path, amount, index) <= Int.max_value()

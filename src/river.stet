@@ -1,6 +1,8 @@
-// The volume that's still to be paired, as a flow between zones. Participants in one zone have the
-// same links, so the flow only needs each zone's totals. It's always the most that can be
-// delivered, so trades that are booked out of it can't strand anything needlessly.
+// Water that can be booked into trades, as a flow between zones. Participants in one zone have the
+// same links, so the flow only needs each zone's totals. A river has one of two jobs:
+// - `new` fills it with a whole round. It then holds the volume that's still to be paired, which is
+//   always the most that can be delivered, so no booking can strand anything needlessly.
+// - `hold_only` replaces all that with one trade, so that other routes can be tried for it.
 part proofs/river
 
 import ./ceiling { bound, is_inside, leaves, lets_through, over_exits }
@@ -10,7 +12,7 @@ import ./rules {
   all_allowed, load, delivered, has_no_loop, has_no_loops, is_in_range, is_route, is_sound,
   is_workable, legs_load, pooled, route_load, zone_total,
 }
-import ./trade { Leg, Trade }
+import ./trade { Leg, Trade, legs_load_once }
 
 // The network's edges are the round's links, then an edge from the source to each zone for what it
 // sold, and then an edge from each zone to the sink for what it bought.
@@ -345,7 +347,17 @@ fn River.route(self, from: Size, to: Size, room: Int, avoided: [Size]) -> List<S
 
 // Undoes a booking.
 pub fn River.cancel(edit self, from: Size, to: Size, legs: [Leg]) {
-  proved require @can_take(legs, from, to) and @could_have_booked(from, to, legs)
+  proved require @can_take(legs, from, to) and @can_add(from, to, legs)
+  claim (old self).has_booked(self, from, to, legs)
+  claim never panics
+  claim terminates
+
+  @add_legs(from, to, legs)
+}
+
+// Puts in the water of these legs, and the room that it takes, so that they could be booked.
+fn River.add_legs(edit self, from: Size, to: Size, legs: [Leg]) {
+  proved require @can_take(legs, from, to) and @can_add(from, to, legs)
   claim (old self).has_booked(self, from, to, legs)
   claim never panics
   claim terminates
@@ -354,23 +366,41 @@ pub fn River.cancel(edit self, from: Size, to: Size, legs: [Leg]) {
     invariant (old self).has_booked(self, from, to, legs[..at])
 
     proof legs_are_parts(legs, at)
-    @restore(Course { from, to, route: leg.route }, leg)
+    @add_leg(Course { from, to, route: leg.route }, leg)
   }
 }
 
-fn River.restore(edit self, course: Course, leg: Leg) {
+fn River.add_leg(edit self, course: Course, leg: Leg) {
   proved require @leads(leg.route, course.from, course.to) and course.route == leg.route
-  proved require @could_have_booked(course.from, course.to, [leg])
+  proved require @can_add(course.from, course.to, [leg])
   claim (old self).has_booked(self, course.from, course.to, [leg])
   claim never panics
 
   proof route_is_chain(self, course)
   proof loads_of_path(self, course, leg.volume)
-  @network.restore(@path(course), leg.volume)
+  @network.deposit(@path(course), leg.volume)
+}
+
+// Forgets the round's volumes, and holds just these legs of one trade. A limited link has only the
+// room that they use, and an unlimited one has room for all their water.
+pub fn River.hold_only(edit self, links: [Link], from: Size, to: Size, legs: [Leg]) {
+  proved require links == @round.links and @can_take(legs, from, to)
+  proved require 0 < 2 * volume_of(legs) <= Int.max_value()
+  claim @round == old @round and @is_alone(from, to, volume_of(legs)) and @has_room_of(legs)
+  claim never panics
+  claim terminates
+
+  volume = legs.sum(leg => leg.volume)
+  prove every link in 0..links.size { legs_load(legs, link) <= volume } by {
+    legs_load_once(links, legs, from, to, link)
+  }
+
+  @drain(links, volume)
+  @add_legs(from, to, legs)
 }
 
 // Takes out all the water, and leaves no room but this much on each link that has no limit.
-pub fn River.drain(edit self, links: [Link], room: Int) {
+fn River.drain(edit self, links: [Link], room: Int) {
   proved require links == @round.links and room >= 0
   claim @round == old @round and @total() == 0
   claim every index, link in links {

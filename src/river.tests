@@ -23,6 +23,14 @@ test "a booking takes one route if it can, and several if it must" {
   expect river.book_exactly(0, 1, 5 * unit)?.size == 2
 }
 
+test "a river that holds one trade has nothing else, and no more room on a limited link" {
+  round = round_of("Ann,A,sold,9 Bo,B,bought,9", "A,B,8 A,C,unlimited C,B,8")
+  var river = River(round)
+  river.hold_only(round.links, 0, 1, [Leg { volume: 3, route: [0] }])
+  expect river.deliverable() == 3
+  expect river.network.edges[..3].map(edge => edge.capacity) == [3, 3, 0]
+}
+
 test "no bookings cost any volume" (sketch: Sketch, requests: List<(Zone, Zone, Small, Bool)>) {
   round = sketch.round()
   most = most_deliverable(round)

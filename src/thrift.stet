@@ -25,7 +25,7 @@ pub fn spare_limits(round: Round, take trades: List<Trade>) -> List<Trade> {
   var router = Router(round)
   loop {
     // Each pass that isn't the last uses less of the limits, or else the same over shorter routes.
-    invariant router.river.round == round
+    invariant router.scratch.round == round
       and is_filed_once(trades)
       and is_no_worse(round, trades, old trades)
     decreases (limits_used(round, trades), crossings.length(round, trades))
@@ -44,11 +44,11 @@ pub fn spare_limits(round: Round, take trades: List<Trade>) -> List<Trade> {
 }
 
 fn reroute_all(edit router: Router, round: Round, edit trades: List<Trade>) {
-  proved require router.river.round == round
+  proved require router.scratch.round == round
     and all_allowed(round, trades)
     and has_no_loops(round, trades)
   proved require is_filed_once(trades) and 2 * delivered(trades) <= Int.max_value()
-  claim router.river.round == round
+  claim router.scratch.round == round
     and is_filed_once(trades)
     and is_no_worse(round, trades, old trades)
   claim every trade in trades { is_lean_trade(round, trade) }
@@ -58,7 +58,7 @@ fn reroute_all(edit router: Router, round: Round, edit trades: List<Trade>) {
 
   for at in 0..trades.size {
     // The trades that are done are lean, and any change so far has spared some limit.
-    invariant router.river.round == round and trades.size == (old trades).size
+    invariant router.scratch.round == round and trades.size == (old trades).size
     invariant is_filed_once(trades) and is_no_worse(round, trades, old trades)
     invariant every done in 0..at { is_lean_trade(round, trades[done]) }
     invariant trades == old trades or limits_used(round, trades) < limits_used(round, old trades)

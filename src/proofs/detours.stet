@@ -46,26 +46,6 @@ spec fn is_answer_for(links: [Link], course: Course, answer: List<Leg>?) -> Bool
   is_answer(links, course.from, course.to, [Leg { volume: 1, route: course.route }], answer)
 }
 
-// Whether the river holds just one trade, and each unlimited link has room for all of it.
-spec fn is_alone(river: River, from: Size, to: Size, volume: Int) -> Bool {
-  from < river.round.zones.size
-    and to < river.round.zones.size
-    and river.total() == volume > 0
-    and (every zone in 0..river.round.zones.size {
-      river.unbooked(:seller, zone) == (if zone == from { volume } else { 0 })
-        and river.unbooked(:buyer, zone) == (if zone == to { volume } else { 0 })
-    })
-    and every index, link in river.round.links {
-      link.limit is not none or river.spare(index) >= volume
-    }
-}
-
-spec fn has_room_of(river: River, legs: [Leg]) -> Bool {
-  every index, link in river.round.links {
-    link.limit is none or river.spare(index) == legs_load(legs, index)
-  }
-}
-
 spec fn is_all_tight(river: River) -> Bool {
   every index, link in river.round.links { link.limit is none or river.is_tight(index) }
 }
@@ -82,7 +62,7 @@ proof fn filled_line_is_bottleneck(
   inside: List<Bool>,
   index: Size,
 ) {
-  require is_alone(river, from, to, volume_of(legs)), fits(river, legs), river.fills(inside)
+  require river.is_alone(from, to, volume_of(legs)), fits(river, legs), river.fills(inside)
   require index < river.round.links.size,
     leaves(inside, river.round.links[index]),
     river.spare(index) > 0
@@ -104,7 +84,7 @@ proof fn filled_line_is_bottleneck(
 }
 
 proof fn fits_lean(river: River, from: Size, to: Size, legs: [Leg]) {
-  require is_alone(river, from, to, volume_of(legs)), is_all_tight(river), fits(river, legs)
+  require river.is_alone(from, to, volume_of(legs)), is_all_tight(river), fits(river, legs)
   claim is_lean(river.round.links, from, to, legs)
 
   prove every index, link in river.round.links {

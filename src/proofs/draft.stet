@@ -135,7 +135,7 @@ proof fn last_can_be_undone(draft: Draft) {
     standings[trade.seller].offer.zone,
     standings[trade.buyer].offer.zone,
   )
-  claim draft.river.could_have_booked(
+  claim draft.river.can_add(
     standings[trade.seller].offer.zone,
     standings[trade.buyer].offer.zone,
     trade.legs,

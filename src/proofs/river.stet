@@ -73,8 +73,8 @@ pub spec fn River.accounts_for(self, trades: [Trade], most: Int) -> Bool {
     }
 }
 
-// Whether the capacities would fit in an Int with these legs put back.
-pub spec fn River.could_have_booked(self, from: Int, to: Int, legs: [Leg]) -> Bool {
+// Whether the capacities would fit in an Int with these legs added.
+pub spec fn River.can_add(self, from: Int, to: Int, legs: [Leg]) -> Bool {
   @unbooked(:seller, from) + volume_of(legs) <= Int.max_value()
     and @unbooked(:buyer, to) + volume_of(legs) <= Int.max_value()
     and every link in 0..@round.links.size {
@@ -395,6 +395,25 @@ proof fn cut_is_line(round: Round, edges: [Edge], nodes: [Bool], zones: [Bool]) 
   claim flow.exit_capacity(edges, nodes) == bound(round, zones)
 
   cut_adds_up(round, edges, nodes)
+}
+
+// Whether the river holds just one trade, and each unlimited link has room for all of it.
+pub spec fn River.is_alone(self, from: Size, to: Size, volume: Int) -> Bool {
+  from < @round.zones.size
+    and to < @round.zones.size
+    and @total() == volume > 0
+    and (every zone in 0..@round.zones.size {
+      @unbooked(:seller, zone) == (if zone == from { volume } else { 0 })
+        and @unbooked(:buyer, zone) == (if zone == to { volume } else { 0 })
+    })
+    and every index, link in @round.links { link.limit is not none or @spare(index) >= volume }
+}
+
+// Whether each limited link has just the room that these legs use.
+pub spec fn River.has_room_of(self, legs: [Leg]) -> Bool {
+  every index, link in @round.links {
+    link.limit is none or @spare(index) == legs_load(legs, index)
+  }
 }
 
 // Whether this is `before`, with less room on some of these links if `has_fallen`.
