@@ -16,20 +16,20 @@ pub fn ceiling(round: Round, inside: [Bool]) -> Int? {
   }
 
   if round.links.any(link => leaves(inside, link) and link.limit is none) { return none }
-  uncrossed = round.participants.sum(one => if needs_no_exit(inside, one) { one.volume } else { 0 })
-  crossing = round.links.sum(link => if leaves(inside, link) and link.limit is some(limit) {
+  exempt = round.participants.sum(one => if needs_no_exit(inside, one) { one.volume } else { 0 })
+  exit_room = round.links.sum(link => if leaves(inside, link) and link.limit is some(limit) {
     limit
   } else {
     0
   })
 
   prove every rival: List<Trade> {
-    if is_workable(round, rival) { delivered(rival) <= uncrossed + crossing }
+    if is_workable(round, rival) { delivered(rival) <= exempt + exit_room }
   } by {
     nothing_beats_the_line(round, inside, rival)
   }
 
-  uncrossed + crossing
+  exempt + exit_room
 }
 
 // A line's ceiling, for claims. A link with no limit counts as more than any round has.

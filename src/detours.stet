@@ -92,13 +92,13 @@ fn leaner_legs(edit river: River, round: Round, from: Size, to: Size, legs: [Leg
   }
 
   spec tight = river
-  leaner = book_all(edit river, from, to, volume)
+  leaner = book_legs(edit river, from, to, volume)
   proof fits_lean(tight, from, to, leaner)
   prove uses_no_more(round.links, leaner, legs) and not uses_no_more(round.links, legs, leaner)
   leaner
 }
 
-fn book_all(edit river: River, from: Size, to: Size, volume: Int) -> List<Leg> {
+fn book_legs(edit river: River, from: Size, to: Size, volume: Int) -> List<Leg> {
   proved require river.is_alone(from, to, volume)
   claim river.round == (old river).round and river.can_take(result, from, to)
   claim volume_of(result) == volume and fits(old river, result)

@@ -9,14 +9,14 @@ pub const sink = 1
 // `reserved` is the part of the flow that mustn't be undone. It's 0 except during `steer`.
 pub data Edge { from: Size, to: Size, capacity: Int, flow: Int = 0, reserved: Int = 0 }
 
-// One step of a search. It goes along an edge, or back up it to undo some of its flow.
-data Step { edge: Size, is_forward: Bool }
+// One move of a search. It goes along an edge, or back up it to undo some of its flow.
+data Hop { edge: Size, is_forward: Bool }
 
 pub type Network {
   pub readonly edges: List<Edge>,
-  steps_from: List<List<Step>>,  // by node
+  hops_from: List<List<Hop>>,  // by node
 }
-  claim is_wired(@edges, @steps_from)
+  claim is_wired(@edges, @hops_from)
 
 // Returns a network that carries as much as it can.
 pub fn Network.new(node_count: Size, take edges: List<Edge>) -> Network {
@@ -34,15 +34,15 @@ pub fn Network.new(node_count: Size, take edges: List<Edge>) -> Network {
   claim never panics
   claim terminates
 
-  var steps_from = List.filled(node_count, List<Step>())
+  var hops_from = List.filled(node_count, List<Hop>())
   for index, edge in edges {
-    invariant steps_from.size == node_count and is_wired(edges[..index], steps_from)
+    invariant hops_from.size == node_count and is_wired(edges[..index], hops_from)
 
-    steps_from[edge.from].push(Step { edge: index, is_forward: true })
-    steps_from[edge.to].push(Step { edge: index, is_forward: false })
+    hops_from[edge.from].push(Hop { edge: index, is_forward: true })
+    hops_from[edge.to].push(Hop { edge: index, is_forward: false })
   }
 
-  var network = Network { edges, steps_from }
+  var network = Network { edges, hops_from }
   prove every inside: List<Bool> { outflow(network.edges, inside) == 0 }
   sent = network.push(source, sink, Int.max_value())
   prove total(network.edges) == sent
@@ -58,7 +58,7 @@ pub fn Network.new(node_count: Size, take edges: List<Edge>) -> Network {
 }
 
 // Sends up to `wanted` more between two nodes, and returns how much it sent. Where earlier flow is
-// in the way, a backward step undoes it and the rest of the path finds it another outlet.
+// in the way, a backward hop undoes it and the rest of the path finds it another outlet.
 fn Network.push(edit self, from: Size, to: Size, wanted: Int) -> Int {
   proved require from < @node_count() and to < @node_count() and is_within_bounds(@edges)
   claim @node_count() == (old self).node_count() and has_same_bounds(@edges, old @edges)
@@ -66,7 +66,7 @@ fn Network.push(edit self, from: Size, to: Size, wanted: Int) -> Int {
   claim every index, edge in @edges { edge.from != to or edge.flow <= (old @edges)[index].flow }
   claim is_within_bounds(@edges)
   claim every inside: List<Bool> {
-    outflow(@edges, inside) == outflow(old @edges, inside) + crossing(inside, from, to, result)
+    outflow(@edges, inside) == outflow(old @edges, inside) + net_exit(inside, from, to, result)
   }
 
   claim if result < wanted {
@@ -83,60 +83,59 @@ fn Network.push(edit self, from: Size, to: Size, wanted: Int) -> Int {
 
     invariant is_within_bounds(@edges)
     invariant every inside: List<Bool> {
-      outflow(@edges, inside) == outflow(old @edges, inside) + crossing(inside, from, to, sent)
+      outflow(@edges, inside) == outflow(old @edges, inside) + net_exit(inside, from, to, sent)
     }
 
     decreases wanted - sent
 
-    steps = @search(from, to, step => @room(step) > 0) else break
+    hops = @search(from, to, hop => @room(hop) > 0) else break
     var amount = wanted - sent
-    for step in steps { amount = min(amount, @room(step)) }
-    prove 0 < amount <= wanted - sent and every step in steps { amount <= @room(step) }
+    for hop in hops { amount = min(amount, @room(hop)) }
+    prove 0 < amount <= wanted - sent and every hop in hops { amount <= @room(hop) }
     prove every inside: List<Bool> {
-      moved(@edges, steps, inside, amount) == crossing(inside, from, to, amount)
+      moved(@edges, hops, inside, amount) == net_exit(inside, from, to, amount)
     } by {
-      walk_crosses(@edges, steps, from, to, inside, amount)
+      walk_crosses(@edges, hops, from, to, inside, amount)
     }
 
-    @advance(steps, amount)
+    @advance(hops, amount)
     sent += amount
   }
 
   sent
 }
 
-// Sends `amount` along each step.
-fn Network.advance(edit self, steps: [Step], amount: Int) {
-  proved require amount >= 0 and has_room(@edges, steps, amount) and is_within_bounds(@edges)
+// Sends `amount` along each hop.
+fn Network.advance(edit self, hops: [Hop], amount: Int) {
+  proved require amount >= 0 and has_room(@edges, hops, amount) and is_within_bounds(@edges)
   claim @node_count() == (old self).node_count() and has_same_bounds(@edges, old @edges)
   claim is_within_bounds(@edges)
   claim every inside: List<Bool> {
-    outflow(@edges, inside)
-      == outflow(old @edges, inside) + moved(old @edges, steps, inside, amount)
+    outflow(@edges, inside) == outflow(old @edges, inside) + moved(old @edges, hops, inside, amount)
   }
 
   claim every index, edge in @edges {
     edge.flow <= (old @edges)[index].flow
-      or any step in steps { step.edge == index and step.is_forward }
+      or any hop in hops { hop.edge == index and hop.is_forward }
   }
 
-  for at, step in steps {
-    invariant every later in at..steps.size {
-      @edges[steps[later].edge] == (old @edges)[steps[later].edge]
+  for at, hop in hops {
+    invariant every later in at..hops.size {
+      @edges[hops[later].edge] == (old @edges)[hops[later].edge]
     }
 
     invariant every inside: List<Bool> {
       outflow(@edges, inside)
-        == outflow(old @edges, inside) + moved(old @edges, steps[..at], inside, amount)
+        == outflow(old @edges, inside) + moved(old @edges, hops[..at], inside, amount)
     }
 
-    @edges[step.edge].flow += if step.is_forward { amount } else { -amount }
+    @edges[hop.edge].flow += if hop.is_forward { amount } else { -amount }
   }
 }
 
-fn Network.room(self, step: Step) -> Int {
-  edge = @edges[step.edge]
-  if step.is_forward { edge.capacity - edge.flow } else { edge.flow - edge.reserved }
+fn Network.room(self, hop: Hop) -> Int {
+  edge = @edges[hop.edge]
+  if hop.is_forward { edge.capacity - edge.flow } else { edge.flow - edge.reserved }
 }
 
 // Returns the edges of a shortest path that only takes the edges whose numbers pass `may_use`.
@@ -156,15 +155,15 @@ pub fn Network.path(self, from: Size, to: Size, may_use: fn(Size) -> Bool) -> Li
     }
   }
 
-  steps = try @search(from, to, step => step.is_forward and may_use(step.edge))
-  steps.map(step => step.edge)
+  hops = try @search(from, to, hop => hop.is_forward and may_use(hop.edge))
+  hops.map(hop => hop.edge)
 }
 
 // Whether more could be sent between two nodes, if need be by undoing some flow.
 pub fn Network.has_room(self, from: Size, to: Size) -> Bool {
   proved require from < @node_count() and to < @node_count()
 
-  @search(from, to, step => @room(step) > 0) is not none
+  @search(from, to, hop => @room(hop) > 0) is not none
 }
 
 // Flags the source's side of the line that has the least capacity between it and the sink.
@@ -209,29 +208,29 @@ fn Network.reach(self, from: Size, edit reached: List<Bool>) {
     invariant reached.size == @node_count() and reached[from]
     invariant is_least_line(@edges, reached, old reached, from)
     invariant every node in pending { is_inside(reached, node) }
-    invariant every node, steps in @steps_from {
-      not reached[node] or pending.has(node) or has_no_way_out(self, steps, reached)
+    invariant every node, hops in @hops_from {
+      not reached[node] or pending.has(node) or has_no_way_out(self, hops, reached)
     }
 
     decreases reached.count(flag => not flag) + pending.size
 
     spec work_left = reached.count(flag => not flag) + pending.size
-    for at, step in @steps_from[current] {
+    for at, hop in @hops_from[current] {
       invariant reached.size == @node_count() and reached[from] and reached[current]
       invariant is_least_line(@edges, reached, old reached, from)
       invariant every node in pending { is_inside(reached, node) }
-      invariant every node, steps in @steps_from {
+      invariant every node, hops in @hops_from {
         not reached[node]
           or node == current
           or pending.has(node)
-          or has_no_way_out(self, steps, reached)
+          or has_no_way_out(self, hops, reached)
       }
 
-      invariant has_no_way_out(self, @steps_from[current][..at], reached)
+      invariant has_no_way_out(self, @hops_from[current][..at], reached)
       invariant reached.count(flag => not flag) + pending.size == work_left
 
-      (_, node) = @ends(step)
-      if not reached[node] and @room(step) > 0 {
+      (_, node) = @ends(hop)
+      if not reached[node] and @room(hop) > 0 {
         reached[node] = true
         pending.push(node)
       }
@@ -240,21 +239,21 @@ fn Network.reach(self, from: Size, edit reached: List<Bool>) {
 }
 
 // A breadth-first search.
-fn Network.search(self, from: Size, to: Size, may_take: fn(Step) -> Bool) -> List<Step>? {
+fn Network.search(self, from: Size, to: Size, may_take: fn(Hop) -> Bool) -> List<Hop>? {
   proved require from < @node_count() and to < @node_count()
-  claim if result is some(steps) {
-    is_walk(@edges, steps, from, to)
-      and takes_no_edge_twice(steps)
-      and every step in steps { may_take(step) and start(@edges, step) != to }
+  claim if result is some(hops) {
+    is_walk(@edges, hops, from, to)
+      and takes_no_edge_twice(hops)
+      and every hop in hops { may_take(hop) and start(@edges, hop) != to }
   }
 
-  claim if result is some(steps) {
-    every j in 0..steps.size {
-      every i in 0..=j { start(@edges, steps[i]) != end(@edges, steps[j]) }
+  claim if result is some(hops) {
+    every j in 0..hops.size {
+      every i in 0..=j { start(@edges, hops[i]) != end(@edges, hops[j]) }
     }
   }
 
-  // If there's no way, then some line between the two nodes has no step out.
+  // If there's no way, then some line between the two nodes has no hop out.
   claim if result is none {
     any inside: List<Bool> {
       separates(inside, from, to) and is_closed(@edges, inside, may_take)
@@ -262,36 +261,36 @@ fn Network.search(self, from: Size, to: Size, may_take: fn(Step) -> Bool) -> Lis
   }
 
   if from == to { return [] }
-  var arrivals = List<Step?>.filled(@steps_from.size, none), queue: List<Size> = [from], next = 0
+  var arrivals = List<Hop?>.filled(@hops_from.size, none), queue: List<Size> = [from], next = 0
   spec var places = arrivals.map(_ => 0)
   while next < queue.size and arrivals[to] is none {
-    invariant 0 <= next <= queue.size and arrivals.size == @steps_from.size
+    invariant 0 <= next <= queue.size and arrivals.size == @hops_from.size
     invariant is_queued(arrivals, from, queue, places)
     invariant is_tree(@edges, arrivals, from, places, may_take)
     invariant every done in 0..next {
-      is_explored(@edges, @steps_from[queue[done]], arrivals, from, may_take)
+      is_explored(@edges, @hops_from[queue[done]], arrivals, from, may_take)
     }
 
-    invariant queue.size + arrivals.count(step => step is none) == arrivals.size + 1
+    invariant queue.size + arrivals.count(hop => hop is none) == arrivals.size + 1
     decreases arrivals.size + 1 - next
 
     current = queue[next]
-    for at, step in @steps_from[current] {
-      invariant next < queue.size and arrivals.size == @steps_from.size
+    for at, hop in @hops_from[current] {
+      invariant next < queue.size and arrivals.size == @hops_from.size
       invariant is_queued(arrivals, from, queue, places)
       invariant is_tree(@edges, arrivals, from, places, may_take)
       invariant every done in 0..next {
-        is_explored(@edges, @steps_from[queue[done]], arrivals, from, may_take)
+        is_explored(@edges, @hops_from[queue[done]], arrivals, from, may_take)
       }
 
       invariant queue[next] == current
-        and is_explored(@edges, @steps_from[current][..at], arrivals, from, may_take)
-      invariant queue.size + arrivals.count(step => step is none) == arrivals.size + 1
+        and is_explored(@edges, @hops_from[current][..at], arrivals, from, may_take)
+      invariant queue.size + arrivals.count(hop => hop is none) == arrivals.size + 1
 
-      (_, node) = @ends(step)
-      if node != from and arrivals[node] is none and may_take(step) {
+      (_, node) = @ends(hop)
+      if node != from and arrivals[node] is none and may_take(hop) {
         spec places = places.with_item_at(node, queue.size)
-        arrivals[node] = step
+        arrivals[node] = hop
         queue.push(node)
       }
     }
@@ -303,7 +302,7 @@ fn Network.search(self, from: Size, to: Size, may_take: fn(Step) -> Bool) -> Lis
     spec inside = range_list(0, arrivals.size).map(node => is_seen(arrivals, from, node))
     prove every node in 0..arrivals.size {
       if is_seen(arrivals, from, node) {
-        is_explored(@edges, @steps_from[node], arrivals, from, may_take)
+        is_explored(@edges, @hops_from[node], arrivals, from, may_take)
       }
     }
 
@@ -311,36 +310,36 @@ fn Network.search(self, from: Size, to: Size, may_take: fn(Step) -> Bool) -> Lis
     return none
   }
 
-  var steps = List<Step>(), node = to
+  var hops = List<Hop>(), node = to
   while node != from {
     invariant node < arrivals.size and is_seen(arrivals, from, node)
-    invariant is_walk(@edges, steps.reversed(), node, to) and takes_no_edge_twice(steps)
-    invariant every step in steps {
-      step.edge < @edges.size
-        and may_take(step)
-        and places[@edges[step.edge].from] >= places[node]
-        and places[@edges[step.edge].to] >= places[node]
-        and places[start(@edges, step)] < places[to]
+    invariant is_walk(@edges, hops.reversed(), node, to) and takes_no_edge_twice(hops)
+    invariant every hop in hops {
+      hop.edge < @edges.size
+        and may_take(hop)
+        and places[@edges[hop.edge].from] >= places[node]
+        and places[@edges[hop.edge].to] >= places[node]
+        and places[start(@edges, hop)] < places[to]
     }
 
     invariant places[node] <= places[to]
-    invariant every i in 0..steps.size {
-      every j in 0..=i { start(@edges, steps[i]) != end(@edges, steps[j]) }
+    invariant every i in 0..hops.size {
+      every j in 0..=i { start(@edges, hops[i]) != end(@edges, hops[j]) }
     }
 
     decreases places[node]
 
-    step = try arrivals[node]
-    steps.push(step)
-    node = @ends(step).0
+    hop = try arrivals[node]
+    hops.push(hop)
+    node = @ends(hop).0
   }
 
-  steps.reversed()
+  hops.reversed()
 }
 
-fn Network.ends(self, step: Step) -> (Size, Size) {
-  edge = @edges[step.edge]
-  if step.is_forward { (edge.from, edge.to) } else { (edge.to, edge.from) }
+fn Network.ends(self, hop: Hop) -> (Size, Size) {
+  edge = @edges[hop.edge]
+  if hop.is_forward { (edge.from, edge.to) } else { (edge.to, edge.from) }
 }
 
 // Moves flow onto a path until each of its edges carries `wanted`. Flow only moves around cycles,
@@ -356,7 +355,7 @@ pub fn Network.steer(edit self, path: [Size], wanted: Int) -> Size? {
 
   spec had_water = wanted > 0 and has_water(@edges, path)
   for at, index in path {
-    invariant @steps_from == old @steps_from and is_rerouted(@edges, old @edges, path)
+    invariant @hops_from == old @hops_from and is_rerouted(@edges, old @edges, path)
     invariant every other, edge in @edges { edge.flow == (old @edges)[other].flow }
     invariant if had_water { keeps_water(@edges, path[..at]) }
 
@@ -412,7 +411,7 @@ pub fn Network.withdraw(edit self, path: [Size], amount: Int) {
   claim never panics
 
   for at, index in path {
-    invariant @steps_from == old @steps_from and is_within_bounds(@edges)
+    invariant @hops_from == old @hops_from and is_within_bounds(@edges)
     invariant is_withdrawn(@edges, old @edges, path[..at], amount)
     invariant every later in at..path.size { @edges[path[later]] == (old @edges)[path[later]] }
     invariant every inside: List<Bool> {
@@ -437,7 +436,7 @@ pub fn Network.deposit(edit self, path: [Size], amount: Int) {
   claim never panics
 
   for at, index in path {
-    invariant @steps_from == old @steps_from and is_within_bounds(@edges)
+    invariant @hops_from == old @hops_from and is_within_bounds(@edges)
     invariant is_withdrawn(old @edges, @edges, path[..at], amount)
     invariant every inside: List<Bool> {
       outflow(@edges, inside)
@@ -483,7 +482,7 @@ pub fn Network.tighten(edit self, indexes: [Size]) -> Bool {
   claim never panics
   claim terminates
 
-  var reached = List.filled(@steps_from.size, false), has_fallen = false
+  var reached = List.filled(@hops_from.size, false), has_fallen = false
   for at, index in indexes {
     // Capacities only fall, so an edge that's been made tight stays tight.
     invariant @node_count() == (old self).node_count() == reached.size and is_flow(@edges)
@@ -503,7 +502,7 @@ pub fn Network.tighten(edit self, indexes: [Size]) -> Bool {
       stays_tight(@edges, before, done)
     }
 
-    reached = List.filled(@steps_from.size, false)
+    reached = List.filled(@hops_from.size, false)
   }
 
   has_fallen

@@ -23,10 +23,10 @@ pub fn first_pairing(round: Round) -> List<Trade> {
   claim never panics
   claim terminates
 
-  trade.combine(book_all(round))
+  trade.combine(book_trades(round))
 }
 
-fn book_all(round: Round) -> List<Trade> {
+fn book_trades(round: Round) -> List<Trade> {
   proved require is_sound(round)
   claim is_workable(round, result) and delivered(result) <= pooled(round, :seller)
   claim has_no_loops(round, result)

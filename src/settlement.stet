@@ -48,15 +48,19 @@ pub fn settle(round: Round) -> Settlement {
   claim never panics except [sorted.SortedMap.count_one_more]
   claim terminates
 
+  // If the round is shared, these three are in counts of steps. `trades` is always in volumes.
   wanted = to_pair(round)
   first = pairing.first_pairing(wanted)
-  var trades = thrift.spare_limits(wanted, filings.reduce(wanted, first))
-  if round.step is some(step) {
-    spec (counted, in_steps) = (steps.to_steps(round, step), trades)
-    proof steps.trades_fit(counted, round, step, in_steps)
-    trades = steps.to_volumes(trades, step)
-    proof shares_settle(round, step, counted, wanted, trades, in_steps)
-    proof thrift.stays_thrifty(round, wanted, trades, in_steps, step)
+  unscaled = thrift.spare_limits(wanted, filings.reduce(wanted, first))
+  trades = if round.step is some(step) {
+    spec counted = steps.to_steps(round, step)
+    proof steps.trades_fit(counted, round, step, unscaled)
+    in_volumes = steps.to_volumes(unscaled, step)
+    proof shares_settle(round, step, counted, wanted, in_volumes, unscaled)
+    proof thrift.stays_thrifty(round, wanted, in_volumes, unscaled, step)
+    in_volumes
+  } else {
+    unscaled
   }
 
   proof detours.lean_has_no_detours(round, trades)

@@ -25,9 +25,9 @@ fn Line.new(round: Round, side: Side, inside: [Bool]) -> Line {
     0
   })
 
-  crossing =
+  exit_room =
     round.links.sum(link => if leaves(inside, link) { link.limit else Int.max_value() } else { 0 })
-  Line { inside, room: partners + crossing }
+  Line { inside, room: partners + exit_room }
 }
 
 // Whether a participant is on this side, and has to share what a line lets through.

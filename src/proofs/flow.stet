@@ -2,7 +2,7 @@
 // `inside` flags. What goes from one node to another crosses each line between them once, in net.
 part of flow
 
-pub spec fn Network.node_count(self) -> Int { @steps_from.size }
+pub spec fn Network.node_count(self) -> Int { @hops_from.size }
 
 pub spec fn is_inside(inside: [Bool], node: Int) -> Bool {
   0 <= node < inside.size and inside[node]
@@ -13,13 +13,13 @@ pub spec fn separates(inside: [Bool], from: Int, to: Int) -> Bool {
 }
 
 // What leaves the line when `amount` goes from one node to another. It's negative if it enters.
-pub spec fn crossing(inside: [Bool], from: Int, to: Int, amount: Int) -> Int {
+pub spec fn net_exit(inside: [Bool], from: Int, to: Int, amount: Int) -> Int {
   (if is_inside(inside, from) { amount } else { 0 })
     - (if is_inside(inside, to) { amount } else { 0 })
 }
 
 pub spec fn outflow(edges: [Edge], inside: [Bool]) -> Int {
-  edges.sum(edge => crossing(inside, edge.from, edge.to, edge.flow))
+  edges.sum(edge => net_exit(inside, edge.from, edge.to, edge.flow))
 }
 
 // What leaves the source.
@@ -34,7 +34,7 @@ pub spec fn is_flow(edges: [Edge]) -> Bool {
   is_within_bounds(edges)
     and (every edge in edges { edge.reserved == 0 })
     and every inside: List<Bool> {
-      outflow(edges, inside) == crossing(inside, source, sink, total(edges))
+      outflow(edges, inside) == net_exit(inside, source, sink, total(edges))
     }
 }
 
@@ -112,7 +112,7 @@ pub spec fn is_path(edges: [Edge], path: [Size], from: Int, to: Int) -> Bool {
 // What leaves the line when `amount` goes from the source along the first `count` edges of a path.
 spec fn moved_along(edges: [Edge], path: [Size], count: Int, inside: [Bool], amount: Int) -> Int {
   index = path.get(count - 1) else return 0
-  crossing(inside, source, edges.get(index)?.to else source, amount)
+  net_exit(inside, source, edges.get(index)?.to else source, amount)
 }
 
 pub spec fn has_water(edges: [Edge], path: [Size]) -> Bool {
@@ -143,90 +143,83 @@ spec fn keeps_water(edges: [Edge], path: [Size]) -> Bool {
   every index in path { index < edges.size and edges[index].reserved > 0 }
 }
 
-spec fn start(edges: [Edge], step: Step) -> Int {
-  edge = edges.get(step.edge) else return -1
-  if step.is_forward { edge.from } else { edge.to }
+spec fn start(edges: [Edge], hop: Hop) -> Int {
+  edge = edges.get(hop.edge) else return -1
+  if hop.is_forward { edge.from } else { edge.to }
 }
 
-spec fn end(edges: [Edge], step: Step) -> Int {
-  edge = edges.get(step.edge) else return -1
-  if step.is_forward { edge.to } else { edge.from }
+spec fn end(edges: [Edge], hop: Hop) -> Int {
+  edge = edges.get(hop.edge) else return -1
+  if hop.is_forward { edge.to } else { edge.from }
 }
 
-// Whether each node lists all the steps that start there, and no others.
-spec fn is_wired(edges: [Edge], steps_from: [List<Step>]) -> Bool {
-  (every node, steps in steps_from {
-    every step in steps { start(edges, step) == node }
+// Whether each node lists all the hops that start there, and no others.
+spec fn is_wired(edges: [Edge], hops_from: [List<Hop>]) -> Bool {
+  (every node, hops in hops_from {
+    every hop in hops { start(edges, hop) == node }
   })
     and every index, edge in edges {
-      edge.from < steps_from.size
-        and edge.to < steps_from.size
-        and (any step in steps_from[edge.from] { step.edge == index and step.is_forward })
-        and (any step in steps_from[edge.to] { step.edge == index and not step.is_forward })
+      edge.from < hops_from.size
+        and edge.to < hops_from.size
+        and (any hop in hops_from[edge.from] { hop.edge == index and hop.is_forward })
+        and (any hop in hops_from[edge.to] { hop.edge == index and not hop.is_forward })
     }
 }
 
-spec fn is_walk(edges: [Edge], steps: [Step], from: Int, to: Int) -> Bool {
-  (every step in steps { step.edge < edges.size })
-    and (if steps.is_empty() {
+spec fn is_walk(edges: [Edge], hops: [Hop], from: Int, to: Int) -> Bool {
+  (every hop in hops { hop.edge < edges.size })
+    and (if hops.is_empty() {
       from == to
     } else {
-      start(edges, steps[0]) == from and end(edges, steps[steps.size - 1]) == to
+      start(edges, hops[0]) == from and end(edges, hops[hops.size - 1]) == to
     })
-    and (every at in 1..steps.size { end(edges, steps[at - 1]) == start(edges, steps[at]) })
+    and (every at in 1..hops.size { end(edges, hops[at - 1]) == start(edges, hops[at]) })
 }
 
-spec fn takes_no_edge_twice(steps: [Step]) -> Bool {
-  every j in 0..steps.size {
-    every i in 0..j { steps[i].edge != steps[j].edge }
+spec fn takes_no_edge_twice(hops: [Hop]) -> Bool {
+  every j in 0..hops.size {
+    every i in 0..j { hops[i].edge != hops[j].edge }
   }
 }
 
-spec fn has_room(edges: [Edge], steps: [Step], amount: Int) -> Bool {
-  takes_no_edge_twice(steps) and every step in steps {
-    edges.get(step.edge) is some(edge)
+spec fn has_room(edges: [Edge], hops: [Hop], amount: Int) -> Bool {
+  takes_no_edge_twice(hops) and every hop in hops {
+    edges.get(hop.edge) is some(edge)
       and amount
-        <= if step.is_forward { edge.capacity - edge.flow } else { edge.flow - edge.reserved }
+        <= if hop.is_forward { edge.capacity - edge.flow } else { edge.flow - edge.reserved }
   }
 }
 
-// What leaves the line when `amount` goes along each step.
-spec fn moved(edges: [Edge], steps: [Step], inside: [Bool], amount: Int) -> Int {
-  steps.sum(step => crossing(inside, start(edges, step), end(edges, step), amount))
+// What leaves the line when `amount` goes along each hop.
+spec fn moved(edges: [Edge], hops: [Hop], inside: [Bool], amount: Int) -> Int {
+  hops.sum(hop => net_exit(inside, start(edges, hop), end(edges, hop), amount))
 }
 
-proof fn walk_crosses(
-  edges: [Edge],
-  steps: [Step],
-  from: Int,
-  to: Int,
-  inside: [Bool],
-  amount: Int,
-) {
-  require is_walk(edges, steps, from, to)
-  claim moved(edges, steps, inside, amount) == crossing(inside, from, to, amount)
+proof fn walk_crosses(edges: [Edge], hops: [Hop], from: Int, to: Int, inside: [Bool], amount: Int) {
+  require is_walk(edges, hops, from, to)
+  claim moved(edges, hops, inside, amount) == net_exit(inside, from, to, amount)
 
-  if steps.last() is some(last) {
-    walk_crosses(edges, steps[..steps.size - 1], from, start(edges, last), inside, amount)
+  if hops.last() is some(last) {
+    walk_crosses(edges, hops[..hops.size - 1], from, start(edges, last), inside, amount)
   }
 }
 
-// Whether no step that may be taken leaves the line.
-spec fn is_closed(edges: [Edge], inside: [Bool], may_take: fn(Step) -> Bool) -> Bool {
+// Whether no hop that may be taken leaves the line.
+spec fn is_closed(edges: [Edge], inside: [Bool], may_take: fn(Hop) -> Bool) -> Bool {
   every index, edge in edges {
     (not separates(inside, edge.from, edge.to)
-        or not may_take(Step { edge: index, is_forward: true }))
+        or not may_take(Hop { edge: index, is_forward: true }))
       and (not separates(inside, edge.to, edge.from)
-        or not may_take(Step { edge: index, is_forward: false }))
+        or not may_take(Hop { edge: index, is_forward: false }))
   }
 }
 
-spec fn is_seen(arrivals: [Step?], from: Int, node: Int) -> Bool {
+spec fn is_seen(arrivals: [Hop?], from: Int, node: Int) -> Bool {
   0 <= node < arrivals.size and (node == from or arrivals[node] is not none)
 }
 
 // Whether the queue has just the nodes that have been seen. `places` says where each one is.
-spec fn is_queued(arrivals: [Step?], from: Int, queue: [Size], places: [Int]) -> Bool {
+spec fn is_queued(arrivals: [Hop?], from: Int, queue: [Size], places: [Int]) -> Bool {
   places.size == arrivals.size
     and (every at, node in queue { is_seen(arrivals, from, node) and places[node] == at })
     and (every node, place in places {
@@ -234,33 +227,33 @@ spec fn is_queued(arrivals: [Step?], from: Int, queue: [Size], places: [Int]) ->
     })
 }
 
-// Whether each node was reached by a step from one that was queued earlier.
+// Whether each node was reached by a hop from one that was queued earlier.
 spec fn is_tree(
   edges: [Edge],
-  arrivals: [Step?],
+  arrivals: [Hop?],
   from: Int,
   places: [Int],
-  may_take: fn(Step) -> Bool,
+  may_take: fn(Hop) -> Bool,
 ) -> Bool {
   places.size == arrivals.size and every node, arrival in arrivals {
-    if arrival is some(step) {
-      end(edges, step) == node
-        and may_take(step)
-        and is_seen(arrivals, from, start(edges, step))
-        and places[start(edges, step)] < places[node]
+    if arrival is some(hop) {
+      end(edges, hop) == node
+        and may_take(hop)
+        and is_seen(arrivals, from, start(edges, hop))
+        and places[start(edges, hop)] < places[node]
     }
   }
 }
 
 spec fn is_explored(
   edges: [Edge],
-  steps: [Step],
-  arrivals: [Step?],
+  hops: [Hop],
+  arrivals: [Hop?],
   from: Int,
-  may_take: fn(Step) -> Bool,
+  may_take: fn(Hop) -> Bool,
 ) -> Bool {
-  every step in steps {
-    if may_take(step) { is_seen(arrivals, from, end(edges, step)) }
+  every hop in hops {
+    if may_take(hop) { is_seen(arrivals, from, end(edges, hop)) }
   }
 }
 
@@ -275,12 +268,12 @@ spec fn is_least_line(edges: [Edge], reached: [Bool], before: [Bool], from: Int)
   }
 }
 
-// Whether each of these steps is full, or stays among the nodes that have been reached.
-spec fn has_no_way_out(network: Network, steps: [Step], reached: [Bool]) -> Bool {
-  every step in steps {
-    is_inside(reached, end(network.edges, step))
-      or (network.edges.get(step.edge) is some(edge)
-        and edge.flow == if step.is_forward { edge.capacity } else { edge.reserved })
+// Whether each of these hops is full, or stays among the nodes that have been reached.
+spec fn has_no_way_out(network: Network, hops: [Hop], reached: [Bool]) -> Bool {
+  every hop in hops {
+    is_inside(reached, end(network.edges, hop))
+      or (network.edges.get(hop.edge) is some(edge)
+        and edge.flow == if hop.is_forward { edge.capacity } else { edge.reserved })
   }
 }
 

@@ -149,7 +149,7 @@ proof fn water_goes_on(river: River, side: Side, zone: Int, inside: [Bool]) {
 
   // No edge leaves the sink, so what one zone receives is part of the total.
   prove every edge in edges {
-    flow.crossing([false, true], edge.from, edge.to, edge.flow) <= 0
+    flow.net_exit([false, true], edge.from, edge.to, edge.flow) <= 0
   }
 }
 
