@@ -1,6 +1,7 @@
 // Writes what a round leaves of each limit, as a limits file for the next round.
 import csv
 import system
+import ./csv_table
 import ./round { Link, Round }
 import ./rules { is_sound, load }
 import ./settlement { Settlement, is_settled }
@@ -15,31 +16,11 @@ pub fn to_csv(round: Round, settled: Settlement) -> Text {
   claim never panics
   claim terminates
 
-  // The next round has to read each zone's name exactly as it is.
-  var writer = csv.Writer.for_programs(',', line_ending: :lf)
-  spec var written: List<List<Text>> = [header]
-  spec empty = writer.pending_text()
-  writer.write_row(header)
-  proof csv.written_table_grows(writer.pending_text(), empty, written, 0, writer)
-  for index, link in round.links {
-    // The text so far has the header, and a row for each link that's done.
-    invariant written.size == index + 1 and written[0] == header
-    invariant every i in 0..index {
-      is_link_row(written[i + 1], round, round.links[i], load(settled.trades, i))
-    }
+  rows = List.filled_by(round.links.size, index => {
+    link_row(round, round.links[index], settled.tally.loads[index])
+  })
 
-    invariant csv.is_written_table(writer.pending_text(), written, ',', false)
-
-    cells = link_row(round, link, settled.tally.loads[index])
-    spec before = writer.pending_text()
-    writer.write_row(cells)
-    spec written = written + [cells]
-    proof csv.written_table_grows(writer.pending_text(), before, written, index + 1, writer)
-  }
-
-  text = writer.take_text()
-  proof reads_back(text, written, round, settled.trades)
-  text
+  csv_table.write(header, rows)
 }
 
 // Whether a CSV reader finds the header in this text, then a row for each link, and nothing else.
@@ -71,19 +52,6 @@ spec fn is_link_row(cells: [List<u8>], round: Round, link: Link, used: Int) -> B
     } else {
       left == "unlimited"
     }
-}
-
-proof fn reads_back(text: Str, written: [List<Text>], round: Round, trades: [Trade]) {
-  require csv.is_written_table(text, written, ',', false),
-    written.size == round.links.size + 1,
-    written[0] == header
-  require every index, link in round.links {
-    is_link_row(written[index + 1], round, link, load(trades, index))
-  }
-
-  claim is_limits_left(text, round, trades)
-
-  csv.written_table_reads_back(text, written, ',', false)
 }
 
 fn link_row(round: Round, link: Link, used: Int) -> List<Text> {

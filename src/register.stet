@@ -3,6 +3,7 @@ part proofs/register
 
 import csv
 import system
+import ./csv_table
 import ./round { Round }
 import ./rules { has_plain_zones, is_allowed, is_plain, is_route, is_sound, is_workable }
 import ./trade { Leg, Trade }
@@ -18,27 +19,7 @@ pub fn to_csv(round: Round, trades: [Trade]) -> Text {
   claim never panics
   claim terminates
 
-  // Names have to reach the register exactly as they were given.
-  var writer = csv.Writer.for_programs(',', line_ending: :lf)
-  spec var written: List<List<Text>> = [header]
-  spec empty = writer.pending_text()
-  writer.write_row(header)
-  proof csv.written_table_grows(writer.pending_text(), empty, written, 0, writer)
-  for at, trade in trades {
-    // The text so far has the header, and a row for each trade that's done.
-    invariant written.size == at + 1 and written[0] == header
-    invariant every i in 0..at { is_filing(written[i + 1], round, trades[i]) }
-    invariant csv.is_written_table(writer.pending_text(), written, ',', false)
-
-    cells = filing(round, trade)
-    spec before = writer.pending_text()
-    writer.write_row(cells)
-    spec written = written + [cells]
-    proof csv.written_table_grows(writer.pending_text(), before, written, at + 1, writer)
-  }
-
-  text = writer.take_text()
-  proof reads_back(text, written, round, trades)
+  text = csv_table.write(header, trades.map(trade => filing(round, trade)))
   proof routes_read_back(text, round, trades)
   text
 }
@@ -118,16 +99,6 @@ spec fn lists_links(text: [u8], round: Round, from: Size, route: [Size]) -> Bool
 }
 
 spec fn spaced(round: Round, zone: Size) -> [u8] { " " + zone_name(round, zone) + " " }
-
-proof fn reads_back(text: Str, written: [List<Text>], round: Round, trades: [Trade]) {
-  require csv.is_written_table(text, written, ',', false),
-    written.size == trades.size + 1,
-    written[0] == header
-  require every at, trade in trades { is_filing(written[at + 1], round, trade) }
-  claim is_register(text, round, trades)
-
-  csv.written_table_reads_back(text, written, ',', false)
-}
 
 fn filing(round: Round, trade: Trade) -> List<Text> {
   proved require is_sound(round) and is_allowed(round, trade)
