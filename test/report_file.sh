@@ -15,6 +15,8 @@ ln -s soft softer
 ln -s .. folder/up
 ln -s /dev/stdout stream
 
+lost='would overwrite the file that the report is going to'
+
 # Takes what should happen, the option, the name that it's given, and the report's name for x.
 try() {
   outcome=$1 option=$2 name=$3 report_name=$4
@@ -27,7 +29,7 @@ try() {
     eval '"$PROGRAM" results.csv limits.csv $option "$name" $other other' \
       "$redirect $report_name 2> err" || code=$?
     if [ "$outcome" = refused ]; then
-      [ $code = 2 ] && grep -qF -- "$option would overwrite" err && [ ! -e other ]
+      [ $code = 2 ] && grep -qF -- "$option $lost" err && [ ! -e other ]
     else
       cat "saved$option" report >> expected
       [ $code = 0 ] && cmp other "saved$other"
@@ -45,6 +47,14 @@ for option in --out --limits-left; do
 
   for name in /dev/stdout /dev/fd/1 stream; do try printed $option $name x; done
 done
+
+# A mistake in the files is reported first.
+code=0
+"$PROGRAM" results.csv results.csv --out x > x 2> err || code=$?
+[ $code = 2 ] && grep -qF "there's no from column" err || {
+  echo "bad limits should be refused ahead of --out x > x, but gave $code: $(cat err)"
+  exit 1
+}
 
 # A device replaces nothing, so it can take all three.
 "$PROGRAM" results.csv limits.csv --out /dev/null --limits-left /dev/null > /dev/null

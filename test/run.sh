@@ -81,15 +81,6 @@ expect_exit 3 "$PROGRAM" results.csv limits.csv --out kept.csv --limits-left loo
 expect_text err "pairs: the trades are saved, but the limits left aren't: loop: "
 expect_text kept.csv 'Ann,A,Bo,B,5,A > B'
 
-# Neither output replaces the file that the report is going to, which here is out.
-lost='would overwrite the file that the report is going to'
-expect_exit 2 "$PROGRAM" results.csv limits.csv --out out
-expect_text err "--out $lost"
-expect_exit 2 "$PROGRAM" results.csv limits.csv --out trades.csv --limits-left out
-expect_text err "--limits-left $lost"
-expect_exit 2 "$PROGRAM" results.csv results.csv --out out
-expect_text err "there's no from column"
-
 expect_exit 2 "$PROGRAM" missing limits.csv --out trades.csv
 expect_text err 'no such file or folder'
 
