@@ -35,7 +35,10 @@ pub spec fn is_good_file(text: Str, step: Step?) -> Bool {
 }
 
 // Whether this is CSV with just the header that's needed, and no spaces or blanks to skip.
-pub spec fn is_tidy_limits(text: Str) -> Bool { is_tidy(text, limits_layout.columns) }
+// The columns are spelled out again, so that a slip in the code's layout can't change this too.
+pub spec fn is_tidy_limits(text: Str) -> Bool {
+  is_tidy(text, [Column { heading: "from" }, Column { heading: "to" }, Column { heading: "limit" }])
+}
 
 pub spec fn are_good_limits(rows: [Row], step: Step?) -> Bool {
   (every row in rows { is_good_limit(row.cells, step) }) and every j in 0..rows.size {
