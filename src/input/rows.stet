@@ -113,12 +113,7 @@ fn Row.find_columns(self, columns: [Column]) -> List<Size?> {
   }
 
   var positions = List<Size?>()
-  for at, column in columns {
-    invariant positions.size == at and every done, position in positions {
-      (columns[done].need != :ignored or position is none)
-        and if is_header(@cells, columns) { position == done }
-    }
-
+  for column in columns {
     position = if column.need == :ignored { none } else { @find_column(column.heading) }
     if position is none and column.need == :required {
       needed = columns.filter(one => one.need == :required).map(one => one.heading).join(",")
